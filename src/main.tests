@@ -1,0 +1,23 @@
+// These tests run the real server on a simulated network, disk and clock.
+import server/scenarios { anonymous, kill, start }
+import ./scenes { add_item, clerk_settings, log_in }
+
+with scenarios
+
+fn with_server(scene: fn()) { scenarios.run(main, settings: clerk_settings, scene) }
+
+test "the clerk keeps the agenda, and anyone can read it, newest first" {
+  with_server(() => {
+    clerk = log_in("clerk")
+    for title in ["Allotments", "Bus shelter"] { _ = add_item(clerk, title) }
+    expect clerk.post("/items", `{"title":" "}`).status() == 400
+    expect anonymous().post("/items", `{"title":"Pond"}`).status() == 401
+
+    kill()
+    start([])
+    first = anonymous().get("/items?limit=1")
+    expect first.text_at("results.0.title") == "Bus shelter"
+    second = anonymous().get("/items?limit=1&from={first.text_at("next")}")
+    expect second.text_at("results.0.title") == "Allotments" and second.json_at("next") == "null"
+  })
+}

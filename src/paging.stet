@@ -1,0 +1,17 @@
+// What every list's query string and reply have in common.
+import json { Json }
+import server/http
+import server/store
+
+pub type PageSize = Int where 1 <= it <= 200
+
+// `from` is the `next` of the page before.
+pub data Wanted { from: Text = "", limit: PageSize = 50 }
+pub Wanted is http.Query
+
+pub data Page<T> { results: List<T>, next: Text? }
+pub Page<T: Json> is Json { writes_null = true }
+
+pub fn Page.new<T: Owned>(take page: store.Page<T>) -> Page<T> {
+  Page { results: take page.items, next: take page.next }
+}

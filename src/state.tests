@@ -1,0 +1,18 @@
+// These tests break each rule in `State.rules` on purpose. The routes never do, so nothing else
+// would notice if a rule were weakened or removed.
+
+// Returns the name of the rule that `user_id` would break by this edit, if any.
+fn broken_rule(before: State, user_id: Str, make_edit: fn(edit State)) -> Text? {
+  role = if user_id == "clerk" { clerk_role } else { 0 }
+  var after = copy before, tx = saved_state.fake_tx(user_id, Moment.epoch(), role)
+  make_edit(edit after)
+  saved_state.run_rules(before, after, edit tx)
+  tx.broken_rule.map(failure => "{failure.text()}")
+}
+
+fn add_item(edit state: State) { state.items.insert("hall", Item { title: "Hall" }) }
+
+test "only the clerk sets the agenda" {
+  expect broken_rule(State {}, "clerk", add_item) is none
+  expect broken_rule(State {}, "ann", add_item) == "only the clerk sets the agenda"
+}
