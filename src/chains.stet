@@ -1,11 +1,18 @@
 // Follows whose views have reached whom on one agenda item. Councilors are named by their ids.
+// history.stet proves that this agrees with the messages that were sent.
 import server/store
 
 // One private message, without its text. `quoted` is the authors of whatever it forwards.
 pub data Exchange { sender: Text, recipients: Set<Text>, quoted: Set<Text> = Set() }
 
+pub spec fn Exchange.has_party(self, id: Text) -> Bool { id == @sender or @recipients.has(id) }
+
 // Who has the message.
-pub fn Exchange.parties(self) -> Set<Text> { Set.of([@sender]).union(@recipients) }
+pub fn Exchange.parties(self) -> Set<Text> {
+  claim every id: Text { result.has(id) == @has_party(id) }
+
+  Set.of([@sender]).union(@recipients)
+}
 
 // The outcome of every exchange so far. Each is recorded as it happens and passes on only what its
 // sender had heard by then, which is why a chain can't run backward in time.
@@ -13,10 +20,34 @@ pub type Reach { pairs: Set<(Text, Text)> = Set() }  // (whose views, whom they 
 pub Reach is store.Row
 pub Reach is Equal
 
+pub spec fn Reach.connects(self, source: Text, hearer: Text) -> Bool {
+  source == hearer or @pairs.has((source, hearer))
+}
+
+pub spec fn Reach.would_carry(self, exchange: Exchange, source: Text) -> Bool {
+  @connects(source, exchange.sender) or exchange.quoted.has(source)
+}
+
+pub spec fn Reach.would_connect(self, exchange: Exchange, source: Text, hearer: Text) -> Bool {
+  @connects(source, hearer) or (@would_carry(exchange, source) and exchange.has_party(hearer))
+}
+
+pub fn Reach.new() -> Reach {
+  claim every source: Text, hearer: Text { result.connects(source, hearer) == (source == hearer) }
+
+  Reach {}
+}
+
 // Everyone whom this councilor's views have reached, and the councilor.
 pub fn Reach.outward_chain(self, source: Text) -> Set<Text> {
+  claim every hearer: Text { result.has(hearer) == @connects(source, hearer) }
+
   var chain = Set.of([source])
   for (from, to) in @pairs {
+    invariant every id: Text {
+      chain.has(id) == (id == source or (@pairs.has((source, id)) and not _rest.has((source, id))))
+    }
+
     if from == source { chain.add(to) }
   }
 
@@ -25,8 +56,14 @@ pub fn Reach.outward_chain(self, source: Text) -> Set<Text> {
 
 // Everyone whose views have reached this councilor, and the councilor.
 pub fn Reach.inward_chain(self, hearer: Text) -> Set<Text> {
+  claim every source: Text { result.has(source) == @connects(source, hearer) }
+
   var chain = Set.of([hearer])
   for (from, to) in @pairs {
+    invariant every id: Text {
+      chain.has(id) == (id == hearer or (@pairs.has((id, hearer)) and not _rest.has((id, hearer))))
+    }
+
     if to == hearer { chain.add(from) }
   }
 
@@ -35,23 +72,100 @@ pub fn Reach.inward_chain(self, hearer: Text) -> Set<Text> {
 
 // Everyone whose views this exchange would carry.
 fn Reach.sources(self, exchange: Exchange) -> Set<Text> {
+  claim every source: Text { result.has(source) == @would_carry(exchange, source) }
+
   @inward_chain(exchange.sender).union(exchange.quoted)
 }
 
 pub fn Reach.after(self, exchange: Exchange) -> Reach {
-  var pairs = copy @pairs
-  parties = exchange.parties()
-  for source in @sources(exchange) {
-    for hearer in parties { pairs.add((source, hearer)) }
+  claim every source: Text, hearer: Text {
+    result.connects(source, hearer) == @would_connect(exchange, source, hearer)
   }
 
-  Reach { pairs }
+  var next = copy self
+  (sources, parties) = (@sources(exchange), exchange.parties())
+  for source in sources {
+    invariant every from: Text, to: Text {
+      next.connects(from, to)
+        == (@connects(from, to) or (sources.has(from) and not _rest.has(from) and parties.has(to)))
+    }
+
+    next.connect(source, parties)
+  }
+
+  next
+}
+
+fn Reach.connect(edit self, source: Text, hearers: Set<Text>) {
+  claim every from: Text, to: Text {
+    @connects(from, to) == ((old self).connects(from, to) or (from == source and hearers.has(to)))
+  }
+
+  for hearer in hearers {
+    invariant every from: Text, to: Text {
+      @connects(from, to)
+        == ((old self).connects(from, to)
+          or (from == source and hearers.has(to) and not _rest.has(to)))
+    }
+
+    @pairs.add((source, hearer))
+  }
+}
+
+// Whether the exchange would be part of a chain, outward or inward from `id`, that takes in the
+// whole group.
+pub spec fn Reach.would_span(self, exchange: Exchange, id: Text, group: Set<Text>) -> Bool {
+  spreads = every member in group { @would_connect(exchange, id, member) }
+  gathers = every member in group { @would_connect(exchange, member, id) }
+  (@would_carry(exchange, id) and spreads) or (exchange.has_party(id) and gathers)
+}
+
+pub spec fn Reach.stays_below(self, exchange: Exchange, limit: Int) -> Bool {
+  every id: Text, group: Set<Text> { not @would_span(exchange, id, group) or group.size < limit }
 }
 
 // Whether every chain that this exchange would be part of stays below `limit`. If a limit has
 // fallen, a chain may be at it already. That chain goes no further, and the others aren't held up.
 pub fn Reach.admits(self, exchange: Exchange, limit: Int) -> Bool {
+  claim result == @stays_below(exchange, limit)
+
   next = @after(exchange)
-  @sources(exchange).all(source => next.outward_chain(source).size < limit)
-    and exchange.parties().all(hearer => next.inward_chain(hearer).size < limit)
+  (sources, parties) = (@sources(exchange), exchange.parties())
+  for source in sources {
+    invariant every id: Text, group: Set<Text> {
+      if sources.has(id) and not _rest.has(id) and group.size >= limit {
+        any member in group { not next.connects(id, member) }
+      }
+    }
+
+    chain = next.outward_chain(source)
+    prove @would_span(exchange, source, chain)
+    if chain.size >= limit { return false }
+    proof larger_groups_stick_out(chain)
+  }
+
+  for hearer in parties {
+    invariant every id: Text, group: Set<Text> {
+      if parties.has(id) and not _rest.has(id) and group.size >= limit {
+        any member in group { not next.connects(member, id) }
+      }
+    }
+
+    chain = next.inward_chain(hearer)
+    prove @would_span(exchange, hearer, chain)
+    if chain.size >= limit { return false }
+    proof larger_groups_stick_out(chain)
+  }
+
+  true
+}
+
+proof fn larger_groups_stick_out(chain: Set<Text>) {
+  claim every group: Set<Text> {
+    group.size <= chain.size or any member in group { not chain.has(member) }
+  } by {
+    if every member in group { chain.has(member) } {
+      pigeonhole(group.keys(), id => id, chain.keys())
+    }
+  }
 }

@@ -3,7 +3,7 @@ fn message(sender: Str, recipients: [Text], quoted: [Text] = []) -> Exchange {
 }
 
 fn reach_of(history: [Exchange]) -> Reach {
-  var reach = Reach {}
+  var reach = Reach()
   for exchange in history { reach = reach.after(exchange) }
   reach
 }
@@ -31,7 +31,7 @@ test "a councilor counts once, however often a chain comes back to them" {
 }
 
 test "nobody can write to a majority, at once or one at a time" {
-  expect not Reach {}.admits(message("ann", ["bo", "cy"]), 3)
+  expect not Reach().admits(message("ann", ["bo", "cy"]), 3)
   expect not reach_of([message("ann", ["bo"])]).admits(message("ann", ["cy"]), 3)
 }
 
@@ -40,8 +40,8 @@ test "nobody can collect the views of a majority" {
 }
 
 test "the author of forwarded material counts" {
-  expect Reach {}.admits(message("bo", ["cy"]), 3)
-  expect not Reach {}.admits(message("bo", ["cy"], quoted: ["ann"]), 3)
+  expect Reach().admits(message("bo", ["cy"]), 3)
+  expect not Reach().admits(message("bo", ["cy"], quoted: ["ann"]), 3)
 }
 
 test "a chain that a lowered limit has overtaken stops, and the others go on" {
@@ -84,7 +84,7 @@ fn model_largest_chain(history: [Step]) -> Int {
 }
 
 test "it stops just the messages that a replay of the history would" (steps: [Step], limit: Limit) {
-  var reach = Reach {}, history = List<Step>()
+  var reach = Reach(), history = List<Step>()
   for step in steps {
     is_admitted = reach.admits(step.exchange(), limit)
     expect is_admitted == (model_largest_chain(history + [step]) < limit)

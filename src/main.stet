@@ -10,6 +10,7 @@ import server/http
 import server/members
 import server/saved_state
 import ./accounts
+import ./history  // for its proofs
 import ./items
 import ./state { clerk_role, database }
 
