@@ -1,12 +1,36 @@
-// Steps that the tests of the whole server share.
+// Steps that the tests of the whole server share. They run it on a simulated network, disk and
+// clock.
 import json
-import server/scenarios { TestClient, anonymous, as_user }
+import server/scenarios { Reply, TestClient, anonymous, as_user }
+import ./main
 
-pub const clerk_settings: List<Text> = ["CLERK_NAME=clerk", "CLERK_PASSWORD=clerk password"]
+pub fn with_server(scene: fn()) {
+  scenarios.run(main.main, settings: ["CLERK_NAME=clerk", "CLERK_PASSWORD=clerk password"], scene)
+}
 
-pub fn log_in(name: Str) -> TestClient {
-  body = json.object().put("name", name).put("password", "{name} password").finish()
-  as_user(name).with_login(anonymous().post("/login", body))
+pub fn try_log_in(name: Str) -> Reply {
+  anonymous()
+    .post("/login", json.object().put("name", name).put("password", "{name} password").finish())
+}
+
+pub fn log_in(name: Str) -> TestClient { as_user(name).with_login(try_log_in(name)) }
+
+pub fn invite(clerk: TestClient, name: Str) -> Reply {
+  clerk.post("/councilors", json.object().put("name", name).finish())
+}
+
+pub fn join(name: Str, code: Str) -> Reply {
+  anonymous()
+    .post("/join", json.object().put("code", code).put("password", "{name} password").finish())
+}
+
+pub data Member { id: Text, client: TestClient }
+
+// Invites a councilor, who joins and logs in.
+pub fn seat(clerk: TestClient, name: Str) -> Member {
+  invitation = invite(clerk, name)
+  expect join(name, invitation.text_at("code")).status() == 204
+  Member { id: invitation.text_at("id"), client: log_in(name) }
 }
 
 // Returns the new item's id.

@@ -16,3 +16,26 @@ test "only the clerk sets the agenda" {
   expect broken_rule(State {}, "clerk", add_item) is none
   expect broken_rule(State {}, "ann", add_item) == "only the clerk sets the agenda"
 }
+
+fn put_councilor(edit state: State, name: Str, standing: roll.Standing) {
+  state.councilors.put(name, Councilor { name, standing })
+}
+
+test "only the clerk changes the roll, though a councilor can join" {
+  rule = "only the clerk changes the roll, and nobody is erased"
+  var start = State {}
+  put_councilor(edit start, "ann", :invited)
+  expect broken_rule(start, "ann", state => put_councilor(edit state, "ann", :joined)) is none
+  expect broken_rule(start, "bo", state => put_councilor(edit state, "ann", :joined)) == rule
+  expect broken_rule(start, "bo", state => put_councilor(edit state, "bo", :joined)) == rule
+  expect broken_rule(start, "clerk", state => state.councilors.remove("ann")) == rule
+}
+
+test "a council has at most 100 seats" {
+  var start = State {}
+  for i in 0..99 { put_councilor(edit start, "{i}", :joined) }
+  expect broken_rule(start, "clerk", state => put_councilor(edit state, "ann", :invited)) is none
+  put_councilor(edit start, "ann", :invited)
+  expect broken_rule(start, "clerk", state => put_councilor(edit state, "bo", :invited))
+    == "The council is full."
+}

@@ -1,10 +1,7 @@
-// These tests run the real server on a simulated network, disk and clock.
 import server/scenarios { anonymous, kill, start }
-import ./scenes { add_item, clerk_settings, log_in }
+import ./scenes { add_item, log_in, with_server }
 
 with scenarios
-
-fn with_server(scene: fn()) { scenarios.run(main, settings: clerk_settings, scene) }
 
 test "the clerk keeps the agenda, and anyone can read it, newest first" {
   with_server(() => {
