@@ -1,4 +1,4 @@
-// The routes for the council's roll, which the clerk keeps and anyone may read.
+// The routes for the council's roll and its limit, which the clerk keeps and anyone may read.
 import error
 import json { Json }
 import server/auth
@@ -6,16 +6,19 @@ import server/http { Anyone, Created, Reply, Request, Response, Staff }
 import server/members
 import server/password_reset
 import server/verbs { Verbs }
+import ./agenda { AdoptedLimit }
 import ./roll { Councilor, Standing }
 import ./state { database }
 
 pub fn add_routes(edit router: http.Router<Text>) {
   router.read("GET /council", show)
+  router.write("PUT /council/limit", adopt_limit)
   router.write("POST /councilors", add_councilor)
 }
 
 data CouncilorView is Json { id: Text, name: Text, standing: Standing }
-data CouncilView is Json { councilors: List<CouncilorView> }
+data CouncilView { adopted_limit: Int?, councilors: List<CouncilorView> }
+CouncilView is Json { writes_null = true }
 
 fn view(id: Str, councilor: Councilor) -> CouncilorView {
   CouncilorView { id, name: councilor.name, standing: councilor.standing }
@@ -23,7 +26,17 @@ fn view(id: Str, councilor: Councilor) -> CouncilorView {
 
 fn show(_: Anyone, request: Request) -> CouncilView {
   database.read(request, state => {
-    CouncilView { councilors: state.councilors.all().map(row => view(row.key(), row.value())) }
+    councilors = state.councilors.all().map(row => view(row.key(), row.value()))
+    CouncilView { adopted_limit: state.adopted_limit, councilors }
+  })
+}
+
+data NewLimit is Json { limit: AdoptedLimit }
+
+fn adopt_limit(clerk: Staff<Text>, request: Request, new: NewLimit) -> Response {
+  database.write(request, clerk, (state, _) => {
+    state.adopted_limit = new.limit
+    http.empty(204)
   })
 }
 

@@ -1,24 +1,51 @@
 // The routes for the agenda, which the clerk keeps and anyone may read.
+import error
 import json { Json }
-import server/http { Anyone, Created, Reply, Request, Response, Staff }
+import server/http { Anyone, Created, Reply, Request, Response, SignedIn, Staff }
 import server/verbs { Verbs }
+import ./access
 import ./agenda { Item, Title }
 import ./paging { Page, Wanted }
-import ./state { database }
+import ./state { database, Person, State }
 
 pub fn add_routes(edit router: http.Router<Text>) {
   router.read("GET /items", list)
+  router.read("GET /items/:id", show)
   router.write("POST /items", create)
+  router.write("PUT /items/:id/decided", decide)
+  router.write("PUT /items/:id/stepped-aside/:councilor", step_aside)
 }
 
-data ItemView is Json { id: Text, title: Text }
+// A decided item has no limit.
+data ItemView {
+  id: Text,
+  title: Text,
+  limit: Int?,
+  decided_at: Moment?,
+  stepped_aside: List<Person>,
+}
 
-fn view(id: Str, item: Item) -> ItemView { ItemView { id, title: item.title } }
+ItemView is Json { writes_null = true }
+
+fn view(state: State, id: Str, item: Item) -> ItemView {
+  ItemView {
+    id,
+    title: item.title,
+    limit: if item.decided_at is none { state.limit_on(item) } else { none },
+    decided_at: item.decided_at,
+    stepped_aside: state.people(item.stepped_aside),
+  }
+}
 
 fn list(_: Anyone, request: Request, wanted: Wanted) -> Page<ItemView> {
   database.read(request, state => {
-    Page(state.items.all().reversed().page(wanted.from, wanted.limit, (id, item) => view(id, item)))
+    rows = state.items.all().reversed()
+    Page(rows.page(wanted.from, wanted.limit, (id, item) => view(state, id, item)))
   })
+}
+
+fn show(_: Anyone, request: Request, id: Str) -> ItemView {
+  database.read(request, state => view(state, id, error.found(state.items.get(id))))
 }
 
 data NewItem is Json { title: Title }
@@ -27,6 +54,26 @@ fn create(clerk: Staff<Text>, request: Request, new: NewItem) -> Response {
   database.write(request, clerk, (state, tx) => {
     (id, item) = (tx.new_id(), Item { title: new.title })
     state.items.insert(id, item)
-    Created(view(id, item)).respond()
+    Created(view(state, id, item)).respond()
+  })
+}
+
+fn decide(clerk: Staff<Text>, request: Request, id: Str) -> Response {
+  database.write(request, clerk, (state, tx) => {
+    var item = error.found(state.items.get(id))
+    if item.decided_at is none { item.decided_at = tx.now }
+    state.items.put(id, item)
+    http.json_of(200, view(state, id, item))
+  })
+}
+
+fn step_aside(caller: SignedIn<Text>, request: Request, id: Str, councilor: Str) -> Response {
+  database.write(request, caller, (state, tx) => {
+    access.permit_stepping_aside(tx, councilor)
+    if not state.councilors.has(councilor) { fail error.not_found() }
+    var item = error.found(state.items.get(id))
+    item.stepped_aside.add(councilor)
+    state.items.put(id, item)
+    http.json_of(200, view(state, id, item))
   })
 }

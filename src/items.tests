@@ -1,5 +1,5 @@
-import server/scenarios { anonymous, kill, start }
-import ./scenes { add_item, log_in, with_server }
+import server/scenarios { anonymous, day, kill, start, wait }
+import ./scenes { add_item, log_in, set_up_council, with_server }
 
 with scenarios
 
@@ -16,5 +16,46 @@ test "the clerk keeps the agenda, and anyone can read it, newest first" {
     expect first.text_at("results.0.title") == "Bus shelter"
     second = anonymous().get("/items?limit=1&from={first.text_at("next")}")
     expect second.text_at("results.0.title") == "Allotments" and second.json_at("next") == "null"
+  })
+}
+
+fn shown_limit(item: Str) -> Int { anonymous().get("/items/{item}").int_at("limit") }
+
+test "the limit is a majority of those who can vote, or the council's own if that's lower" {
+  with_server(() => {
+    council = set_up_council()
+    expect shown_limit(council.hall) == 3
+    for member in council.members[..2] { member.step_aside(council.hall) }
+    expect shown_limit(council.hall) == 2 and shown_limit(council.pond) == 3
+
+    expect council.adopt_limit(2).status() == 204 and shown_limit(council.pond) == 2
+    expect council.adopt_limit(5).status() == 204 and shown_limit(council.pond) == 3
+    expect council.adopt_limit(1).status() == 400
+    expect council.members[0].client.put("/council/limit", `{"limit":3}`).status() == 403
+    expect anonymous().get("/council").int_at("adopted_limit") == 5
+  })
+}
+
+test "only a councilor or the clerk can record that they've stepped aside" {
+  with_server(() => {
+    council = set_up_council()
+    (ann, bo) = (council.members[0], council.members[1])
+    path = "/items/{council.hall}/stepped-aside"
+    expect bo.client.put("{path}/{ann.id}", "").status() == 403
+    expect council.clerk.put("{path}/nobody", "").status() == 404
+    expect council.clerk.put("{path}/{ann.id}", "").text_at("stepped_aside.0.name") == "ann"
+    expect ann.client.put("{path}/{ann.id}", "").int_at("stepped_aside.size") == 1
+  })
+}
+
+test "the clerk records a decision once" {
+  with_server(() => {
+    council = set_up_council()
+    path = "/items/{council.hall}/decided"
+    expect council.members[0].client.put(path, "").status() == 403
+    first = council.clerk.put(path, "")
+    expect first.json_at("limit") == "null"
+    wait(day)
+    expect council.clerk.put(path, "").text_at("decided_at") == first.text_at("decided_at")
   })
 }

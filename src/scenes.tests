@@ -37,3 +37,20 @@ pub fn seat(clerk: TestClient, name: Str) -> Member {
 pub fn add_item(clerk: TestClient, title: Str) -> Text {
   clerk.post("/items", json.object().put("title", title).finish()).text_at("id")
 }
+
+pub data Council { clerk: TestClient, members: List<Member>, hall: Text, pond: Text }
+
+// Five councilors, of whom three are a majority, and two items.
+pub fn set_up_council() -> Council {
+  clerk = log_in("clerk")
+  members = ["ann", "bo", "cy", "di", "ed"].map(name => seat(clerk, name))
+  Council { clerk, members, hall: add_item(clerk, "Hall"), pond: add_item(clerk, "Pond") }
+}
+
+pub fn Member.step_aside(self, item: Str) {
+  expect @client.put("/items/{item}/stepped-aside/{@id}", "").status() == 200
+}
+
+pub fn Council.adopt_limit(self, limit: Int) -> Reply {
+  @clerk.put("/council/limit", json.object().put("limit", limit).finish())
+}

@@ -1,7 +1,8 @@
 // The stored data, and the rules that every change to it has to pass.
+import json { Json }
 import server/saved_state { Tx }
 import server/store
-import ./agenda { Item }
+import ./agenda { AdoptedLimit, Item }
 import ./roll { Councilor, max_seats }
 
 // The clerk's rank in server/members. Councilors have rank 0.
@@ -10,22 +11,59 @@ pub const clerk_role = 1
 pub type State {
   pub councilors: store.Table<Text, Councilor> = store.Table(),  // by member id
   pub items: store.Table<Text, Item> = store.Table(),
+  pub adopted_limit: AdoptedLimit? = none,
 }
 
 pub State is store.Tables
 
 pub const database = saved_state.Database<State>.new()
 
+// The size that no chain on this item may reach. It falls as councilors step aside, since fewer of
+// those who are left can then decide it.
+pub fn State.limit_on(self, item: Item) -> Int {
+  voters = @councilors.all().keys().count(id => not item.stepped_aside.has(id))
+  agenda.limit_for(@adopted_limit, voters)
+}
+
+// A councilor, as replies name one.
+pub data Person is Json { id: Text, name: Text }
+
+pub fn State.person(self, id: Str) -> Person {
+  councilor = @councilors.get(id) else panic("nobody is erased from the roll")
+  Person { id, name: councilor.name }
+}
+
+pub fn State.people(self, ids: Set<Text>) -> List<Person> {
+  ids.map(id => @person(id)).sorted_by(person => person.name[..])
+}
+
 pub State is saved_state.Stored {
   keeps_members = true
 
   fn rules(before: State, after: State, edit tx: Tx) {
     // A new table won't compile until it's listed here.
-    State { councilors, items } = after
+    State { councilors, items, adopted_limit } = after
 
     is_clerk = tx.role >= clerk_role
-    clerk_sets_agenda = is_clerk or items.all_changes(before.items, (_, _, _) => false)
+    tx.guard_rule(
+      "only the clerk sets the limit",
+      is_clerk or adopted_limit == before.adopted_limit,
+    )
+
+    clerk_sets_agenda = is_clerk or items.all_changes(before.items, (_, earlier, later) => {
+      earlier?.title == later?.title and earlier?.decided_at == later?.decided_at
+    })
+
     tx.guard_rule("only the clerk sets the agenda", clerk_sets_agenda)
+
+    nothing_is_undone = items.all_changes(before.items, (_, earlier, later) => {
+      was = earlier else return true
+      later is some(item)
+        and item.stepped_aside.has_all(was.stepped_aside)
+        and (was.decided_at is none or item.decided_at == was.decided_at)
+    })
+
+    tx.guard_rule("an item, a decision and a stepping aside are never undone", nothing_is_undone)
 
     clerk_keeps_roll = councilors.all_changes(before.councilors, (id, earlier, later) => {
       is_joining = id == tx.user_id and earlier?.standing == :invited and later?.standing == :joined

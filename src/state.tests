@@ -39,3 +39,34 @@ test "a council has at most 100 seats" {
   expect broken_rule(start, "clerk", state => put_councilor(edit state, "bo", :invited))
     == "The council is full."
 }
+
+test "only the clerk sets the limit" {
+  expect broken_rule(State {}, "clerk", state => { state.adopted_limit = 3 }) is none
+  expect broken_rule(State {}, "ann", state => { state.adopted_limit = 3 })
+    == "only the clerk sets the limit"
+}
+
+fn edit_hall(edit state: State, make_edit: fn(edit Item)) {
+  expect state.items.update("hall", make_edit)
+}
+
+test "an item, a decision and a stepping aside are never undone" {
+  rule = "an item, a decision and a stepping aside are never undone"
+  var start = State {}
+  start.items.put("hall", Item {
+    title: "Hall",
+    decided_at: Moment.epoch(),
+    stepped_aside: Set.of<Text>(["ann"]),
+  })
+
+  expect broken_rule(start, "clerk", state => state.items.remove("hall")) == rule
+  expect broken_rule(start, "clerk", state => edit_hall(edit state, item => {
+    item.decided_at = none
+  })) == rule
+
+  expect broken_rule(
+    start,
+    "ann",
+    state => edit_hall(edit state, item => item.stepped_aside.clear()),
+  ) == rule
+}
