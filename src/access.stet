@@ -1,11 +1,55 @@
 // Who may do what, beyond the routes that take `http.Staff`, which are the clerk's alone.
 import error
+import server/http
+import server/private_rows { Reader }
 import server/saved_state { Tx }
-import ./state { clerk_role }
+import ./mail { Contents }
+import ./state { clerk_role, State }
 
 // A councilor declares their own interest, or the clerk records one that was declared at a meeting.
 pub fn permit_stepping_aside(tx: Tx, councilor: Str) {
   if tx.user_id != councilor and tx.role < clerk_role {
     fail error.forbidden("Only that councilor or the clerk can do this.", code: "not_allowed")
   }
+}
+
+// A councilor who is asking, and can open their own mailbox. The clerk is never one.
+pub check Viewer { reader: Reader }
+
+pub fn Viewer.id(self) -> Str { @reader.owner }
+
+pub fn viewer_for(state: State, caller: http.SignedIn<Text>) -> Viewer {
+  claim if succeeds { result.reader.owner == caller.id }
+
+  permit_councilor(state, caller.id)
+  Viewer { reader: private_rows.read_as(caller.id) }
+}
+
+// The same inside a change, for whoever it's made for.
+pub fn writer_for(state: State, tx: Tx) -> Viewer {
+  claim if succeeds { result.reader.owner == tx.user_id }
+
+  permit_councilor(state, tx.user_id)
+  Viewer { reader: private_rows.read_as(tx.user_id) }
+}
+
+fn permit_councilor(state: State, id: Str) {
+  if not state.has_joined(id) {
+    fail error.forbidden("Only a councilor can do this.", code: "not_allowed")
+  }
+}
+
+// Returns none if the viewer has no such message. Nobody knows whether a message has been read yet,
+// so stepping aside also closes those that had already arrived about the item.
+pub fn read_message(state: State, viewer: Viewer, id: Str) -> Contents? {
+  stored = try state.mailboxes.get((viewer.id(), id))
+  envelope = state.envelope(id)
+  if envelope.exchange.sender != viewer.id() {
+    for item_id in envelope.items {
+      item = state.items.get(item_id) else panic("an item is never removed")
+      if item.stepped_aside.has(viewer.id()) { return none }
+    }
+  }
+
+  stored.read(viewer.reader)
 }

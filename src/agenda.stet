@@ -1,4 +1,5 @@
 // An agenda item, and the rules for discussing it in private.
+import ./chains { Reach }
 
 pub type Title = Text where it.size <= 500 and not it.is_blank(), "must be 1 to 500 bytes of text"
 
@@ -6,6 +7,7 @@ pub data Item {
   title: Title,
   decided_at: Moment? = none,
   stepped_aside: Set<Text> = Set(),  // councilors' ids
+  reach: Reach = Reach(),            // of the messages that were sent while it was undecided
 }
 
 // Every message has two parties, so a limit of 2 already stops them all.

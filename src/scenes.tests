@@ -1,5 +1,6 @@
 // Steps that the tests of the whole server share. They run it on a simulated network, disk and
 // clock.
+import arrays
 import json
 import server/scenarios { Reply, TestClient, anonymous, as_user }
 import ./main
@@ -38,12 +39,12 @@ pub fn add_item(clerk: TestClient, title: Str) -> Text {
   clerk.post("/items", json.object().put("title", title).finish()).text_at("id")
 }
 
-pub data Council { clerk: TestClient, members: List<Member>, hall: Text, pond: Text }
+pub data Council { clerk: TestClient, members: [Member; 5], hall: Text, pond: Text }
 
 // Five councilors, of whom three are a majority, and two items.
 pub fn set_up_council() -> Council {
   clerk = log_in("clerk")
-  members = ["ann", "bo", "cy", "di", "ed"].map(name => seat(clerk, name))
+  members = arrays.map(["ann", "bo", "cy", "di", "ed"], name => seat(clerk, name))
   Council { clerk, members, hall: add_item(clerk, "Hall"), pond: add_item(clerk, "Pond") }
 }
 
@@ -53,4 +54,22 @@ pub fn Member.step_aside(self, item: Str) {
 
 pub fn Council.adopt_limit(self, limit: Int) -> Reply {
   @clerk.put("/council/limit", json.object().put("limit", limit).finish())
+}
+
+pub fn message_body(to: [Member], items: [Text], text: Str = "My view") -> Text {
+  json.object()
+    .put("to", to.map(member => member.id))
+    .put("items", items)
+    .put("text", text)
+    .finish()
+}
+
+pub fn Member.write(self, to: [Member], items: [Text], text: Str = "My view") -> Reply {
+  @client.post("/messages", message_body(to, items, text))
+}
+
+pub fn Member.message_count(self) -> Int { @client.get("/messages").int_at("results.size") }
+
+pub fn is_refused(reply: Reply, status: Int, code: Str) -> Bool {
+  reply.status() == status and reply.text_at("error") == code
 }

@@ -1,8 +1,10 @@
 // The stored data, and the rules that every change to it has to pass.
 import json { Json }
+import server/private_rows { Private }
 import server/saved_state { Tx }
 import server/store
 import ./agenda { AdoptedLimit, Item }
+import ./mail { Contents, Envelope }
 import ./roll { Councilor, max_seats }
 
 // The clerk's rank in server/members. Councilors have rank 0.
@@ -12,6 +14,11 @@ pub type State {
   pub councilors: store.Table<Text, Councilor> = store.Table(),  // by member id
   pub items: store.Table<Text, Item> = store.Table(),
   pub adopted_limit: AdoptedLimit? = none,
+  pub envelopes: store.Table<Text, Envelope> = store.Table(),
+
+  // Each party's own copy of a message, by their id and the message's. Only access.stet can open
+  // one.
+  pub mailboxes: store.Table<(Text, Text), Private<Contents>> = store.Table(),
 }
 
 pub State is store.Tables
@@ -23,6 +30,12 @@ pub const database = saved_state.Database<State>.new()
 pub fn State.limit_on(self, item: Item) -> Int {
   voters = @councilors.all().keys().count(id => not item.stepped_aside.has(id))
   agenda.limit_for(@adopted_limit, voters)
+}
+
+pub fn State.has_joined(self, id: Str) -> Bool { @councilors.get(id)?.standing == :joined }
+
+pub fn State.envelope(self, id: Str) -> Envelope {
+  @envelopes.get(id) else panic("every message in a mailbox has an envelope")
 }
 
 // A councilor, as replies name one.
@@ -42,7 +55,7 @@ pub State is saved_state.Stored {
 
   fn rules(before: State, after: State, edit tx: Tx) {
     // A new table won't compile until it's listed here.
-    State { councilors, items, adopted_limit } = after
+    State { councilors, items, adopted_limit, envelopes: _, mailboxes: _ } = after
 
     is_clerk = tx.role >= clerk_role
     tx.guard_rule(

@@ -1,0 +1,101 @@
+import tasks
+import server/scenarios { anonymous, power_loss, start }
+import ./scenes { Council, invite, is_refused, Member, set_up_council, with_server }
+
+with scenarios
+
+test "only its sender and its recipients can read a message" {
+  with_server(() => {
+    Council { clerk, members: [ann, bo, cy, _, _], hall, .. } = set_up_council()
+    path = "/messages/{ann.write([bo, bo], [hall, hall], "Sell it").text_at("id")}"
+    for party in [ann, bo] {
+      message = party.client.get(path)
+      expect message.text_at("text") == "Sell it" and message.text_at("from.name") == "ann"
+      expect message.int_at("to.size") == 1 and party.message_count() == 1
+    }
+
+    expect cy.client.get(path).status() == 404 and cy.message_count() == 0
+    expect clerk.get(path).status() == 403 and clerk.get("/messages").status() == 403
+    expect anonymous().get(path).status() == 401
+  })
+}
+
+test "a message that would bring a chain to the limit reaches nobody, even after a power cut" {
+  with_server(() => {
+    Council { members: [ann, bo, cy, di, _], hall, pond, .. } = set_up_council()
+    expect ann.write([bo], [hall]).status() == 201
+    power_loss()
+    start([])
+    stopped = bo.write([cy], [pond, hall])
+    expect is_refused(stopped, 409, "chain_limit") and stopped.text_at("item") == hall
+    expect not stopped.contains(ann.id) and cy.message_count() == 0
+
+    // It left no trace on either item.
+    expect bo.write([di], [pond]).status() == 201 and bo.write([ann], [hall]).status() == 201
+  })
+}
+
+test "of two messages that would make a majority between them, only one is delivered" {
+  with_server(() => {
+    Council { members: [ann, bo, cy, _, _], hall, .. } = set_up_council()
+    to = [bo, cy]
+    statuses =
+      simulate(only: [], () => tasks.map_index(2, i => ann.write([to[i]], [hall]).status()))
+    expect statuses.sorted() == [201, 409] and bo.message_count() + cy.message_count() == 1
+  })
+}
+
+test "someone who has stepped aside receives nothing about the item, even once it's decided" {
+  with_server(() => {
+    Council { clerk, members: [ann, bo, cy, _, _], hall, pond } = set_up_council()
+    earlier = ann.write([bo], [hall]).text_at("id")
+    own = bo.write([ann], [hall]).text_at("id")
+    bo.step_aside(hall)
+    expect bo.client.get("/messages/{earlier}").status() == 404
+    expect bo.client.get("/messages/{own}").status() == 200 and bo.message_count() == 1
+
+    stopped = ann.write([bo], [pond, hall])
+    expect is_refused(stopped, 409, "stepped_aside") and stopped.text_at("councilor") == bo.id
+    expect ann.write([bo], [pond]).status() == 201
+
+    _ = clerk.put("/items/{hall}/decided", "")
+    expect is_refused(ann.write([cy, bo], [hall]), 409, "stepped_aside") and cy.message_count() == 0
+  })
+}
+
+test "a pair stops talking in private once they could decide the item alone" {
+  with_server(() => {
+    Council { members: [ann, bo, cy, di, _], hall, .. } = set_up_council()
+    cy.step_aside(hall)
+    expect ann.write([bo], [hall]).status() == 201
+    di.step_aside(hall)
+    expect is_refused(bo.write([ann], [hall]), 409, "chain_limit")
+  })
+}
+
+test "a decided item has no limit" {
+  with_server(() => {
+    Council { clerk, members, hall, pond } = set_up_council()
+    _ = clerk.put("/items/{hall}/decided", "")
+    expect members[0].write(members[1..], [hall]).status() == 201
+    expect is_refused(members[0].write(members[1..], [hall, pond]), 409, "chain_limit")
+  })
+}
+
+test "a message needs a councilor at each end, an item and some text" {
+  with_server(() => {
+    Council { clerk, members: [ann, bo, _, _, _], hall, .. } = set_up_council()
+    invited = Member { id: invite(clerk, "flo").text_at("id"), client: anonymous() }
+    the_clerk = Member { id: scenes.try_log_in("clerk").text_at("id"), client: clerk }
+    for other in [invited, the_clerk] {
+      expect is_refused(ann.write([other], [hall]), 400, "unreachable")
+    }
+
+    expect the_clerk.write([ann], [hall]).status() == 403
+    expect is_refused(ann.write([bo], ["moon"]), 400, "unknown_item")
+    expect ann.write([], [hall]).status() == 400 and ann.write([ann], [hall]).status() == 400
+    expect ann.write([bo], []).status() == 400 and ann.write([bo], [hall], " ").status() == 400
+    expect ann.write([bo], [hall], "a".repeat(8_001)).status() == 400
+    expect ann.message_count() == 0
+  })
+}
