@@ -38,6 +38,8 @@ pub fn Reach.new() -> Reach {
   Reach {}
 }
 
+pub fn Reach.includes(self, earlier: Reach) -> Bool { @pairs.has_all(earlier.pairs) }
+
 // Everyone whom this councilor's views have reached, and the councilor.
 pub fn Reach.outward_chain(self, source: Text) -> Set<Text> {
   claim every hearer: Text { result.has(hearer) == @connects(source, hearer) }

@@ -1,11 +1,12 @@
-// The stored data, and the rules that every change to it has to pass.
+// The stored data. safeguards.stet has the rules that every change to it has to pass.
 import json { Json }
 import server/private_rows { Private }
 import server/saved_state { Tx }
 import server/store
 import ./agenda { AdoptedLimit, Item }
 import ./mail { Contents, Envelope }
-import ./roll { Councilor, max_seats }
+import ./roll { Councilor }
+import ./safeguards
 
 // The clerk's rank in server/members. Councilors have rank 0.
 pub const clerk_role = 1
@@ -54,40 +55,10 @@ pub State is saved_state.Stored {
   keeps_members = true
 
   fn rules(before: State, after: State, edit tx: Tx) {
-    // A new table won't compile until it's listed here.
-    State { councilors, items, adopted_limit, envelopes: _, mailboxes: _ } = after
+    // A new table won't compile until it's listed here. Give it a rule.
+    State { councilors: _, items: _, adopted_limit: _, envelopes: _, mailboxes: _ } = after
 
-    is_clerk = tx.role >= clerk_role
-    tx.guard_rule(
-      "only the clerk sets the limit",
-      is_clerk or adopted_limit == before.adopted_limit,
-    )
-
-    clerk_sets_agenda = is_clerk or items.all_changes(before.items, (_, earlier, later) => {
-      earlier?.title == later?.title and earlier?.decided_at == later?.decided_at
-    })
-
-    tx.guard_rule("only the clerk sets the agenda", clerk_sets_agenda)
-
-    nothing_is_undone = items.all_changes(before.items, (_, earlier, later) => {
-      was = earlier else return true
-      later is some(item)
-        and item.stepped_aside.has_all(was.stepped_aside)
-        and (was.decided_at is none or item.decided_at == was.decided_at)
-    })
-
-    tx.guard_rule("an item, a decision and a stepping aside are never undone", nothing_is_undone)
-
-    clerk_keeps_roll = councilors.all_changes(before.councilors, (id, earlier, later) => {
-      is_joining = id == tx.user_id and earlier?.standing == :invited and later?.standing == :joined
-      later is not none and (is_clerk or is_joining)
-    })
-
-    tx.guard_rule("only the clerk changes the roll, and nobody is erased", clerk_keeps_roll)
-    tx.guard_rule(
-      "the seats are limited",
-      councilors.size() <= max_seats,
-      message: "The council is full.",
-    )
+    safeguards.guard_council(before, after, edit tx)
+    safeguards.guard_messages(before, after, edit tx)
   }
 }

@@ -1,0 +1,142 @@
+// These tests break each rule on purpose. The routes never do, so nothing else would notice if a
+// rule were weakened or removed.
+import server/private_rows { Private }
+import ./agenda { Item }
+import ./chains { Exchange, Reach }
+import ./delivery
+import ./mail { Contents }
+import ./roll { Councilor }
+
+// Returns the name of the rule that `user_id` would break by this edit, if any.
+fn broken_rule(before: State, user_id: Str, make_edit: fn(edit State)) -> Text? {
+  role = if user_id == "clerk" { clerk_role } else { 0 }
+  var after = copy before, tx = saved_state.fake_tx(user_id, Moment.epoch(), role)
+  make_edit(edit after)
+  saved_state.run_rules(before, after, edit tx)
+  tx.broken_rule.map(failure => "{failure.text()}")
+}
+
+fn add_item(edit state: State) { state.items.insert("hall", Item { title: "Hall" }) }
+
+test "only the clerk sets the agenda" {
+  expect broken_rule(State {}, "clerk", add_item) is none
+  expect broken_rule(State {}, "ann", add_item) == "only the clerk sets the agenda"
+}
+
+fn put_councilor(edit state: State, name: Str, standing: roll.Standing) {
+  state.councilors.put(name, Councilor { name, standing })
+}
+
+test "only the clerk changes the roll, though a councilor can join" {
+  rule = "only the clerk changes the roll, and nobody is erased"
+  var start = State {}
+  put_councilor(edit start, "ann", :invited)
+  expect broken_rule(start, "ann", state => put_councilor(edit state, "ann", :joined)) is none
+  expect broken_rule(start, "bo", state => put_councilor(edit state, "ann", :joined)) == rule
+  expect broken_rule(start, "bo", state => put_councilor(edit state, "bo", :joined)) == rule
+  expect broken_rule(start, "clerk", state => state.councilors.remove("ann")) == rule
+}
+
+test "a council has at most 100 seats" {
+  var start = State {}
+  for i in 0..99 { put_councilor(edit start, "{i}", :joined) }
+  expect broken_rule(start, "clerk", state => put_councilor(edit state, "ann", :invited)) is none
+  put_councilor(edit start, "ann", :invited)
+  expect broken_rule(start, "clerk", state => put_councilor(edit state, "bo", :invited))
+    == "The council is full."
+}
+
+test "only the clerk sets the limit" {
+  expect broken_rule(State {}, "clerk", state => { state.adopted_limit = 3 }) is none
+  expect broken_rule(State {}, "ann", state => { state.adopted_limit = 3 })
+    == "only the clerk sets the limit"
+}
+
+fn edit_hall(edit state: State, make_edit: fn(edit Item)) {
+  expect state.items.update("hall", make_edit)
+}
+
+test "an item, a decision and a stepping aside are never undone" {
+  rule = "an item, a decision and a stepping aside are never undone"
+  var start = State {}
+  start.items.put("hall", Item {
+    title: "Hall",
+    decided_at: Moment.epoch(),
+    stepped_aside: Set.of<Text>(["ann"]),
+  })
+
+  expect broken_rule(start, "clerk", state => state.items.remove("hall")) == rule
+  expect broken_rule(start, "clerk", state => edit_hall(edit state, item => {
+    item.decided_at = none
+  })) == rule
+
+  expect broken_rule(
+    start,
+    "ann",
+    state => edit_hall(edit state, item => item.stepped_aside.clear()),
+  ) == rule
+}
+
+fn envelope_for(sender: Str, recipient: Text) -> Envelope {
+  exchange = Exchange { sender, recipients: Set.of([recipient]) }
+  Envelope { exchange, items: Set.of<Text>(["hall"]), sent_at: Moment.epoch() }
+}
+
+// Of five who can vote on the hall, Ann has written to Bo. Flo has stepped aside.
+fn council_in_debate() -> State {
+  var state = State {}
+  for name in ["ann", "bo", "cy", "di", "ed", "flo"] { put_councilor(edit state, name, :joined) }
+  state.items.put("hall", Item { title: "Hall", stepped_aside: Set.of<Text>(["flo"]) })
+  delivery.deliver(edit state, "first", envelope_for("ann", "bo"), Contents { text: "Sell" })
+  state
+}
+
+// Saves an envelope and counts it, without asking whether it may be delivered.
+fn force(edit state: State, envelope: Envelope) {
+  state.envelopes.put("forced", envelope)
+  edit_hall(edit state, item => { item.reach = item.reach.after(envelope.exchange) })
+}
+
+test "a route that skips the checks on a message can't save it" {
+  start = council_in_debate()
+  expect broken_rule(start, "cy", state => force(edit state, envelope_for("cy", "di"))) is none
+  expect broken_rule(start, "bo", state => force(edit state, envelope_for("bo", "cy")))
+    == "no message brings a chain to the limit"
+  expect broken_rule(start, "cy", state => force(edit state, envelope_for("cy", "flo")))
+    == "no recipient has stepped aside"
+}
+
+test "a message can't be left out of a chain" {
+  start = council_in_debate()
+  expect broken_rule(start, "cy", state => state.envelopes.put("new", envelope_for("cy", "di")))
+    == "a message counts in the chains of its undecided items"
+  expect broken_rule(start, "clerk", state => edit_hall(edit state, item => {
+    item.reach = Reach()
+  })) == "a chain never forgets"
+}
+
+test "an envelope names its sender and an item, and never changes" {
+  (start, rule) =
+    (council_in_debate(), "an envelope names its sender and an item, and never changes")
+  untagged = Envelope { ..envelope_for("cy", "di"), items: Set() }
+  expect broken_rule(start, "ed", state => force(edit state, envelope_for("cy", "di"))) == rule
+  expect broken_rule(start, "cy", state => force(edit state, untagged)) == rule
+  expect broken_rule(start, "ann", state => state.envelopes.remove("first")) == rule
+}
+
+test "a copy goes only to a party, along with its envelope" {
+  (start, rule) = (council_in_debate(), "a copy goes only to a party, along with its envelope")
+  contents = Contents { text: "Keep" }
+  expect broken_rule(
+    start,
+    "ann",
+    state => state.mailboxes.put(("bo", "first"), Private("bo", contents)),
+  ) == rule
+  expect broken_rule(start, "ann", state => state.mailboxes.remove(("bo", "first"))) == rule
+  for (mailbox, owner) in [("ed", "ed"), ("di", "clerk")] {
+    expect broken_rule(start, "cy", state => {
+      force(edit state, envelope_for("cy", "di"))
+      state.mailboxes.put((mailbox, "forced"), Private(owner, contents))
+    }) == rule
+  }
+}
