@@ -1,5 +1,5 @@
-// A private message has two parts: an envelope, which chains are worked out from, and contents,
-// which only its parties can read.
+// What councilors write. A private message has two parts: an envelope, which chains are worked out
+// from, and contents, which only its parties can read. A post is public.
 import ./chains { Exchange }
 
 pub type Body = Text
@@ -13,3 +13,5 @@ pub type Tags = List<Text> where 1 <= it.size <= max_tags, "must list 1 to 10 it
 pub data Envelope { exchange: Exchange, items: Set<Text>, sent_at: Moment }
 
 pub data Contents { text: Text }
+
+pub data Post { author: Text, items: Set<Text>, posted_at: Moment, text: Text }

@@ -16,6 +16,7 @@ import ./council
 import ./history  // for its proofs
 import ./items
 import ./messages
+import ./posts
 import ./state { clerk_role, database }
 
 // A mailbox can only be opened for its owner, once they've signed in.
@@ -26,6 +27,7 @@ fn add_routes(edit router: http.Router<Text>) {
   council.add_routes(edit router)
   items.add_routes(edit router)
   messages.add_routes(edit router)
+  posts.add_routes(edit router)
   router.health("/healthz", () => true)
 }
 

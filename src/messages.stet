@@ -8,6 +8,7 @@ import ./chains { Exchange }
 import ./delivery { Refusal }
 import ./mail { Body, Contents, Envelope, Tags }
 import ./paging { Page, Wanted }
+import ./posts { Offer }
 import ./roll { max_seats }
 import ./state { database, Person, State }
 
@@ -71,7 +72,7 @@ fn send(caller: SignedIn<Text>, request: Request, new: NewMessage) -> Response {
     envelope = Envelope { exchange, items: Set.of(new.items), sent_at: tx.now }
     id = tx.new_id()
     delivery.deliver(edit state, id, envelope, Contents { text: new.text }) catch reason {
-      return refuse(reason)
+      return refuse(reason, posts.offer(new.items, new.text))
     }
 
     Created(Sent { id }).respond()
@@ -79,11 +80,17 @@ fn send(caller: SignedIn<Text>, request: Request, new: NewMessage) -> Response {
 }
 
 // An error in the usual form, which also says what it's about. It never says who is in a chain.
-data Stopped is Json { error: Text, message: Text, item: Text? = none, councilor: Text? = none }
+data Stopped is Json {
+  error: Text,
+  message: Text,
+  item: Text? = none,
+  councilor: Text? = none,
+  offer: Offer? = none,
+}
 
 fn Stopped.respond(self, status: u16) -> Response { http.json(status, json.encode(self)) }
 
-fn refuse(reason: Refusal) -> Response {
+fn refuse(reason: Refusal, offer: Offer) -> Response {
   match reason {
     :unknown_item(item) => Stopped {
       error: "unknown_item",
@@ -103,8 +110,9 @@ fn refuse(reason: Refusal) -> Response {
     }.respond(409)
     :chain_limit(item) => Stopped {
       error: "chain_limit",
-      message: "Nothing was sent, because this would bring a private chain to the council's limit.",
+      message: "Nothing was sent, because a private chain would reach the limit. You can post it publicly.",
       item,
+      offer,
     }.respond(409)
   }
 }

@@ -38,6 +38,14 @@ pub fn guard_council(before: State, after: State, edit tx: Tx) {
   )
 }
 
+pub fn guard_posts(before: State, after: State, edit tx: Tx) {
+  posted_by_author = after.posts.all_changes(before.posts, (_, earlier, later) => {
+    earlier is none and later?.author == tx.user_id
+  })
+
+  tx.guard_rule("only its author makes a post, and it never changes", posted_by_author)
+}
+
 pub fn guard_messages(before: State, after: State, edit tx: Tx) {
   State { items, envelopes, mailboxes, .. } = after
 

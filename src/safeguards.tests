@@ -140,3 +140,13 @@ test "a copy goes only to a party, along with its envelope" {
     }) == rule
   }
 }
+
+test "only its author makes a post, and it never changes" {
+  rule = "only its author makes a post, and it never changes"
+  post = mail.Post { author: "ann", items: Set(), posted_at: Moment.epoch(), text: "Sell" }
+  var start = State {}
+  start.posts.put("first", post)
+  expect broken_rule(start, "ann", state => state.posts.put("second", post)) is none
+  expect broken_rule(start, "bo", state => state.posts.put("second", post)) == rule
+  expect broken_rule(start, "ann", state => state.posts.remove("first")) == rule
+}

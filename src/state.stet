@@ -4,17 +4,26 @@ import server/private_rows { Private }
 import server/saved_state { Tx }
 import server/store
 import ./agenda { AdoptedLimit, Item }
-import ./mail { Contents, Envelope }
+import ./mail { Contents, Envelope, Post }
 import ./roll { Councilor }
 import ./safeguards
 
 // The clerk's rank in server/members. Councilors have rank 0.
 pub const clerk_role = 1
 
+pub data PostIndexes { item: store.Index<Text> }
+
+pub PostIndexes is store.Indexes<Text, Post> {
+  fn add_keys(edit self, _id: Text, post: Post) {
+    for item in post.items { @item.add(item) }
+  }
+}
+
 pub type State {
   pub councilors: store.Table<Text, Councilor> = store.Table(),  // by member id
   pub items: store.Table<Text, Item> = store.Table(),
   pub adopted_limit: AdoptedLimit? = none,
+  pub posts: store.Table<Text, Post, store.InMemory, PostIndexes> = store.Table(),
   pub envelopes: store.Table<Text, Envelope> = store.Table(),
 
   // Each party's own copy of a message, by their id and the message's. Only access.stet can open
@@ -56,9 +65,11 @@ pub State is saved_state.Stored {
 
   fn rules(before: State, after: State, edit tx: Tx) {
     // A new table won't compile until it's listed here. Give it a rule.
-    State { councilors: _, items: _, adopted_limit: _, envelopes: _, mailboxes: _ } = after
+    State { councilors: _, items: _, adopted_limit: _, posts: _, envelopes: _, mailboxes: _ } =
+      after
 
     safeguards.guard_council(before, after, edit tx)
+    safeguards.guard_posts(before, after, edit tx)
     safeguards.guard_messages(before, after, edit tx)
   }
 }
