@@ -1,6 +1,6 @@
 // Decides whether a private message may be delivered, and delivers it.
 import server/private_rows { Private }
-import ./mail { Contents, Envelope }
+import ./mail { Envelope, Outgoing }
 import ./state { State }
 
 pub type Refusal =
@@ -35,7 +35,8 @@ fn refusal(state: State, envelope: Envelope) -> Refusal? {
 }
 
 // Delivers the message to all of its recipients, or fails with a Refusal and changes nothing.
-pub fn deliver(edit state: State, id: Text, envelope: Envelope, contents: Contents) {
+pub fn deliver(edit state: State, id: Text, message: Outgoing) {
+  envelope = message.envelope
   if refusal(state, envelope) is some(reason) { fail reason }
 
   for item_id in envelope.items {
@@ -48,6 +49,6 @@ pub fn deliver(edit state: State, id: Text, envelope: Envelope, contents: Conten
 
   state.envelopes.insert(id, envelope)
   for party in envelope.exchange.parties() {
-    state.mailboxes.insert((party, id), Private(party, contents))
+    state.mailboxes.insert((party, id), Private(party, message.contents))
   }
 }

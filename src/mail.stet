@@ -12,6 +12,40 @@ pub type Tags = List<Text> where 1 <= it.size <= max_tags, "must list 1 to 10 it
 
 pub data Envelope { exchange: Exchange, items: Set<Text>, sent_at: Moment }
 
-pub data Contents { text: Text }
+// An earlier message, as a forward carries it.
+pub data Quote { author: Text, sent_at: Moment, text: Text }
+
+pub const max_quotes = 20
+
+pub data Contents { text: Text, forwarded: List<Quote> = [] }  // newest first
+
+// A message that's ready to send. Its envelope has to own up to whatever it forwards.
+pub type Outgoing { pub readonly envelope: Envelope, pub readonly contents: Contents }
+  claim every quote in @contents.forwarded { @envelope.exchange.quoted.has(quote.author) }
+
+pub fn Outgoing.new(envelope: Envelope, text: Str) -> Outgoing {
+  Outgoing { envelope, contents: Contents { text } }
+}
+
+// Adds an earlier message, with all that it forwarded in turn.
+pub fn Outgoing.forwarding(self, original: Envelope, contents: Contents) -> Outgoing {
+  // Giving a forward other tags doesn't take it off the original's items.
+  claim every item: Text {
+    result.envelope.items.has(item) == (@envelope.items.has(item) or original.items.has(item))
+  }
+
+  claim result.envelope.exchange.quoted.has(original.exchange.sender)
+
+  var forwarded: List<Quote> = [
+    Quote { author: original.exchange.sender, sent_at: original.sent_at, text: contents.text },
+  ]
+
+  forwarded.extend(contents.forwarded)
+  exchange = Exchange { ..@envelope.exchange, quoted: Set.of(forwarded.map(quote => quote.author)) }
+  Outgoing {
+    envelope: Envelope { ..@envelope, exchange, items: @envelope.items.union(original.items) },
+    contents: Contents { text: @contents.text, forwarded },
+  }
+}
 
 pub data Post { author: Text, items: Set<Text>, posted_at: Moment, text: Text }

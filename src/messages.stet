@@ -3,10 +3,10 @@ import error
 import json { Json }
 import server/http { Created, Reply, Request, Response, SignedIn }
 import server/verbs { Verbs }
-import ./access
+import ./access { Viewer }
 import ./chains { Exchange }
 import ./delivery { Refusal }
-import ./mail { Body, Contents, Envelope, Tags }
+import ./mail { Body, Contents, Envelope, max_quotes, Outgoing, Tags }
 import ./paging { Page, Wanted }
 import ./posts { Offer }
 import ./roll { max_seats }
@@ -18,6 +18,8 @@ pub fn add_routes(edit router: http.Router<Text>) {
   router.write("POST /messages", send)
 }
 
+data QuoteView is Json { from: Person, sent_at: Moment, text: Text }
+
 data MessageView is Json {
   id: Text,
   from: Person,
@@ -25,6 +27,7 @@ data MessageView is Json {
   items: List<Text>,
   sent_at: Moment,
   text: Text,
+  forwarded: List<QuoteView>,
 }
 
 fn view(state: State, id: Str, contents: Contents) -> MessageView {
@@ -36,6 +39,9 @@ fn view(state: State, id: Str, contents: Contents) -> MessageView {
     items: items.keys(),
     sent_at,
     text: contents.text,
+    forwarded: contents.forwarded.map(quote => {
+      QuoteView { from: state.person(quote.author), sent_at: quote.sent_at, text: quote.text }
+    }),
   }
 }
 
@@ -58,21 +64,41 @@ fn show(caller: SignedIn<Text>, request: Request, id: Str) -> MessageView {
 }
 
 type Recipients = List<Text> where 1 <= it.size < max_seats, "must list 1 to 99 councilors"
-data NewMessage is Json { to: Recipients, items: Tags, text: Body }
+
+// `forwards` is the id of an earlier message. A forward has that one's items, and may list more.
+data NewMessage is Json {
+  to: Recipients,
+  items: List<Text> = [],
+  text: Body,
+  forwards: Text? = none,
+}
+
+fn compose(state: State, sender: Viewer, new: NewMessage, now: Moment) -> Outgoing {
+  if new.to.has(sender.id()) { fail error.bad_request("You can't write to yourself.") }
+  exchange = Exchange { sender: sender.id(), recipients: Set.of(new.to) }
+  message = Outgoing(Envelope { exchange, items: Set.of(new.items), sent_at: now }, new.text)
+
+  original_id = new.forwards else return message
+  contents = error.found(access.read_message(state, sender, original_id))
+  if contents.forwarded.size >= max_quotes {
+    fail error.bad_request("A forward can hold at most 20 earlier messages.", code: "too_long")
+  }
+
+  message.forwarding(state.envelope(original_id), contents)
+}
 
 // The reply is stored in case the request is repeated, so it leaves out the text.
 data Sent is Json { id: Text }
 
 fn send(caller: SignedIn<Text>, request: Request, new: NewMessage) -> Response {
   database.write(request, caller, (state, tx) => {
-    sender = access.writer_for(state, tx)
-    if new.to.has(sender.id()) { fail error.bad_request("You can't write to yourself.") }
-
-    exchange = Exchange { sender: sender.id(), recipients: Set.of(new.to) }
-    envelope = Envelope { exchange, items: Set.of(new.items), sent_at: tx.now }
+    message = compose(state, access.writer_for(state, tx), new, tx.now)
+    tags =
+      error.check_field("items", Tags.of(message.envelope.items.keys()), "must list 1 to 10 items")
     id = tx.new_id()
-    delivery.deliver(edit state, id, envelope, Contents { text: new.text }) catch reason {
-      return refuse(reason, posts.offer(new.items, new.text))
+    delivery.deliver(edit state, id, message) catch reason {
+      // What the message forwards is someone else's private word, so the offer leaves it out.
+      return refuse(reason, posts.offer(tags, new.text))
     }
 
     Created(Sent { id }).respond()

@@ -99,3 +99,55 @@ test "a message needs a councilor at each end, an item and some text" {
     expect ann.message_count() == 0
   })
 }
+
+test "a forward stays on the original's items, whatever it's tagged with" {
+  with_server(() => {
+    Council { clerk, members: [ann, bo, cy, _, _], hall, pond } = set_up_council()
+    id = ann.write([bo], [hall], "Sell it").text_at("id")
+    _ = clerk.put("/items/{pond}/decided", "")
+    for stopped in [bo.forward(id, [cy]), bo.forward(id, [cy], [pond])] {
+      expect is_refused(stopped, 409, "chain_limit") and stopped.text_at("item") == hall
+      expect stopped.text_at("offer.body.text") == "See this" and not stopped.contains("Sell it")
+    }
+
+    cy.step_aside(hall)
+    expect is_refused(bo.forward(id, [cy], [pond]), 409, "stepped_aside")
+  })
+}
+
+test "the authors of forwarded material count on an item that the forward adds" {
+  with_server(() => {
+    Council { clerk, members: [ann, bo, cy, di, _], hall, pond } = set_up_council()
+    _ = clerk.put("/items/{pond}/decided", "")
+    first = ann.write([bo], [pond], "Sell it").text_at("id")
+    expect is_refused(bo.forward(first, [cy], [hall]), 409, "chain_limit")
+
+    second = bo.forward(first, [cy]).text_at("id")
+    expect is_refused(cy.forward(second, [bo], [hall]), 409, "chain_limit")
+    shown = di.client.get("/messages/{cy.forward(second, [di]).text_at("id")}")
+    expect shown.text_at("forwarded.0.from.name") == "bo"
+      and shown.text_at("forwarded.1.text") == "Sell it"
+    expect di.client.get("/messages/{first}").status() == 404
+  })
+}
+
+test "a councilor can only forward what they can read" {
+  with_server(() => {
+    Council { members: [ann, bo, cy, _, _], hall, .. } = set_up_council()
+    id = ann.write([bo], [hall]).text_at("id")
+    expect cy.forward(id, [ann]).status() == 404
+    bo.step_aside(hall)
+    expect bo.forward(id, [ann]).status() == 404
+  })
+}
+
+test "a forward holds at most 20 messages and 10 items" {
+  with_server(() => {
+    Council { clerk, members: [ann, bo, _, _, _], hall, .. } = set_up_council()
+    others = List.filled_by(10, i => scenes.add_item(clerk, "Item {i}"))
+    var id = ann.write([bo], others).text_at("id")
+    expect bo.forward(id, [ann], [hall]).status() == 400
+    for _ in 0..20 { id = ann.forward(id, [bo]).text_at("id") }
+    expect is_refused(ann.forward(id, [bo]), 400, "too_long")
+  })
+}

@@ -87,7 +87,7 @@ fn council_in_debate() -> State {
   var state = State {}
   for name in ["ann", "bo", "cy", "di", "ed", "flo"] { put_councilor(edit state, name, :joined) }
   state.items.put("hall", Item { title: "Hall", stepped_aside: Set.of<Text>(["flo"]) })
-  delivery.deliver(edit state, "first", envelope_for("ann", "bo"), Contents { text: "Sell" })
+  delivery.deliver(edit state, "first", mail.Outgoing(envelope_for("ann", "bo"), "Sell"))
   state
 }
 

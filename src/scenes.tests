@@ -68,6 +68,11 @@ pub fn Member.write(self, to: [Member], items: [Text], text: Str = "My view") ->
   @client.post("/messages", message_body(to, items, text))
 }
 
+pub fn Member.forward(self, id: Str, to: [Member], items: [Text] = []) -> Reply {
+  body = json.object().put("to", to.map(member => member.id)).put("items", items)
+  @client.post("/messages", body.put("text", "See this").put("forwards", id).finish())
+}
+
 pub fn Member.message_count(self) -> Int { @client.get("/messages").int_at("results.size") }
 
 pub fn is_refused(reply: Reply, status: Int, code: Str) -> Bool {
