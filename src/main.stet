@@ -16,6 +16,7 @@ import ./council
 import ./history  // for its proofs
 import ./items
 import ./messages
+import ./oversight
 import ./posts
 import ./state { clerk_role, database }
 
@@ -27,6 +28,7 @@ fn add_routes(edit router: http.Router<Text>) {
   council.add_routes(edit router)
   items.add_routes(edit router)
   messages.add_routes(edit router)
+  oversight.add_routes(edit router)
   posts.add_routes(edit router)
   router.health("/healthz", () => true)
 }

@@ -19,12 +19,20 @@ pub PostIndexes is store.Indexes<Text, Post> {
   }
 }
 
+pub data EnvelopeIndexes { item: store.Index<Text> }
+
+pub EnvelopeIndexes is store.Indexes<Text, Envelope> {
+  fn add_keys(edit self, _id: Text, envelope: Envelope) {
+    for item in envelope.items { @item.add(item) }
+  }
+}
+
 pub type State {
   pub councilors: store.Table<Text, Councilor> = store.Table(),  // by member id
   pub items: store.Table<Text, Item> = store.Table(),
   pub adopted_limit: AdoptedLimit? = none,
   pub posts: store.Table<Text, Post, store.InMemory, PostIndexes> = store.Table(),
-  pub envelopes: store.Table<Text, Envelope> = store.Table(),
+  pub envelopes: store.Table<Text, Envelope, store.InMemory, EnvelopeIndexes> = store.Table(),
 
   // Each party's own copy of a message, by their id and the message's. Only access.stet can open
   // one.

@@ -1,0 +1,57 @@
+import arrays
+import server/scenarios { anonymous }
+import server/two_worlds
+import ./scenes { add_item, Council, log_in, seat, set_up_council, with_server }
+
+with scenarios
+
+// Returns a line for each chain, such as "ann outward: ann bo".
+fn chains_on(clerk: scenarios.TestClient, item: Str) -> List<Text> {
+  json.decode<ChainsView>(clerk.get("/items/{item}/chains").body).chains.map(chain => {
+    "{chain.councilor.name} {chain.direction.name}: {chain.members.map(member => member.name).join(" ")}"
+  })
+}
+
+test "the clerk sees each chain, and the envelopes that made it, in time order" {
+  with_server(() => {
+    Council { clerk, members: [ann, bo, cy, di, _], hall, pond } = set_up_council()
+    _ = seat(clerk, "flo")
+    _ = cy.write([di], [hall])
+    _ = bo.forward(ann.write([bo], [hall]).text_at("id"), [cy])
+    expect cy.write([di], [hall]).status() == 409
+
+    expect chains_on(clerk, pond).is_empty()
+    expect chains_on(clerk, hall) == [
+      "ann outward: ann bo cy",
+      "cy inward: ann bo cy",
+      "bo outward: bo cy",
+      "bo inward: ann bo",
+      "cy outward: cy di",
+      "di inward: cy di",
+    ]
+
+    envelopes = json.decode<Page<EnvelopeView>>(clerk.get("/items/{hall}/envelopes").body).results
+    expect envelopes.map(envelope => envelope.from.name) == ["cy", "ann", "bo"]
+    expect envelopes[2].to[0].name == "cy" and envelopes[2].forwarded_from[0].name == "ann"
+
+    for path in ["/items/{hall}/chains", "/items/{hall}/envelopes"] {
+      expect ann.client.get(path).status() == 403 and anonymous().get(path).status() == 401
+      expect clerk.get(path.replace(hall, "moon")).status() == 404
+    }
+  })
+}
+
+// The scene runs twice with different texts, and the outsiders then try every route.
+test "nothing that the clerk or another councilor is sent depends on a private text" {
+  two_worlds.run(with_server, worlds => {
+    clerk = log_in("clerk")
+    [ann, bo, cy, _] = arrays.map(["ann", "bo", "cy", "di"], name => seat(clerk, name))
+    hall = add_item(clerk, "Hall")
+    _ = worlds.secretly_either(
+      owner: ann.client,
+      outsiders: [clerk, cy.client, anonymous()],
+      () => ann.write([bo], [hall], "Sell it"),
+      () => ann.write([bo], [hall], "Keep it, and mend the roof"),
+    )
+  })
+}
