@@ -43,6 +43,7 @@ fn permit_councilor(state: State, id: Str) {
 // so stepping aside also closes those that had already arrived about the item.
 pub fn read_message(state: State, viewer: Viewer, id: Str) -> Contents? {
   stored = try state.mailboxes.get((viewer.id(), id))
+  if id <= (try state.councilors.get(viewer.id())).mail_after { return none }
   envelope = state.envelope(id)
   if envelope.exchange.sender != viewer.id() {
     for item_id in envelope.items {

@@ -14,6 +14,8 @@ pub fn add_routes(edit router: http.Router<Text>) {
   router.read("GET /council", show)
   router.write("PUT /council/limit", adopt_limit)
   router.write("POST /councilors", add_councilor)
+  router.write("POST /councilors/:id/invitation", invite_again)
+  router.write("PUT /councilors/:id/left", record_leaving)
 }
 
 data CouncilorView is Json { id: Text, name: Text, standing: Standing }
@@ -58,4 +60,32 @@ fn add_councilor(clerk: Staff<Text>, request: Request, new: NewCouncilor) -> Res
   })
 
   response.with_token("code", code)
+}
+
+// For a code that has expired, a forgotten password, or someone who is back on the council. They
+// keep their id, so that every chain still knows what they've heard.
+fn invite_again(clerk: Staff<Text>, request: Request, id: Str) -> Response {
+  (code, permission) = (auth.new_token(), members.as_staff(clerk))
+  response = database.write(request, clerk, (state, tx) => {
+    name = error.found(state.councilors.get(id)).name
+    members.enable(edit tx, id, permission, database)
+    members.set_password(edit tx, id, members.no_password(), permission, database)
+    _ = password_reset.invite_by_hand(edit tx, name, code, permission, database)
+    councilor = Councilor { name, standing: :invited, mail_after: tx.new_id() }
+    state.councilors.put(id, councilor)
+    Created(view(id, councilor)).respond()
+  })
+
+  response.with_token("code", code)
+}
+
+fn record_leaving(clerk: Staff<Text>, request: Request, id: Str) -> Response {
+  permission = members.as_staff(clerk)
+  database.write(request, clerk, (state, tx) => {
+    var councilor = error.found(state.councilors.get(id))
+    members.disable(edit tx, id, permission, database)
+    councilor.standing = :left
+    state.councilors.put(id, councilor)
+    http.json_of(200, view(id, councilor))
+  })
 }

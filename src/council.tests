@@ -1,5 +1,7 @@
 import server/scenarios { anonymous, day, wait }
-import ./scenes { invite, join, log_in, seat, try_log_in, with_server }
+import ./scenes {
+  Council, invite, is_refused, join, log_in, Member, seat, set_up_council, try_log_in, with_server,
+}
 
 with scenarios
 
@@ -50,5 +52,50 @@ test "changing a password ends the old sessions" {
     expect ann.put("/password", change).status() == 200
     expect ann.post("/logout", "").status() == 401
     expect try_log_in("ann").status() == 401
+  })
+}
+
+test "someone who leaves is shut out and has no vote, but still counts in chains" {
+  with_server(() => {
+    Council { clerk, members: [ann, bo, cy, di, _], hall, .. } = set_up_council()
+    _ = ann.write([bo], [hall])
+    expect clerk.put("/councilors/{ann.id}/left", "").text_at("standing") == "left"
+    expect ann.client.get("/messages").status() == 401 and try_log_in("ann").status() == 403
+    expect is_refused(cy.write([ann], [hall]), 400, "unreachable")
+    expect is_refused(bo.write([cy], [hall]), 409, "chain_limit")
+
+    expect anonymous().get("/items/{hall}").int_at("limit") == 3
+    _ = clerk.put("/councilors/{di.id}/left", "")
+    expect anonymous().get("/items/{hall}").int_at("limit") == 2
+  })
+}
+
+test "a code stops working when its councilor leaves or is given another" {
+  with_server(() => {
+    clerk = log_in("clerk")
+    first = invite(clerk, "ann")
+    path = "/councilors/{first.text_at("id")}"
+    second = clerk.post("{path}/invitation", "")
+    expect join("ann", first.text_at("code")).status() == 403
+    _ = clerk.put("{path}/left", "")
+    expect join("ann", second.text_at("code")).status() == 403
+    expect join("ann", clerk.post("{path}/invitation", "").text_at("code")).status() == 204
+  })
+}
+
+test "a new invitation doesn't open old messages, and doesn't reset a chain" {
+  with_server(() => {
+    Council { clerk, members: [ann, bo, cy, _, _], hall, .. } = set_up_council()
+    id = ann.write([bo], [hall]).text_at("id")
+    code = clerk.post("/councilors/{bo.id}/invitation", "").text_at("code")
+    expect bo.client.get("/messages").status() == 401 and try_log_in("bo").status() == 401
+    expect is_refused(ann.write([bo], [hall]), 400, "unreachable")
+
+    expect join("bo", code).status() == 204
+    new_bo = Member { id: bo.id, client: log_in("bo") }
+    expect new_bo.message_count() == 0 and new_bo.client.get("/messages/{id}").status() == 404
+    expect new_bo.forward(id, [ann]).status() == 404
+    expect is_refused(new_bo.write([cy], [hall]), 409, "chain_limit")
+    expect ann.write([bo], [hall]).status() == 201 and new_bo.message_count() == 1
   })
 }

@@ -31,9 +31,20 @@ pub fn guard_council(before: State, after: State, edit tx: Tx) {
   })
 
   tx.guard_rule("only the clerk changes the roll, and nobody is erased", clerk_keeps_roll)
+
+  old_mail_is_closed = councilors.all_changes(before.councilors, (_, earlier, later) => {
+    (some(was), some(now)) = (earlier, later) else return true
+    if now.standing is :invited {
+      now.mail_after > was.mail_after
+    } else {
+      now.mail_after >= was.mail_after
+    }
+  })
+
+  tx.guard_rule("a new invitation closes the mail that came before it", old_mail_is_closed)
   tx.guard_rule(
     "the seats are limited",
-    councilors.size() <= max_seats,
+    after.sitting().size <= max_seats,
     message: "The council is full.",
   )
 }

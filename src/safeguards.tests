@@ -150,3 +150,8 @@ test "only its author makes a post, and it never changes" {
   expect broken_rule(start, "bo", state => state.posts.put("second", post)) == rule
   expect broken_rule(start, "ann", state => state.posts.remove("first")) == rule
 }
+
+test "a new invitation closes the mail that came before it" {
+  (start, rule) = (council_in_debate(), "a new invitation closes the mail that came before it")
+  expect broken_rule(start, "clerk", state => put_councilor(edit state, "bo", :invited)) == rule
+}

@@ -43,10 +43,15 @@ pub State is store.Tables
 
 pub const database = saved_state.Database<State>.new()
 
+// The councilors who hold a seat.
+pub fn State.sitting(self) -> List<Text> {
+  @councilors.all().keys().filter(id => @councilors.get(id)?.standing != :left)
+}
+
 // The size that no chain on this item may reach. It falls as councilors step aside, since fewer of
 // those who are left can then decide it.
 pub fn State.limit_on(self, item: Item) -> Int {
-  voters = @councilors.all().keys().count(id => not item.stepped_aside.has(id))
+  voters = @sitting().count(id => not item.stepped_aside.has(id))
   agenda.limit_for(@adopted_limit, voters)
 }
 
