@@ -50,5 +50,6 @@ pub fn deliver(edit state: State, id: Text, message: Outgoing) {
   state.envelopes.insert(id, envelope)
   for party in envelope.exchange.parties() {
     state.mailboxes.insert((party, id), Private(party, message.contents))
+    state.charge(envelope.exchange.sender, message.contents.stored_size())
   }
 }

@@ -19,6 +19,16 @@ pub const max_quotes = 20
 
 pub data Contents { text: Text, forwarded: List<Quote> = [] }  // newest first
 
+// How much one councilor may make the server store, in bytes.
+pub const quota = 200_000_000
+
+// Roughly what it takes to store one copy of a text, with its ids and times.
+pub fn stored_size(text: Str) -> Int { text.size + 500 }
+
+pub fn Contents.stored_size(self) -> Int {
+  stored_size(@text) + @forwarded.sum(quote => stored_size(quote.text))
+}
+
 // A message that's ready to send. Its envelope has to own up to whatever it forwards.
 pub type Outgoing { pub readonly envelope: Envelope, pub readonly contents: Contents }
   claim every quote in @contents.forwarded { @envelope.exchange.quoted.has(quote.author) }

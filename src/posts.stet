@@ -49,6 +49,7 @@ fn publish(caller: SignedIn<Text>, request: Request, new: NewPost) -> Response {
     post = Post { author: author.id(), items: Set.of(new.items), posted_at: tx.now, text: new.text }
     id = tx.new_id()
     state.posts.insert(id, post)
+    state.charge(post.author, mail.stored_size(post.text))
     Created(view(state, id, post)).respond()
   })
 }

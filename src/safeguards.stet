@@ -1,5 +1,5 @@
 // The rules that every change has to pass before it's saved, whichever route made it. Routes give
-// their own refusals first, so these only stop one that has a bug.
+// their own refusals first, so a rule with no message only stops a route that has a bug.
 import server/saved_state { Tx }
 import ./mail { Envelope }
 import ./roll { max_seats }
@@ -47,6 +47,12 @@ pub fn guard_council(before: State, after: State, edit tx: Tx) {
     after.sitting().size <= max_seats,
     message: "The council is full.",
   )
+}
+
+pub fn guard_quotas(before: State, after: State, edit tx: Tx) {
+  within_quota =
+    after.bytes_stored.all_new_values(before.bytes_stored, it => it, it => it <= mail.quota)
+  tx.guard_rule("storage is limited", within_quota, message: "You have used all of your storage.")
 }
 
 pub fn guard_posts(before: State, after: State, edit tx: Tx) {

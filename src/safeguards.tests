@@ -155,3 +155,15 @@ test "a new invitation closes the mail that came before it" {
   (start, rule) = (council_in_debate(), "a new invitation closes the mail that came before it")
   expect broken_rule(start, "clerk", state => put_councilor(edit state, "bo", :invited)) == rule
 }
+
+test "a sender's quota pays for every copy" {
+  var start = council_in_debate()
+  expect start.bytes_stored.get("ann") == 2 * 504 and not start.bytes_stored.has("bo")
+  start.charge("cy", mail.quota - 2 * 504)
+  for (text, outcome) in [("Sell", none), ("Sell!", some("You have used all of your storage."))] {
+    message = mail.Outgoing(envelope_for("cy", "di"), text)
+    expect broken_rule(start, "cy", state => {
+      delivery.deliver(edit state, "last", message) catch _ { panic("it was refused") }
+    }) == outcome
+  }
+}

@@ -28,6 +28,7 @@ pub EnvelopeIndexes is store.Indexes<Text, Envelope> {
 }
 
 pub type State {
+  pub bytes_stored: store.Table<Text, Int> = store.Table(),      // by the councilor who wrote them
   pub councilors: store.Table<Text, Councilor> = store.Table(),  // by member id
   pub items: store.Table<Text, Item> = store.Table(),
   pub adopted_limit: AdoptedLimit? = none,
@@ -57,6 +58,10 @@ pub fn State.limit_on(self, item: Item) -> Int {
 
 pub fn State.has_joined(self, id: Str) -> Bool { @councilors.get(id)?.standing == :joined }
 
+pub fn State.charge(edit self, id: Str, bytes: Int) {
+  @bytes_stored.put(id, (@bytes_stored.get(id) else 0) + bytes)
+}
+
 pub fn State.envelope(self, id: Str) -> Envelope {
   @envelopes.get(id) else panic("every message in a mailbox has an envelope")
 }
@@ -78,10 +83,18 @@ pub State is saved_state.Stored {
 
   fn rules(before: State, after: State, edit tx: Tx) {
     // A new table won't compile until it's listed here. Give it a rule.
-    State { councilors: _, items: _, adopted_limit: _, posts: _, envelopes: _, mailboxes: _ } =
-      after
+    State {
+      bytes_stored: _,
+      councilors: _,
+      items: _,
+      adopted_limit: _,
+      posts: _,
+      envelopes: _,
+      mailboxes: _,
+    } = after
 
     safeguards.guard_council(before, after, edit tx)
+    safeguards.guard_quotas(before, after, edit tx)
     safeguards.guard_posts(before, after, edit tx)
     safeguards.guard_messages(before, after, edit tx)
   }
