@@ -1,0 +1,127 @@
+// Runs the built server on real sockets and files, with the largest council and messages that it
+// allows. PROGRAM is its path, and URL is the address that it will listen on.
+import exec
+import json { Json }
+import settings
+import web
+
+data Login is Json { name: Text, password: Text }
+data Session is Json { token: Text }
+data Invitation is Json { id: Text, code: Text }
+data Saved is Json { id: Text }
+data Written is Json { text: Text }
+data Message is Json { text: Text, forwarded: List<Written> }
+data Page<T> { results: List<T> }
+Page<T: Json> is Json
+data Chain is Json { size: Int }
+data Chains is Json { chains: List<Chain> }
+data Draft is Json { to: List<Text>, items: List<Text>, text: Text, forwards: Text? = none }
+
+const password = "a long password"
+
+// Starts the server, and waits until it says that it's ready.
+fn start() -> exec.Child {
+  program = settings.program("PROGRAM") else panic("PROGRAM isn't set")
+  options = exec.Start {
+    output: :pipe,
+    error: :inherit,
+    overrides: exec.any_environment(),
+    env: [
+      exec.Variable { name: "CLERK_NAME", value: "clerk" },
+      exec.Variable { name: "CLERK_PASSWORD", value: password },
+    ],
+  }
+
+  :started(server) = exec.start(program, options) else panic("the server didn't start")
+  if Exec.stream(server, :output)?.next() is none { panic("the server didn't start") }
+  server
+}
+
+fn log_in(url: Url, name: Str) -> web.Client {
+  var api = web.Client { site: web.site(url) }
+  token = api.post_json<Session>("/login", json.encode(Login { name, password })).token
+  api.auth = web.bearer_from_secret(copy token, url)
+  api
+}
+
+// Returns the new councilor's id.
+fn seat(clerk: web.Client, name: Str) -> Text {
+  invitation = clerk.post_json<Invitation>("/councilors", json.object().put("name", name).finish())
+  joining = json.object().put("code", invitation.code).put("password", password).finish()
+  _ = clerk.post("/join", :json(joining))
+  invitation.id
+}
+
+// Returns the message's id, or none if it got 409.
+fn send(sender: web.Client, draft: Draft) -> Text? {
+  request = web.Request { method: "POST", body: :json(json.encode(draft)) }
+  outcome = sender.send("/messages", request)
+  if outcome.status() == 409 { return none }
+  json.decode<Saved>(outcome.require_success(request).body).id
+}
+
+fn main() {
+  url = settings.url("URL") else panic("URL isn't set")
+  var server = start()
+  clerk = log_in(url, "clerk")
+  ids = List.filled_by(100, i => seat(clerk, "councilor {i}"))
+  councilors = List.filled_by(100, i => log_in(url, "councilor {i}"))
+  title = json.object().put("title", "t".repeat(500)).finish()
+  items = List.filled_by(10, _ => clerk.post_json<Saved>("/items", title).id)
+  text = "a".repeat(8_000)
+
+  // Each half of the council talks among itself, which fills every chain to one below the limit.
+  for i, sender in councilors {
+    to = ids[i / 50 * 50..i / 50 * 50 + 50].filter(id => id != ids[i])
+    if send(sender, Draft { to, items, text: "Hello" }) is none { panic("half isn't a majority") }
+  }
+
+  // The longest forward there can be.
+  var latest: Text? = none
+  for _ in 0..20 {
+    latest = send(councilors[0], Draft { to: [ids[1]], items, text, forwards: latest })
+      else panic("a pair was stopped")
+  }
+
+  longest = Draft { to: copy ids[1..50], items, text, forwards: latest }
+  if send(councilors[0], longest) is none { panic("the longest forward was stopped") }
+  _ = councilors[0].post_json<Saved>(
+    "/posts",
+    json.object().put("items", items).put("text", text).finish(),
+  )
+
+  // All of that is really on the disk.
+  _ = exec.stop(server, :kill, 0s)
+  server = start()
+  if send(councilors[0], Draft { to: [ids[50]], items, text }) is not none {
+    panic("a chain reached the limit")
+  }
+
+  chains = clerk.get_json<Chains>("/items/{items[0]}/chains").chains
+  if chains.size != 200 or chains.any(chain => chain.size != 50) { panic("the chains are wrong") }
+  if clerk.get_json<Page<Saved>>("/items/{items[0]}/envelopes?limit=200").results.size != 121 {
+    panic("an envelope is lost")
+  }
+
+  newest = councilors[1].get_json<Page<Message>>("/messages?limit=200").results[0]
+  if newest.forwarded.size != 20 or newest.forwarded.any(quote => quote.text != text) {
+    panic("the forward is lost")
+  }
+
+  if clerk.get_json<Page<Written>>("/items/{items[9]}/posts").results != [Written { text }] {
+    panic("the post is lost")
+  }
+
+  // Once it's all decided, that forward can go to everyone, until it uses up its sender's quota.
+  for item in items {
+    _ = clerk.request("/items/{item}/decided", web.Request { method: "PUT" })
+  }
+
+  to_everyone = Draft { ..longest, to: copy ids[1..] }
+  delivered = List.filled_by(11, _ => send(councilors[0], to_everyone)).count(id => id is not none)
+  if delivered != 10 {
+    panic("the quota allowed {delivered} of the largest messages")
+  }
+
+  if exec.stop(server, :term, 10s) is not :exited(0) { panic("the server didn't stop cleanly") }
+}
