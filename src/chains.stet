@@ -16,12 +16,12 @@ pub fn Exchange.parties(self) -> Set<Text> {
 
 // The outcome of every exchange so far. Each is recorded as it happens and passes on only what its
 // sender had heard by then, which is why a chain can't run backward in time.
-pub type Reach { pairs: Set<(Text, Text)> = Set() }  // (whose views, whom they reached)
+pub type Reach { heard: Map<Text, Set<Text>> = Map() }  // whose views have reached each councilor
 pub Reach is store.Row
 pub Reach is Equal
 
 pub spec fn Reach.connects(self, source: Text, hearer: Text) -> Bool {
-  source == hearer or @pairs.has((source, hearer))
+  source == hearer or (@heard.get(hearer) is some(sources) and sources.has(source))
 }
 
 pub spec fn Reach.would_carry(self, exchange: Exchange, source: Text) -> Bool {
@@ -38,19 +38,17 @@ pub fn Reach.new() -> Reach {
   Reach {}
 }
 
-pub fn Reach.includes(self, earlier: Reach) -> Bool { @pairs.has_all(earlier.pairs) }
+pub fn Reach.includes(self, earlier: Reach) -> Bool {
+  earlier.heard.all((hearer, sources) => @inward_chain(hearer).has_all(sources))
+}
 
 // Everyone whom this councilor's views have reached, and the councilor.
 pub fn Reach.outward_chain(self, source: Text) -> Set<Text> {
   claim every hearer: Text { result.has(hearer) == @connects(source, hearer) }
 
   var chain = Set.of([source])
-  for (from, to) in @pairs {
-    invariant every id: Text {
-      chain.has(id) == (id == source or (@pairs.has((source, id)) and not _rest.has((source, id))))
-    }
-
-    if from == source { chain.add(to) }
+  for hearer, sources in @heard {
+    if sources.has(source) { chain.add(hearer) }
   }
 
   chain
@@ -60,15 +58,8 @@ pub fn Reach.outward_chain(self, source: Text) -> Set<Text> {
 pub fn Reach.inward_chain(self, hearer: Text) -> Set<Text> {
   claim every source: Text { result.has(source) == @connects(source, hearer) }
 
-  var chain = Set.of([hearer])
-  for (from, to) in @pairs {
-    invariant every id: Text {
-      chain.has(id) == (id == hearer or (@pairs.has((id, hearer)) and not _rest.has((id, hearer))))
-    }
-
-    if to == hearer { chain.add(from) }
-  }
-
+  var chain = copy (@heard.get(hearer) else return Set.of([hearer]))
+  chain.add(hearer)
   chain
 }
 
@@ -86,32 +77,16 @@ pub fn Reach.after(self, exchange: Exchange) -> Reach {
 
   var next = copy self
   (sources, parties) = (@sources(exchange), exchange.parties())
-  for source in sources {
+  for hearer in parties {
     invariant every from: Text, to: Text {
       next.connects(from, to)
-        == (@connects(from, to) or (sources.has(from) and not _rest.has(from) and parties.has(to)))
+        == (@connects(from, to) or (sources.has(from) and parties.has(to) and not _rest.has(to)))
     }
 
-    next.connect(source, parties)
+    next.heard[hearer] = @inward_chain(hearer).union(sources)
   }
 
   next
-}
-
-fn Reach.connect(edit self, source: Text, hearers: Set<Text>) {
-  claim every from: Text, to: Text {
-    @connects(from, to) == ((old self).connects(from, to) or (from == source and hearers.has(to)))
-  }
-
-  for hearer in hearers {
-    invariant every from: Text, to: Text {
-      @connects(from, to)
-        == ((old self).connects(from, to)
-          or (from == source and hearers.has(to) and not _rest.has(to)))
-    }
-
-    @pairs.add((source, hearer))
-  }
 }
 
 // Whether the exchange would be part of a chain, outward or inward from `id`, that takes in the

@@ -73,14 +73,20 @@ fn main() {
   // Each half of the council talks among itself, which fills every chain to one below the limit.
   for i, sender in councilors {
     to = ids[i / 50 * 50..i / 50 * 50 + 50].filter(id => id != ids[i])
-    if send(sender, Draft { to, items, text: "Hello" }) is none { panic("half isn't a majority") }
+    if send(sender, Draft { to, items: copy items, text: "Hello" }) is none {
+      panic("half isn't a majority")
+    }
   }
 
   // The longest forward there can be.
   var latest: Text? = none
   for _ in 0..20 {
-    latest = send(councilors[0], Draft { to: [ids[1]], items, text, forwards: latest })
-      else panic("a pair was stopped")
+    latest = send(councilors[0], Draft {
+      to: [ids[1]],
+      items: copy items,
+      text: copy text,
+      forwards: latest,
+    }) else panic("a pair was stopped")
   }
 
   longest = Draft { to: copy ids[1..50], items, text, forwards: latest }
