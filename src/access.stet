@@ -42,6 +42,13 @@ fn permit_councilor(state: State, id: Str) {
 // Returns none if the viewer has no such message. Nobody knows whether a message has been read yet,
 // so stepping aside also closes those that had already arrived about the item.
 pub fn read_message(state: State, viewer: Viewer, id: Str) -> Contents? {
+  claim if result is not none { state.mailboxes.row((viewer.id(), id))?.owner == viewer.id() }
+  claim if result is not none and state.envelope(id).exchange.sender != viewer.id() {
+    every item_id in state.envelope(id).items {
+      state.items.row(item_id) is some(item) and not item.stepped_aside.has(viewer.id())
+    }
+  }
+
   stored = try state.mailboxes.get((viewer.id(), id))
   if id <= (try state.councilors.get(viewer.id())).mail_after { return none }
   envelope = state.envelope(id)

@@ -10,6 +10,16 @@ pub data Item {
   reach: Reach = Reach(),            // of the messages that were sent while it was undecided
 }
 
+pub fn Item.first_stepped_aside(self, councilors: Set<Text>) -> Text? {
+  claim (result is none) == every id in councilors { not @stepped_aside.has(id) }
+
+  for id in councilors {
+    if @stepped_aside.has(id) { return id }
+  }
+
+  none
+}
+
 // Every message has two parties, so a limit of 2 already stops them all.
 pub type AdoptedLimit = Int where it >= 2
 

@@ -39,6 +39,12 @@ pub fn Reach.new() -> Reach {
 }
 
 pub fn Reach.includes(self, earlier: Reach) -> Bool {
+  claim if result {
+    every source: Text, hearer: Text {
+      @connects(source, hearer) or not earlier.connects(source, hearer)
+    }
+  }
+
   earlier.heard.all((hearer, sources) => @inward_chain(hearer).has_all(sources))
 }
 

@@ -52,6 +52,10 @@ pub fn State.sitting(self) -> List<Text> {
 // The size that no chain on this item may reach. It falls as councilors step aside, since fewer of
 // those who are left can then decide it.
 pub fn State.limit_on(self, item: Item) -> Int {
+  // No group that could outvote the item's other voters is below it.
+  claim result <= @sitting().count(id => not item.stepped_aside.has(id)) / 2 + 1
+  claim if @adopted_limit is some(adopted) { result <= adopted }
+
   voters = @sitting().count(id => not item.stepped_aside.has(id))
   agenda.limit_for(@adopted_limit, voters)
 }
