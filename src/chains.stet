@@ -146,9 +146,5 @@ pub fn Reach.admits(self, exchange: Exchange, limit: Int) -> Bool {
 proof fn larger_groups_stick_out(chain: Set<Text>) {
   claim every group: Set<Text> {
     group.size <= chain.size or any member in group { not chain.has(member) }
-  } by {
-    if every member in group { chain.has(member) } {
-      pigeonhole(group.keys(), id => id, chain.keys())
-    }
   }
 }
