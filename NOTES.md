@@ -7,7 +7,8 @@
    everyone whose views have reached them. Both include that councilor, and both are limited.
 2. **What is the council's limit?** SPEC.md gives no number. On each item it's a majority of the
    sitting councilors who haven't stepped aside from it, since that many could decide it. The clerk
-   can record a lower limit for the whole council. A higher one has no effect.
+   can record a lower limit for the whole council. A higher one has no effect. Absences and the
+   chair's casting vote aren't allowed for, so record a lower limit if they matter.
 3. **Is a chain stopped at the limit, or over it?** SPEC.md says both. We stop the message that would
    reach it, so with a limit of 4, a chain holds at most 3.
 4. **May someone who has stepped aside still write about the item?** SPEC.md only stops them
@@ -21,3 +22,20 @@
 5. Only its sender and its recipients can read a private message. The clerk can't.
 6. A stopped message reaches nobody, and nothing becomes public unless its author posts it.
 7. A message that was accepted isn't lost, and a chain never forgets it.
+
+## Other rules
+- A message needs at least one item. It goes to all of its recipients or to none.
+- Recipients of one message don't hear each other's views. They only hear those that it carries.
+- A message carries the views of everyone who had reached its sender on that item, read or not.
+- If a forward adds an item, the quoted authors count on that item from then on. Earlier messages aren't retagged.
+- If a limit falls to a chain's size, that chain can't be continued, even among its own members. Other chains go on.
+- A stopped message isn't kept, and the clerk isn't told of it. Its sender isn't told who is in the chain.
+- The offer to post has the sender's own text, and never what they were forwarding. Posts count in no chain.
+- Once an item is decided, it has no limit and its chains stay as they were. The clerk still sees new envelopes.
+- Stepping aside lasts past the decision, and also closes the messages already received about that item.
+- A decision and a stepping aside can't be undone. Messages and posts can't be edited or deleted.
+- A councilor who is invited has a vote, but can't be written to until they join. One who has left has neither, and still counts in the chains that they were in.
+- The clerk isn't a councilor, and can't send, receive or post.
+- The clerk sees an invitation's code, so could use it first. The councilor would then find that it doesn't work, or that they're locked out. So a new invitation closes all of that councilor's earlier messages for good. It doesn't change their chains.
+- Sizes: 100 seats, 500 bytes in a title, 8,000 bytes in a text, 10 items on a message or post, and 20 earlier messages in a forward.
+- Each councilor may store 200 MB in all, counting every copy of what they send. Past that, they get 409.
