@@ -1,5 +1,4 @@
 // Tests of the whole server, against a plain model, faults and generated requests.
-import arrays
 import json
 import tasks
 import server/access_test { Customer }
@@ -159,7 +158,8 @@ fn write_once(sender: Member, recipient: Member, item: Text) -> Reply {
 // To the next two tests, a pair who write to each other are a customer, and the clerk is staff.
 fn set_up_pair(name: Str) -> Customer {
   clerk = log_in("clerk")
-  [writer, reader, leaver] = arrays.map(["a", "b", "c"], suffix => seat(clerk, "{name}{suffix}"))
+  (writer, reader, leaver) =
+    (seat(clerk, "{name}a"), seat(clerk, "{name}b"), seat(clerk, "{name}c"))
   _ = scenes.invite(clerk, "{name}d")  // With a fourth seat, a pair isn't a majority.
   (item, other) = (add_item(clerk, "Hall"), add_item(clerk, "Pond"))
   _ = clerk.put("/items/{item}/decided", "")

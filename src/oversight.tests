@@ -1,4 +1,3 @@
-import arrays
 import server/scenarios { anonymous }
 import server/two_worlds
 import ./scenes { add_item, Council, log_in, seat, set_up_council, with_server }
@@ -45,7 +44,7 @@ test "the clerk sees each chain, and the envelopes that made it, in time order" 
 test "nothing that the clerk or another councilor is sent depends on a private text" {
   two_worlds.run(with_server, worlds => {
     clerk = log_in("clerk")
-    [ann, bo, cy, _] = arrays.map(["ann", "bo", "cy", "di"], name => seat(clerk, name))
+    (ann, bo, cy, _) = (seat(clerk, "ann"), seat(clerk, "bo"), seat(clerk, "cy"), seat(clerk, "di"))
     hall = add_item(clerk, "Hall")
     _ = worlds.secretly_either(
       owner: ann.client,

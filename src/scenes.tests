@@ -1,6 +1,5 @@
 // Steps that the tests of the whole server share. They run it on a simulated network, disk and
 // clock.
-import arrays
 import json
 import server/scenarios { Reply, TestClient, anonymous, as_user }
 import ./main
@@ -44,7 +43,13 @@ pub data Council { clerk: TestClient, members: [Member; 5], hall: Text, pond: Te
 // Five councilors, of whom three are a majority, and two items.
 pub fn set_up_council() -> Council {
   clerk = log_in("clerk")
-  members = arrays.map(["ann", "bo", "cy", "di", "ed"], name => seat(clerk, name))
+  members = [
+    seat(clerk, "ann"),
+    seat(clerk, "bo"),
+    seat(clerk, "cy"),
+    seat(clerk, "di"),
+    seat(clerk, "ed"),
+  ]
   Council { clerk, members, hall: add_item(clerk, "Hall"), pond: add_item(clerk, "Pond") }
 }
 
