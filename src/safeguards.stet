@@ -25,6 +25,16 @@ pub fn guard_council(before: State, after: State, edit tx: Tx) {
 
   tx.guard_rule("an item, a decision and a stepping aside are never undone", nothing_is_undone)
 
+  // It can't be undone and it lowers the limit, so nobody may do it to a colleague.
+  declared_own_interest = is_clerk or items.all_changes(before.items, (_, earlier, later) => {
+    item = later else return true
+    item.stepped_aside.all(id => {
+      id == tx.user_id or (earlier is some(was) and was.stepped_aside.has(id))
+    })
+  })
+
+  tx.guard_rule("only that councilor or the clerk records a stepping aside", declared_own_interest)
+
   clerk_keeps_roll = councilors.all_changes(before.councilors, (id, earlier, later) => {
     is_joining = id == tx.user_id and earlier?.standing == :invited and later?.standing == :joined
     later is not none and (is_clerk or is_joining)

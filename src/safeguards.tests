@@ -91,6 +91,23 @@ fn council_in_debate() -> State {
   state
 }
 
+fn step_aside(edit state: State, ids: [Text]) {
+  edit_hall(edit state, item => item.stepped_aside.extend(ids))
+}
+
+test "only that councilor or the clerk records a stepping aside" {
+  (start, rule) = (council_in_debate(), "only that councilor or the clerk records a stepping aside")
+  for user_id in ["ann", "clerk"] {
+    expect broken_rule(start, user_id, state => step_aside(edit state, ["ann"])) is none
+  }
+
+  for user_id in ["bo", "flo", ""] {
+    expect broken_rule(start, user_id, state => step_aside(edit state, ["ann"])) == rule
+  }
+
+  expect broken_rule(start, "ann", state => step_aside(edit state, ["ann", "bo"])) == rule
+}
+
 // Saves an envelope and counts it, without asking whether it may be delivered.
 fn force(edit state: State, envelope: Envelope) {
   state.envelopes.put("forced", envelope)
