@@ -123,6 +123,15 @@ test "a route that skips the checks on a message can't save it" {
     == "no recipient has stepped aside"
 }
 
+test "the safeguard's limit counts those who are invited, and not those who have left" {
+  var start = council_in_debate()
+  put_councilor(edit start, "gus", :invited)
+  expect broken_rule(start, "bo", state => force(edit state, envelope_for("bo", "cy"))) is none
+  put_councilor(edit start, "gus", :left)
+  expect broken_rule(start, "bo", state => force(edit state, envelope_for("bo", "cy")))
+    == "no message brings a chain to the limit"
+}
+
 test "a message can't be left out of a chain" {
   start = council_in_debate()
   expect broken_rule(start, "cy", state => state.envelopes.put("new", envelope_for("cy", "di")))

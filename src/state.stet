@@ -44,17 +44,33 @@ pub State is store.Tables
 
 pub const database = saved_state.Database<State>.new()
 
+pub spec fn State.has_seat(self, id: Text) -> Bool {
+  @councilors.row(id) is some(councilor) and councilor.standing is :invited | :joined
+}
+
 // The councilors who hold a seat.
 pub fn State.sitting(self) -> List<Text> {
+  claim every id: Text { result.has(id) == @has_seat(id) }
+  claim every i in 0..result.size, j in 0..i { result[j] != result[i] }
+
   @councilors.all().keys().filter(id => @councilors.get(id)?.standing != :left)
+}
+
+// How many will decide the item, counted straight from the roll.
+pub spec fn State.voters_on(self, item: Item) -> Int {
+  @councilors.entries().count(((id, councilor)) => {
+    councilor.standing is :invited | :joined and not item.stepped_aside.has(id)
+  })
 }
 
 // The size that no chain on this item may reach. It falls as councilors step aside, since fewer of
 // those who are left can then decide it.
 pub fn State.limit_on(self, item: Item) -> Int {
-  // No group that could outvote the item's other voters is below it.
-  claim result <= @sitting().count(id => not item.stepped_aside.has(id)) / 2 + 1
-  claim if @adopted_limit is some(adopted) { result <= adopted }
+  // A group is at the limit just if it could outvote the other voters, or is at the council's own.
+  claim every size: Int {
+    (size >= result)
+      == (size > @voters_on(item) - size or (@adopted_limit is some(adopted) and size >= adopted))
+  }
 
   voters = @sitting().count(id => not item.stepped_aside.has(id))
   agenda.limit_for(@adopted_limit, voters)
