@@ -1,48 +1,49 @@
-// The rules that every change has to pass before it's saved, whichever route made it. Routes give
-// their own refusals first, so a rule with no message only stops a route that has a bug.
+// The rules that every change has to pass before it's saved, whichever route made it. `State.rules`
+// lists them. Routes give their own refusals first, so most only stop a route that has a bug.
 import server/saved_state { Tx }
 import ./mail { Envelope }
-import ./roll { max_seats }
 import ./state { clerk_role, State }
 
-pub fn guard_council(before: State, after: State, edit tx: Tx) {
-  State { councilors, items, adopted_limit, .. } = after
-  is_clerk = tx.role >= clerk_role
-  tx.guard_rule("only the clerk sets the limit", is_clerk or adopted_limit == before.adopted_limit)
+fn is_clerk(tx: Tx) -> Bool { tx.role >= clerk_role }
 
-  clerk_sets_agenda = is_clerk or items.all_changes(before.items, (_, earlier, later) => {
+pub fn clerk_sets_limit(before: State, after: State, tx: Tx) -> Bool {
+  is_clerk(tx) or after.adopted_limit == before.adopted_limit
+}
+
+pub fn clerk_sets_agenda(before: State, after: State, tx: Tx) -> Bool {
+  is_clerk(tx) or after.items.all_changes(before.items, (_, earlier, later) => {
     earlier?.title == later?.title and earlier?.decided_at == later?.decided_at
   })
+}
 
-  tx.guard_rule("only the clerk sets the agenda", clerk_sets_agenda)
-
-  nothing_is_undone = items.all_changes(before.items, (_, earlier, later) => {
+pub fn nothing_is_undone(before: State, after: State) -> Bool {
+  after.items.all_changes(before.items, (_, earlier, later) => {
     was = earlier else return true
     later is some(item)
       and item.stepped_aside.has_all(was.stepped_aside)
       and (was.decided_at is none or item.decided_at == was.decided_at)
   })
+}
 
-  tx.guard_rule("an item, a decision and a stepping aside are never undone", nothing_is_undone)
-
-  // It can't be undone and it lowers the limit, so nobody may do it to a colleague.
-  declared_own_interest = is_clerk or items.all_changes(before.items, (_, earlier, later) => {
+// Stepping aside can't be undone and it lowers the limit, so nobody may do it to a colleague.
+pub fn declares_own_interest(before: State, after: State, tx: Tx) -> Bool {
+  is_clerk(tx) or after.items.all_changes(before.items, (_, earlier, later) => {
     item = later else return true
     item.stepped_aside.all(id => {
       id == tx.user_id or (earlier is some(was) and was.stepped_aside.has(id))
     })
   })
+}
 
-  tx.guard_rule("only that councilor or the clerk records a stepping aside", declared_own_interest)
-
-  clerk_keeps_roll = councilors.all_changes(before.councilors, (id, earlier, later) => {
+pub fn clerk_keeps_roll(before: State, after: State, tx: Tx) -> Bool {
+  after.councilors.all_changes(before.councilors, (id, earlier, later) => {
     is_joining = id == tx.user_id and earlier?.standing == :invited and later?.standing == :joined
-    later is not none and (is_clerk or is_joining)
+    later is not none and (is_clerk(tx) or is_joining)
   })
+}
 
-  tx.guard_rule("only the clerk changes the roll, and nobody is erased", clerk_keeps_roll)
-
-  old_mail_is_closed = councilors.all_changes(before.councilors, (_, earlier, later) => {
+pub fn old_mail_is_closed(before: State, after: State) -> Bool {
+  after.councilors.all_changes(before.councilors, (_, earlier, later) => {
     (some(was), some(now)) = (earlier, later) else return true
     if now.standing is :invited {
       now.mail_after > was.mail_after
@@ -50,79 +51,64 @@ pub fn guard_council(before: State, after: State, edit tx: Tx) {
       now.mail_after >= was.mail_after
     }
   })
-
-  tx.guard_rule("a new invitation closes the mail that came before it", old_mail_is_closed)
-  tx.guard_rule(
-    "the seats are limited",
-    after.sitting().size <= max_seats,
-    message: "The council is full.",
-  )
 }
 
-pub fn guard_quotas(before: State, after: State, edit tx: Tx) {
-  within_quota =
-    after.bytes_stored.all_new_values(before.bytes_stored, it => it, it => it <= mail.quota)
-  tx.guard_rule("storage is limited", within_quota, message: "You have used all of your storage.")
+pub fn within_quota(before: State, after: State) -> Bool {
+  after.bytes_stored.all_new_values(before.bytes_stored, it => it, it => it <= mail.quota)
 }
 
-pub fn guard_posts(before: State, after: State, edit tx: Tx) {
-  posted_by_author = after.posts.all_changes(before.posts, (_, earlier, later) => {
+pub fn posted_by_author(before: State, after: State, tx: Tx) -> Bool {
+  after.posts.all_changes(before.posts, (_, earlier, later) => {
     earlier is none and later?.author == tx.user_id
   })
-
-  tx.guard_rule("only its author makes a post, and it never changes", posted_by_author)
 }
 
-pub fn guard_messages(before: State, after: State, edit tx: Tx) {
-  State { items, envelopes, mailboxes, .. } = after
-
-  // So the rules on envelopes below cover everything that anyone can read.
-  copies_are_addressed = mailboxes.all_changes(before.mailboxes, ((owner, id), _, later) => {
+// So the rules on envelopes below cover everything that anyone can read.
+pub fn copies_are_addressed(before: State, after: State) -> Bool {
+  after.mailboxes.all_changes(before.mailboxes, ((owner, id), _, later) => {
     later is some(stored)
       and stored.owner == owner
       and not before.envelopes.has(id)
-      and envelopes.get(id) is some(envelope)
+      and after.envelopes.get(id) is some(envelope)
       and envelope.exchange.parties().has(owner)
   })
+}
 
-  tx.guard_rule("a copy goes only to a party, along with its envelope", copies_are_addressed)
-
-  envelopes_are_true = envelopes.all_changes(before.envelopes, (_, earlier, later) => {
+pub fn envelopes_are_true(before: State, after: State, tx: Tx) -> Bool {
+  after.envelopes.all_changes(before.envelopes, (_, earlier, later) => {
     earlier is none
       and later is some(envelope)
       and envelope.exchange.sender == tx.user_id
       and not envelope.items.is_empty()
   })
+}
 
-  tx.guard_rule("an envelope names its sender and an item, and never changes", envelopes_are_true)
-
-  none_stepped_aside = all_new_envelopes(before, after, envelope => envelope.items.all(id => {
+pub fn none_stepped_aside(before: State, after: State) -> Bool {
+  all_new_envelopes(before, after, envelope => envelope.items.all(id => {
     before.items.get(id) is some(item)
       and not item.stepped_aside.has_any(envelope.exchange.recipients)
   }))
+}
 
-  tx.guard_rule("no recipient has stepped aside", none_stepped_aside)
-
-  below_limit = all_new_envelopes(before, after, envelope => envelope.items.all(id => {
+pub fn below_limit(before: State, after: State) -> Bool {
+  all_new_envelopes(before, after, envelope => envelope.items.all(id => {
     item = before.items.get(id) else return false
     item.decided_at is not none or item.reach.admits(envelope.exchange, before.limit_on(item))
   }))
+}
 
-  tx.guard_rule("no message brings a chain to the limit", below_limit)
-
-  is_counted = all_new_envelopes(before, after, envelope => envelope.items.all(id => {
+pub fn is_counted(before: State, after: State) -> Bool {
+  all_new_envelopes(before, after, envelope => envelope.items.all(id => {
     item = before.items.get(id) else return false
-    item.decided_at is not none or items.get(id)?.reach == item.reach.after(envelope.exchange)
+    item.decided_at is not none or after.items.get(id)?.reach == item.reach.after(envelope.exchange)
   }))
+}
 
-  tx.guard_rule("a message counts in the chains of its undecided items", is_counted)
-
-  never_forgets = items.all_changes(before.items, (_, earlier, later) => {
+pub fn never_forgets(before: State, after: State) -> Bool {
+  after.items.all_changes(before.items, (_, earlier, later) => {
     was = earlier else return true
     later is some(item) and item.reach.includes(was.reach)
   })
-
-  tx.guard_rule("a chain never forgets", never_forgets)
 }
 
 fn all_new_envelopes(before: State, after: State, rule: fn(Envelope) -> Bool) -> Bool {

@@ -5,7 +5,7 @@ import server/saved_state { Tx }
 import server/store
 import ./agenda { AdoptedLimit, Item }
 import ./mail { Contents, Envelope, Post }
-import ./roll { Councilor }
+import ./roll { Councilor, max_seats }
 import ./safeguards
 
 // The clerk's rank in server/members. Councilors have rank 0.
@@ -113,9 +113,66 @@ pub State is saved_state.Stored {
       mailboxes: _,
     } = after
 
-    safeguards.guard_council(before, after, edit tx)
-    safeguards.guard_quotas(before, after, edit tx)
-    safeguards.guard_posts(before, after, edit tx)
-    safeguards.guard_messages(before, after, edit tx)
+    tx.guard_rule("only the clerk sets the limit", safeguards.clerk_sets_limit(before, after, tx))
+
+    tx.guard_rule("only the clerk sets the agenda", safeguards.clerk_sets_agenda(before, after, tx))
+
+    tx.guard_rule(
+      "an item, a decision and a stepping aside are never undone",
+      safeguards.nothing_is_undone(before, after),
+    )
+
+    tx.guard_rule(
+      "only that councilor or the clerk records a stepping aside",
+      safeguards.declares_own_interest(before, after, tx),
+    )
+
+    tx.guard_rule(
+      "only the clerk changes the roll, and nobody is erased",
+      safeguards.clerk_keeps_roll(before, after, tx),
+    )
+
+    tx.guard_rule(
+      "a new invitation closes the mail that came before it",
+      safeguards.old_mail_is_closed(before, after),
+    )
+
+    tx.guard_rule(
+      "the seats are limited",
+      after.sitting().size <= max_seats,
+      message: "The council is full.",
+    )
+
+    tx.guard_rule(
+      "storage is limited",
+      safeguards.within_quota(before, after),
+      message: "You have used all of your storage.",
+    )
+
+    tx.guard_rule(
+      "only its author makes a post, and it never changes",
+      safeguards.posted_by_author(before, after, tx),
+    )
+
+    tx.guard_rule(
+      "a copy goes only to a party, along with its envelope",
+      safeguards.copies_are_addressed(before, after),
+    )
+
+    tx.guard_rule(
+      "an envelope names its sender and an item, and never changes",
+      safeguards.envelopes_are_true(before, after, tx),
+    )
+
+    tx.guard_rule("no recipient has stepped aside", safeguards.none_stepped_aside(before, after))
+
+    tx.guard_rule("no message brings a chain to the limit", safeguards.below_limit(before, after))
+
+    tx.guard_rule(
+      "a message counts in the chains of its undecided items",
+      safeguards.is_counted(before, after),
+    )
+
+    tx.guard_rule("a chain never forgets", safeguards.never_forgets(before, after))
   }
 }
