@@ -1,6 +1,7 @@
 // The rules that every change has to pass before it's saved, whichever route made it. `State.rules`
 // lists them. Routes give their own refusals first, so most only stop a route that has a bug.
 import server/saved_state { Tx }
+import ./chains { Reach }
 import ./mail { Envelope }
 import ./state { clerk_role, State }
 
@@ -108,6 +109,16 @@ pub fn never_forgets(before: State, after: State) -> Bool {
   after.items.all_changes(before.items, (_, earlier, later) => {
     was = earlier else return true
     later is some(item) and item.reach.includes(was.reach)
+  })
+}
+
+// Otherwise a chain could stop a fair message, and show the clerk a talk that never happened.
+pub fn grows_by_messages(before: State, after: State) -> Bool {
+  after.items.all_changes(before.items, (id, earlier, later) => {
+    item = later else return true
+    was = earlier else return item.reach == Reach()
+    is_discussed = not all_new_envelopes(before, after, envelope => not envelope.items.has(id))
+    item.reach == was.reach or (was.decided_at is none and is_discussed)
   })
 }
 

@@ -141,6 +141,31 @@ test "a message can't be left out of a chain" {
   })) == "a chain never forgets"
 }
 
+fn invent_chain(edit state: State, item_id: Str) {
+  expect state.items.update(item_id, item => {
+    item.reach = item.reach.after(envelope_for("cy", "di").exchange)
+  })
+}
+
+test "a chain only grows by a message on its undecided item" {
+  rule = "a chain only grows by a message on its undecided item"
+  var start = council_in_debate()
+  start.items.put("pond", Item { title: "Pond" })
+  expect broken_rule(start, "cy", state => invent_chain(edit state, "hall")) == rule
+  expect broken_rule(start, "cy", state => {
+    force(edit state, envelope_for("cy", "di"))
+    invent_chain(edit state, "pond")
+  }) == rule
+
+  expect broken_rule(start, "clerk", state => {
+    state.items.put("park", Item { title: "Park" })
+    invent_chain(edit state, "park")
+  }) == rule
+
+  edit_hall(edit start, item => { item.decided_at = Moment.epoch() })
+  expect broken_rule(start, "cy", state => force(edit state, envelope_for("cy", "di"))) == rule
+}
+
 test "an envelope names its sender and an item, and never changes" {
   (start, rule) =
     (council_in_debate(), "an envelope names its sender and an item, and never changes")

@@ -174,5 +174,10 @@ pub State is saved_state.Stored {
     )
 
     tx.guard_rule("a chain never forgets", safeguards.never_forgets(before, after))
+
+    tx.guard_rule(
+      "a chain only grows by a message on its undecided item",
+      safeguards.grows_by_messages(before, after),
+    )
   }
 }
