@@ -75,6 +75,20 @@ pub fn copies_are_addressed(before: State, after: State) -> Bool {
   })
 }
 
+// Only its owner can look inside a copy, so its text is left to the claims on `deliver`.
+pub fn every_party_has_a_copy(before: State, after: State) -> Bool {
+  after.envelopes.all_changes(before.envelopes, (id, _, later) => {
+    envelope = later else return true
+    envelope.exchange.parties().all(party => after.mailboxes.has((party, id)))
+  })
+}
+
+pub fn parties_have_joined(before: State, after: State) -> Bool {
+  all_new_envelopes(before, after, envelope => {
+    envelope.exchange.parties().all(party => before.councilors.get(party)?.standing == :joined)
+  })
+}
+
 pub fn envelopes_are_true(before: State, after: State, tx: Tx) -> Bool {
   after.envelopes.all_changes(before.envelopes, (_, earlier, later) => {
     earlier is none

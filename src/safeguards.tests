@@ -108,10 +108,13 @@ test "only that councilor or the clerk records a stepping aside" {
   expect broken_rule(start, "ann", state => step_aside(edit state, ["ann", "bo"])) == rule
 }
 
-// Saves an envelope and counts it, without asking whether it may be delivered.
+// Saves a message and counts it, without asking whether it may be delivered.
 fn force(edit state: State, envelope: Envelope) {
   state.envelopes.put("forced", envelope)
   edit_hall(edit state, item => { item.reach = item.reach.after(envelope.exchange) })
+  for party in envelope.exchange.parties() {
+    state.mailboxes.put((party, "forced"), Private(party, Contents { text: "Sell" }))
+  }
 }
 
 test "a route that skips the checks on a message can't save it" {
@@ -189,6 +192,26 @@ test "a copy goes only to a party, along with its envelope" {
       force(edit state, envelope_for("cy", "di"))
       state.mailboxes.put((mailbox, "forced"), Private(owner, contents))
     }) == rule
+  }
+}
+
+test "every party gets a copy" {
+  for party in ["cy", "di"] {
+    expect broken_rule(council_in_debate(), "cy", state => {
+      force(edit state, envelope_for("cy", "di"))
+      state.mailboxes.remove((party, "forced"))
+    }) == "every party gets a copy"
+  }
+}
+
+test "only councilors who have joined send and receive" {
+  rule = "only councilors who have joined send and receive"
+  var start = council_in_debate()
+  put_councilor(edit start, "gus", :invited)
+  put_councilor(edit start, "hal", :left)
+  for other in ["gus", "hal", "clerk"] {
+    expect broken_rule(start, "cy", state => force(edit state, envelope_for("cy", other))) == rule
+    expect broken_rule(start, other, state => force(edit state, envelope_for(other, "cy"))) == rule
   }
 }
 

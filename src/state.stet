@@ -164,6 +164,11 @@ pub State is saved_state.Stored {
       safeguards.envelopes_are_true(before, after, tx),
     )
 
+    tx.guard_rule(
+      "only councilors who have joined send and receive",
+      safeguards.parties_have_joined(before, after),
+    )
+
     tx.guard_rule("no recipient has stepped aside", safeguards.none_stepped_aside(before, after))
 
     tx.guard_rule("no message brings a chain to the limit", safeguards.below_limit(before, after))
@@ -172,6 +177,8 @@ pub State is saved_state.Stored {
       "a message counts in the chains of its undecided items",
       safeguards.is_counted(before, after),
     )
+
+    tx.guard_rule("every party gets a copy", safeguards.every_party_has_a_copy(before, after))
 
     tx.guard_rule("a chain never forgets", safeguards.never_forgets(before, after))
 
