@@ -1,4 +1,4 @@
-import server/scenarios { anonymous, day, wait }
+import server/scenarios { anonymous, day, kill, move_clock, start, wait }
 import ./scenes {
   Council, invite, is_refused, join, log_in, Member, seat, set_up_council, try_log_in, with_server,
 }
@@ -97,5 +97,21 @@ test "a new invitation doesn't open old messages, and doesn't reset a chain" {
     expect new_bo.forward(id, [ann]).status() == 404
     expect is_refused(new_bo.write([cy], [hall]), 409, "chain_limit")
     expect ann.write([bo], [hall]).status() == 201 and new_bo.message_count() == 1
+  })
+}
+
+test "old mail is closed, and new mail is open, though the clock has been set back" {
+  with_server(() => {
+    Council { clerk, members: [ann, bo, _, _, _], hall, .. } = set_up_council()
+    _ = ann.write([bo], [hall], "Before")
+    kill()
+    move_clock(-1h)
+    start([])
+    expect join("bo", clerk.post("/councilors/{bo.id}/invitation", "").text_at("code")).status()
+      == 204
+    move_clock(-1h)
+    expect ann.write([bo], [hall], "After").status() == 201
+    mailbox = log_in("bo").get("/messages")
+    expect mailbox.int_at("results.size") == 1 and mailbox.text_at("results.0.text") == "After"
   })
 }

@@ -47,7 +47,7 @@ pub fn old_mail_is_closed(before: State, after: State) -> Bool {
   after.councilors.all_changes(before.councilors, (_, earlier, later) => {
     (some(was), some(now)) = (earlier, later) else return true
     if now.standing is :invited {
-      now.mail_after > was.mail_after
+      before.comes_last(now.mail_after)
     } else {
       now.mail_after >= was.mail_after
     }
@@ -96,6 +96,10 @@ pub fn envelopes_are_true(before: State, after: State, tx: Tx) -> Bool {
       and envelope.exchange.sender == tx.user_id
       and not envelope.items.is_empty()
   })
+}
+
+pub fn in_time_order(before: State, after: State) -> Bool {
+  after.envelopes.all_changes(before.envelopes, (id, _, _) => before.comes_last(id))
 }
 
 pub fn none_stepped_aside(before: State, after: State) -> Bool {

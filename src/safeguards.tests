@@ -225,9 +225,31 @@ test "only its author makes a post, and it never changes" {
   expect broken_rule(start, "ann", state => state.posts.remove("first")) == rule
 }
 
+fn invite_bo(edit state: State, mail_after: Text) {
+  state.councilors.put("bo", Councilor { name: "bo", standing: :invited, mail_after })
+}
+
 test "a new invitation closes the mail that came before it" {
   (start, rule) = (council_in_debate(), "a new invitation closes the mail that came before it")
   expect broken_rule(start, "clerk", state => put_councilor(edit state, "bo", :invited)) == rule
+
+  // Bo's message has the id "first".
+  expect broken_rule(start, "clerk", state => invite_bo(edit state, mail_after: "early")) == rule
+  expect broken_rule(start, "clerk", state => invite_bo(edit state, mail_after: "late")) is none
+
+  var invited = copy start
+  invite_bo(edit invited, mail_after: "late")
+  expect broken_rule(invited, "bo", state => put_councilor(edit state, "bo", :joined)) == rule
+}
+
+test "a message comes after all earlier messages and invitations" {
+  rule = "a message comes after all earlier messages and invitations"
+  var written = council_in_debate(), invited = council_in_debate()
+  written.envelopes.put("late", envelope_for("bo", "ann"))
+  invite_bo(edit invited, mail_after: "late")
+  for start in [written, invited] {
+    expect broken_rule(start, "cy", state => force(edit state, envelope_for("cy", "di"))) == rule
+  }
 }
 
 test "a sender's quota pays for every copy" {

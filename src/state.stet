@@ -78,6 +78,18 @@ pub fn State.limit_on(self, item: Item) -> Int {
 
 pub fn State.has_joined(self, id: Str) -> Bool { @councilors.get(id)?.standing == :joined }
 
+// Whether this id sorts after those of every message and invitation so far, as `tx.new_id()`
+// promises. The order of ids is the order in time, both for chains and for closing old mail.
+pub fn State.comes_last(self, id: Str) -> Bool {
+  claim result == every other: Text {
+    (@envelopes.row(other) is none or other < id)
+      and (if @councilors.row(other) is some(councilor) { councilor.mail_after < id })
+  }
+
+  @envelopes.all().from(id).keys().is_empty()
+    and @councilors.all().values().all(councilor => councilor.mail_after < id)
+}
+
 pub fn State.charge(edit self, id: Str, bytes: Int) {
   @bytes_stored.put(id, (@bytes_stored.get(id) else 0) + bytes)
 }
@@ -167,6 +179,11 @@ pub State is saved_state.Stored {
     tx.guard_rule(
       "only councilors who have joined send and receive",
       safeguards.parties_have_joined(before, after),
+    )
+
+    tx.guard_rule(
+      "a message comes after all earlier messages and invitations",
+      safeguards.in_time_order(before, after),
     )
 
     tx.guard_rule("no recipient has stepped aside", safeguards.none_stepped_aside(before, after))
