@@ -1,7 +1,7 @@
 // Who may do what, beyond the routes that take `http.Staff`, which are the clerk's alone.
 import error
 import server/http
-import server/private_rows { Reader }
+import server/private_rows { Private, Reader }
 import server/saved_state { Tx }
 import ./mail { Contents }
 import ./state { clerk_role, State }
@@ -39,14 +39,25 @@ fn permit_councilor(state: State, id: Str) {
   }
 }
 
-// Returns none if the viewer has no such message. Nobody knows whether a message has been read yet,
-// so stepping aside also closes those that had already arrived about the item.
+// Whether a councilor's copy of a message is still open to them. A new invitation closes it. Nobody
+// knows whether a message has been read yet, so stepping aside also closes those that had already
+// arrived about the item.
+pub spec fn is_open_to(state: State, reader_id: Text, id: Text) -> Bool {
+  state.councilors.row(reader_id) is some(reader)
+    and id > reader.mail_after
+    and state.envelopes.row(id) is some(envelope)
+    and (envelope.exchange.sender == reader_id or every item_id in envelope.items {
+      state.items.row(item_id) is some(item) and not item.stepped_aside.has(reader_id)
+    })
+}
+
+// Returns none if the viewer has no such message.
 pub fn read_message(state: State, viewer: Viewer, id: Str) -> Contents? {
-  claim if result is not none { state.mailboxes.row((viewer.id(), id))?.owner == viewer.id() }
-  claim if result is not none and state.envelope(id).exchange.sender != viewer.id() {
-    every item_id in state.envelope(id).items {
-      state.items.row(item_id) is some(item) and not item.stepped_aside.has(viewer.id())
-    }
+  claim (result is not none)
+    == (state.mailboxes.row((viewer.id(), id))?.owner == viewer.id()
+      and is_open_to(state, viewer.id(), id))
+  claim if result is some(contents) {
+    identical(state.mailboxes.row((viewer.id(), id)), some(Private(viewer.id(), contents)))
   }
 
   stored = try state.mailboxes.get((viewer.id(), id))

@@ -1,5 +1,6 @@
 // Decides whether a private message may be delivered, and delivers it.
 import server/private_rows { Private }
+import ./access
 import ./agenda { Item }
 import ./chains { Exchange }
 import ./mail { Envelope, Outgoing }
@@ -51,26 +52,57 @@ fn refusal(state: State, envelope: Envelope) -> Refusal? {
   none
 }
 
-spec fn is_counted(earlier: Item?, later: Item?, exchange: Exchange) -> Bool {
-  (some(was), some(item)) = (earlier, later) else return false
-  was.decided_at is not none or every source: Text, hearer: Text {
-    item.reach.connects(source, hearer) == was.reach.would_connect(exchange, source, hearer)
+// The message is in the chains of its undecided items, and nothing else on the agenda has changed.
+pub spec fn is_counted(before: State, after: State, envelope: Envelope) -> Bool {
+  every item_id: Text {
+    if envelope.items.has(item_id)
+        and before.items.row(item_id) is some(was)
+        and was.decided_at is none {
+      after.items.row(item_id) is some(item)
+        and identical(item, Item { ..was, reach: item.reach })
+        and every source: Text, hearer: Text {
+          item.reach.connects(source, hearer)
+            == was.reach.would_connect(envelope.exchange, source, hearer)
+        }
+    } else {
+      identical(after.items.row(item_id), before.items.row(item_id))
+    }
+  }
+}
+
+// Each party has a copy of what was sent, and no other copy has been added, changed or lost.
+pub spec fn is_copied(before: State, after: State, id: Text, message: Outgoing) -> Bool {
+  every owner: Text, other_id: Text {
+    stored = after.mailboxes.row((owner, other_id))
+    if other_id == id and message.envelope.exchange.has_party(owner) {
+      identical(stored, some(Private(owner, message.contents)))
+    } else {
+      identical(stored, before.mailboxes.row((owner, other_id)))
+    }
   }
 }
 
 // Delivers the message to all of its recipients, or fails with a Refusal and changes nothing.
 pub fn deliver(edit state: State, id: Text, message: Outgoing) {
+  require state.comes_last(id)
+
   claim succeeds == is_deliverable(old state, message.envelope)
   claim if fails { identical(state, old state) }
+  claim if succeeds { is_counted(old state, state, message.envelope) }
+  claim if succeeds { is_copied(old state, state, id, message) }
   claim if succeeds {
-    every item_id in message.envelope.items {
-      is_counted(
-        (old state).items.row(item_id),
-        state.items.row(item_id),
-        message.envelope.exchange,
-      )
+    identical(state.envelopes.row(id), some(message.envelope))
+      and state.envelopes.differs_only_at(old state.envelopes, id)
+  }
+
+  claim if succeeds {
+    every recipient in message.envelope.exchange.recipients {
+      access.is_open_to(state, recipient, id)
     }
   }
+
+  // So nothing is made public.
+  claim identical(state.posts, old state.posts)
 
   envelope = message.envelope
   if refusal(state, envelope) is some(reason) { fail reason }
@@ -84,7 +116,17 @@ pub fn deliver(edit state: State, id: Text, message: Outgoing) {
   }
 
   state.envelopes.insert(id, envelope)
-  for party in envelope.exchange.parties() {
+  parties = envelope.exchange.parties()
+  for party in parties {
+    invariant every owner: Text, other_id: Text {
+      stored = state.mailboxes.row((owner, other_id))
+      if other_id == id and parties.has(owner) and not _rest.has(owner) {
+        identical(stored, some(Private(owner, message.contents)))
+      } else {
+        identical(stored, (old state).mailboxes.row((owner, other_id)))
+      }
+    }
+
     state.mailboxes.insert((party, id), Private(party, message.contents))
     state.charge(envelope.exchange.sender, message.contents.stored_size())
   }
