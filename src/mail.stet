@@ -46,6 +46,11 @@ pub fn Outgoing.forwarding(self, original: Envelope, contents: Contents) -> Outg
 
   claim result.envelope.exchange.quoted.has(original.exchange.sender)
 
+  // It quotes the original word for word, and loses none of that one's own quotes.
+  claim result.contents.forwarded
+    == [Quote { author: original.exchange.sender, sent_at: original.sent_at, text: contents.text }]
+      + contents.forwarded
+
   var forwarded: List<Quote> = [
     Quote { author: original.exchange.sender, sent_at: original.sent_at, text: contents.text },
   ]

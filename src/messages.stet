@@ -2,6 +2,7 @@
 import error
 import json { Json }
 import server/http { Created, Reply, Request, Response, SignedIn }
+import server/private_rows
 import server/verbs { Verbs }
 import ./access { Viewer }
 import ./chains { Exchange }
@@ -92,17 +93,52 @@ data Sent is Json { id: Text }
 
 fn send(caller: SignedIn<Text>, request: Request, new: NewMessage) -> Response {
   database.write(request, caller, (state, tx) => {
-    message = compose(state, access.writer_for(state, tx), new, tx.now)
-    tags =
-      error.check_field("items", Tags.of(message.envelope.items.keys()), "must list 1 to 10 items")
-    id = tx.new_id()
-    delivery.deliver(edit state, id, message) catch reason {
-      // What the message forwards is someone else's private word, so the offer leaves it out.
-      return refuse(reason, posts.offer(tags, new.text))
-    }
-
-    Created(Sent { id }).respond()
+    sender = access.writer_for(state, tx)
+    submit(edit state, sender, new, tx.new_id(), tx.now)
   })
+}
+
+// The message is stored as it was asked for: from its sender, to just those recipients, on its own
+// items and those of what it forwards, and with its text in every party's copy.
+spec fn is_sent(state: State, sender_id: Text, new: NewMessage, id: Text) -> Bool {
+  Envelope { exchange, items, .. } = state.envelopes.row(id) else return false
+  original = if new.forwards is some(original_id) { state.envelopes.row(original_id) } else { none }
+  exchange.sender == sender_id
+    and (every other: Text { exchange.recipients.has(other) == new.to.has(other) })
+    and (every item: Text {
+      items.has(item)
+        == (new.items.has(item) or (original is some(first) and first.items.has(item)))
+    })
+    and (if original is some(first) { exchange.quoted.has(first.exchange.sender) })
+    and every party: Text {
+      if exchange.has_party(party) {
+        state.mailboxes.row((party, id))?.read(private_rows.read_as(party))?.text == new.text
+      }
+    }
+}
+
+fn submit(edit state: State, sender: Viewer, new: NewMessage, id: Text, now: Moment) -> Response {
+  claim if succeeds and result.status == 201 {
+    is_sent(state, sender.id(), new, id)
+  } else {
+    identical(state, old state)
+  }
+
+  // Only a message that's open to its sender can be forwarded.
+  claim if succeeds and new.forwards is some(original_id) {
+    (old state).mailboxes.row((sender.id(), original_id)) is not none
+      and access.is_open_to(old state, sender.id(), original_id)
+  }
+
+  message = compose(state, sender, new, now)
+  tags =
+    error.check_field("items", Tags.of(message.envelope.items.keys()), "must list 1 to 10 items")
+  delivery.deliver(edit state, id, message) catch reason {
+    // What the message forwards is someone else's private word, so the offer leaves it out.
+    return refuse(reason, posts.offer(tags, new.text))
+  }
+
+  Created(Sent { id }).respond()
 }
 
 // An error in the usual form, which also says what it's about. It never says who is in a chain.
