@@ -24,8 +24,10 @@ data Joining is Json { code: Text, password: Password }
 // The library limits the rate of this and of `log_in` itself.
 fn join(_: Anyone<NoLimit>, request: Request, form: Joining) -> Response {
   password_reset.finish(request, form.code, form.password, database, (Draft { state, tx }, _) => {
-    is_on_roll = state.councilors.update(tx.user_id, councilor => { councilor.standing = :joined })
-    if not is_on_roll { panic("only councilors are invited") }
+    var councilor = state.councilors.get(tx.user_id) else panic("only councilors are invited")
+    if councilor.standing is not :invited { panic("joining or leaving ends an invitation") }
+    councilor.standing = :joined
+    state.councilors.put(tx.user_id, councilor)
     http.empty(204)
   })
 }

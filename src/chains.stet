@@ -39,10 +39,8 @@ pub fn Reach.new() -> Reach {
 }
 
 pub fn Reach.includes(self, earlier: Reach) -> Bool {
-  claim if result {
-    every source: Text, hearer: Text {
-      @connects(source, hearer) or not earlier.connects(source, hearer)
-    }
+  claim result == every source: Text, hearer: Text {
+    @connects(source, hearer) or not earlier.connects(source, hearer)
   }
 
   earlier.heard.all((hearer, sources) => @inward_chain(hearer).has_all(sources))

@@ -6,9 +6,10 @@ import server/http { Anyone, Created, Reply, Request, Response, Staff }
 import server/members
 import server/password_reset
 import server/verbs { Verbs }
+import ./access
 import ./agenda { AdoptedLimit }
 import ./roll { Councilor, Standing }
-import ./state { database }
+import ./state { database, State }
 
 pub fn add_routes(edit router: http.Router<Text>) {
   router.read("GET /council", show)
@@ -71,12 +72,22 @@ fn invite_again(clerk: Staff<Text>, request: Request, id: Str) -> Response {
     members.enable(edit tx, id, permission, database)
     members.set_password(edit tx, id, members.no_password(), permission, database)
     _ = password_reset.invite_by_hand(edit tx, name, code, permission, database)
-    councilor = Councilor { name, standing: :invited, mail_after: tx.new_id() }
-    state.councilors.put(id, councilor)
+    councilor = reopen_seat(edit state, id, name, tx.new_id())
     Created(view(id, councilor)).respond()
   })
 
   response.with_token("code", code)
+}
+
+fn reopen_seat(edit state: State, id: Str, name: Text, invitation_id: Text) -> Councilor {
+  require state.comes_last(invitation_id)
+
+  // Whoever uses the new code can't open any message that has been sent so far.
+  claim every message_id: Text { not access.is_open_to(state, id, message_id) }
+
+  councilor = Councilor { name, standing: :invited, mail_after: invitation_id }
+  state.councilors.put(id, councilor)
+  councilor
 }
 
 fn record_leaving(clerk: Staff<Text>, request: Request, id: Str) -> Response {

@@ -59,7 +59,7 @@ pub spec fn is_counted(before: State, after: State, envelope: Envelope) -> Bool 
         and before.items.row(item_id) is some(was)
         and was.decided_at is none {
       after.items.row(item_id) is some(item)
-        and identical(item, Item { ..was, reach: item.reach })
+        and identical(item, Item { ..was, reach: was.reach.after(envelope.exchange) })
         and every source: Text, hearer: Text {
           item.reach.connects(source, hearer)
             == was.reach.would_connect(envelope.exchange, source, hearer)

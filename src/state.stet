@@ -125,29 +125,39 @@ pub State is saved_state.Stored {
       mailboxes: _,
     } = after
 
-    tx.guard_rule("only the clerk sets the limit", safeguards.clerk_sets_limit(before, after, tx))
+    clerk_sets_limit =
+      tx.keeps_rule("only the clerk sets the limit", safeguards.clerk_sets_limit(before, after, tx))
+    proved require clerk_sets_limit
 
-    tx.guard_rule("only the clerk sets the agenda", safeguards.clerk_sets_agenda(before, after, tx))
+    clerk_sets_agenda = tx.keeps_rule(
+      "only the clerk sets the agenda",
+      safeguards.clerk_sets_agenda(before, after, tx),
+    )
+    proved require clerk_sets_agenda
 
-    tx.guard_rule(
+    nothing_is_undone = tx.keeps_rule(
       "an item, a decision and a stepping aside are never undone",
       safeguards.nothing_is_undone(before, after),
     )
+    proved require nothing_is_undone
 
-    tx.guard_rule(
+    declares_own_interest = tx.keeps_rule(
       "only that councilor or the clerk records a stepping aside",
       safeguards.declares_own_interest(before, after, tx),
     )
+    proved require declares_own_interest
 
-    tx.guard_rule(
+    clerk_keeps_roll = tx.keeps_rule(
       "only the clerk changes the roll, and nobody is erased",
       safeguards.clerk_keeps_roll(before, after, tx),
     )
+    proved require clerk_keeps_roll
 
-    tx.guard_rule(
+    old_mail_is_closed = tx.keeps_rule(
       "a new invitation closes the mail that came before it",
       safeguards.old_mail_is_closed(before, after),
     )
+    proved require old_mail_is_closed
 
     tx.guard_rule(
       "the seats are limited",
@@ -161,47 +171,61 @@ pub State is saved_state.Stored {
       message: "You have used all of your storage.",
     )
 
-    tx.guard_rule(
+    posted_by_author = tx.keeps_rule(
       "only its author makes a post, and it never changes",
       safeguards.posted_by_author(before, after, tx),
     )
+    proved require posted_by_author
 
-    tx.guard_rule(
+    copies_are_addressed = tx.keeps_rule(
       "a copy goes only to a party, along with its envelope",
       safeguards.copies_are_addressed(before, after),
     )
+    proved require copies_are_addressed
 
-    tx.guard_rule(
+    envelopes_are_true = tx.keeps_rule(
       "an envelope names its sender and an item, and never changes",
       safeguards.envelopes_are_true(before, after, tx),
     )
+    proved require envelopes_are_true
 
-    tx.guard_rule(
+    parties_have_joined = tx.keeps_rule(
       "only councilors who have joined send and receive",
       safeguards.parties_have_joined(before, after),
     )
+    proved require parties_have_joined
 
-    tx.guard_rule(
+    in_time_order = tx.keeps_rule(
       "a message comes after all earlier messages and invitations",
       safeguards.in_time_order(before, after),
     )
+    proved require in_time_order
 
-    tx.guard_rule("no recipient has stepped aside", safeguards.none_stepped_aside(before, after))
+    none_stepped_aside =
+      tx.keeps_rule("no recipient has stepped aside", safeguards.none_stepped_aside(before, after))
+    proved require none_stepped_aside
 
-    tx.guard_rule("no message brings a chain to the limit", safeguards.below_limit(before, after))
+    below_limit =
+      tx.keeps_rule("no message brings a chain to the limit", safeguards.below_limit(before, after))
+    proved require below_limit
 
-    tx.guard_rule(
+    is_counted = tx.keeps_rule(
       "a message counts in the chains of its undecided items",
       safeguards.is_counted(before, after),
     )
+    proved require is_counted
 
-    tx.guard_rule("every party gets a copy", safeguards.every_party_has_a_copy(before, after))
+    every_party_has_a_copy =
+      tx.keeps_rule("every party gets a copy", safeguards.every_party_has_a_copy(before, after))
+    proved require every_party_has_a_copy
 
-    tx.guard_rule("a chain never forgets", safeguards.never_forgets(before, after))
+    never_forgets = tx.keeps_rule("a chain never forgets", safeguards.never_forgets(before, after))
+    proved require never_forgets
 
-    tx.guard_rule(
+    grows_by_messages = tx.keeps_rule(
       "a chain only grows by a message on its undecided item",
       safeguards.grows_by_messages(before, after),
     )
+    proved require grows_by_messages
   }
 }
