@@ -4,6 +4,7 @@ import ./access
 import ./agenda { Item }
 import ./chains { Exchange }
 import ./mail { Envelope, Outgoing }
+import ./record
 import ./state { State }
 
 pub type Refusal =
@@ -20,7 +21,7 @@ spec fn allows(state: State, item_id: Text, exchange: Exchange) -> Bool {
     and (item.decided_at is not none or item.reach.stays_below(exchange, state.limit_on(item)))
 }
 
-spec fn is_deliverable(state: State, envelope: Envelope) -> Bool {
+pub spec fn is_deliverable(state: State, envelope: Envelope) -> Bool {
   (every recipient in envelope.exchange.recipients { state.has_joined(recipient) })
     and every item_id in envelope.items { allows(state, item_id, envelope.exchange) }
 }
@@ -101,6 +102,10 @@ pub fn deliver(edit state: State, id: Text, message: Outgoing) {
     }
   }
 
+  claim if succeeds and record.is_true(old state) {
+    record.is_true(state) and record.draws_in_no_majority(old state, state)
+  }
+
   // So nothing is made public.
   claim identical(state.posts, old state.posts)
 
@@ -130,4 +135,6 @@ pub fn deliver(edit state: State, id: Text, message: Outgoing) {
     state.mailboxes.insert((party, id), Private(party, message.contents))
     state.charge(envelope.exchange.sender, message.contents.stored_size())
   }
+
+  proof record.delivery_keeps_it(old state, state, id, envelope)
 }

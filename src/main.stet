@@ -13,7 +13,6 @@ import server/saved_state
 import ./access
 import ./accounts
 import ./council
-import ./history  // for its proofs
 import ./items
 import ./messages
 import ./oversight

@@ -5,6 +5,7 @@ import server/saved_state { Tx }
 import server/store
 import ./agenda { AdoptedLimit, Item }
 import ./mail { Contents, Envelope, Post }
+import ./record
 import ./roll { Councilor, max_seats }
 import ./safeguards
 
@@ -63,14 +64,15 @@ pub spec fn State.voters_on(self, item: Item) -> Int {
   })
 }
 
+// Whether a group of this size could outvote the item's other voters, or is at the council's limit.
+pub spec fn State.is_at_limit(self, item: Item, size: Int) -> Bool {
+  size > @voters_on(item) - size or (@adopted_limit is some(adopted) and size >= adopted)
+}
+
 // The size that no chain on this item may reach. It falls as councilors step aside, since fewer of
 // those who are left can then decide it.
 pub fn State.limit_on(self, item: Item) -> Int {
-  // A group is at the limit just if it could outvote the other voters, or is at the council's own.
-  claim every size: Int {
-    (size >= result)
-      == (size > @voters_on(item) - size or (@adopted_limit is some(adopted) and size >= adopted))
-  }
+  claim every size: Int { (size >= result) == @is_at_limit(item, size) }
 
   voters = @sitting().count(id => not item.stepped_aside.has(id))
   agenda.limit_for(@adopted_limit, voters)
@@ -227,5 +229,11 @@ pub State is saved_state.Stored {
       safeguards.grows_by_messages(before, after),
     )
     proved require grows_by_messages
+
+    // These two are about all of the messages so far, so they're proved and never run.
+    if not tx.skips_proof {
+      proved require if record.is_true(before) { record.is_true(after) }
+      proved require if record.is_true(before) { record.draws_in_no_majority(before, after) }
+    }
   }
 }
