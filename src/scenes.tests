@@ -73,9 +73,15 @@ pub fn Member.write(self, to: [Member], items: [Text], text: Str = "My view") ->
   @client.post("/messages", message_body(to, items, text))
 }
 
-pub fn Member.forward(self, id: Str, to: [Member], items: [Text] = []) -> Reply {
+pub fn Member.forward(
+  self,
+  id: Str,
+  to: [Member],
+  items: [Text] = [],
+  text: Str = "See this",
+) -> Reply {
   body = json.object().put("to", to.map(member => member.id)).put("items", items)
-  @client.post("/messages", body.put("text", "See this").put("forwards", id).finish())
+  @client.post("/messages", body.put("text", text).put("forwards", id).finish())
 }
 
 pub fn Member.message_count(self) -> Int { @client.get("/messages").int_at("results.size") }

@@ -1,0 +1,332 @@
+// Compares the whole server with a plain model of NOTES.md's rules, which works everything out
+// afresh from the history each time. It has seven seats, so a chain of three is allowed at first.
+import json { Json }
+import server/scenarios { anonymous, kill, start, TestClient }
+import ./scenes { is_refused, log_in, Member, with_server }
+
+with scenarios
+
+type Seat = ann | bo | cy | di | ed | flo | gus
+type Matter = hall | pond
+type Standing = invited | joined | left
+
+// A forward is of the latest message that its sender can read, or of the latest that anyone sent.
+type Forward = nothing | own_latest | anyones_latest
+
+data Letter {
+  from: Seat,
+  to: Seat,
+  also_to: Seat? = none,
+  about: Matter = :hall,
+  forwards: Forward = :nothing,
+}
+
+type Letters = List<Letter> where it.size <= 6
+type Limit = Int where 2 <= it <= 5
+
+type Action =
+  | write(Letters)
+  | step_aside(Seat, Matter)
+  | decide(Matter)
+  | adopt(Limit)
+  | leave(Seat)
+  | invite_again(seat: Seat, joins: Bool)
+  | crash
+
+type Actions = List<Action> where it.size <= 12
+
+data Quote { author: Seat, text: Text }
+
+data Message {
+  id: Text = "",
+  from: Seat,
+  to: List<Seat>,
+  about: List<Matter>,
+  counts_on: List<Matter> = [],  // those that were undecided
+  text: Text,
+  quotes: List<Quote> = [],
+}
+
+fn Message.has_party(self, seat: Seat) -> Bool { @from == seat or @to.has(seat) }
+
+data Model {
+  history: List<Message> = [],
+  standings: [Standing; 7] = [:joined; 7],
+  closed: List<(Seat, Text)> = [],  // the messages that came before each new invitation
+  aside: List<(Seat, Matter)> = [],
+  decided: List<Matter> = [],
+  adopted: Int = 7,
+}
+
+fn Model.has_joined(self, seat: Seat) -> Bool { @standings[Int(seat)] is :joined }
+
+fn Model.can_read(self, seat: Seat, message: Message) -> Bool {
+  is_aside = message.about.any(matter => @aside.has((seat, matter)))
+  not @closed.has((seat, message.id))
+    and (message.from == seat or (message.to.has(seat) and not is_aside))
+}
+
+fn told_by(history: [Message], matter: Matter, source: Seat) -> List<Seat> {
+  var found = Set.of([source])
+  for message in history.filter(message => message.counts_on.has(matter)) {
+    if found.has(message.from) or message.quotes.any(quote => quote.author == source) {
+      found.add(message.from)
+      found.extend(message.to)
+    }
+  }
+
+  Seat.all.filter(seat => found.has(seat))
+}
+
+fn heard_by(history: [Message], matter: Matter, hearer: Seat) -> List<Seat> {
+  Seat.all.filter(source => told_by(history, matter, source).has(hearer))
+}
+
+fn Model.is_at_limit(self, matter: Matter, size: Int) -> Bool {
+  voters = Seat.all.count(seat => @standings[Int(seat)] != :left and not @aside.has((seat, matter)))
+  size * 2 > voters or size >= @adopted
+}
+
+fn Model.reaches_limit(self, message: Message, matter: Matter) -> Bool {
+  history = @history + [message]
+  Seat.all.any(seat => {
+    (told, heard) = (told_by(history, matter, seat), heard_by(history, matter, seat))
+    (told.has(message.from) and @is_at_limit(matter, told.size))
+      or (message.has_party(seat) and @is_at_limit(matter, heard.size))
+  })
+}
+
+data Refusal { status: Int, code: Text }
+
+fn Model.refusal(self, message: Message, original: Message?) -> Refusal? {
+  if not @has_joined(message.from) { return Refusal { status: 401, code: "bad_key" } }
+  if original is some(first) and not @can_read(message.from, first) {
+    return Refusal { status: 404, code: "not_found" }
+  }
+
+  if message.quotes.size > 20 { return Refusal { status: 400, code: "too_long" } }
+  if not message.to.all(seat => @has_joined(seat)) {
+    return Refusal { status: 400, code: "unreachable" }
+  }
+
+  if @aside.any(((seat, matter)) => message.to.has(seat) and message.about.has(matter)) {
+    return Refusal { status: 409, code: "stepped_aside" }
+  }
+
+  if message.counts_on.any(matter => @reaches_limit(message, matter)) {
+    return Refusal { status: 409, code: "chain_limit" }
+  }
+
+  none
+}
+
+// The real council, in the order of Seat and Matter.
+data Server { clerk: TestClient, members: List<Member>, items: List<Text> }
+
+fn Server.member(self, seat: Seat) -> Member { @members[Int(seat)] }
+fn Server.item(self, matter: Matter) -> Text { @items[Int(matter)] }
+
+fn Model.send(edit self, server: Server, letter: Letter) {
+  to = Seat.all.filter(
+    seat => seat != letter.from and (seat == letter.to or letter.also_to == seat)
+  )
+  if to.is_empty() { return }
+  original: Message? = match letter.forwards {
+    :nothing => none
+    :own_latest => @history.last_where(earlier => @can_read(letter.from, earlier))
+    :anyones_latest => @history.last()
+  }
+
+  var message = Message {
+    from: letter.from,
+    to,
+    about: [letter.about],
+    text: "View {@history.size}",
+  }
+
+  (sender, recipients) = (server.member(letter.from), to.map(seat => server.member(seat)))
+  reply = if original is some(first) {
+    message.about = Matter.all.filter(matter => matter == letter.about or first.about.has(matter))
+    message.quotes = [Quote { author: first.from, text: first.text }]
+    message.quotes.extend(first.quotes)
+    sender.forward(first.id, recipients, [server.item(letter.about)], message.text)
+  } else {
+    sender.write(recipients, [server.item(letter.about)], message.text)
+  }
+
+  message.counts_on = message.about.filter(matter => not @decided.has(matter))
+  if @refusal(message, original) is some(refusal) {
+    expect is_refused(reply, refusal.status, refusal.code)
+  } else {
+    expect reply.status() == 201
+    message.id = reply.text_at("id")
+    @history.push(message)
+  }
+}
+
+fn Model.act(edit self, edit server: Server, action: Action) {
+  match action {
+    :write(letters) => for letter in letters { @send(server, letter) }
+    :step_aside(seat, matter) => {
+      member = server.member(seat)
+      by = if @has_joined(seat) { member.client } else { server.clerk }
+      expect by.put("/items/{server.item(matter)}/stepped-aside/{member.id}", "").status() == 200
+      @aside.push((seat, matter))
+    }
+    :decide(matter) => {
+      expect server.clerk.put("/items/{server.item(matter)}/decided", "").status() == 200
+      @decided.push(matter)
+    }
+    :adopt(limit) => {
+      expect server.clerk.put("/council/limit", json.object().put("limit", limit).finish()).status()
+        == 204
+      @adopted = limit
+    }
+    :leave(seat) => {
+      expect server.clerk.put("/councilors/{server.member(seat).id}/left", "").status() == 200
+      @standings[Int(seat)] = :left
+    }
+    :invite_again(seat, joins) => {
+      code =
+        server.clerk.post("/councilors/{server.member(seat).id}/invitation", "").text_at("code")
+      @closed.extend(@history.map(message => (seat, message.id)))
+      @standings[Int(seat)] = if joins { :joined } else { :invited }
+      if joins {
+        expect scenes.join(seat.name, code).status() == 204
+        server.members[Int(seat)].client = log_in(seat.name)
+      }
+    }
+    :crash => {
+      kill()
+      start([])
+    }
+  }
+}
+
+// The parts of replies that the model knows, with councilors by name.
+data Named { name: Text }
+data ShownQuote { from: Named, text: Text }
+
+data ShownMessage {
+  id: Text,
+  from: Named,
+  to: List<Named>,
+  items: Set<Text>,
+  text: Text,
+  forwarded: List<ShownQuote>,
+}
+
+data ShownEnvelope { id: Text, from: Named, to: List<Named>, forwarded_from: List<Named> }
+data ShownChain { councilor: Named, direction: Text, size: Int, members: List<Named> }
+data Mailbox is Json { results: List<ShownMessage> }
+data Envelopes is Json { results: List<ShownEnvelope> }
+data Chains is Json { chains: List<ShownChain> }
+
+fn named(seat: Seat) -> Named { Named { name: seat.name } }
+
+fn Model.check_mailbox(self, server: Server, seat: Seat) {
+  reply = server.member(seat).client.get("/messages?limit=200")
+  if not @has_joined(seat) {
+    expect reply.status() == 401
+    return
+  }
+
+  readable = @history.filter(message => @can_read(seat, message)).reversed()
+  expect json.decode<Mailbox>(reply.body).results == readable.map(message => ShownMessage {
+    id: message.id,
+    from: named(message.from),
+    to: message.to.map(named),
+    items: Set.of(message.about.map(matter => server.item(matter))),
+    text: message.text,
+    forwarded: message.quotes.map(quote => ShownQuote {
+      from: named(quote.author),
+      text: quote.text,
+    }),
+  })
+}
+
+fn Model.check_item(self, server: Server, matter: Matter) {
+  path = "/items/{server.item(matter)}"
+  var limit = 1
+  while not @is_at_limit(matter, limit) { limit += 1 }
+  expect anonymous().get(path).json_at("limit")
+    == if @decided.has(matter) { "null" } else { "{limit}" }
+
+  var chains = List<ShownChain>()
+  for seat in Seat.all {
+    (told, heard) = (told_by(@history, matter, seat), heard_by(@history, matter, seat))
+    for (direction, members) in [("outward", told), ("inward", heard)] {
+      if members.size == 1 { continue }
+      chains.push(ShownChain {
+        councilor: named(seat),
+        direction,
+        size: members.size,
+        members: members.map(named),
+      })
+    }
+  }
+
+  expect json.decode<Chains>(server.clerk.get("{path}/chains").body).chains
+    == chains.sorted_by(chain => -chain.size)
+
+  envelopes = @history.filter(message => message.about.has(matter)).map(message => ShownEnvelope {
+    id: message.id,
+    from: named(message.from),
+    to: message.to.map(named),
+    forwarded_from: Seat.all
+      .filter(seat => message.quotes.any(quote => quote.author == seat))
+      .map(named),
+  })
+
+  expect json.decode<Envelopes>(server.clerk.get("{path}/envelopes?limit=200").body).results
+    == envelopes
+}
+
+// Plays the actions on a new server, and returns the model as it ends.
+fn play(actions: [Action]) -> Model {
+  clerk = log_in("clerk")
+  members = Seat.all.map(seat => scenes.seat(clerk, seat.name))
+  items = Matter.all.map(matter => scenes.add_item(clerk, matter.name))
+  var server = Server { clerk, members, items }, model = Model {}
+  for action in actions { model.act(edit server, action) }
+
+  for seat in Seat.all { model.check_mailbox(server, seat) }
+  for matter in Matter.all { model.check_item(server, matter) }
+  model
+}
+
+test "the server delivers and shows just what the model does" (actions: Actions) {
+  set_time_limit(120s)
+  with_server(() => { _ = play(actions) })
+}
+
+// Drawn actions may never get this far.
+test "a chain of three is delivered, and outlasts its members' leaving and coming back" {
+  with_server(() => {
+    model = play([
+      :write([
+        Letter { from: :ann, to: :bo },
+        Letter { from: :bo, to: :cy, forwards: :own_latest },
+      ]),
+      :leave(:ann),
+      :invite_again(:bo, true),
+      :crash,
+      :write([
+        Letter { from: :cy, to: :di },  // This would be a fourth.
+        Letter { from: :cy, to: :di, about: :pond, forwards: :own_latest },
+        Letter { from: :bo, to: :cy, forwards: :anyones_latest },  // Bo's copy is closed.
+        Letter { from: :cy, to: :bo, about: :pond, forwards: :own_latest },
+      ]),
+      :step_aside(:gus, :hall),
+      :write([Letter { from: :bo, to: :cy }]),  // Three of five can now decide it.
+      :decide(:hall),
+      :write([Letter { from: :cy, to: :di }]),
+    ])
+
+    expect model.history.map(message => (message.from, message.to[0]))
+      == [(:ann, :bo), (:bo, :cy), (:cy, :bo), (:cy, :di)]
+    for matter in Matter.all {
+      expect told_by(model.history, matter, :ann) == [:ann, :bo, :cy]
+    }
+  })
+}
