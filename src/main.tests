@@ -33,7 +33,8 @@ fn write_once(sender: Member, recipient: Member, item: Text) -> Reply {
     .post("/messages", message_body([recipient], [item]))
 }
 
-// To the next two tests, a pair who write to each other are a customer, and the clerk is staff.
+// To the first access test and the search, a pair who write to each other are a customer, and the
+// clerk is staff.
 fn set_up_pair(name: Str) -> Customer {
   clerk = log_in("clerk")
   (writer, reader, leaver) =
@@ -64,7 +65,7 @@ fn set_up_pair(name: Str) -> Customer {
 test "each route keeps private messages private, and the clerk's work to the clerk" {
   set_time_limit(5m)
 
-  // The roll, the agenda and the posts are public, and a councilor may write to anyone on any item.
+  // A councilor may write to anyone on any item, so the next test has POST /messages.
   access_test.run(with_server, set_up_pair, [
     :shared("GET /council"),
     :shared("GET /items"),
@@ -73,7 +74,64 @@ test "each route keeps private messages private, and the clerk's work to the cle
     :shared_input("PUT /items/:id/stepped-aside/:councilor", "id"),
     :shared_input("POST /join", "code"),  // It works for whoever has it.
     :shared("POST /posts"),
-    :shared("POST /messages"),  // messages.tests checks who may forward a message.
+    :shared("POST /messages"),
+  ])
+}
+
+// The access test takes any message between two customers for a leak. So here they share decided
+// items, and only write to a chair.
+fn with_chair(scene: fn()) {
+  with_server(() => {
+    clerk = log_in("clerk")
+    _ = seat(clerk, "chair")
+    for title in ["Hall", "Pond"] { _ = clerk.put("/items/{add_item(clerk, title)}/decided", "") }
+    scene()
+  })
+}
+
+fn set_up_writer(name: Str) -> Customer {
+  clerk = log_in("clerk")
+  chair = Member { id: clerk.get("/council").text_at("councilors.0.id"), client: anonymous() }
+  agenda = clerk.get("/items")
+  items = [agenda.text_at("results.0.id"), agenda.text_at("results.1.id")]
+  writer = seat(clerk, name)
+  id = writer.write([chair], items, "The view of {name}").text_at("id")
+  expect writer.forward(id, [chair]).status() == 201
+  Customer { people: [writer.client] }
+}
+
+test "no input to POST /messages reaches someone else's message" {
+  set_time_limit(5m)
+  access_test.run(with_chair, set_up_writer, [
+    :shared("GET /council"),
+    :shared("GET /items"),
+    :untested("/* except /messages/*"),  // The first access test has those.
+  ])
+}
+
+// These can't go in `set_up_pair`, since the test would then expect them to use the clerk's routes.
+fn set_up_leavers(name: Str) -> Customer {
+  clerk = log_in("clerk")
+  (writer, resigner, locked_out) =
+    (seat(clerk, "{name}a"), seat(clerk, "{name}b"), seat(clerk, "{name}c"))
+  item = add_item(clerk, "Hall")
+  _ = clerk.put("/items/{item}/decided", "")
+  id = writer.write([resigner, locked_out], [item], "The view of {name}").text_at("id")
+  expect writer.forward(id, [resigner, locked_out]).status() == 201
+  Customer {
+    people: [writer.client],
+    leavers: [
+      (resigner.client, clerk.new_request("PUT", "/councilors/{resigner.id}/left", "")),
+      (locked_out.client, clerk.new_request("POST", "/councilors/{locked_out.id}/invitation", "")),
+    ],
+  }
+}
+
+test "a session reads no mail once its councilor has left, or has been invited again" {
+  set_time_limit(5m)
+  access_test.run(with_server, set_up_leavers, [
+    :shared("POST /messages"),
+    :untested("/* except /messages/*"),  // The first access test has those.
   ])
 }
 
