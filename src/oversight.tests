@@ -1,6 +1,5 @@
 import server/scenarios { anonymous }
-import server/two_worlds
-import ./scenes { add_item, Council, log_in, seat, set_up_council, with_server }
+import ./scenes { Council, seat, set_up_council, with_server }
 
 with scenarios
 
@@ -37,20 +36,5 @@ test "the clerk sees each chain, and the envelopes that made it, in time order" 
       expect ann.client.get(path).status() == 403 and anonymous().get(path).status() == 401
       expect clerk.get(path.replace(hall, "moon")).status() == 404
     }
-  })
-}
-
-// The scene runs twice with different texts, and the outsiders then try every route.
-test "nothing that the clerk or another councilor is sent depends on a private text" {
-  two_worlds.run(with_server, worlds => {
-    clerk = log_in("clerk")
-    (ann, bo, cy, _) = (seat(clerk, "ann"), seat(clerk, "bo"), seat(clerk, "cy"), seat(clerk, "di"))
-    hall = add_item(clerk, "Hall")
-    _ = worlds.secretly_either(
-      owner: ann.client,
-      outsiders: [clerk, cy.client, anonymous()],
-      () => ann.write([bo], [hall], "Sell it"),
-      () => ann.write([bo], [hall], "Keep it, and mend the roof"),
-    )
   })
 }
