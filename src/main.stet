@@ -17,10 +17,15 @@ import ./items
 import ./messages
 import ./oversight
 import ./posts
+import ./privacy  // for its proofs
 import ./state { clerk_role, database }
 
 // A mailbox can only be opened for its owner, once they've signed in.
 claim never uses private_rows.read_as except [access.viewer_for, access.writer_for]
+
+// And `read_message` is the only way to look inside a copy.
+claim never uses private_rows.Private.read except [access.read_message]
+claim never uses private_rows.Private.read_for_index
 
 fn add_routes(edit router: http.Router<Text>) {
   accounts.add_routes(edit router)

@@ -58,10 +58,14 @@ fn list(caller: SignedIn<Text>, request: Request, wanted: Wanted) -> Page<Messag
 }
 
 fn show(caller: SignedIn<Text>, request: Request, id: Str) -> MessageView {
-  database.read(request, state => {
-    viewer = access.viewer_for(state, caller)
-    view(state, id, error.found(access.read_message(state, viewer, id)))
-  })
+  database.read(request, state => open(state, access.viewer_for(state, caller), id))
+}
+
+pub fn open(state: State, viewer: Viewer, id: Str) -> MessageView {
+  claim succeeds == (access.read_message(state, viewer, id) is not none)
+  claim if succeeds { access.read_message(state, viewer, id)?.text == result.text }
+
+  view(state, id, error.found(access.read_message(state, viewer, id)))
 }
 
 type Recipients = List<Text> where 1 <= it.size < max_seats, "must list 1 to 99 councilors"

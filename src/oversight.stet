@@ -18,30 +18,32 @@ type Direction = outward | inward
 data ChainView is Json { councilor: Person, direction: Direction, size: Int, members: List<Person> }
 data ChainsView is Json { chains: List<ChainView> }
 
-// Largest first. A councilor on their own isn't a chain.
 fn list_chains(_: Staff<Text>, request: Request, id: Str) -> ChainsView {
-  database.read(request, state => {
-    reach = error.found(state.items.get(id)).reach
-    var chains = List<ChainView>()
-    for councilor in state.councilors.all().keys() {
-      for direction in Direction.all {
-        members = match direction {
-          :outward => reach.outward_chain(councilor)
-          :inward => reach.inward_chain(councilor)
-        }
+  database.read(request, state => chains_on(state, id))
+}
 
-        if members.size == 1 { continue }
-        chains.push(ChainView {
-          councilor: state.person(councilor),
-          direction,
-          size: members.size,
-          members: state.people(members),
-        })
+// Largest first. A councilor on their own isn't a chain.
+pub fn chains_on(state: State, id: Str) -> ChainsView {
+  reach = error.found(state.items.get(id)).reach
+  var chains = List<ChainView>()
+  for councilor in state.councilors.all().keys() {
+    for direction in Direction.all {
+      members = match direction {
+        :outward => reach.outward_chain(councilor)
+        :inward => reach.inward_chain(councilor)
       }
-    }
 
-    ChainsView { chains: chains.sorted_by(chain => -chain.size) }
-  })
+      if members.size == 1 { continue }
+      chains.push(ChainView {
+        councilor: state.person(councilor),
+        direction,
+        size: members.size,
+        members: state.people(members),
+      })
+    }
+  }
+
+  ChainsView { chains: chains.sorted_by(chain => -chain.size) }
 }
 
 data EnvelopeView is Json {
@@ -62,17 +64,19 @@ fn view(state: State, id: Str, envelope: Envelope) -> EnvelopeView {
   }
 }
 
-// In the order that they were delivered, which shows how each chain came about.
 fn list_envelopes(_: Staff<Text>, request: Request, id: Str, wanted: Wanted) -> Page<EnvelopeView> {
-  database.read(request, state => {
-    if not state.items.has(id) { fail error.not_found() }
-    rows = state.envelopes.all_with_key(it => it.item, id)
-    Page(
-      rows.page(
-        wanted.from,
-        wanted.limit,
-        (message_id, envelope) => view(state, message_id, envelope),
-      )
+  database.read(request, state => envelopes_on(state, id, wanted))
+}
+
+// In the order that they were delivered, which shows how each chain came about.
+pub fn envelopes_on(state: State, id: Str, wanted: Wanted) -> Page<EnvelopeView> {
+  if not state.items.has(id) { fail error.not_found() }
+  rows = state.envelopes.all_with_key(it => it.item, id)
+  Page(
+    rows.page(
+      wanted.from,
+      wanted.limit,
+      (message_id, envelope) => view(state, message_id, envelope),
     )
-  })
+  )
 }

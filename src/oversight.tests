@@ -4,7 +4,7 @@ import ./scenes { Council, seat, set_up_council, with_server }
 with scenarios
 
 // Returns a line for each chain, such as "ann outward: ann bo".
-fn chains_on(clerk: scenarios.TestClient, item: Str) -> List<Text> {
+fn chain_lines(clerk: scenarios.TestClient, item: Str) -> List<Text> {
   json.decode<ChainsView>(clerk.get("/items/{item}/chains").body).chains.map(chain => {
     "{chain.councilor.name} {chain.direction.name}: {chain.members.map(member => member.name).join(" ")}"
   })
@@ -18,8 +18,8 @@ test "the clerk sees each chain, and the envelopes that made it, in time order" 
     _ = bo.forward(ann.write([bo], [hall]).text_at("id"), [cy])
     expect cy.write([di], [hall]).status() == 409
 
-    expect chains_on(clerk, pond).is_empty()
-    expect chains_on(clerk, hall) == [
+    expect chain_lines(clerk, pond).is_empty()
+    expect chain_lines(clerk, hall) == [
       "ann outward: ann bo cy",
       "cy inward: ann bo cy",
       "bo outward: bo cy",
