@@ -12,6 +12,7 @@ pub data Item {
 
 pub fn Item.first_stepped_aside(self, councilors: Set<Text>) -> Text? {
   claim (result is none) == every id in councilors { not @stepped_aside.has(id) }
+  claim if result is some(id) { councilors.has(id) and @stepped_aside.has(id) }
 
   for id in councilors {
     if @stepped_aside.has(id) { return id }

@@ -26,10 +26,28 @@ pub spec fn is_deliverable(state: State, envelope: Envelope) -> Bool {
     and every item_id in envelope.items { allows(state, item_id, envelope.exchange) }
 }
 
+// A refusal is true, and only names one of the message's own items or recipients.
+pub spec fn is_fair(state: State, envelope: Envelope, reason: Refusal) -> Bool {
+  Envelope { exchange, items, .. } = envelope
+  match reason {
+    :unknown_item(item_id) => items.has(item_id) and state.items.row(item_id) is none
+    :unreachable(id) => exchange.recipients.has(id) and not state.has_joined(id)
+    :stepped_aside(item_id, id) => items.has(item_id)
+      and exchange.recipients.has(id)
+      and state.items.row(item_id) is some(item)
+      and item.stepped_aside.has(id)
+    :chain_limit(item_id) => items.has(item_id)
+      and state.items.row(item_id) is some(item)
+      and item.decided_at is none
+      and not allows(state, item_id, exchange)
+  }
+}
+
 // The limit comes last, so that public posting is only offered for a message that's otherwise
 // sound.
 fn refusal(state: State, envelope: Envelope) -> Refusal? {
   claim (result is none) == is_deliverable(state, envelope)
+  claim if result is some(reason) { is_fair(state, envelope, reason) }
 
   exchange = envelope.exchange
   for recipient in exchange.recipients {
@@ -89,6 +107,7 @@ pub fn deliver(edit state: State, id: Text, message: Outgoing) {
 
   claim succeeds == is_deliverable(old state, message.envelope)
   claim if fails { identical(state, old state) }
+  claim if fails Refusal(reason) { is_fair(state, message.envelope, reason) }
   claim if succeeds { is_counted(old state, state, message.envelope) }
   claim if succeeds { is_copied(old state, state, id, message) }
   claim if succeeds {
