@@ -45,6 +45,36 @@ test "of two messages that would make a majority between them, only one is deliv
   })
 }
 
+test "a message that races a stepping aside or a new invitation is refused, or else closed" {
+  set_time_limit(120s)
+  with_server(() => {
+    Council { clerk, members: [ann, bo, _, _, _], hall, .. } = set_up_council()
+    is_invitation = each(false, true)
+    (sent, closing) = simulate(
+      only: [],
+      () => tasks.all(
+        () => ann.write([bo], [hall]),
+        () => if is_invitation {
+          clerk.post("/councilors/{bo.id}/invitation", "")
+        } else {
+          bo.client.put("/items/{hall}/stepped-aside/{bo.id}", "")
+        },
+      ),
+    )
+
+    if is_invitation {
+      expect sent.status() == 201 or is_refused(sent, 400, "unreachable")
+      expect scenes.join("bo", closing.text_at("code")).status() == 204
+    } else {
+      expect sent.status() == 201 or is_refused(sent, 409, "stepped_aside")
+      expect closing.status() == 200
+    }
+
+    expect ann.message_count() == Int(sent.status() == 201)
+    expect scenes.log_in("bo").get("/messages").int_at("results.size") == 0
+  })
+}
+
 test "someone who has stepped aside receives nothing about the item, even once it's decided" {
   with_server(() => {
     Council { clerk, members: [ann, bo, cy, _, _], hall, pond } = set_up_council()
