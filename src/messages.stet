@@ -128,6 +128,18 @@ fn submit(edit state: State, sender: Viewer, new: NewMessage, id: Text, now: Mom
     identical(state, old state)
   }
 
+  claim if succeeds and result.status == 201 {
+    state.envelopes.row(id) is some(envelope) and delivery.is_deliverable(old state, envelope)
+  }
+
+  // That covers stepping aside, but the proof of that safeguard needs it in these words.
+  claim if succeeds and result.status == 201 and state.envelopes.row(id) is some(envelope) {
+    every item_id in envelope.items {
+      (old state).items.row(item_id) is some(item)
+        and not item.stepped_aside.has_any(envelope.exchange.recipients)
+    }
+  }
+
   // Only a message that's open to its sender can be forwarded.
   claim if succeeds and new.forwards is some(original_id) {
     (old state).mailboxes.row((sender.id(), original_id)) is not none
