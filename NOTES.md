@@ -13,6 +13,9 @@
    reach it, so with a limit of 4, a chain holds at most 3.
 4. **May someone who has stepped aside still write about the item?** SPEC.md only stops them
    receiving. So they may send and post, and they count in chains like anyone else.
+5. **May a councilor work out who is in a chain?** A refusal doesn't say. But at the edge of the limit,
+   a message to someone who's already in the chain is delivered, and one to anyone else is stopped.
+   We accept that, since hiding it would mean stopping messages that SPEC.md allows.
 
 ## What must always hold
 1. No private message is delivered if it would bring a chain on an undecided item to the limit.
@@ -21,7 +24,9 @@
 4. Someone who has stepped aside from an item receives no private message about it.
 5. Only its sender and its recipients can read a private message. The clerk can't.
 6. A stopped message reaches nobody, and nothing becomes public unless its author posts it.
-7. A message that was accepted isn't lost, and a chain never forgets it.
+7. A message that was accepted isn't lost: every recipient gets a copy, with the text that was sent.
+8. An item's chains are just what the messages sent before its decision make them.
+9. Only that councilor or the clerk records a stepping aside.
 
 ## Other rules
 - A message needs at least one item. It goes to all of its recipients or to none.

@@ -72,29 +72,61 @@ the request that would post it publicly.
 
 ## How sure it is
 
-**Proved:**
+**Proved for every route,** including any that's added later (`State.rules` in src/state.stet):
+- No change completes the spread of one councilor's views to a group that could decide an undecided
+  item, or is at the limit that the clerk recorded. Nor does it complete the gathering of such a
+  group's views by one councilor. That's stated from the roll and the stored messages alone.
+- An undecided item's chains are just who has reached whom in its stored messages, forward in time,
+  with each councilor counted once. They take in every relay, never forget, and stop growing at the
+  decision.
+- No message is saved if a chain that it's part of would be at the limit, if a recipient has stepped
+  aside from one of its items, or if a party hasn't joined.
+- Each of a message's parties gets a copy, nobody else does, and neither it nor its envelope changes.
+- Only the clerk changes the roll (apart from a councilor's joining), the limit, titles and
+  decisions. Only that councilor or the clerk records a stepping aside. Neither that nor a decision
+  is undone. Only its author makes a post.
+
+The first of those, and that chains agree with the messages, hold for a store that began empty and
+has only been changed by these routes (src/record.stet). Nothing checks them of the data on disk. The
+rest are also checked on every change (src/safeguards.stet).
+
+**Proved of the functions that routes call:**
+- An item's limit is exactly a majority of the invited and joined councilors who haven't stepped
+  aside from it, or the one that the clerk recorded if that's lower.
 - Delivery accepts a message exactly when its recipients have joined, its items exist, no recipient
   has stepped aside from one, and every chain that it's part of stays below the limit on each
-  undecided one. Otherwise it changes nothing.
-- A delivered message is added to the chains of each of its undecided items. Adding messages in this
-  way gives just who has reached whom forward in time, with each councilor counted once, and takes
-  in every relay.
-- No such message completes the spread of one councilor's views to a group as large as the limit, or
-  the gathering of such a group's views by one councilor.
-- The limit is never above a majority of an item's voters, or above the one that the clerk recorded.
-  Finding who holds a seat is only tested.
-- A forward has all of the original's items, and its envelope names every author that it quotes.
-- A mailbox can only be opened for its signed-in owner, and a recipient can't open a message about an
-  item that they've stepped aside from. This trusts the library's sign-in and store.
+  undecided one. Otherwise it changes nothing, and its reason is true and names only the message's
+  own items and recipients. It never makes a post.
+- A message that gets 201 is stored with the sender, recipients and items that were asked for, and
+  with its text in every copy. Each recipient can then open it. Any other answer saves nothing.
+- Only a message that's open to its sender can be forwarded. The forward has all of the original's
+  items, and its envelope names every author that it quotes.
+- A councilor can open a message exactly when they have a copy, it came after their latest
+  invitation, and they either sent it or haven't stepped aside from any of its items. They then get
+  that copy's text. No other code can look inside a copy. A new invitation closes every message
+  so far.
+- The clerk's chains and envelopes, and the reply to `GET /messages/:id`, are the same whatever is in
+  anyone else's copy of a message, and however much storage its sender has used. That includes their
+  refusals, but not their timing.
 
-**Checked on every change** (src/safeguards.stet), so that a route with a bug saves nothing: the
-limit, stepping aside, that copies go only to a message's parties, that chains never forget, that
-only the clerk changes the roll, the limit, titles and decisions, and that only its author makes a
-post.
+The proofs trust the library's sign-in and store, and most say nothing of a call that panics, which
+saves nothing.
 
-**Only tested:** the routes and what their replies show, including the clerk's view, the offer and
-that neither leaks text; invitations and leaving; and races, crashes and retries. The tests include
-a plain model of the whole service, and a run of the built server at its largest sizes.
+**Checked at run time:** the 100 seats, the storage quota, and that each new message or invitation
+has a later id than all of those before it. The proofs take that order for the order in time.
+
+**Only tested:**
+- That a route passes its caller and its request to those functions, which requests are malformed,
+  and the rest of what replies show, including the list of messages, the clerk's view and the offer.
+- That no other reply gives away a text, that nobody but its sender can tell that a message was
+  stopped, and that a refusal's reply doesn't say who is in the chain.
+- That no text reaches the log, and no stopped one reaches the disk.
+- Invitation codes, logging in, and that an old session ends on leaving or a new invitation.
+- Races, crashes and retries.
+
+The tests include a plain model of a council of seven, and a run of the built server at its largest
+sizes.
 
 **Not covered:** the service takes tags on trust, and knows nothing of talk elsewhere, or of text
-that's copied by hand under another tag.
+that's copied by hand under another tag. A councilor can work out who is in a chain from which of
+their messages are stopped.
