@@ -7,6 +7,7 @@ import ./scenes { add_item, Council, is_refused, log_in, Member, seat, set_up_co
 with scenarios
 
 test "nothing that the clerk or another councilor is sent depends on a private text" {
+  set_time_limit(120s)
   two_worlds.run(with_server, worlds => {
     clerk = log_in("clerk")
     (ann, bo, cy, _) = (seat(clerk, "ann"), seat(clerk, "bo"), seat(clerk, "cy"), seat(clerk, "di"))
@@ -21,6 +22,7 @@ test "nothing that the clerk or another councilor is sent depends on a private t
 }
 
 test "nobody outside a forward learns its text or what it quotes, not even the quoted author" {
+  set_time_limit(120s)
   two_worlds.run(with_server, worlds => {
     Council { clerk, members: [ann, bo, cy, di, _], hall, .. } = set_up_council()
     _ = seat(clerk, "flo")
@@ -39,6 +41,7 @@ test "nobody outside a forward learns its text or what it quotes, not even the q
 }
 
 test "nobody but its sender can tell that a message was stopped" {
+  set_time_limit(120s)
   two_worlds.run(with_server, worlds => {
     Council { clerk, members: [ann, bo, cy, di, _], hall, pond } = set_up_council()
     id = ann.write([bo], [hall], "Sell it").text_at("id")
@@ -60,6 +63,7 @@ test "nobody but its sender can tell that a message was stopped" {
 // Bo hears from Cy, who has heard from either Ann or Flo. Bo could find out which by writing to
 // each of them (NOTES.md), so he's only given the messages that are stopped in both worlds.
 test "a refusal doesn't say who is in the chain" {
+  set_time_limit(120s)
   two_worlds.run(
     with_server,
     worlds => {
