@@ -115,3 +115,17 @@ test "old mail is closed, and new mail is open, though the clock has been set ba
     expect mailbox.int_at("results.size") == 1 and mailbox.text_at("results.0.text") == "After"
   })
 }
+
+test "whoever uses a new invitation can't check a guess at an old message by retrying it" {
+  with_server(() => {
+    Council { clerk, members: [ann, bo, _, _, _], hall, .. } = set_up_council()
+    expect bo.with_key("1").write([ann], [hall], "Yes").status() == 201
+
+    // The clerk keeps the code, and knows the rest of the request from its envelope.
+    code = clerk.post("/councilors/{bo.id}/invitation", "").text_at("code")
+    expect join("bo", code).status() == 204
+    impostor = Member { id: bo.id, client: log_in("bo") }.with_key("1")
+    expect clerk.put("/councilors/{ann.id}/left", "").status() == 200  // So no guess is delivered.
+    expect impostor.write([ann], [hall], "No").body == impostor.write([ann], [hall], "Yes").body
+  })
+}

@@ -53,6 +53,11 @@ pub fn set_up_council() -> Council {
   Council { clerk, members, hall: add_item(clerk, "Hall"), pond: add_item(clerk, "Pond") }
 }
 
+// The same councilor, sending every write under this idempotency key.
+pub fn Member.with_key(self, key: Str) -> Member {
+  Member { id: @id, client: @client.with_header("idempotency-key", key) }
+}
+
 pub fn Member.step_aside(self, item: Str) {
   expect @client.put("/items/{item}/stepped-aside/{@id}", "").status() == 200
 }
