@@ -53,6 +53,7 @@ data Model {
   history: List<Message> = [],
   standings: [Standing; 7] = [:joined; 7],
   closed: List<(Seat, Text)> = [],  // the messages that came before each new invitation
+  keys_used: [Int; 7] = [0; 7],     // since each seat's latest invitation
   aside: List<(Seat, Matter)> = [],
   decided: List<Matter> = [],
   adopted: Int = 7,
@@ -144,7 +145,10 @@ fn Model.send(edit self, server: Server, letter: Letter) {
     text: "View {@history.size}",
   }
 
-  (sender, recipients) = (server.member(letter.from), to.map(seat => server.member(seat)))
+  // Whoever uses an invitation inherits nothing, so they number their idempotency keys afresh.
+  @keys_used[Int(letter.from)] += 1
+  sender = server.member(letter.from).with_key("{@keys_used[Int(letter.from)]}")
+  recipients = to.map(seat => server.member(seat))
   reply = if original is some(first) {
     message.about = Matter.all.filter(matter => matter == letter.about or first.about.has(matter))
     message.quotes = [Quote { author: first.from, text: first.text }]
@@ -190,6 +194,7 @@ fn Model.act(edit self, edit server: Server, action: Action) {
       code =
         server.clerk.post("/councilors/{server.member(seat).id}/invitation", "").text_at("code")
       @closed.extend(@history.map(message => (seat, message.id)))
+      @keys_used[Int(seat)] = 0
       @standings[Int(seat)] = if joins { :joined } else { :invited }
       if joins {
         expect scenes.join(seat.name, code).status() == 204

@@ -1,6 +1,6 @@
 // Most of these scenes run twice, with a secret that differs. The outsiders then try every route,
 // and have to be sent the same bytes each time.
-import server/scenarios { anonymous, checkpoint, count_writes_containing, wait }
+import server/scenarios { anonymous, as_user, checkpoint, count_writes_containing, wait }
 import server/two_worlds
 import ./scenes { add_item, Council, is_refused, log_in, Member, seat, set_up_council, with_server }
 
@@ -37,6 +37,37 @@ test "nobody outside a forward learns its text or what it quotes, not even the q
 
     expect forward.status() == 201
     expect ann.forward(forward.text_at("id"), [bo]).status() == 404
+  })
+}
+
+test "nothing that a seat's next holder is sent depends on the text of its earlier mail" {
+  set_time_limit(120s)
+  has_left = each(false, true)
+  two_worlds.run(with_server, worlds => {
+    Council { clerk, members: [ann, bo, _, _, _], hall, .. } = set_up_council()
+    received = ann.write([bo], [hall], "Sell it?").text_at("id")
+    sent = worlds
+      .secretly_either(
+        owner: ann.client,
+        outsiders: [clerk],
+        () => bo.with_key("1").write([ann], [hall], "Yes"),
+        () => bo.with_key("1").write([ann], [hall], "No"),
+      )
+      .text_at("id")
+
+    if has_left { _ = clerk.put("/councilors/{bo.id}/left", "") }
+    code = clerk.post("/councilors/{bo.id}/invitation", "").text_at("code")
+    expect scenes.join("bo", code).status() == 204
+
+    // The clerk is now signed in as Bo.
+    impostor = Member { id: bo.id, client: as_user("clerk").with_login(scenes.try_log_in("bo")) }
+    _ = impostor.client.get("/messages")
+    for id in [received, sent] {
+      _ = impostor.client.get("/messages/{id}")
+      _ = impostor.forward(id, [ann])
+    }
+
+    for guess in ["Yes", "No"] { _ = impostor.with_key("1").write([ann], [hall], guess) }
   })
 }
 
