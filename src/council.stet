@@ -72,6 +72,10 @@ fn invite_again(clerk: Staff<Text>, request: Request, id: Str) -> Response {
     members.enable(edit tx, id, permission, database)
     members.set_password(edit tx, id, members.no_password(), permission, database)
     _ = password_reset.invite_by_hand(edit tx, name, code, permission, database)
+
+    // An idempotency key is stored with a hash of its request, so a retry could test a guess at the
+    // text of an old message.
+    while tx.remove_idempotency_keys(id) {}
     councilor = reopen_seat(edit state, id, name, tx.new_id())
     Created(view(id, councilor)).respond()
   })

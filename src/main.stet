@@ -27,6 +27,9 @@ claim never uses private_rows.read_as except [access.viewer_for, access.writer_f
 claim never uses private_rows.Private.read except [access.read_message]
 claim never uses private_rows.Private.read_for_index
 
+// A new invitation removes all of a councilor's keys in one change, so there can't be very many.
+const store_options = saved_state.Options { max_idempotency_keys_per_caller: 10_000 }
+
 fn add_routes(edit router: http.Router<Text>) {
   accounts.add_routes(edit router)
   council.add_routes(edit router)
@@ -49,7 +52,7 @@ pub fn main() {
 
   // Check the settings first, since opening the data may upgrade it, and that can't be undone.
   http_config.validate(host)
-  with saved_state.Store = database.open() {
+  with saved_state.Store = database.open(store_options) {
     members.add_admin_from_env("CLERK_NAME", "CLERK_PASSWORD", database, role: clerk_role)
     cores.each(config.core_count(port), _ => {
       http.serve(

@@ -3,6 +3,7 @@
 import exec
 import json { Json }
 import settings
+import tasks
 import web
 
 data Login is Json { name: Text, password: Text }
@@ -47,9 +48,13 @@ fn log_in(url: Url, name: Str) -> web.Client {
 // Returns the new councilor's id.
 fn seat(clerk: web.Client, name: Str) -> Text {
   invitation = clerk.post_json<Invitation>("/councilors", json.object().put("name", name).finish())
+  join(clerk, invitation)
+  invitation.id
+}
+
+fn join(clerk: web.Client, invitation: Invitation) {
   joining = json.object().put("code", invitation.code).put("password", password).finish()
   _ = clerk.post("/join", :json(joining))
-  invitation.id
 }
 
 // Returns the message's id, or none if it got 409.
@@ -58,6 +63,32 @@ fn send(sender: web.Client, draft: Draft) -> Text? {
   outcome = sender.send("/messages", request)
   if outcome.status() == 409 { return none }
   json.decode<Saved>(outcome.require_success(request).body).id
+}
+
+// Returns the reply's status.
+fn send_under_key(sender: web.Client, draft: Draft, key: Int) -> u16? {
+  body = json.encode(draft)
+  key_text = "{key}"
+  request = web.Request {
+    method: "POST",
+    headers: [("idempotency-key", key_text)],
+    body: :json(body),
+  }
+
+  sender.send("/messages", request).status()
+}
+
+// A councilor uses a whole day's keys, and a new invitation forgets every one.
+fn use_every_key(url: Url, clerk: web.Client, name: Str, id: Str, draft: Draft) {
+  sender = log_in(url, name)
+  statuses = tasks.map_index(10_000, max_tasks: 16, key => send_under_key(sender, draft, key))
+  if statuses.any(status => status != 201) { panic("a key was refused") }
+  if send_under_key(sender, draft, 10_000) != 429 { panic("the keys have no limit") }
+  join(clerk, clerk.post_json<Invitation>("/councilors/{id}/invitation", `{}`))
+  (successor, other) = (log_in(url, name), Draft { ..draft, text: "Another view" })
+  for key in 0..10_000 by 99 {
+    if send_under_key(successor, other, key) != 201 { panic("a key outlasted a new invitation") }
+  }
 }
 
 fn main() {
@@ -128,6 +159,13 @@ fn main() {
   if delivered != 10 {
     panic("the quota allowed {delivered} of the largest messages")
   }
+
+  park = clerk.post_json<Saved>("/items", title).id
+  use_every_key(url, clerk, "councilor 98", ids[98], Draft {
+    to: [ids[99]],
+    items: [park],
+    text: "Yes",
+  })
 
   if exec.stop(server, :term, 10s) is not :exited(0) { panic("the server didn't stop cleanly") }
 }
