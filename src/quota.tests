@@ -1,6 +1,6 @@
 // Compares what a councilor makes the server keep, in every table, with what they're charged.
 import json
-import server/scenarios { stored_rows }
+import server/scenarios { served_routes, stored_rows }
 import ./scenes { add_item, Council, Member, set_up_council, with_server }
 
 with scenarios
@@ -24,5 +24,55 @@ test "a long post under an idempotency key is charged for, and so is its stored 
     first = ann.with_key("1").post([hall], text)
     expect first.status() == 201 and ann.with_key("1").post([hall], text).body == first.body
     expect bytes_uncharged() - before <= key_allowance
+  })
+}
+
+table Write      | route: Str {
+  message        | "POST /messages"
+  forward        | "POST /messages"
+  post           | "POST /posts"
+  stepping_aside | "PUT /items/:id/stepped-aside/:councilor"
+}
+
+fn Write.send(self, by: Member, to: Member, items: [Text], text: Str, original: Str) {
+  match self {
+    :message => expect by.write([to], items, text).status() == 201
+    :forward => expect by.forward(original, [to], text: text).status() == 201
+    :post => expect by.post(items, text).status() == 201
+    :stepping_aside => by.step_aside(items[0])
+  }
+}
+
+test "no write keeps more than it's charged for, however long its text or its reply" {
+  set_time_limit(120s)
+  (write, text, item_count) = (each(Write.all), each("a", "a".repeat(8_000)), each(1, 10))
+  with_server(() => {
+    Council { clerk, members: [ann, bo, _, _, _], .. } = set_up_council()
+    items = List.filled_by(item_count, _ => add_item(clerk, "t".repeat(500)))
+    original = ann.write([bo], items, text).text_at("id")
+
+    // Chains and steppings aside only grow with the council, so the first write isn't measured.
+    write.send(ann.with_key("1"), bo, items, text, original)
+    before = bytes_uncharged()
+    write.send(ann.with_key("2"), bo, items, text, original)
+    expect bytes_uncharged() - before <= key_allowance
+  })
+}
+
+test "that test has every route by which a councilor can store something" {
+  with_server(() => {
+    ann = set_up_council().members[0]
+    for (method, pattern) in served_routes() {
+      route = "{method} {pattern}"
+
+      // The library limits what it keeps for an account.
+      if method == "GET"
+          or route is "POST /join" | "POST /login" | "POST /logout" | "PUT /password" {
+        continue
+      }
+
+      if Write.all.any(write => write.route == route) { continue }
+      expect ann.client.call(method, pattern, `{}`).status() == 403
+    }
   })
 }
