@@ -44,4 +44,4 @@
 - The clerk sees an invitation's code, so could use it first. The councilor would then find that it doesn't work, or that they're locked out. So a new invitation closes all of that councilor's earlier messages for good. It doesn't change their chains.
 - An idempotency key lasts a day, and each account may use 10,000 in that time. Past that, a new one gets 429. A new invitation forgets that councilor's keys.
 - Sizes: 100 seats, 500 bytes in a title, 8,000 bytes in a text, 10 items on a message or post, and 20 earlier messages in a forward.
-- Each councilor may store 200 MB in all, counting every copy of what they send. Past that, they get 409.
+- Each councilor may store 200 MB in all, counting every copy of what they send. A post counts twice, for its stored reply. Past that, they get 409.

@@ -2,6 +2,7 @@
 import error
 import json { Json }
 import server/http { Anyone, Created, Reply, Request, Response, SignedIn, Staff }
+import server/rules
 import server/verbs { Verbs }
 import ./access
 import ./agenda { Item, Title }
@@ -68,7 +69,8 @@ fn decide(clerk: Staff<Text>, request: Request, id: Str) -> Response {
 }
 
 fn step_aside(caller: SignedIn<Text>, request: Request, id: Str, councilor: Str) -> Response {
-  database.write(request, caller, (state, tx) => {
+  // Doing this twice does no harm, and a stored reply would get round the quota.
+  database.write(request, rules.caller(caller).ignore_idempotency_key(), (state, tx) => {
     access.permit_stepping_aside(tx, councilor)
     if not state.councilors.has(councilor) { fail error.not_found() }
     var item = error.found(state.items.get(id))

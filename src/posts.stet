@@ -1,7 +1,7 @@
 // The routes for public posts, which anyone may read and which no chain counts.
 import error
 import json { Json }
-import server/http { Anyone, Created, Reply, Request, Response, SignedIn }
+import server/http { Anyone, Request, Response, SignedIn }
 import server/verbs { Verbs }
 import ./access
 import ./mail { Body, Post, Tags }
@@ -49,7 +49,10 @@ fn publish(caller: SignedIn<Text>, request: Request, new: NewPost) -> Response {
     post = Post { author: author.id(), items: Set.of(new.items), posted_at: tx.now, text: new.text }
     id = tx.new_id()
     state.posts.insert(id, post)
-    state.charge(post.author, mail.stored_size(post.text))
-    Created(view(state, id, post)).respond()
+
+    // The reply has the text too, and may be stored in case the request is repeated.
+    reply = json.encode(view(state, id, post))
+    state.charge(post.author, mail.stored_size(post.text) + reply.size)
+    http.json(201, reply)
   })
 }
