@@ -160,12 +160,14 @@ fn main() {
     panic("the quota allowed {delivered} of the largest messages")
   }
 
-  park = clerk.post_json<Saved>("/items", title).id
-  use_every_key(url, clerk, "councilor 98", ids[98], Draft {
-    to: [ids[99]],
-    items: [park],
-    text: "Yes",
-  })
+  use_every_key(url, clerk, "councilor 98", ids[98], Draft { to: [ids[99]], items, text: "Yes" })
+
+  // That left 10,000 messages in one mailbox, on items whose chains are full. Once they're closed,
+  // listing it has to pass over them all.
+  _ = clerk.request("/items/{items[9]}/stepped-aside/{ids[99]}", web.Request { method: "PUT" })
+  if councilors[99].send("/messages", web.Request { timeout: 3s }).status() != 200 {
+    panic("closed messages hold up a mailbox")
+  }
 
   if exec.stop(server, :term, 10s) is not :exited(0) { panic("the server didn't stop cleanly") }
 }
