@@ -1,4 +1,7 @@
+import tasks
 import server/scenarios { anonymous, day, kill, start, wait }
+import ./chains { Exchange, Reach }
+import ./roll
 import ./scenes { add_item, log_in, set_up_council, with_server }
 
 with scenarios
@@ -58,4 +61,20 @@ test "the clerk records a decision once" {
     wait(day)
     expect council.clerk.put(path, "").text_at("decided_at") == first.text_at("decided_at")
   })
+}
+
+// Most requests look up an item, and a list of messages does so for each one that it passes over.
+test "looking up an item doesn't copy its chains" {
+  ids = List.filled_by(roll.max_seats, i => i.zero_pad(33))
+  var reach = Reach()
+  for sender in ids {
+    reach = reach.after(Exchange { sender, recipients: Set.of(ids) })
+  }
+
+  var state = State {}
+  state.items.put("hall", Item { title: "Hall", reach })
+
+  // The chains take over 300 KB.
+  limits = tasks.Limits { memory: 64 << 10 }
+  expect tasks.isolated(limits, () => List.filled_by(20, _ => state.items.get("hall")).size) == 20
 }
