@@ -7,7 +7,10 @@ pub data Item {
   title: Title,
   decided_at: Moment? = none,
   stepped_aside: Set<Text> = Set(),  // councilors' ids
-  reach: Reach = Reach(),            // of the messages that were sent while it was undecided
+
+  // Of the messages that were sent while it was undecided. It's large, and looking up an item
+  // copies the item, so the copies share it.
+  reach: Frozen<Reach> = Frozen.of(Reach()),
 }
 
 pub fn Item.first_stepped_aside(self, councilors: Set<Text>) -> Text? {

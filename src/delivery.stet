@@ -78,7 +78,7 @@ pub spec fn is_counted(before: State, after: State, envelope: Envelope) -> Bool 
         and before.items.row(item_id) is some(was)
         and was.decided_at is none {
       after.items.row(item_id) is some(item)
-        and identical(item, Item { ..was, reach: was.reach.after(envelope.exchange) })
+        and identical(item, Item { ..was, reach: Frozen.of(was.reach.after(envelope.exchange)) })
         and every source: Text, hearer: Text {
           item.reach.connects(source, hearer)
             == was.reach.would_connect(envelope.exchange, source, hearer)
@@ -134,7 +134,7 @@ pub fn deliver(edit state: State, id: Text, message: Outgoing) {
   for item_id in envelope.items {
     var item = state.items.get(item_id) else panic("`refusal` found every item")
     if item.decided_at is none {
-      item.reach = item.reach.after(envelope.exchange)
+      item.reach = Frozen.of(item.reach.after(envelope.exchange))
       state.items.put(item_id, item)
     }
   }

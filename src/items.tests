@@ -72,7 +72,7 @@ test "looking up an item doesn't copy its chains" {
   }
 
   var state = State {}
-  state.items.put("hall", Item { title: "Hall", reach })
+  state.items.put("hall", Item { title: "Hall", reach: Frozen.of(reach) })
 
   // The chains take over 300 KB.
   limits = tasks.Limits { memory: 64 << 10 }

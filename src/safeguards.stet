@@ -119,7 +119,8 @@ pub fn below_limit(before: State, after: State) -> Bool {
 pub fn is_counted(before: State, after: State) -> Bool {
   all_new_envelopes(before, after, envelope => envelope.items.all(id => {
     item = before.items.get(id) else return false
-    item.decided_at is not none or after.items.get(id)?.reach == item.reach.after(envelope.exchange)
+    item.decided_at is not none
+      or after.items.get(id)?.reach.value == item.reach.after(envelope.exchange)
   }))
 }
 
@@ -134,7 +135,7 @@ pub fn never_forgets(before: State, after: State) -> Bool {
 pub fn grows_by_messages(before: State, after: State) -> Bool {
   after.items.all_changes(before.items, (id, earlier, later) => {
     item = later else return true
-    was = earlier else return item.reach == Reach()
+    was = earlier else return item.reach.value == Reach()
     is_discussed = not all_new_envelopes(before, after, envelope => not envelope.items.has(id))
     item.reach == was.reach or (was.decided_at is none and is_discussed)
   })

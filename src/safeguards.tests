@@ -111,7 +111,7 @@ test "only that councilor or the clerk records a stepping aside" {
 // Saves a message and counts it, without asking whether it may be delivered.
 fn force(edit state: State, envelope: Envelope) {
   state.envelopes.put("forced", envelope)
-  edit_hall(edit state, item => { item.reach = item.reach.after(envelope.exchange) })
+  edit_hall(edit state, item => { item.reach = Frozen.of(item.reach.after(envelope.exchange)) })
   for party in envelope.exchange.parties() {
     state.mailboxes.put((party, "forced"), Private(party, Contents { text: "Sell" }))
   }
@@ -140,13 +140,13 @@ test "a message can't be left out of a chain" {
   expect broken_rule(start, "cy", state => state.envelopes.put("new", envelope_for("cy", "di")))
     == "a message counts in the chains of its undecided items"
   expect broken_rule(start, "clerk", state => edit_hall(edit state, item => {
-    item.reach = Reach()
+    item.reach = Frozen.of(Reach())
   })) == "a chain never forgets"
 }
 
 fn invent_chain(edit state: State, item_id: Str) {
   expect state.items.update(item_id, item => {
-    item.reach = item.reach.after(envelope_for("cy", "di").exchange)
+    item.reach = Frozen.of(item.reach.after(envelope_for("cy", "di").exchange))
   })
 }
 
