@@ -1,4 +1,5 @@
 import server/scenarios { anonymous, day, kill, move_clock, start, wait }
+import ./main
 import ./scenes {
   Council, invite, is_refused, join, log_in, Member, seat, set_up_council, try_log_in, with_server,
 }
@@ -127,5 +128,29 @@ test "whoever uses a new invitation can't check a guess at an old message by ret
     impostor = Member { id: bo.id, client: log_in("bo") }.with_key("1")
     expect clerk.put("/councilors/{ann.id}/left", "").status() == 200  // So no guess is delivered.
     expect impostor.write([ann], [hall], "No").body == impostor.write([ann], [hall], "Yes").body
+  })
+}
+
+// The settings that README.md gives for a server behind a proxy.
+fn with_proxied_server(scene: fn()) {
+  settings = ["CLERK_NAME=clerk", "CLERK_PASSWORD=clerk password", "HOSTS=council.example"]
+  scenarios.run(main.main, settings: settings, scene)
+}
+
+fn log_in_from(address: Str, name: Str, password: Str) -> scenarios.Reply {
+  anonymous()
+    .with_header("x-forwarded-for", address)
+    .post("/login", json.object().put("name", name).put("password", password).finish())
+}
+
+test "behind a proxy, a stranger's guesses don't use up a councilor's tries" {
+  with_proxied_server(() => {
+    _ = seat(log_in("clerk"), "ann")
+    for _ in 0..30 { _ = log_in_from("203.0.113.9", "ann", "a wrong guess") }
+
+    // The stranger has used up their tries, and Ann doesn't have to wait for hers.
+    start_time = scenarios.now()
+    expect log_in_from("198.51.100.7", "ann", "ann password").status() == 200
+    expect scenarios.now() - start_time < 500
   })
 }
