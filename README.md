@@ -15,9 +15,12 @@ number that the clerk records. NOTES.md has the open questions and the smaller r
     CLERK_NAME=clerk CLERK_PASSWORD='a long password' tmp/main
 
 Those two settings create the clerk's account at the first start. `HOST` and `PORT` default to
-127.0.0.1:8080, and `DATA` to the folder data/. Put a TLS proxy in front of it, and list its names
-in `HOSTS`. The data isn't encrypted, so whoever runs the machine can read every message. Don't let
-that be the clerk.
+127.0.0.1:8080, and `DATA` to the folder data/. Put a TLS proxy in front of it that adds
+`X-Forwarded-For`, list its names in `HOSTS`, and set `STET_BEHIND_PROXY=https`. Without that last
+one, all clients count as one, and anyone can lock a councilor out by guessing at their password.
+
+The data isn't encrypted, so whoever runs the machine can read every message. Don't let that be the
+clerk.
 
 With `curl` and `python3`, this seats a council of five, and stops a relay at its third councilor:
 
