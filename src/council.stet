@@ -66,9 +66,12 @@ fn add_councilor(clerk: Staff<Text>, request: Request, new: NewCouncilor) -> Res
 // For a code that has expired, a forgotten password, or someone who is back on the council. They
 // keep their id, so that every chain still knows what they've heard.
 fn invite_again(clerk: Staff<Text>, request: Request, id: Str) -> Response {
+  claim before members.set_password(_, member_id, _, _, _) { reopen_seat(id: member_id) returned _ }
+
   (code, permission) = (auth.new_token(), members.as_staff(clerk))
   response = database.write(request, clerk, (state, tx) => {
     name = error.found(state.councilors.get(id)).name
+    councilor = reopen_seat(edit state, id, name, tx.new_id())
     members.enable(edit tx, id, permission, database)
     members.set_password(edit tx, id, members.no_password(), permission, database)
     _ = password_reset.invite_by_hand(edit tx, name, code, permission, database)
@@ -76,7 +79,6 @@ fn invite_again(clerk: Staff<Text>, request: Request, id: Str) -> Response {
     // An idempotency key is stored with a hash of its request, so a retry could test a guess at the
     // text of an old message.
     while tx.remove_idempotency_keys(id) {}
-    councilor = reopen_seat(edit state, id, name, tx.new_id())
     Created(view(id, councilor)).respond()
   })
 

@@ -27,6 +27,9 @@ claim never uses private_rows.read_as except [access.viewer_for, access.writer_f
 claim never uses private_rows.Private.read except [access.read_message]
 claim never uses private_rows.Private.read_for_index
 
+// The clerk can only reset a password by a new invitation, which closes that councilor's mail.
+claim never uses members.set_password except [council.invite_again]
+
 // A new invitation removes all of a councilor's keys in one change, so there can't be very many.
 const store_options = saved_state.Options { max_idempotency_keys_per_caller: 10_000 }
 
