@@ -29,6 +29,13 @@ pub fn Contents.stored_size(self) -> Int {
   stored_size(@text) + @forwarded.sum(quote => stored_size(quote.text))
 }
 
+// An author who was left out would escape a chain, and a name too many would invent one.
+pub spec fn names_just_authors(exchange: Exchange, quotes: [Quote]) -> Bool {
+  every id: Text {
+    exchange.quoted.has(id) == any quote in quotes { quote.author == id }
+  }
+}
+
 // A message that's ready to send. Its envelope has to own up to whatever it forwards.
 pub type Outgoing { pub readonly envelope: Envelope, pub readonly contents: Contents }
   claim every quote in @contents.forwarded { @envelope.exchange.quoted.has(quote.author) }
@@ -45,6 +52,7 @@ pub fn Outgoing.forwarding(self, original: Envelope, contents: Contents) -> Outg
   }
 
   claim result.envelope.exchange.quoted.has(original.exchange.sender)
+  claim names_just_authors(result.envelope.exchange, result.contents.forwarded)
 
   // It quotes the original word for word, and loses none of that one's own quotes.
   claim result.contents.forwarded

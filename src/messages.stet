@@ -7,7 +7,7 @@ import server/verbs { Verbs }
 import ./access { Viewer }
 import ./chains { Exchange }
 import ./delivery { Refusal }
-import ./mail { Body, Contents, Envelope, max_quotes, Outgoing, Tags }
+import ./mail { Body, Contents, Envelope, max_quotes, Outgoing, Quote, Tags }
 import ./paging { Page, Wanted }
 import ./posts { Offer }
 import ./roll { max_seats }
@@ -121,6 +121,24 @@ spec fn is_sent(state: State, sender_id: Text, new: NewMessage, id: Text) -> Boo
     }
 }
 
+// What a message should quote: the one that it forwards, word for word, and then that one's quotes.
+spec fn quotes_for(state: State, sender: Viewer, new: NewMessage) -> List<Quote>? {
+  original_id = new.forwards else return []
+  Envelope { exchange, sent_at, .. } = try state.envelopes.row(original_id)
+  contents = try access.read_message(state, sender, original_id)
+  [Quote { author: exchange.sender, sent_at, text: contents.text }] + contents.forwarded
+}
+
+// Every copy has just these quotes, and the envelope names just their authors.
+spec fn has_quotes(state: State, id: Text, quotes: List<Quote>) -> Bool {
+  Envelope { exchange, .. } = state.envelopes.row(id) else return false
+  mail.names_just_authors(exchange, quotes) and every party: Text {
+    if exchange.has_party(party) {
+      state.mailboxes.row((party, id))?.read(private_rows.read_as(party))?.forwarded == quotes
+    }
+  }
+}
+
 fn submit(edit state: State, sender: Viewer, new: NewMessage, id: Text, now: Moment) -> Response {
   claim if succeeds and result.status == 201 {
     is_sent(state, sender.id(), new, id)
@@ -138,6 +156,10 @@ fn submit(edit state: State, sender: Viewer, new: NewMessage, id: Text, now: Mom
       (old state).items.row(item_id) is some(item)
         and not item.stepped_aside.has_any(envelope.exchange.recipients)
     }
+  }
+
+  claim if succeeds and result.status == 201 {
+    quotes_for(old state, sender, new) is some(quotes) and has_quotes(state, id, quotes)
   }
 
   // Only a message that's open to its sender can be forwarded.
