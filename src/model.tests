@@ -223,21 +223,31 @@ data ShownMessage {
 
 data ShownEnvelope { id: Text, from: Named, to: List<Named>, forwarded_from: List<Named> }
 data ShownChain { councilor: Named, direction: Text, size: Int, members: List<Named> }
-data Mailbox is Json { results: List<ShownMessage> }
+data Mailbox is Json { results: List<ShownMessage>, next: Text? }
 data Envelopes is Json { results: List<ShownEnvelope> }
 data Chains is Json { chains: List<ShownChain> }
 
 fn named(seat: Seat) -> Named { Named { name: seat.name } }
 
+// In small pages, so that some begin and end among closed messages.
+fn whole_mailbox(client: TestClient) -> List<ShownMessage> {
+  var messages = List<ShownMessage>(), from = ""
+  loop {
+    page = json.decode<Mailbox>(client.get("/messages?limit=2&from={from}").body)
+    messages.extend(page.results)
+    from = page.next else return messages
+  }
+}
+
 fn Model.check_mailbox(self, server: Server, seat: Seat) {
-  reply = server.member(seat).client.get("/messages?limit=200")
+  client = server.member(seat).client
   if not @has_joined(seat) {
-    expect reply.status() == 401
+    expect client.get("/messages").status() == 401
     return
   }
 
   readable = @history.filter(message => @can_read(seat, message)).reversed()
-  expect json.decode<Mailbox>(reply.body).results == readable.map(message => ShownMessage {
+  expect whole_mailbox(client) == readable.map(message => ShownMessage {
     id: message.id,
     from: named(message.from),
     to: message.to.map(named),
