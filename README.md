@@ -22,6 +22,10 @@ one, all clients count as one, and anyone can lock a councilor out by guessing a
 The data isn't encrypted, so whoever runs the machine can read every message. Don't let that be the
 clerk.
 
+All of the data is kept in memory. A councilor who uses their whole quota can add about 400 MB, and
+once three quarters of the memory (`STET_MEMORY`, or the machine's) is in use, every councilor's
+writes get 507.
+
 With `curl` and `python3`, this seats a council of five, and stops a relay at its third councilor:
 
 ```sh
@@ -103,11 +107,12 @@ rest are also checked on every change (src/safeguards.stet).
 - A message that gets 201 is stored with the sender, recipients and items that were asked for, and
   with its text in every copy. Each recipient can then open it. Any other answer saves nothing.
 - Only a message that's open to its sender can be forwarded. The forward has all of the original's
-  items, and its envelope names every author that it quotes.
+  items. Every copy quotes the original word for word, with that one's own quotes. A message's
+  envelope names the authors that it quotes, and no others.
 - A councilor can open a message exactly when they have a copy, it came after their latest
   invitation, and they either sent it or haven't stepped aside from any of its items. They then get
-  that copy's text. No other code can look inside a copy. A new invitation closes every message
-  so far.
+  that copy's text. No other code can read a copy.
+- The clerk can only reset a password by a new invitation, which closes every message so far.
 - The clerk's chains and envelopes, and the reply to `GET /messages/:id`, are the same whatever is in
   anyone else's copy of a message, and however much storage its sender has used. That includes their
   refusals, but not their timing.
@@ -121,8 +126,10 @@ has a later id than all of those before it. The proofs take that order for the o
 **Only tested:**
 - That a route passes its caller and its request to those functions, which requests are malformed,
   and the rest of what replies show, including the list of messages, the clerk's view and the offer.
-- That no other reply gives away a text, that nobody but its sender can tell that a message was
-  stopped, and that a refusal's reply doesn't say who is in the chain.
+- That no other reply gives away a text, even to whoever holds a seat next and retries its old
+  requests. That no reply to anyone but its sender shows that a message was stopped, and that a
+  refusal's reply doesn't say who is in the chain.
+- That the quota is charged for what a councilor's writes store.
 - That no text reaches the log, and no stopped one reaches the disk.
 - Invitation codes, logging in, and that an old session ends on leaving or a new invitation.
 - Races, crashes and retries.
@@ -132,4 +139,5 @@ sizes.
 
 **Not covered:** the service takes tags on trust, and knows nothing of talk elsewhere, or of text
 that's copied by hand under another tag. A councilor can work out who is in a chain from which of
-their messages are stopped.
+their messages are stopped. A clerk who uses an invitation's code can read that seat's new mail.
+Restoring a backup forgets the chains that have formed since, though their members don't.
