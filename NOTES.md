@@ -1,24 +1,6 @@
 # Notes
 
 ## Open questions for the owner
-1. **Does a chain branch?** We say yes. Counting only a single line of messages would let one
-   councilor write to a majority one at a time, or hear from a majority one at a time. So each
-   councilor has two chains on an item: *outward*, everyone their views have reached, and *inward*,
-   everyone whose views have reached them. Both include that councilor, and both are limited.
-2. **What is the council's limit?** SPEC.md gives no number. On each item it's a majority of the
-   sitting councilors who haven't stepped aside from it, since that many could decide it. The clerk
-   can record a lower limit for the whole council. A higher one has no effect. Absences and the
-   chair's casting vote aren't allowed for, so record a lower limit if they matter. An unused
-   invitation counts as a seat, so one that's made by mistake lets three of five talk in private until
-   the clerk marks it as left. A recorded limit guards against that too.
-3. **Is a chain stopped at the limit, or over it?** SPEC.md says both. We stop the message that would
-   reach it, so with a limit of 4, a chain holds at most 3.
-4. **May someone who has stepped aside still write about the item?** SPEC.md only stops them
-   receiving. So they may send and post, and they count in chains like anyone else.
-5. **May a councilor work out who is in a chain?** A refusal doesn't say. But at the edge of the limit,
-   a message to someone who's already in the chain is delivered, and one to anyone else is stopped.
-   They can try that without delivering anything, by adding a second item that's sure to stop it.
-   We accept that, since hiding it would mean stopping messages that SPEC.md allows.
 6. **Should the clerk be able to invite someone again, with nobody else's approval?** We allow it, as
    the only cure for a forgotten password. But a clerk can use the code, and then read that seat's new
    mail and write in its name. Senders can't tell. The councilor is locked out meanwhile, and never
@@ -26,19 +8,12 @@
 7. **How is a clerk replaced?** Today they hand over their password, and the new clerk changes it.
    Starting with a new `CLERK_NAME` adds a clerk, but the old one keeps all their powers, and nothing
    removes them. The alternative is to shut out every clerk but the one who's named.
-8. **If a forward adds an item, were the earlier messages about it too?** We say no. So if Di writes to
-   Ann on the hall, Ann to Bo on the pond, and Bo forwards that to Cy on the hall, Cy's chain has
-   Ann and Bo, but not Di. The alternative is to retag them, which could put a chain over the limit
-   after the fact, or put someone who has stepped aside in it.
-9. **Should the 200 MB be for life?** Nothing is deleted, so a councilor who has used it can never
-   write again, and can't take up an offer to post. The alternative is a yearly allowance, or deleting
-   old mail, which depends on how long the council has to keep it.
 
 ## What must always hold
 1. No private message is delivered if it would bring a chain on an undecided item to the limit.
 2. A chain only runs forward in time, and counts each councilor once.
 3. Forwarding doesn't get around the limit: a forward counts on the original's items, with its authors.
-4. Someone who has stepped aside from an item receives no private message about it.
+4. Someone who has stepped aside from an item neither sends nor receives a private message about it.
 5. Only its sender and its recipients can read a private message. The clerk can't, short of taking over a seat (question 6).
 6. A stopped message reaches nobody, and nothing becomes public unless its author posts it.
 7. A message that was accepted isn't lost: every recipient gets a copy, with the text that was sent.
@@ -46,19 +21,25 @@
 9. Only that councilor or the clerk records a stepping aside.
 
 ## Other rules
+- Chains branch both ways. Each councilor has two on an item: *outward*, everyone their views have reached, and *inward*, everyone whose views have reached them. Both include that councilor, and both are limited.
+- An item's limit is a majority of the sitting councilors who haven't stepped aside from it, and an invited seat counts as sitting. A limit that the clerk records only applies if it's lower. Absences and the chair's casting vote aren't allowed for.
+- A message that would reach the limit is stopped, so with a limit of 4, a chain holds at most 3.
+- A councilor may work out who is in a chain from which of their messages are stopped, even without delivering any.
 - A message needs at least one item. It goes to all of its recipients or to none.
 - Recipients of one message don't hear each other's views. They only hear those that it carries.
 - A message carries the views of everyone who had reached its sender on that item, read or not.
-- If a forward adds an item, the quoted authors count on that item from then on. Earlier messages aren't retagged.
+- If a forward adds an item, the quoted authors count on that item from then on. Earlier messages aren't retagged, so whoever had only reached those authors doesn't.
 - If a limit falls to a chain's size, that chain can't be continued, even among its own members. Other chains go on.
 - A stopped message isn't kept, and the clerk isn't told of it. Its sender isn't told who is in the chain. The operator's log shows that they got a 409.
 - The offer to post has the sender's own text, and never what they were forwarding. Posts count in no chain.
 - Once an item is decided, it has no limit and its chains stay as they were. The clerk still sees new envelopes.
 - Stepping aside lasts past the decision, and also closes the messages already received about that item. What that councilor sent stays open to them, with whatever it quotes.
+- Someone who has stepped aside may still post on the item. Their earlier messages stay in its chains, and others may still forward them.
+- If a sender has stepped aside from any of a message's items, including those that a forward brings, the 409 names the sender, even if a recipient has stepped aside too.
 - A decision and a stepping aside can't be undone. Messages and posts can't be edited or deleted.
 - A councilor who is invited has a vote, but can't be written to until they join. One who has left has neither, and still counts in the chains that they were in.
 - The clerk isn't a councilor, and can't send, receive or post.
 - The clerk sees an invitation's code, so could use it first. The councilor would then find that it doesn't work, or that they're locked out. So a new invitation closes all of that councilor's earlier messages for good. It doesn't change their chains.
 - An idempotency key lasts a day, and each account may use 10,000 in that time. Past that, a new one gets 429. A new invitation forgets that councilor's keys.
 - Sizes: 100 seats, 500 bytes in a title, 8,000 bytes in a text, 10 items on a message or post, and 20 earlier messages in a forward.
-- Each councilor may store 200 MB in all, counting every copy of what they send. A post counts twice, for its stored reply. Past that, they get 409.
+- Each councilor may store 200 MB for life, counting every copy of what they send. A post counts twice, for its stored reply. Past that, their messages and posts get 409.
