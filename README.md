@@ -74,8 +74,8 @@ call "$clerk" "/items/$hall/chains"
 Councilors and items are named by id. A list of items, posts, messages or envelopes is
 `{results, next}`, and takes `?from=NEXT&limit=50`. A write may be retried under the same
 `idempotency-key` header. An error is `{error, message}`. A stopped message gets 409, with the
-`item`, and either `stepped_aside` with the `councilor`, or `chain_limit` with an `offer`, which is
-the request that would post it publicly.
+`item`, and either `stepped_aside` with the `councilor`, who is its sender or a recipient, or
+`chain_limit` with an `offer`, which is the request that would post it publicly.
 
 ## How sure it is
 
@@ -86,8 +86,8 @@ the request that would post it publicly.
 - An undecided item's chains are just who has reached whom in its stored messages, forward in time,
   with each councilor counted once. They take in every relay, never forget, and stop growing at the
   decision.
-- No message is saved if a chain that it's part of would be at the limit, if a recipient has stepped
-  aside from one of its items, or if a party hasn't joined.
+- No message is saved if a chain that it's part of would be at the limit, if its sender or a
+  recipient has stepped aside from one of its items, or if one of them hasn't joined.
 - Each of a message's parties gets a copy, nobody else does, and neither it nor its envelope changes.
 - Only the clerk changes the roll (apart from a councilor's joining), the limit, titles and
   decisions. Only that councilor or the clerk records a stepping aside. Neither that nor a decision
@@ -100,10 +100,11 @@ rest are also checked on every change (src/safeguards.stet).
 **Proved of the functions that routes call:**
 - An item's limit is exactly a majority of the invited and joined councilors who haven't stepped
   aside from it, or the one that the clerk recorded if that's lower.
-- Delivery accepts a message exactly when its recipients have joined, its items exist, no recipient
-  has stepped aside from one, and every chain that it's part of stays below the limit on each
-  undecided one. Otherwise it changes nothing, and its reason is true and names only the message's
-  own items and recipients. It never makes a post.
+- Delivery accepts a message exactly when its recipients have joined, its items exist, neither its
+  sender nor a recipient has stepped aside from one, and every chain that it's part of stays below
+  the limit on each undecided one. Otherwise it changes nothing, and its reason is true and names
+  only the message's own items and parties. If the sender has stepped aside, no recipient is named
+  for that. It never makes a post.
 - A message that gets 201 is stored with the sender, recipients and items that were asked for, and
   with its text in every copy. Each recipient can then open it. Any other answer saves nothing.
 - Only a message that's open to its sender can be forwarded. The forward has all of the original's

@@ -13,10 +13,11 @@ pub type Refusal =
   | stepped_aside(item: Text, councilor: Text)
   | chain_limit(item: Text)
 
-// Whether an item allows this exchange: it's on the agenda, no recipient has stepped aside from it,
-// and no chain on it would be at the limit while it's undecided.
+// Whether an item allows this exchange: it's on the agenda, no party has stepped aside from it, and
+// no chain on it would be at the limit while it's undecided.
 spec fn allows(state: State, item_id: Text, exchange: Exchange) -> Bool {
   state.items.row(item_id) is some(item)
+    and not item.stepped_aside.has(exchange.sender)
     and (every recipient in exchange.recipients { not item.stepped_aside.has(recipient) })
     and (item.decided_at is not none or item.reach.stays_below(exchange, state.limit_on(item)))
 }
@@ -26,14 +27,22 @@ pub spec fn is_deliverable(state: State, envelope: Envelope) -> Bool {
     and every item_id in envelope.items { allows(state, item_id, envelope.exchange) }
 }
 
-// A refusal is true, and only names one of the message's own items or recipients.
+spec fn has_stepped_aside(state: State, id: Text, items: Set<Text>) -> Bool {
+  any item_id in items {
+    state.items.row(item_id) is some(item) and item.stepped_aside.has(id)
+  }
+}
+
+// A refusal is true, and only names one of the message's own items or parties. It doesn't blame a
+// recipient's stepping aside if the sender has stepped aside too.
 pub spec fn is_fair(state: State, envelope: Envelope, reason: Refusal) -> Bool {
   Envelope { exchange, items, .. } = envelope
   match reason {
     :unknown_item(item_id) => items.has(item_id) and state.items.row(item_id) is none
     :unreachable(id) => exchange.recipients.has(id) and not state.has_joined(id)
     :stepped_aside(item_id, id) => items.has(item_id)
-      and exchange.recipients.has(id)
+      and exchange.has_party(id)
+      and (id == exchange.sender or not has_stepped_aside(state, exchange.sender, items))
       and state.items.row(item_id) is some(item)
       and item.stepped_aside.has(id)
     :chain_limit(item_id) => items.has(item_id)
@@ -52,6 +61,12 @@ fn refusal(state: State, envelope: Envelope) -> Refusal? {
   exchange = envelope.exchange
   for recipient in exchange.recipients {
     if not state.has_joined(recipient) { return :unreachable(recipient) }
+  }
+
+  for item_id in envelope.items {
+    if state.items.get(item_id) is some(item) and item.stepped_aside.has(exchange.sender) {
+      return :stepped_aside(item_id, exchange.sender)
+    }
   }
 
   for item_id in envelope.items {

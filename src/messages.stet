@@ -154,7 +154,7 @@ fn submit(edit state: State, sender: Viewer, new: NewMessage, id: Text, now: Mom
   claim if succeeds and result.status == 201 and state.envelopes.row(id) is some(envelope) {
     every item_id in envelope.items {
       (old state).items.row(item_id) is some(item)
-        and not item.stepped_aside.has_any(envelope.exchange.recipients)
+        and not item.stepped_aside.has_any(envelope.exchange.parties())
     }
   }
 
@@ -173,7 +173,7 @@ fn submit(edit state: State, sender: Viewer, new: NewMessage, id: Text, now: Mom
     error.check_field("items", Tags.of(message.envelope.items.keys()), "must list 1 to 10 items")
   delivery.deliver(edit state, id, message) catch reason {
     // What the message forwards is someone else's private word, so the offer leaves it out.
-    return refuse(reason, posts.offer(tags, new.text))
+    return refuse(reason, sender.id(), posts.offer(tags, new.text))
   }
 
   Created(Sent { id }).respond()
@@ -190,7 +190,7 @@ data Stopped is Json {
 
 fn Stopped.respond(self, status: u16) -> Response { http.json(status, json.encode(self)) }
 
-fn refuse(reason: Refusal, offer: Offer) -> Response {
+fn refuse(reason: Refusal, sender_id: Str, offer: Offer) -> Response {
   match reason {
     :unknown_item(item) => Stopped {
       error: "unknown_item",
@@ -204,7 +204,11 @@ fn refuse(reason: Refusal, offer: Offer) -> Response {
     }.respond(400)
     :stepped_aside(item, councilor) => Stopped {
       error: "stepped_aside",
-      message: "Nothing was sent, because a recipient has stepped aside from this item.",
+      message: if councilor == sender_id {
+        "Nothing was sent, because you have stepped aside from this item."
+      } else {
+        "Nothing was sent, because a recipient has stepped aside from this item."
+      },
       item,
       councilor,
     }.respond(409)

@@ -93,6 +93,59 @@ test "someone who has stepped aside receives nothing about the item, even once i
   })
 }
 
+fn is_stopped_by(reply: scenarios.Reply, councilor: Member, item: Str) -> Bool {
+  is_refused(reply, 409, "stepped_aside")
+    and reply.text_at("councilor") == councilor.id
+    and reply.text_at("item") == item
+}
+
+test "someone who has stepped aside sends nothing private about the item, but may post" {
+  with_server(() => {
+    Council { members: [_, _, cy, di, ed], hall, pond, .. } = set_up_council()
+    id = cy.write([di], [pond], "Dredge it.").text_at("id")
+    cy.step_aside(pond)
+    expect is_stopped_by(cy.write([di], [pond], "Vote for my bid"), cy, pond)
+    expect is_stopped_by(cy.forward(id, [ed], [hall]), cy, pond)
+    expect di.message_count() == 1 and ed.message_count() == 0
+    for party in [cy, di] {
+      expect party.client.get("/messages/{id}").text_at("text") == "Dredge it."
+    }
+
+    post = json.object().put("items", [pond]).put("text", "I have bid.").finish()
+    expect cy.client.post("/posts", post).status() == 201
+    expect cy.write([ed], [hall]).status() == 201
+  })
+}
+
+test "a sender who has stepped aside is named before any recipient, even once it's decided" {
+  with_server(() => {
+    Council { clerk, members: [ann, bo, cy, di, _], hall, pond } = set_up_council()
+    cy.step_aside(pond)
+    bo.step_aside(pond)
+    di.step_aside(hall)
+    if each(false, true) {
+      expect clerk.put("/items/{pond}/decided", "").status() == 200
+    }
+
+    for recipient in [ann, bo, di] {
+      expect is_stopped_by(cy.write([recipient], [hall, pond]), cy, pond)
+      expect is_stopped_by(cy.write([recipient], [pond, hall]), cy, pond)
+    }
+  })
+}
+
+test "what someone sent before stepping aside stays in the chains, and others may forward it" {
+  with_server(() => {
+    Council { clerk, members: [ann, _, cy, di, ed], pond, .. } = set_up_council()
+    for name in ["flo", "gus"] { _ = invite(clerk, name) }  // Four of six can then decide it.
+    id = cy.write([di], [pond], "Dredge it.").text_at("id")
+    cy.step_aside(pond)
+    forward = di.forward(id, [ed]).text_at("id")
+    expect ed.client.get("/messages/{forward}").text_at("forwarded.0.text") == "Dredge it."
+    expect is_refused(ed.write([ann], [pond]), 409, "chain_limit")
+  })
+}
+
 test "a pair stops talking in private once they could decide the item alone" {
   with_server(() => {
     Council { members: [ann, bo, cy, di, _], hall, .. } = set_up_council()

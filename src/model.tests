@@ -110,7 +110,7 @@ fn Model.refusal(self, message: Message, original: Message?) -> Refusal? {
     return Refusal { status: 400, code: "unreachable" }
   }
 
-  if @aside.any(((seat, matter)) => message.to.has(seat) and message.about.has(matter)) {
+  if @aside.any(((seat, matter)) => message.has_party(seat) and message.about.has(matter)) {
     return Refusal { status: 409, code: "stepped_aside" }
   }
 

@@ -123,7 +123,9 @@ test "a route that skips the checks on a message can't save it" {
   expect broken_rule(start, "bo", state => force(edit state, envelope_for("bo", "cy")))
     == "no message brings a chain to the limit"
   expect broken_rule(start, "cy", state => force(edit state, envelope_for("cy", "flo")))
-    == "no recipient has stepped aside"
+    == "no party has stepped aside"
+  expect broken_rule(start, "flo", state => force(edit state, envelope_for("flo", "cy")))
+    == "no party has stepped aside"
 }
 
 test "the safeguard's limit counts those who are invited, and not those who have left" {

@@ -204,7 +204,7 @@ pub State is saved_state.Stored {
     proved require in_time_order
 
     none_stepped_aside =
-      tx.keeps_rule("no recipient has stepped aside", safeguards.none_stepped_aside(before, after))
+      tx.keeps_rule("no party has stepped aside", safeguards.none_stepped_aside(before, after))
     proved require none_stepped_aside
 
     below_limit =
