@@ -19,9 +19,10 @@ pub fn invite(clerk: TestClient, name: Str) -> Reply {
   clerk.post("/councilors", json.object().put("name", name).finish())
 }
 
-pub fn join(name: Str, code: Str) -> Reply {
-  anonymous()
-    .post("/join", json.object().put("code", code).put("password", "{name} password").finish())
+pub fn join(name: Str, code: Str, second_code: Str? = none) -> Reply {
+  var body = json.object().put("code", code).put("password", "{name} password")
+  if second_code is some(second) { body = body.put("second_code", second) }
+  anonymous().post("/join", body.finish())
 }
 
 pub data Member { id: Text, client: TestClient }
@@ -56,6 +57,10 @@ pub fn set_up_council() -> Council {
 // The same councilor, sending every write under this idempotency key.
 pub fn Member.with_key(self, key: Str) -> Member {
   Member { id: @id, client: @client.with_header("idempotency-key", key) }
+}
+
+pub fn Member.second(self, seat_id: Str) -> Reply {
+  @client.post("/councilors/{seat_id}/second", "")
 }
 
 pub fn Member.step_aside(self, item: Str) {
