@@ -26,6 +26,7 @@ fn join(_: Anyone<NoLimit>, request: Request, form: Joining) -> Response {
   password_reset.finish(request, form.code, form.password, database, (Draft { state, tx }, _) => {
     var councilor = state.councilors.get(tx.user_id) else panic("only councilors are invited")
     if councilor.standing is not :invited { panic("joining or leaving ends an invitation") }
+    councilor.has_ever_joined = true
     councilor.standing = :joined
     state.councilors.put(tx.user_id, councilor)
     http.empty(204)

@@ -70,11 +70,10 @@ fn invite_again(clerk: Staff<Text>, request: Request, id: Str) -> Response {
 
   (code, permission) = (auth.new_token(), members.as_staff(clerk))
   response = database.write(request, clerk, (state, tx) => {
-    name = error.found(state.councilors.get(id)).name
-    councilor = reopen_seat(edit state, id, name, tx.new_id())
+    councilor = reopen_seat(edit state, id, tx.new_id())
     members.enable(edit tx, id, permission, database)
     members.set_password(edit tx, id, members.no_password(), permission, database)
-    _ = password_reset.invite_by_hand(edit tx, name, code, permission, database)
+    _ = password_reset.invite_by_hand(edit tx, councilor.name, code, permission, database)
 
     // An idempotency key is stored with a hash of its request, so a retry could test a guess at the
     // text of an old message.
@@ -85,13 +84,14 @@ fn invite_again(clerk: Staff<Text>, request: Request, id: Str) -> Response {
   response.with_token("code", code)
 }
 
-fn reopen_seat(edit state: State, id: Str, name: Text, invitation_id: Text) -> Councilor {
+fn reopen_seat(edit state: State, id: Str, invitation_id: Text) -> Councilor {
   require state.comes_last(invitation_id)
 
   // Whoever uses the new code can't open any message that has been sent so far.
   claim every message_id: Text { not access.is_open_to(state, id, message_id) }
 
-  councilor = Councilor { name, standing: :invited, mail_after: invitation_id }
+  was = error.found(state.councilors.get(id))
+  councilor = Councilor { ..was, standing: :invited, mail_after: invitation_id }
   state.councilors.put(id, councilor)
   councilor
 }

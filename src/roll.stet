@@ -1,4 +1,5 @@
 // Who is on the council.
+import server/store
 
 // An invited councilor holds a seat and has a vote, but hasn't chosen a password yet. One who has
 // left stays on the roll, since chains still count them.
@@ -11,6 +12,29 @@ pub data Councilor {
   // Only messages with later ids can be read. The clerk sees each invitation's code, so a new one
   // mustn't open what came before it.
   mail_after: Text = "",
+
+  has_ever_joined: Bool = false,
+  seconded_by: Text? = none,  // the id of whoever seconded their latest joining
+} where standing != :joined or has_ever_joined
+
+pub Councilor is store.Row {
+  version = 2
+
+  // The first version didn't record who had joined, and only set `mail_after` at a new invitation.
+  fn upgrade(take old: CouncilorV1) -> Councilor {
+    CouncilorV1 { name, standing, mail_after } = take old
+    has_ever_joined = standing != :invited or mail_after != ""
+    Councilor { name, standing, mail_after, has_ever_joined }
+  }
 }
+
+data CouncilorV1 { name: Text, standing: Standing, mail_after: Text = "" }
+pub CouncilorV1 is store.Row
+
+// The clerk sees each invitation's code, so that alone mustn't open a seat that has had a holder.
+pub fn Councilor.needs_second(self) -> Bool { @standing is :invited and @has_ever_joined }
+
+// A councilor's backing for one invitation, which is known by the `mail_after` that it set.
+pub data Seconding { invitation: Text, by: Text, code_hash: [u8; 32] }
 
 pub const max_seats = 100

@@ -54,6 +54,32 @@ pub fn old_mail_is_closed(before: State, after: State) -> Bool {
   })
 }
 
+pub fn seconded_by_councilor(before: State, after: State, tx: Tx) -> Bool {
+  after.secondings.all_changes(before.secondings, (id, _, later) => {
+    later is some(seconding)
+      and seconding.by == tx.user_id
+      and before.councilors.get(seconding.by)?.standing == :joined
+      and before.councilors.get(id) is some(seat)
+      and seat.needs_second()
+      and seconding.invitation == seat.mail_after
+  })
+}
+
+// Nor can the clerk get round that by making a seat look new, or hide who seconded it.
+pub fn rejoining_is_seconded(before: State, after: State) -> Bool {
+  after.councilors.all_changes(before.councilors, (id, earlier, later) => {
+    now = later else return true
+    was = earlier else return now.seconded_by is none
+    if was.has_ever_joined and not now.has_ever_joined { return false }
+    is_rejoining = was.has_ever_joined and was.standing != :joined and now.standing == :joined
+    if is_rejoining {
+      before.seconding_of(id) is some(seconding) and now.seconded_by == seconding.by
+    } else {
+      now.seconded_by == was.seconded_by
+    }
+  })
+}
+
 pub fn within_quota(before: State, after: State) -> Bool {
   after.bytes_stored.all_new_values(before.bytes_stored, it => it, it => it <= mail.quota)
 }

@@ -5,7 +5,7 @@ import ./agenda { Item }
 import ./chains { Exchange, Reach }
 import ./delivery
 import ./mail { Contents }
-import ./roll { Councilor }
+import ./roll { Councilor, Seconding }
 
 // Returns the name of the rule that `user_id` would break by this edit, if any.
 fn broken_rule(before: State, user_id: Str, make_edit: fn(edit State)) -> Text? {
@@ -24,7 +24,7 @@ test "only the clerk sets the agenda" {
 }
 
 fn put_councilor(edit state: State, name: Str, standing: roll.Standing) {
-  state.councilors.put(name, Councilor { name, standing })
+  state.councilors.put(name, Councilor { name, standing, has_ever_joined: standing == :joined })
 }
 
 test "only the clerk changes the roll, though a councilor can join" {
@@ -228,7 +228,10 @@ test "only its author makes a post, and it never changes" {
 }
 
 fn invite_bo(edit state: State, mail_after: Text) {
-  state.councilors.put("bo", Councilor { name: "bo", standing: :invited, mail_after })
+  expect state.councilors.update("bo", bo => {
+    bo.standing = :invited
+    bo.mail_after = mail_after
+  })
 }
 
 test "a new invitation closes the mail that came before it" {
@@ -242,6 +245,55 @@ test "a new invitation closes the mail that came before it" {
   var invited = copy start
   invite_bo(edit invited, mail_after: "late")
   expect broken_rule(invited, "bo", state => put_councilor(edit state, "bo", :joined)) == rule
+}
+
+fn second_bo(edit state: State, by: Text, invitation: Text = "late") {
+  state.secondings.put("bo", Seconding { invitation, by, code_hash: [0; 32] })
+}
+
+test "only a joined councilor seconds, and only the invitation that a seat holds" {
+  rule = "only a joined councilor seconds, and only the invitation that a seat holds"
+  var start = council_in_debate()
+  expect broken_rule(start, "ann", state => second_bo(edit state, "ann", invitation: "")) == rule
+
+  invite_bo(edit start, mail_after: "late")
+  put_councilor(edit start, "gus", :left)
+  expect broken_rule(start, "ann", state => second_bo(edit state, "ann")) is none
+  expect broken_rule(start, "ann", state => second_bo(edit state, "ann", "later")) == rule
+  expect broken_rule(start, "clerk", state => second_bo(edit state, "ann")) == rule
+  for id in ["clerk", "bo", "gus"] {
+    expect broken_rule(start, id, state => second_bo(edit state, id)) == rule
+  }
+}
+
+fn admit_bo(edit state: State, seconded_by: Text?) {
+  expect state.councilors.update("bo", bo => {
+    bo.standing = :joined
+    bo.seconded_by = seconded_by
+  })
+}
+
+test "a seat is only joined again once that's seconded, and the roll says by whom" {
+  rule = "a seat is only joined again once that's seconded, and the roll says by whom"
+  var start = council_in_debate()
+  invite_bo(edit start, mail_after: "late")
+  expect broken_rule(start, "bo", state => admit_bo(edit state, none)) == rule
+
+  second_bo(edit start, "ann")
+  expect broken_rule(start, "bo", state => admit_bo(edit state, "ann")) is none
+  expect broken_rule(start, "bo", state => admit_bo(edit state, "cy")) == rule
+  expect broken_rule(start, "bo", state => admit_bo(edit state, none)) == rule
+
+  invite_bo(edit start, mail_after: "later")
+  expect broken_rule(start, "bo", state => admit_bo(edit state, "ann")) == rule
+
+  // The clerk can't make the seat look new, or rewrite who seconded it.
+  admit_bo(edit start, "ann")
+  expect broken_rule(start, "clerk", state => admit_bo(edit state, "cy")) == rule
+  expect broken_rule(start, "clerk", state => {
+    invite_bo(edit state, mail_after: "latest")
+    _ = state.councilors.update("bo", bo => { bo.has_ever_joined = false })
+  }) == rule
 }
 
 test "a message comes after all earlier messages and invitations" {

@@ -6,7 +6,7 @@ import server/store
 import ./agenda { AdoptedLimit, Item }
 import ./mail { Contents, Envelope, Post }
 import ./record
-import ./roll { Councilor, max_seats }
+import ./roll { Councilor, max_seats, Seconding }
 import ./safeguards
 
 // The clerk's rank in server/members. Councilors have rank 0.
@@ -31,6 +31,7 @@ pub EnvelopeIndexes is store.Indexes<Text, Envelope> {
 pub type State {
   pub bytes_stored: store.Table<Text, Int> = store.Table(),      // by the councilor who wrote them
   pub councilors: store.Table<Text, Councilor> = store.Table(),  // by member id
+  pub secondings: store.Table<Text, Seconding> = store.Table(),  // each seat's latest, by its id
   pub items: store.Table<Text, Item> = store.Table(),
   pub adopted_limit: AdoptedLimit? = none,
   pub posts: store.Table<Text, Post, store.InMemory, PostIndexes> = store.Table(),
@@ -80,6 +81,16 @@ pub fn State.limit_on(self, item: Item) -> Int {
 
 pub fn State.has_joined(self, id: Str) -> Bool { @councilors.get(id)?.standing == :joined }
 
+// The seconding of the invitation that this seat holds now.
+pub fn State.seconding_of(self, id: Str) -> Seconding? {
+  (councilor, seconding) = (try @councilors.get(id), try @secondings.get(id))
+  if councilor.needs_second() and seconding.invitation == councilor.mail_after {
+    seconding
+  } else {
+    none
+  }
+}
+
 // Whether this id sorts after those of every message and invitation so far, as `tx.new_id()`
 // promises. The order of ids is the order in time, both for chains and for closing old mail.
 pub fn State.comes_last(self, id: Str) -> Bool {
@@ -120,6 +131,7 @@ pub State is saved_state.Stored {
     State {
       bytes_stored: _,
       councilors: _,
+      secondings: _,
       items: _,
       adopted_limit: _,
       posts: _,
@@ -160,6 +172,18 @@ pub State is saved_state.Stored {
       safeguards.old_mail_is_closed(before, after),
     )
     proved require old_mail_is_closed
+
+    seconded_by_councilor = tx.keeps_rule(
+      "only a joined councilor seconds, and only the invitation that a seat holds",
+      safeguards.seconded_by_councilor(before, after, tx),
+    )
+    proved require seconded_by_councilor
+
+    rejoining_is_seconded = tx.keeps_rule(
+      "a seat is only joined again once that's seconded, and the roll says by whom",
+      safeguards.rejoining_is_seconded(before, after),
+    )
+    proved require rejoining_is_seconded
 
     tx.guard_rule(
       "the seats are limited",
