@@ -1,10 +1,6 @@
 # Notes
 
 ## Open questions for the owner
-6. **Should the clerk be able to invite someone again, with nobody else's approval?** We allow it, as
-   the only cure for a forgotten password. But a clerk can use the code, and then read that seat's new
-   mail and write in its name. Senders can't tell. The councilor is locked out meanwhile, and never
-   sees that mail. The alternative is to have a second person approve, or to e-mail the code.
 7. **How is a clerk replaced?** Today they hand over their password, and the new clerk changes it.
    Starting with a new `CLERK_NAME` adds a clerk, but the old one keeps all their powers, and nothing
    removes them. The alternative is to shut out every clerk but the one who's named.
@@ -14,11 +10,12 @@
 2. A chain only runs forward in time, and counts each councilor once.
 3. Forwarding doesn't get around the limit: a forward counts on the original's items, with its authors.
 4. Someone who has stepped aside from an item neither sends nor receives a private message about it.
-5. Only its sender and its recipients can read a private message. The clerk can't, short of taking over a seat (question 6).
+5. Only its sender and its recipients can read a private message. The clerk can't, short of the limit that README.md gives.
 6. A stopped message reaches nobody, and nothing becomes public unless its author posts it.
 7. A message that was accepted isn't lost: every recipient gets a copy, with the text that was sent.
 8. An item's chains are just what the messages sent before its decision make them.
 9. Only that councilor or the clerk records a stepping aside.
+10. Nobody gets into a seat that has been joined before with only what the clerk is given, or only what its seconder is given.
 
 ## Other rules
 - Chains branch both ways. Each councilor has two on an item: *outward*, everyone their views have reached, and *inward*, everyone whose views have reached them. Both include that councilor, and both are limited.
@@ -39,7 +36,12 @@
 - A decision and a stepping aside can't be undone. Messages and posts can't be edited or deleted.
 - A councilor who is invited has a vote, but can't be written to until they join. One who has left has neither, and still counts in the chains that they were in.
 - The clerk isn't a councilor, and can't send, receive or post.
-- The clerk sees an invitation's code, so could use it first. The councilor would then find that it doesn't work, or that they're locked out. So a new invitation closes all of that councilor's earlier messages for good. It doesn't change their chains.
+- A new invitation at once ends that councilor's sessions, and closes all of their earlier messages for good. It doesn't change their chains.
+- A second code serves one invitation, and ends when that's used, expires or is replaced, or the seat is marked as left. A later seconding replaces it. It doesn't end if its seconder leaves or is invited again.
+- A seat whose invitation has expired is still `invited`, and can be seconded, but that second code opens nothing.
+- A missing or wrong second code changes nothing, so `POST /join` has no limit on tries. A seat that has never been joined ignores one.
+- `seconded_by` only changes at a joining, so it stays while that councilor is invited again or has left.
+- In data from before there were second codes, every seat counts as having been joined, unless it was still invited on its first invitation.
 - An idempotency key lasts a day, and each account may use 10,000 in that time. Past that, a new one gets 429. A new invitation forgets that councilor's keys.
 - Sizes: 100 seats, 500 bytes in a title, 8,000 bytes in a text, 10 items on a message or post, and 20 earlier messages in a forward.
 - Each councilor may store 200 MB for life, counting every copy of what they send. A post counts twice, for its stored reply. Past that, their messages and posts get 409.

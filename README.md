@@ -22,6 +22,9 @@ one, all clients count as one, and anyone can lock a councilor out by guessing a
 The data isn't encrypted, so whoever runs the machine can read every message. Don't let that be the
 clerk.
 
+Take a backup before you upgrade from a build that had no second codes, since that build won't open
+the data again.
+
 All of the data is kept in memory. A councilor who uses their whole quota can add about 400 MB, and
 once three quarters of the memory (`STET_MEMORY`, or the machine's) is in use, every councilor's
 writes get 507.
@@ -52,16 +55,17 @@ call "$clerk" "/items/$hall/chains"
 
 | Who | Route | Body, or what it gives |
 |-|-|-|
-| Anyone | `GET /council` | The roll, and the limit that the clerk recorded |
+| Anyone | `GET /council` | The roll, with who each councilor was last `seconded_by`, and the limit that the clerk recorded |
 | | `GET /items`, `GET /items/:id` | Each item's limit, decision, and who has stepped aside |
 | | `GET /items/:id/posts` | Public posts, oldest first |
-| | `POST /join` | `{code, password}` accepts an invitation |
+| | `POST /join` | `{code, password}` accepts an invitation. A seat that has been joined before needs a `second_code` too |
 | | `POST /login` | `{name, password}` gives a bearer `token` |
 | | `GET /healthz` | 200 while it's serving |
 | Signed in | `POST /logout`, `PUT /password` | `{old_password, new_password}` for the second |
 | Councilor | `POST /messages` | `{to, items, text}`, and to forward a message, its id as `forwards` |
 | | `GET /messages`, `GET /messages/:id` | What they've sent and received, newest first |
 | | `POST /posts` | `{items, text}` |
+| | `POST /councilors/:id/second` | A `second_code` for that seat's new invitation, to hand over in person. Any other seat gets 409 |
 | That councilor, or the clerk | `PUT /items/:id/stepped-aside/:councilor` | |
 | Clerk | `POST /councilors` | `{name}` gives a `code` to hand over, good for a week |
 | | `POST /councilors/:id/invitation` | A new `code`, as for a forgotten password |
@@ -92,6 +96,9 @@ Councilors and items are named by id. A list of items, posts, messages or envelo
 - Only the clerk changes the roll (apart from a councilor's joining), the limit, titles and
   decisions. Only that councilor or the clerk records a stepping aside. Neither that nor a decision
   is undone. Only its author makes a post.
+- A seat that has been joined before is only joined again if a joined councilor has seconded the
+  invitation that it holds, and the roll then records that councilor. Nothing else changes that
+  record, or makes a seat count as never joined.
 
 The first of those, and that chains agree with the messages, hold for a store that began empty and
 has only been changed by these routes (src/record.stet). Nothing checks them of the data on disk. The
@@ -113,6 +120,9 @@ rest are also checked on every change (src/safeguards.stet).
 - A councilor can open a message exactly when they have a copy, it came after their latest
   invitation, and they either sent it or haven't stepped aside from any of its items. They then get
   that copy's text. No other code can read a copy.
+- Given an invitation's code, a seat is taken exactly when it has never been joined, or the second
+  code has the hash that its latest seconding stored, for that same invitation. Otherwise the roll
+  and the secondings stay as they were.
 - The clerk can only reset a password by a new invitation, which closes every message so far.
 - The clerk's chains and envelopes, and the reply to `GET /messages/:id`, are the same whatever is in
   anyone else's copy of a message, and however much storage its sender has used. That includes their
@@ -132,6 +142,8 @@ has a later id than all of those before it. The proofs take that order for the o
   refusal's reply doesn't say who is in the chain.
 - That the quota is charged for what a councilor's writes store.
 - That no text reaches the log, and no stopped one reaches the disk.
+- That a second code is shown only to its seconder, and that a wrong one leaves the invitation's code
+  usable.
 - Invitation codes, logging in, and that an old session ends on leaving or a new invitation.
 - Races, crashes and retries.
 
@@ -140,5 +152,9 @@ sizes.
 
 **Not covered:** the service takes tags on trust, and knows nothing of talk elsewhere, or of text
 that's copied by hand under another tag. A councilor can work out who is in a chain from which of
-their messages are stopped. A clerk who uses an invitation's code can read that seat's new mail.
-Restoring a backup forgets the chains that have formed since, though their members don't.
+their messages are stopped. Restoring a backup forgets the chains that have formed since, though
+their members don't.
+
+A clerk could still use a seat's first invitation, or act with a councilor, even an invented one,
+whom the roll would then show as the seconder. Either way, they could read that seat's new mail and
+write in its name.

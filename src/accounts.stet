@@ -1,12 +1,15 @@
 // Accepting an invitation, logging in and out, and changing a password.
+import error
 import json { Json }
+import sha256
+import system
 import server/account { Password }
 import server/http { Anyone, NoLimit, Request, Response, SignedIn }
 import server/members
 import server/password_reset
 import server/saved_state { Draft }
 import server/verbs { Verbs }
-import ./state { database }
+import ./state { database, State }
 
 pub fn add_routes(edit router: http.Router<Text>) {
   router.write("POST /logout", log_out)
@@ -19,20 +22,58 @@ pub fn add_routes(edit router: http.Router<Text>) {
   })
 }
 
-data Joining is Json { code: Text, password: Password }
+data Joining is Json { code: Text, second_code: Text? = none, password: Password }
 
-// The library limits the rate of this and of `log_in` itself.
+// Tries aren't limited, since wrong second codes have to leave the right ones usable. Both codes
+// are too long to guess, and a try costs no more than a stranger's login does.
 fn join(_: Anyone<NoLimit>, request: Request, form: Joining) -> Response {
-  password_reset.finish(request, form.code, form.password, database, (Draft { state, tx }, _) => {
-    var councilor = state.councilors.get(tx.user_id) else panic("only councilors are invited")
-    if councilor.standing is not :invited { panic("joining or leaving ends an invitation") }
-    councilor.has_ever_joined = true
-    councilor.standing = :joined
-    state.councilors.put(tx.user_id, councilor)
-    http.empty(204)
-  })
+  password_reset.finish(
+    request,
+    form.code,
+    form.password,
+    database,
+    max_hourly_attempts: system.no_limit,
+    (Draft { state, tx }, _) => {
+      take_seat(edit state, tx.user_id, form.second_code)
+      http.empty(204)
+    },
+  )
 }
 
+// Whether the seat has never been joined, or this is the second code of its latest invitation.
+spec fn opens(state: State, id: Text, second_code: Text?) -> Bool {
+  seat = state.councilors.row(id) else return false
+  if not seat.has_ever_joined { return true }
+  (some(code), some(seconding)) = (second_code, state.secondings.row(id)) else return false
+  seconding.invitation == seat.mail_after and seconding.code_hash == sha256.sha256(code)
+}
+
+// For someone who has shown the code of this seat's invitation.
+fn take_seat(edit state: State, id: Str, second_code: Text?) {
+  claim succeeds == opens(old state, id, second_code)
+  claim if succeeds { state.has_joined(id) } else { identical(state, old state) }
+
+  var councilor = state.councilors.get(id) else panic("only councilors are invited")
+  if councilor.standing is not :invited { panic("joining or leaving ends an invitation") }
+  if councilor.needs_second() {
+    councilor.seconded_by = seconder(state, id, second_code) else fail error.forbidden(
+      "This needs the latest second code from a councilor.",
+      code: "bad_code",
+    )
+  }
+
+  councilor.has_ever_joined = true
+  councilor.standing = :joined
+  state.councilors.put(id, councilor)
+}
+
+// Returns none unless this is the second code of the invitation that the seat holds.
+fn seconder(state: State, id: Str, second_code: Text?) -> Text? {
+  seconding = try state.seconding_of(id)
+  if seconding.code_hash == sha256.sha256(try second_code) { seconding.by } else { none }
+}
+
+// The library limits the rate of this itself.
 fn log_in(_: Anyone<NoLimit>, request: Request) -> Response {
   members.log_in_by_name(request, database)
 }

@@ -2,34 +2,38 @@
 import error
 import json { Json }
 import server/auth
-import server/http { Anyone, Created, Reply, Request, Response, Staff }
+import server/http { Anyone, Created, Reply, Request, Response, SignedIn, Staff }
 import server/members
 import server/password_reset
 import server/verbs { Verbs }
 import ./access
 import ./agenda { AdoptedLimit }
-import ./roll { Councilor, Standing }
-import ./state { database, State }
+import ./roll { Councilor, Seconding, Standing }
+import ./state { database, Person, State }
 
 pub fn add_routes(edit router: http.Router<Text>) {
   router.read("GET /council", show)
   router.write("PUT /council/limit", adopt_limit)
   router.write("POST /councilors", add_councilor)
   router.write("POST /councilors/:id/invitation", invite_again)
+  router.write("POST /councilors/:id/second", second)
   router.write("PUT /councilors/:id/left", record_leaving)
 }
 
-data CouncilorView is Json { id: Text, name: Text, standing: Standing }
+data CouncilorView { id: Text, name: Text, standing: Standing, seconded_by: Person? }
+CouncilorView is Json { writes_null = true }
+
 data CouncilView { adopted_limit: Int?, councilors: List<CouncilorView> }
 CouncilView is Json { writes_null = true }
 
-fn view(id: Str, councilor: Councilor) -> CouncilorView {
-  CouncilorView { id, name: councilor.name, standing: councilor.standing }
+fn view(state: State, id: Str, councilor: Councilor) -> CouncilorView {
+  seconded_by = councilor.seconded_by.map(seconder => state.person(seconder))
+  CouncilorView { id, name: councilor.name, standing: councilor.standing, seconded_by }
 }
 
 fn show(_: Anyone, request: Request) -> CouncilView {
   database.read(request, state => {
-    councilors = state.councilors.all().map(row => view(row.key(), row.value()))
+    councilors = state.councilors.all().map(row => view(state, row.key(), row.value()))
     CouncilView { adopted_limit: state.adopted_limit, councilors }
   })
 }
@@ -57,7 +61,7 @@ fn add_councilor(clerk: Staff<Text>, request: Request, new: NewCouncilor) -> Res
 
     councilor = Councilor { name: member.name, standing: :invited }
     state.councilors.insert(member.id, councilor)
-    Created(view(member.id, councilor)).respond()
+    Created(view(state, member.id, councilor)).respond()
   })
 
   response.with_token("code", code)
@@ -78,7 +82,7 @@ fn invite_again(clerk: Staff<Text>, request: Request, id: Str) -> Response {
     // An idempotency key is stored with a hash of its request, so a retry could test a guess at the
     // text of an old message.
     while tx.remove_idempotency_keys(id) {}
-    Created(view(id, councilor)).respond()
+    Created(view(state, id, councilor)).respond()
   })
 
   response.with_token("code", code)
@@ -96,6 +100,24 @@ fn reopen_seat(edit state: State, id: Str, invitation_id: Text) -> Councilor {
   councilor
 }
 
+// A councilor backs a new invitation, and hands over the second code in person.
+fn second(caller: SignedIn<Text>, request: Request, id: Str) -> Response {
+  code = auth.new_token()
+  response = database.write(request, caller, (state, tx) => {
+    seconder = access.writer_for(state, tx)
+    seat = error.found(state.councilors.get(id))
+    if not seat.needs_second() {
+      fail error.conflict("That seat has no invitation that needs seconding.", code: "not_needed")
+    }
+
+    seconding = Seconding { invitation: seat.mail_after, by: seconder.id(), code_hash: code.hash }
+    state.secondings.put(id, seconding)
+    http.json(201, `{}`)
+  })
+
+  response.with_token("second_code", code)
+}
+
 fn record_leaving(clerk: Staff<Text>, request: Request, id: Str) -> Response {
   permission = members.as_staff(clerk)
   database.write(request, clerk, (state, tx) => {
@@ -103,6 +125,6 @@ fn record_leaving(clerk: Staff<Text>, request: Request, id: Str) -> Response {
     members.disable(edit tx, id, permission, database)
     councilor.standing = :left
     state.councilors.put(id, councilor)
-    http.json_of(200, view(id, councilor))
+    http.json_of(200, view(state, id, councilor))
   })
 }

@@ -92,7 +92,7 @@ test "a new invitation doesn't open old messages, and doesn't reset a chain" {
     expect bo.client.get("/messages").status() == 401 and try_log_in("bo").status() == 401
     expect is_refused(ann.write([bo], [hall]), 400, "unreachable")
 
-    expect join("bo", code).status() == 204
+    expect join("bo", code, ann.second_code(bo.id)).status() == 204
     new_bo = Member { id: bo.id, client: log_in("bo") }
     expect new_bo.message_count() == 0 and new_bo.client.get("/messages/{id}").status() == 404
     expect new_bo.forward(id, [ann]).status() == 404
@@ -108,8 +108,8 @@ test "old mail is closed, and new mail is open, though the clock has been set ba
     kill()
     move_clock(-1h)
     start([])
-    expect join("bo", clerk.post("/councilors/{bo.id}/invitation", "").text_at("code")).status()
-      == 204
+    code = clerk.post("/councilors/{bo.id}/invitation", "").text_at("code")
+    expect join("bo", code, ann.second_code(bo.id)).status() == 204
     move_clock(-1h)
     expect ann.write([bo], [hall], "After").status() == 201
     mailbox = log_in("bo").get("/messages")
@@ -119,12 +119,12 @@ test "old mail is closed, and new mail is open, though the clock has been set ba
 
 test "whoever uses a new invitation can't check a guess at an old message by retrying it" {
   with_server(() => {
-    Council { clerk, members: [ann, bo, _, _, _], hall, .. } = set_up_council()
+    Council { clerk, members: [ann, bo, cy, _, _], hall, .. } = set_up_council()
     expect bo.with_key("1").write([ann], [hall], "Yes").status() == 201
 
-    // The clerk keeps the code, and knows the rest of the request from its envelope.
+    // The clerk keeps the code, gets Cy's too, and knows the rest of the request from its envelope.
     code = clerk.post("/councilors/{bo.id}/invitation", "").text_at("code")
-    expect join("bo", code).status() == 204
+    expect join("bo", code, cy.second_code(bo.id)).status() == 204
     impostor = Member { id: bo.id, client: log_in("bo") }.with_key("1")
     expect clerk.put("/councilors/{ann.id}/left", "").status() == 200  // So no guess is delivered.
     expect impostor.write([ann], [hall], "No").body == impostor.write([ann], [hall], "Yes").body

@@ -39,7 +39,9 @@ fn set_up_pair(name: Str) -> Customer {
   clerk = log_in("clerk")
   (writer, reader, leaver) =
     (seat(clerk, "{name}a"), seat(clerk, "{name}b"), seat(clerk, "{name}c"))
-  _ = scenes.invite(clerk, "{name}d")  // With a fourth seat, a pair isn't a majority.
+  returner = seat(clerk, "{name}d")  // With a fourth seat, a pair isn't a majority.
+  _ = clerk.post("/councilors/{returner.id}/invitation", "")
+  expect writer.second(returner.id).status() == 201
   (item, other) = (add_item(clerk, "Hall"), add_item(clerk, "Pond"))
   _ = clerk.put("/items/{item}/decided", "")
   id = writer.write([reader, leaver], [item], "The view of {name}").text_at("id")
@@ -57,7 +59,9 @@ fn set_up_pair(name: Str) -> Customer {
       "/items/:id/chains",
       "/items/:id/envelopes",
       "/council/limit",
-      "/councilors/*",
+      "POST /councilors",
+      "/councilors/:id/invitation",
+      "/councilors/:id/left",
     ],
   }
 }
@@ -72,7 +76,8 @@ test "each route keeps private messages private, and the clerk's work to the cle
     :shared("GET /items/:id"),
     :shared("GET /items/:id/posts"),
     :shared_input("PUT /items/:id/stepped-aside/:councilor", "id"),
-    :shared_input("POST /join", "code"),  // It works for whoever has it.
+    :shared_input("POST /join", "code"),                 // It works for whoever has it.
+    :shared_input("POST /councilors/:id/second", "id"),  // Any councilor may second any seat.
     :shared("POST /posts"),
     :shared("POST /messages"),
   ])

@@ -64,7 +64,7 @@ test "a message that races a stepping aside or a new invitation is refused, or e
 
     if is_invitation {
       expect sent.status() == 201 or is_refused(sent, 400, "unreachable")
-      expect scenes.join("bo", closing.text_at("code")).status() == 204
+      expect scenes.join("bo", closing.text_at("code"), ann.second_code(bo.id)).status() == 204
     } else {
       expect sent.status() == 201 or is_refused(sent, 409, "stepped_aside")
       expect closing.status() == 200

@@ -195,9 +195,11 @@ fn Model.act(edit self, edit server: Server, action: Action) {
         server.clerk.post("/councilors/{server.member(seat).id}/invitation", "").text_at("code")
       @closed.extend(@history.map(message => (seat, message.id)))
       @keys_used[Int(seat)] = 0
-      @standings[Int(seat)] = if joins { :joined } else { :invited }
-      if joins {
-        expect scenes.join(seat.name, code).status() == 204
+      @standings[Int(seat)] = :invited
+      if joins and Seat.all.first_where(other => @has_joined(other)) is some(seconder) {
+        second_code = server.member(seconder).second_code(server.member(seat).id)
+        expect scenes.join(seat.name, code, second_code).status() == 204
+        @standings[Int(seat)] = :joined
         server.members[Int(seat)].client = log_in(seat.name)
       }
     }

@@ -44,7 +44,7 @@ test "nothing that a seat's next holder is sent depends on the text of its earli
   set_time_limit(120s)
   has_left = each(false, true)
   two_worlds.run(with_server, worlds => {
-    Council { clerk, members: [ann, bo, _, _, _], hall, .. } = set_up_council()
+    Council { clerk, members: [ann, bo, cy, _, _], hall, .. } = set_up_council()
     received = ann.write([bo], [hall], "Sell it?").text_at("id")
     sent = worlds
       .secretly_either(
@@ -57,9 +57,9 @@ test "nothing that a seat's next holder is sent depends on the text of its earli
 
     if has_left { _ = clerk.put("/councilors/{bo.id}/left", "") }
     code = clerk.post("/councilors/{bo.id}/invitation", "").text_at("code")
-    expect scenes.join("bo", code).status() == 204
+    expect scenes.join("bo", code, cy.second_code(bo.id)).status() == 204
 
-    // The clerk is now signed in as Bo.
+    // With Cy's help, the clerk is now signed in as Bo.
     impostor = Member { id: bo.id, client: as_user("clerk").with_login(scenes.try_log_in("bo")) }
     _ = impostor.client.get("/messages")
     for id in [received, sent] {
@@ -107,6 +107,7 @@ test "a refusal doesn't say who is in the chain" {
         () => flo.write([cy], [hall]),
       )
 
+      _ = clerk.post("/councilors/{seat(clerk, "gus").id}/invitation", "")  // for Bo to second
       id = cy.write([bo], [hall]).text_at("id")
       for stopped in [
         bo.write([di], [hall]),

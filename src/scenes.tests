@@ -63,6 +63,9 @@ pub fn Member.second(self, seat_id: Str) -> Reply {
   @client.post("/councilors/{seat_id}/second", "")
 }
 
+// Returns the second code.
+pub fn Member.second_code(self, seat_id: Str) -> Text { @second(seat_id).text_at("second_code") }
+
 pub fn Member.step_aside(self, item: Str) {
   expect @client.put("/items/{item}/stepped-aside/{@id}", "").status() == 200
 }

@@ -9,6 +9,8 @@ import web
 data Login is Json { name: Text, password: Text }
 data Session is Json { token: Text }
 data Invitation is Json { id: Text, code: Text }
+data Seconding is Json { second_code: Text }
+data Joining is Json { code: Text, second_code: Text?, password: Text }
 data Saved is Json { id: Text }
 data Written is Json { text: Text }
 data Message is Json { text: Text, forwarded: List<Written> }
@@ -52,9 +54,9 @@ fn seat(clerk: web.Client, name: Str) -> Text {
   invitation.id
 }
 
-fn join(clerk: web.Client, invitation: Invitation) {
-  joining = json.object().put("code", invitation.code).put("password", password).finish()
-  _ = clerk.post("/join", :json(joining))
+fn join(clerk: web.Client, invitation: Invitation, second_code: Text? = none) {
+  joining = Joining { code: invitation.code, second_code, password }
+  _ = clerk.post("/join", :json(json.encode(joining)))
 }
 
 // Returns the message's id, or none if it got 409.
@@ -84,7 +86,9 @@ fn use_every_key(url: Url, clerk: web.Client, name: Str, id: Str, draft: Draft) 
   statuses = tasks.map_index(10_000, max_tasks: 16, key => send_under_key(sender, draft, key))
   if statuses.any(status => status != 201) { panic("a key was refused") }
   if send_under_key(sender, draft, 10_000) != 429 { panic("the keys have no limit") }
-  join(clerk, clerk.post_json<Invitation>("/councilors/{id}/invitation", `{}`))
+  invitation = clerk.post_json<Invitation>("/councilors/{id}/invitation", `{}`)
+  seconding = log_in(url, "councilor 0").post_json<Seconding>("/councilors/{id}/second", `{}`)
+  join(clerk, invitation, seconding.second_code)
   (successor, other) = (log_in(url, name), Draft { ..draft, text: "Another view" })
   for key in 0..10_000 by 99 {
     if send_under_key(successor, other, key) != 201 { panic("a key outlasted a new invitation") }
