@@ -1,7 +1,8 @@
 // Who gets into a seat, and with which codes.
-import server/scenarios { anonymous, kill, start }
+import tasks
+import server/scenarios { anonymous, checkpoint, count_writes_containing, day, kill, start, wait }
 import ./scenes {
-  Council, invite, is_refused, join, Member, set_up_council, try_log_in, with_server,
+  Council, invite, is_refused, join, log_in, Member, set_up_council, try_log_in, with_server,
 }
 
 with scenarios
@@ -9,10 +10,159 @@ with scenarios
 test "the clerk can't take over a seat with a new invitation's code" {
   with_server(() => {
     Council { clerk, members: [ann, bo, _, _, _], hall, .. } = set_up_council()
-    code = clerk.post("/councilors/{bo.id}/invitation", "").text_at("code")
+    code = invite_again(clerk, bo.id)
     expect is_refused(join("bo", code), 403, "bad_code") and try_log_in("bo").status() == 401
     expect anonymous().get("/council").text_at("councilors.1.standing") == "invited"
     expect is_refused(ann.write([bo], [hall], "Sell it."), 400, "unreachable")
+  })
+}
+
+// Returns the new code.
+fn invite_again(clerk: scenarios.TestClient, id: Str) -> Text {
+  clerk.post("/councilors/{id}/invitation", "").text_at("code")
+}
+
+// The name of whoever seconded each seat, or "-".
+fn seconders() -> Text {
+  roll = anonymous().get("/council")
+  names = List.filled_by(roll.int_at("councilors.size"), i => {
+    path = "councilors.{i}.seconded_by"
+    if roll.json_at(path) == "null" { "-" } else { roll.text_at("{path}.name") }
+  })
+
+  names.join(" ")
+}
+
+test "only a councilor seconds, and only a new invitation to a seat that has been joined" {
+  with_server(() => {
+    Council { clerk, members: [ann, bo, cy, di, _], .. } = set_up_council()
+    _ = invite_again(clerk, bo.id)
+    _ = clerk.put("/councilors/{di.id}/left", "")
+    for id in [bo.id, cy.id, "nobody"] {
+      expect clerk.post("/councilors/{id}/second", "").status() == 403
+    }
+
+    expect bo.second(bo.id).status() == 401 and di.second(bo.id).status() == 401
+    expect ann.second("nobody").status() == 404
+    for other in [ann, cy, di] { expect ann.second(other.id).status() == 409 }
+  })
+}
+
+test "the clerk's code and the latest second code open a seat, and the roll says who seconded" {
+  with_server(() => {
+    Council { clerk, members: [ann, bo, cy, di, ed], hall, .. } = set_up_council()
+    var code = invite_again(clerk, bo.id)
+    seconding = ann.second(bo.id)
+    anns = seconding.text_at("second_code")
+    expect seconding.status() == 201 and is_refused(join("bo", anns, anns), 403, "bad_code")
+    expect seconders() == "- - - - -"
+    expect join("bo", code, anns).status() == 204 and seconders() == "- ann - - -"
+    expect anonymous().get("/council").text_at("councilors.1.standing") == "joined"
+    expect anonymous().get("/council").text_at("councilors.1.seconded_by.id") == ann.id
+    expect ann.write([bo], [hall], "Sell it.").status() == 201
+    expect log_in("bo").get("/messages").text_at("results.0.text") == "Sell it."
+
+    _ = invite_again(clerk, bo.id)
+    cys = cy.second_code(bo.id)
+    code = invite_again(clerk, bo.id)
+    expect is_refused(join("bo", code, cys), 403, "bad_code")
+    (eds, dis) = (ed.second_code(bo.id), di.second_code(bo.id))
+    start([])
+    expect is_refused(join("bo", code, eds), 403, "bad_code") and seconders() == "- ann - - -"
+    expect join("bo", code, dis).status() == 204 and seconders() == "- di - - -"
+    expect log_in("bo").get("/messages").int_at("results.size") == 0
+  })
+}
+
+test "a seat that has never been joined needs no second code, and ignores one" {
+  with_server(() => {
+    Council { clerk, members: [ann, _, _, _, _], .. } = set_up_council()
+    fay = invite(clerk, "fay").text_at("id")
+    code = invite_again(clerk, fay)
+    expect ann.second(fay).status() == 409
+    expect join("fay", code, each<Str?>(none, "a guess")).status() == 204
+    expect seconders() == "- - - - - -"
+
+    _ = clerk.put("/councilors/{fay}/left", "")
+    expect is_refused(join("fay", invite_again(clerk, fay)), 403, "bad_code")
+  })
+}
+
+test "a second code is for one seat, and wrong ones never use up the right one" {
+  with_server(() => {
+    Council { clerk, members: [ann, bo, cy, _, _], .. } = set_up_council()
+    (code, _) = (invite_again(clerk, bo.id), invite_again(clerk, cy.id))
+    (for_bo, for_cy) = (ann.second_code(bo.id), ann.second_code(cy.id))
+    for _ in 0..35 {
+      expect is_refused(join("bo", code, for_cy), 403, "bad_code")
+      expect is_refused(join("bo", code, ""), 403, "bad_code")
+    }
+
+    expect join("bo", code, for_bo).status() == 204
+  })
+}
+
+test "a second code outlasts its seconder's seat, but not its invitation's week" {
+  with_server(() => {
+    Council { clerk, members: [ann, bo, cy, _, _], .. } = set_up_council()
+    (bos_code, cys_code) = (invite_again(clerk, bo.id), invite_again(clerk, cy.id))
+    (for_bo, for_cy) = (ann.second_code(bo.id), ann.second_code(cy.id))
+    _ = clerk.put("/councilors/{ann.id}/left", "")
+    expect join("bo", bos_code, for_bo).status() == 204 and seconders() == "- ann - - -"
+
+    wait(day * 8)
+    expect is_refused(join("cy", cys_code, for_cy), 403, "bad_code")
+    expect is_refused(join("cy", invite_again(clerk, cy.id), for_cy), 403, "bad_code")
+  })
+}
+
+test "a second code is shown once, and reaches neither the disk nor the log" {
+  with_server(() => {
+    Council { clerk, members: [ann, bo, _, _, _], .. } = set_up_council()
+    (since, code) = (checkpoint(), invite_again(clerk, bo.id))
+    second_code = ann.with_key("1").second_code(bo.id)
+    repeat = ann.with_key("1").second(bo.id)
+    expect is_refused(repeat, 409, "already_done")
+    for reply in [repeat, clerk.get("/council"), join("bo", "a guess", second_code)] {
+      expect not reply.contains(second_code)
+    }
+
+    expect join("bo", code, second_code).status() == 204
+    wait(10s)
+    expect count_writes_containing(second_code) == 0
+    expect since.places_reached(second_code).is_empty()
+  })
+}
+
+test "of two secondings at once, one code works, and the roll names whoever gave it" {
+  set_time_limit(120s)
+  with_server(() => {
+    Council { clerk, members: [ann, bo, cy, _, _], .. } = set_up_council()
+    (code, by) = (invite_again(clerk, bo.id), [ann, cy])
+    statuses = simulate(only: [], () => {
+      second_codes = tasks.map_index(2, i => by[i].second_code(bo.id))
+      tasks.map_index(2, i => join("bo", code, second_codes[i]).status())
+    })
+
+    expect statuses.sorted() == [204, 403]
+    expect seconders() == if statuses[0] == 204 { "- ann - - -" } else { "- cy - - -" }
+  })
+}
+
+test "a joining that races a new invitation leaves no way in without a new seconding" {
+  set_time_limit(120s)
+  with_server(() => {
+    Council { clerk, members: [ann, bo, _, _, _], .. } = set_up_council()
+    code = invite_again(clerk, bo.id)
+    second_code = ann.second_code(bo.id)
+    (joining, new_code) = simulate(
+      only: [],
+      () => tasks.all(() => join("bo", code, second_code), () => invite_again(clerk, bo.id)),
+    )
+
+    expect joining.status() == 204 or is_refused(joining, 403, "bad_code")
+    expect is_refused(join("bo", new_code, second_code), 403, "bad_code")
+    expect try_log_in("bo").status() == 401
   })
 }
 
@@ -64,7 +214,7 @@ fn Seat.end_invitation(edit self, standing: Text) {
 fn Seat.take_step(edit self, council: Council, step: Step) {
   match step {
     :invite_again => {
-      code = council.clerk.post("/councilors/{@id}/invitation", "").text_at("code")
+      code = invite_again(council.clerk, @id)
       @end_invitation("invited")
       @code = code
       @all_codes.push(code)
