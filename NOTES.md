@@ -1,9 +1,7 @@
 # Notes
 
 ## Open questions for the owner
-7. **How is a clerk replaced?** Today they hand over their password, and the new clerk changes it.
-   Starting with a new `CLERK_NAME` adds a clerk, but the old one keeps all their powers, and nothing
-   removes them. The alternative is to shut out every clerk but the one who's named.
+None.
 
 ## What must always hold
 1. No private message is delivered if it would bring a chain on an undecided item to the limit.
@@ -16,6 +14,7 @@
 8. An item's chains are just what the messages sent before its decision make them.
 9. Only that councilor or the clerk records a stepping aside.
 10. Nobody gets into a seat that has been joined before with only what the clerk is given, or only what its seconder is given.
+11. Only the current clerk has a clerk's powers.
 
 ## Other rules
 - Chains branch both ways. Each councilor has two on an item: *outward*, everyone their views have reached, and *inward*, everyone whose views have reached them. Both include that councilor, and both are limited.
@@ -35,7 +34,9 @@
 - If a sender has stepped aside from any of a message's items, including those that a forward brings, the 409 names the sender, even if a recipient has stepped aside too.
 - A decision and a stepping aside can't be undone. Messages and posts can't be edited or deleted.
 - A councilor who is invited has a vote, but can't be written to until they join. One who has left has neither, and still counts in the chains that they were in.
-- The clerk isn't a councilor, and can't send, receive or post.
+- The clerk isn't a councilor, and can't send, receive, post or second.
+- A former clerk's sessions get 401, their login gets 403, and their name can't be used again. The invitations that they made stay good, so the new clerk should replace any that they don't trust.
+- An empty `CLERK_NAME` counts as none. Data that an earlier build left with several clerks keeps them all until a start names one.
 - A new invitation at once ends that councilor's sessions, and closes all of their earlier messages for good. It doesn't change their chains.
 - A second code serves one invitation, and ends when that's used, expires or is replaced, or the seat is marked as left. A later seconding replaces it. It doesn't end if its seconder leaves or is invited again.
 - A seat whose invitation has expired is still `invited`, and can be seconded, but that second code opens nothing.

@@ -19,6 +19,11 @@ Those two settings create the clerk's account at the first start. `HOST` and `PO
 `X-Forwarded-For`, list its names in `HOSTS`, and set `STET_BEHIND_PROXY=https`. Without that last
 one, all clients count as one, and anyone can lock a councilor out by guessing at their password.
 
+To replace the clerk, start with a new `CLERK_NAME` and `CLERK_PASSWORD`. After a start with
+`CLERK_NAME`, that account is the only clerk, and every other is shut out for good. A start without
+it changes nothing. If it names a councilor or a former clerk, or the account can't be made, the
+server says why, exits with a failure, and shuts nobody out.
+
 The data isn't encrypted, so whoever runs the machine can read every message. Don't let that be the
 clerk.
 
@@ -145,6 +150,8 @@ has a later id than all of those before it. The proofs take that order for the o
 - That a second code is shown only to its seconder, and that a wrong one leaves the invitation's code
   usable.
 - Invitation codes, logging in, and that an old session ends on leaving or a new invitation.
+- That a start leaves only the clerk that it names, and that a former clerk can't get back in.
+- That old data is upgraded as NOTES.md says.
 - Races, crashes and retries.
 
 The tests include a plain model of a council of seven, and a run of the built server at its largest

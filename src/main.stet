@@ -19,6 +19,7 @@ import ./oversight
 import ./posts
 import ./privacy  // for its proofs
 import ./state { clerk_role, database }
+import ./succession
 
 // A mailbox can only be opened for its owner, once they've signed in.
 claim never uses private_rows.read_as except [access.viewer_for, access.writer_for]
@@ -29,6 +30,11 @@ claim never uses private_rows.Private.read_for_index
 
 // The clerk can only reset a password by a new invitation, which closes that councilor's mail.
 claim never uses members.set_password except [council.invite_again]
+
+// Only a start makes a clerk, and only a new invitation lets a shut-out account back in.
+claim never uses members.add_admin_from_env_with except [succession.appoint_clerk]
+claim never uses members.set_role
+claim never uses members.enable except [council.invite_again]
 
 // A new invitation removes all of a councilor's keys in one change, so there can't be very many.
 const store_options = saved_state.Options { max_idempotency_keys_per_caller: 10_000 }
@@ -56,7 +62,7 @@ pub fn main() {
   // Check the settings first, since opening the data may upgrade it, and that can't be undone.
   http_config.validate(host)
   with saved_state.Store = database.open(store_options) {
-    members.add_admin_from_env("CLERK_NAME", "CLERK_PASSWORD", database, role: clerk_role)
+    succession.appoint_clerk()
     cores.each(config.core_count(port), _ => {
       http.serve(
         host,

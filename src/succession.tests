@@ -1,12 +1,9 @@
 // Who is the clerk, after each kind of start.
-import server/members
-import server/saved_state
 import server/scenarios {
-  anonymous, run_command, send_sigterm, served_routes, start, start_command, TestClient,
+  anonymous, run_command, send_sigterm, served_routes, start, start_command, TestClient, wait,
 }
 import ./main
 import ./scenes { Council, log_in, set_up_council, try_log_in, with_server }
-import ./state { clerk_role, database }
 
 with scenarios
 
@@ -31,10 +28,72 @@ test "a start with a new clerk's name shuts out the old clerk for good" {
 
 // Returns what the server logged.
 fn start_fails(name: Str, password: Str) -> Text {
-  send_sigterm()
   server = start_command("CLERK_NAME='{name}' CLERK_PASSWORD='{password}'")
   expect server.wait_for_exit(10s) is some(code) and code != 0
   server.stderr()
+}
+
+test "a start that names a councilor or a former clerk, or can't add a clerk, shuts nobody out" {
+  with_server(() => {
+    Council { members: [ann, _, _, _, _], hall, .. } = set_up_council()
+    start_as("clerk2")
+    clerk = log_in("clerk2")
+    send_sigterm()
+    expect start_fails("ann", "ann password").contains("a councilor's name")
+    expect start_fails("clerk", "clerk password").contains("shut out for good")
+    expect start_fails("clerk3", "short").contains("CLERK_PASSWORD: it has to be 8")
+    expect start_fails(" ", "a long password").contains("bad_name")
+
+    start_as("clerk2")
+    expect clerk.get("/items/{hall}/chains").status() == 200
+    expect ann.message_count() == 0 and log_in("ann").get("/items/{hall}/chains").status() == 403
+  })
+}
+
+test "a clerk's name is matched as it is at a login, and may be an e-mail address" {
+  with_server(() => {
+    start_as("pat@council.example")
+    clerk = log_in("pat@council.example")
+    start_as("Pat@Council.example")
+    expect scenes.invite(clerk, "ann").status() == 201 and try_log_in("clerk").status() == 403
+  })
+}
+
+test "the new clerk can't let the old one back in" {
+  with_server(() => {
+    id = try_log_in("clerk").text_at("id")
+    start_as("clerk2")
+    clerk = log_in("clerk2")
+    expect scenes.invite(clerk, "clerk").status() == 409
+    expect clerk.post("/councilors/{id}/invitation", "").status() == 404
+    expect try_log_in("clerk").status() == 403
+  })
+}
+
+test "a start that names the same clerk needs no room on the disk" {
+  with_server(() => {
+    clerk = log_in("clerk")
+    hall = scenes.add_item(clerk, "Hall")
+    send_sigterm()
+    scenarios.set_disk_fault(:full, optional: true)
+    start([])
+    expect clerk.get("/items/{hall}/chains").status() == 200
+  })
+}
+
+test "whatever fails as a new clerk takes over, there's just one clerk afterward" {
+  set_time_limit(120s)
+  with_server(() => {
+    send_sigterm()
+    simulate(() => {
+      server = start_command("CLERK_NAME=clerk2 CLERK_PASSWORD='clerk2 password'")
+      wait(1s)
+      server.signal(:kill)
+    })
+
+    start_with_no_name()
+    expect ["clerk", "clerk2"].count(name => try_log_in(name).status() == 200) == 1
+  })
 }
 
 // Earlier builds added each clerk beside the others. With OLD_CLERK, this does that and exits.
@@ -66,6 +125,7 @@ fn Clerks.start_with(edit self, name: Name, has_password: Bool) {
     @serving = [name]
     @sessions.push((name, log_in(name.name)))
   } else {
+    send_sigterm()
     expect start_fails(name.name, password).contains("CLERK_NAME")
     start_with_no_name()
   }
