@@ -154,7 +154,8 @@ fn submit(edit state: State, sender: Viewer, new: NewMessage, id: Text, now: Mom
   claim if succeeds and result.status == 201 and state.envelopes.row(id) is some(envelope) {
     every item_id in envelope.items {
       (old state).items.row(item_id) is some(item)
-        and not item.stepped_aside.has_any(envelope.exchange.parties())
+        and not item.stepped_aside.has(envelope.exchange.sender)
+        and not item.stepped_aside.has_any(envelope.exchange.recipients)
     }
   }
 

@@ -131,7 +131,8 @@ pub fn in_time_order(before: State, after: State) -> Bool {
 pub fn none_stepped_aside(before: State, after: State) -> Bool {
   all_new_envelopes(before, after, envelope => envelope.items.all(id => {
     before.items.get(id) is some(item)
-      and not item.stepped_aside.has_any(envelope.exchange.parties())
+      and not item.stepped_aside.has(envelope.exchange.sender)
+      and not item.stepped_aside.has_any(envelope.exchange.recipients)
   }))
 }
 

@@ -76,6 +76,7 @@ pub fn State.limit_on(self, item: Item) -> Int {
   claim every size: Int { (size >= result) == @is_at_limit(item, size) }
 
   voters = @sitting().count(id => not item.stepped_aside.has(id))
+  prove voters == @voters_on(item)
   agenda.limit_for(@adopted_limit, voters)
 }
 
