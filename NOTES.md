@@ -31,7 +31,7 @@ None.
 - Once an item is decided, it has no limit and its chains stay as they were. The clerk still sees new envelopes.
 - Stepping aside lasts past the decision, and also closes the messages already received about that item. What that councilor sent stays open to them, with whatever it quotes.
 - Someone who has stepped aside may still post on the item. Their earlier messages stay in its chains, and others may still forward them.
-- If a sender has stepped aside from any of a message's items, including those that a forward brings, the 409 names the sender, even if a recipient has stepped aside too.
+- If a sender has stepped aside from any of a message's items, including those that a forward brings, the 409 names the sender, even if a recipient has stepped aside too. The 400 for a recipient who hasn't joined, and the 404 for forwarding a closed message, come before that.
 - A decision and a stepping aside can't be undone. Messages and posts can't be edited or deleted.
 - A councilor who is invited has a vote, but can't be written to until they join. One who has left has neither, and still counts in the chains that they were in.
 - The clerk isn't a councilor, and can't send, receive, post or second.

@@ -60,7 +60,7 @@ call "$clerk" "/items/$hall/chains"
 
 | Who | Route | Body, or what it gives |
 |-|-|-|
-| Anyone | `GET /council` | The roll, with who each councilor was last `seconded_by`, and the limit that the clerk recorded |
+| Anyone | `GET /council` | The roll, and the limit that the clerk recorded. `seconded_by` is who seconded a councilor's latest joining, or null |
 | | `GET /items`, `GET /items/:id` | Each item's limit, decision, and who has stepped aside |
 | | `GET /items/:id/posts` | Public posts, oldest first |
 | | `POST /join` | `{code, password}` accepts an invitation. A seat that has been joined before needs a `second_code` too |
@@ -70,7 +70,7 @@ call "$clerk" "/items/$hall/chains"
 | Councilor | `POST /messages` | `{to, items, text}`, and to forward a message, its id as `forwards` |
 | | `GET /messages`, `GET /messages/:id` | What they've sent and received, newest first |
 | | `POST /posts` | `{items, text}` |
-| | `POST /councilors/:id/second` | A `second_code` for that seat's new invitation, to hand over in person. Any other seat gets 409 |
+| | `POST /councilors/:id/second` | A `second_code` to hand over in person, if that seat has been joined before and is invited again. Any other seat gets 409 |
 | That councilor, or the clerk | `PUT /items/:id/stepped-aside/:councilor` | |
 | Clerk | `POST /councilors` | `{name}` gives a `code` to hand over, good for a week |
 | | `POST /councilors/:id/invitation` | A new `code`, as for a forgotten password |
