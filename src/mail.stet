@@ -1,5 +1,6 @@
 // What councilors write. A private message has two parts: an envelope, which chains are worked out
-// from, and contents, which only its parties can read. A post is public.
+// from, and contents, which only its parties can read. A post is public, and publishing a message
+// makes one.
 import ./chains { Exchange }
 
 pub type Body = Text
@@ -71,4 +72,16 @@ pub fn Outgoing.forwarding(self, original: Envelope, contents: Contents) -> Outg
   }
 }
 
-pub data Post { author: Text, items: Set<Text>, posted_at: Moment, text: Text }
+// The message that a post was made from. Its envelope says who it went to.
+pub data Origin { id: Text, sent_at: Moment, forwarded: List<Quote> }
+
+pub data Post {
+  author: Text,
+  items: Set<Text>,
+  posted_at: Moment,
+  text: Text,
+  was_private: Origin? = none,
+}
+
+// The post that a message was published as, and when.
+pub data Publication { post_id: Text, at: Moment }

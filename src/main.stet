@@ -18,6 +18,7 @@ import ./messages
 import ./oversight
 import ./posts
 import ./privacy  // for its proofs
+import ./publishing
 import ./state { clerk_role, database }
 import ./succession
 
@@ -47,6 +48,7 @@ fn add_routes(edit router: http.Router<Text>) {
   messages.add_routes(edit router)
   oversight.add_routes(edit router)
   posts.add_routes(edit router)
+  publishing.add_routes(edit router)
   router.health("/healthz", () => true)
 }
 

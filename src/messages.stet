@@ -9,7 +9,7 @@ import ./chains { Exchange }
 import ./delivery { Refusal }
 import ./mail { Body, Contents, Envelope, max_quotes, Outgoing, Quote, Tags }
 import ./paging { Page, Wanted }
-import ./posts { Offer }
+import ./posts { Offer, QuoteView }
 import ./roll { max_seats }
 import ./state { database, Person, State }
 
@@ -19,9 +19,7 @@ pub fn add_routes(edit router: http.Router<Text>) {
   router.write("POST /messages", send)
 }
 
-data QuoteView is Json { from: Person, sent_at: Moment, text: Text }
-
-data MessageView is Json {
+data MessageView {
   id: Text,
   from: Person,
   to: List<Person>,
@@ -29,7 +27,10 @@ data MessageView is Json {
   sent_at: Moment,
   text: Text,
   forwarded: List<QuoteView>,
+  published_at: Moment?,
 }
+
+pub MessageView is Json { writes_null = true }
 
 fn view(state: State, id: Str, contents: Contents) -> MessageView {
   Envelope { exchange, items, sent_at } = state.envelope(id)
@@ -40,9 +41,8 @@ fn view(state: State, id: Str, contents: Contents) -> MessageView {
     items: items.keys(),
     sent_at,
     text: contents.text,
-    forwarded: contents.forwarded.map(quote => {
-      QuoteView { from: state.person(quote.author), sent_at: quote.sent_at, text: quote.text }
-    }),
+    forwarded: posts.view_quotes(state, contents.forwarded),
+    published_at: state.published_at(id),
   }
 }
 

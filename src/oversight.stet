@@ -46,13 +46,16 @@ pub fn chains_on(state: State, id: Str) -> ChainsView {
   ChainsView { chains: chains.sorted_by(chain => -chain.size) }
 }
 
-data EnvelopeView is Json {
+data EnvelopeView {
   id: Text,
   from: Person,
   to: List<Person>,
   forwarded_from: List<Person>,
   sent_at: Moment,
+  published_at: Moment?,
 }
+
+EnvelopeView is Json { writes_null = true }
 
 fn view(state: State, id: Str, envelope: Envelope) -> EnvelopeView {
   EnvelopeView {
@@ -61,6 +64,7 @@ fn view(state: State, id: Str, envelope: Envelope) -> EnvelopeView {
     to: state.people(envelope.exchange.recipients),
     forwarded_from: state.people(envelope.exchange.quoted),
     sent_at: envelope.sent_at,
+    published_at: state.published_at(id),
   }
 }
 

@@ -4,20 +4,54 @@ import json { Json }
 import server/http { Anyone, Request, Response, SignedIn }
 import server/verbs { Verbs }
 import ./access
-import ./mail { Body, Post, Tags }
+import ./mail { Body, Origin, Post, Quote, Tags }
 import ./paging { Page, Wanted }
 import ./state { database, Person, State }
 
 pub fn add_routes(edit router: http.Router<Text>) {
   router.read("GET /items/:id/posts", list)
-  router.write("POST /posts", publish)
+  router.write("POST /posts", create)
 }
 
-data PostView is Json { id: Text, from: Person, items: List<Text>, posted_at: Moment, text: Text }
+pub data QuoteView is Json { from: Person, sent_at: Moment, text: Text }
+
+pub fn view_quotes(state: State, quotes: [Quote]) -> List<QuoteView> {
+  quotes.map(quote => {
+    QuoteView { from: state.person(quote.author), sent_at: quote.sent_at, text: quote.text }
+  })
+}
+
+data OriginView { id: Text, to: List<Person>, sent_at: Moment, forwarded: List<QuoteView> }
+
+fn view_origin(state: State, origin: Origin) -> OriginView {
+  OriginView {
+    id: origin.id,
+    to: state.people(state.envelope(origin.id).exchange.recipients),
+    sent_at: origin.sent_at,
+    forwarded: view_quotes(state, origin.forwarded),
+  }
+}
+
+data PostView {
+  id: Text,
+  from: Person,
+  items: List<Text>,
+  posted_at: Moment,
+  text: Text,
+  was_private: OriginView?,
+}
+
+PostView is Json { writes_null = true }
 
 fn view(state: State, id: Str, post: Post) -> PostView {
-  from = state.person(post.author)
-  PostView { id, from, items: post.items.keys(), posted_at: post.posted_at, text: post.text }
+  PostView {
+    id,
+    from: state.person(post.author),
+    items: post.items.keys(),
+    posted_at: post.posted_at,
+    text: post.text,
+    was_private: post.was_private.map(origin => view_origin(state, origin)),
+  }
 }
 
 // Oldest first, as a debate is read.
@@ -31,7 +65,7 @@ fn list(_: Anyone, request: Request, id: Str, wanted: Wanted) -> Page<PostView> 
 
 data NewPost is Json { items: Tags, text: Body }
 
-// The request that would publish a stopped message. Nothing is kept or shown until it's sent.
+// The request that would post a stopped message. Nothing is kept or shown until it's sent.
 pub data Offer { method: Text, path: Text, body: NewPost }
 pub Offer is Json
 
@@ -39,7 +73,7 @@ pub fn offer(items: Tags, text: Body) -> Offer {
   Offer { method: "POST", path: "/posts", body: NewPost { items, text } }
 }
 
-fn publish(caller: SignedIn<Text>, request: Request, new: NewPost) -> Response {
+fn create(caller: SignedIn<Text>, request: Request, new: NewPost) -> Response {
   database.write(request, caller, (state, tx) => {
     author = access.writer_for(state, tx)
     if not new.items.all(item => state.items.has(item)) {

@@ -31,6 +31,7 @@ table Write      | route: Str {
   message        | "POST /messages"
   forward        | "POST /messages"
   post           | "POST /posts"
+  publishing     | "PUT /messages/:id/published"
   stepping_aside | "PUT /items/:id/stepped-aside/:councilor"
   seconding      | "POST /councilors/:id/second"
 }
@@ -40,6 +41,7 @@ fn Write.send(self, by: Member, to: Member, items: [Text], text: Str, original: 
     :message => expect by.write([to], items, text).status() == 201
     :forward => expect by.forward(original, [to], text: text).status() == 201
     :post => expect by.post(items, text).status() == 201
+    :publishing => expect by.publish(original).status() == 200
     :stepping_aside => by.step_aside(items[0])
     :seconding => expect by.second(to.id).status() == 201
   }
@@ -51,14 +53,14 @@ test "no write keeps more than it's charged for, however long its text or its re
   with_server(() => {
     Council { clerk, members: [ann, bo, _, _, _], .. } = set_up_council()
     items = List.filled_by(item_count, _ => add_item(clerk, "t".repeat(500)))
-    original = ann.write([bo], items, text).text_at("id")
+    originals = List.filled_by(2, _ => ann.write([bo], items, text).text_at("id"))
     if write is :seconding { _ = clerk.post("/councilors/{bo.id}/invitation", "") }
 
     // Chains, steppings aside and secondings only grow with the council, so the first write isn't
     // measured.
-    write.send(ann.with_key("1"), bo, items, text, original)
+    write.send(ann.with_key("1"), bo, items, text, originals[0])
     before = bytes_uncharged()
-    write.send(ann.with_key("2"), bo, items, text, original)
+    write.send(ann.with_key("2"), bo, items, text, originals[1])
     expect bytes_uncharged() - before <= key_allowance
   })
 }

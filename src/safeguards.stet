@@ -90,6 +90,31 @@ pub fn posted_by_author(before: State, after: State, tx: Tx) -> Bool {
   })
 }
 
+// Only its owner can look inside a copy, so the post's text is left to the claims on `publish`.
+pub fn published_by_sender(before: State, after: State, tx: Tx) -> Bool {
+  after.publications.all_changes(before.publications, (id, earlier, later) => {
+    earlier is none
+      and later is some(publication)
+      and before.envelopes.get(id) is some(envelope)
+      and envelope.exchange.sender == tx.user_id
+      and after.posts.get(publication.post_id) is some(post)
+      and post.author == envelope.exchange.sender
+      and post.items == envelope.items
+      and post.posted_at == publication.at
+      and post.was_private is some(origin)
+      and origin.id == id
+      and origin.sent_at == envelope.sent_at
+  })
+}
+
+pub fn published_once(before: State, after: State) -> Bool {
+  after.posts.all_changes(before.posts, (id, _, later) => {
+    post = later else return true
+    origin = post.was_private else return true
+    after.publications.get(origin.id)?.post_id == id
+  })
+}
+
 // So the rules on envelopes below cover everything that anyone can read.
 pub fn copies_are_addressed(before: State, after: State) -> Bool {
   after.mailboxes.all_changes(before.mailboxes, ((owner, id), _, later) => {

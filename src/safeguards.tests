@@ -4,7 +4,7 @@ import server/private_rows { Private }
 import ./agenda { Item }
 import ./chains { Exchange, Reach }
 import ./delivery
-import ./mail { Contents }
+import ./mail { Contents, Post, Publication }
 import ./roll { Councilor, Seconding }
 
 // Returns the name of the rule that `user_id` would break by this edit, if any.
@@ -225,6 +225,52 @@ test "only its author makes a post, and it never changes" {
   expect broken_rule(start, "ann", state => state.posts.put("second", post)) is none
   expect broken_rule(start, "bo", state => state.posts.put("second", post)) == rule
   expect broken_rule(start, "ann", state => state.posts.remove("first")) == rule
+}
+
+// Saves a post as Ann's message, without asking whether it may be published.
+fn force_post(edit state: State, post_id: Text = "post", change: fn(edit Post)) {
+  at = Moment.epoch()
+  var post = Post {
+    author: "ann",
+    items: Set.of<Text>(["hall"]),
+    posted_at: at,
+    text: "Sell",
+    was_private: mail.Origin { id: "first", sent_at: at, forwarded: [] },
+  }
+
+  change(edit post)
+  state.posts.put(post_id, post)
+  state.publications.put("first", Publication { post_id, at })
+}
+
+test "only its sender publishes a message, for good, as a post on all of its items" {
+  rule = "only its sender publishes a message, for good, as a post on all of its items"
+  var start = council_in_debate()
+  expect broken_rule(start, "ann", state => force_post(edit state, _ => {})) is none
+  expect broken_rule(start, "bo", state => force_post(edit state, post => { post.author = "bo" }))
+    == rule
+  expect broken_rule(start, "ann", state => force_post(edit state, post => post.items.clear()))
+    == rule
+  expect broken_rule(start, "ann", state => {
+    force_post(edit state, post => { post.was_private = none })
+  }) == rule
+
+  expect broken_rule(start, "ann", state => {
+    force_post(edit state, _ => {})
+    state.posts.remove("post")
+  }) == rule
+
+  force_post(edit start, _ => {})
+  expect broken_rule(start, "ann", state => state.publications.remove("first")) == rule
+  expect broken_rule(start, "ann", state => force_post(edit state, "again", _ => {})) == rule
+}
+
+test "a post that was private is its message's only one" {
+  var start = council_in_debate()
+  force_post(edit start, _ => {})
+  post = start.posts.get("post") else panic("it was just put")
+  expect broken_rule(start, "ann", state => state.posts.put("again", post))
+    == "a post that was private is its message's only one"
 }
 
 fn invite_bo(edit state: State, mail_after: Text) {

@@ -34,6 +34,13 @@ pub fn seat(clerk: TestClient, name: Str) -> Member {
   Member { id: invitation.text_at("id"), client: log_in(name) }
 }
 
+// Invites a councilor again, who joins with a second code and logs in.
+pub fn rejoin(clerk: TestClient, member: Member, name: Str, seconder: Member) -> Member {
+  code = clerk.post("/councilors/{member.id}/invitation", "").text_at("code")
+  expect join(name, code, seconder.second_code(member.id)).status() == 204
+  Member { id: member.id, client: log_in(name) }
+}
+
 // Returns the new item's id.
 pub fn add_item(clerk: TestClient, title: Str) -> Text {
   clerk.post("/items", json.object().put("title", title).finish()).text_at("id")
@@ -96,6 +103,11 @@ pub fn Member.forward(
   body = json.object().put("to", to.map(member => member.id)).put("items", items)
   @client.post("/messages", body.put("text", text).put("forwards", id).finish())
 }
+
+pub fn Member.publish(self, id: Str) -> Reply { @client.put("/messages/{id}/published", "") }
+
+// The clerk, for trying what only a councilor may do.
+pub fn Council.clerk_as_member(self) -> Member { Member { id: "", client: @clerk } }
 
 pub fn Member.message_count(self) -> Int { @client.get("/messages").int_at("results.size") }
 

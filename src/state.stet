@@ -4,7 +4,7 @@ import server/private_rows { Private }
 import server/saved_state { Tx }
 import server/store
 import ./agenda { AdoptedLimit, Item }
-import ./mail { Contents, Envelope, Post }
+import ./mail { Contents, Envelope, Post, Publication }
 import ./record
 import ./roll { Councilor, max_seats, Seconding }
 import ./safeguards
@@ -36,6 +36,7 @@ pub type State {
   pub adopted_limit: AdoptedLimit? = none,
   pub posts: store.Table<Text, Post, store.InMemory, PostIndexes> = store.Table(),
   pub envelopes: store.Table<Text, Envelope, store.InMemory, EnvelopeIndexes> = store.Table(),
+  pub publications: store.Table<Text, Publication> = store.Table(),  // by the message's id
 
   // Each party's own copy of a message, by their id and the message's. Only access.stet can open
   // one.
@@ -112,6 +113,9 @@ pub fn State.envelope(self, id: Str) -> Envelope {
   @envelopes.get(id) else panic("every message in a mailbox has an envelope")
 }
 
+// Returns none while the message is private.
+pub fn State.published_at(self, id: Str) -> Moment? { @publications.get(id)?.at }
+
 // A councilor, as replies name one.
 pub data Person is Json { id: Text, name: Text }
 
@@ -137,6 +141,7 @@ pub State is saved_state.Stored {
       adopted_limit: _,
       posts: _,
       envelopes: _,
+      publications: _,
       mailboxes: _,
     } = after
 
@@ -203,6 +208,18 @@ pub State is saved_state.Stored {
       safeguards.posted_by_author(before, after, tx),
     )
     proved require posted_by_author
+
+    published_by_sender = tx.keeps_rule(
+      "only its sender publishes a message, for good, as a post on all of its items",
+      safeguards.published_by_sender(before, after, tx),
+    )
+    proved require published_by_sender
+
+    published_once = tx.keeps_rule(
+      "a post that was private is its message's only one",
+      safeguards.published_once(before, after),
+    )
+    proved require published_once
 
     copies_are_addressed = tx.keeps_rule(
       "a copy goes only to a party, along with its envelope",
