@@ -11,7 +11,14 @@ pub const max_tags = 10
 // The ids of the items that a message is about. It needs one, or no chain would count it.
 pub type Tags = List<Text> where 1 <= it.size <= max_tags, "must list 1 to 10 items"
 
-pub data Envelope { exchange: Exchange, items: Set<Text>, sent_at: Moment }
+pub data Envelope {
+  exchange: Exchange,
+  items: Set<Text>,
+  sent_at: Moment,
+
+  // The id of the message that it forwards. Builds from before publishing didn't record this.
+  forwards: Text? = none,
+}
 
 // An earlier message, as a forward carries it.
 pub data Quote { author: Text, sent_at: Moment, text: Text }
@@ -46,7 +53,7 @@ pub fn Outgoing.new(envelope: Envelope, text: Str) -> Outgoing {
 }
 
 // Adds an earlier message, with all that it forwarded in turn.
-pub fn Outgoing.forwarding(self, original: Envelope, contents: Contents) -> Outgoing {
+pub fn Outgoing.forwarding(self, id: Text, original: Envelope, contents: Contents) -> Outgoing {
   // Giving a forward other tags doesn't take it off the original's items.
   claim every item: Text {
     result.envelope.items.has(item) == (@envelope.items.has(item) or original.items.has(item))
@@ -66,8 +73,9 @@ pub fn Outgoing.forwarding(self, original: Envelope, contents: Contents) -> Outg
 
   forwarded.extend(contents.forwarded)
   exchange = Exchange { ..@envelope.exchange, quoted: Set.of(forwarded.map(quote => quote.author)) }
+  items = @envelope.items.union(original.items)
   Outgoing {
-    envelope: Envelope { ..@envelope, exchange, items: @envelope.items.union(original.items) },
+    envelope: Envelope { ..@envelope, exchange, items, forwards: id },
     contents: Contents { text: @contents.text, forwarded },
   }
 }

@@ -33,7 +33,7 @@ data MessageView {
 pub MessageView is Json { writes_null = true }
 
 fn view(state: State, id: Str, contents: Contents) -> MessageView {
-  Envelope { exchange, items, sent_at } = state.envelope(id)
+  Envelope { exchange, items, sent_at, forwards: _ } = state.envelope(id)
   MessageView {
     id,
     from: state.person(exchange.sender),
@@ -89,7 +89,7 @@ fn compose(state: State, sender: Viewer, new: NewMessage, now: Moment) -> Outgoi
     fail error.bad_request("A forward can hold at most 20 earlier messages.", code: "too_long")
   }
 
-  message.forwarding(state.envelope(original_id), contents)
+  message.forwarding(original_id, state.envelope(original_id), contents)
 }
 
 // The reply is stored in case the request is repeated, so it leaves out the text.

@@ -4,7 +4,7 @@ import server/http { Request, Response, SignedIn }
 import server/rules
 import server/verbs { Verbs }
 import ./access { Viewer }
-import ./mail { Origin, Post, Publication }
+import ./mail { Envelope, Origin, Post, Publication, Quote }
 import ./messages
 import ./state { database, State }
 
@@ -21,6 +21,20 @@ fn put_published(caller: SignedIn<Text>, request: Request, id: Str) -> Response 
   })
 }
 
+// Two messages can read alike, so this looks for the very one that was forwarded, if any was.
+fn is_original_published(state: State, forward: Envelope, quotes: [Quote]) -> Bool {
+  if forward.forwards is some(original_id) { return state.publications.has(original_id) }
+  newest = quotes.first() else return true
+
+  // An old forward doesn't name its original, so any that it could have been made from will do.
+  state.sources_of(newest).any(source => {
+    original = state.envelope(source.id)
+    original.exchange.parties().has(forward.exchange.sender)
+      and forward.items.has_all(original.items)
+      and source.forwarded == quotes[1..]
+  })
+}
+
 fn publish(edit state: State, sender: Viewer, id: Str, publication: Publication) {
   contents = error.found(access.read_message(state, sender, id))
   envelope = state.envelope(id)
@@ -29,7 +43,8 @@ fn publish(edit state: State, sender: Viewer, id: Str, publication: Publication)
   }
 
   if state.publications.has(id) { return }
-  if not contents.forwarded.is_empty() {
+  quotes = contents.forwarded
+  if not (state.are_public(quotes) and is_original_published(state, envelope, quotes)) {
     fail error.conflict("It quotes a message that's still private.", code: "quotes_private")
   }
 
@@ -39,7 +54,7 @@ fn publish(edit state: State, sender: Viewer, id: Str, publication: Publication)
     items: envelope.items,
     posted_at: publication.at,
     text: contents.text,
-    was_private: Origin { id, sent_at: envelope.sent_at, forwarded: contents.forwarded },
+    was_private: Origin { id, sent_at: envelope.sent_at, forwarded: quotes },
   })
 
   state.charge(sender.id(), contents.stored_size())

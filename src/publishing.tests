@@ -1,5 +1,10 @@
 import json { Json }
+import server/saved_state
 import server/scenarios { anonymous, Reply, stored_rows, wait }
+import ./agenda
+import ./chains
+import ./delivery
+import ./roll
 import ./scenes { Council, is_refused, Member, set_up_council, with_server }
 
 with scenarios
@@ -89,10 +94,110 @@ test "a sender may publish after a decision or stepping aside, but not after a n
   })
 }
 
-test "a forward can't be published while it quotes a private message" {
+test "a forward can be published once every message that it quotes has been" {
   with_server(() => {
-    Council { members: [_, _, _, di, ed], pond, .. } = set_up_council()
-    forward = ed.forward(di.write([ed], [pond]).text_at("id"), [di]).text_at("id")
-    expect is_refused(ed.publish(forward), 409, "quotes_private") and texts_on(pond).is_empty()
+    Council { members: [_, _, _, di, ed], hall, pond, .. } = set_up_council()
+    first = di.write([ed], [pond], "Dredge it.").text_at("id")
+    second = ed.forward(first, [di], text: "Why?").text_at("id")
+    third = di.forward(second, [ed], [hall], "Silt.").text_at("id")
+
+    // It isn't enough that the same words are public, in a post or in another message.
+    _ = di.post(hall, "Dredge it.")
+    expect di.publish(di.write([ed], [hall], "Dredge it.").text_at("id")).status() == 200
+    expect is_refused(ed.publish(second), 409, "quotes_private")
+    expect is_refused(di.publish(third), 409, "quotes_private") and texts_on(pond).is_empty()
+
+    expect di.publish(first).status() == 200
+    expect is_refused(di.publish(third), 409, "quotes_private")
+    ed.step_aside(pond)  // This closes his copy of the first.
+    expect ed.publish(second).status() == 200
+    message = di.publish(third)
+    expect texts_on(pond) == ["Dredge it.", "Why?", "Silt."]
+    expect posts_on(pond).json_at("results.2.was_private.forwarded") == message.json_at("forwarded")
+    expect message.text_at("forwarded.1.text") == "Dredge it."
   })
+}
+
+// The tests below have no server, so that every message can be sent at the same instant.
+fn small_council() -> State {
+  var state = State {}
+  for name in ["ann", "bo", "cy"] {
+    state.councilors.put(name, roll.Councilor { name, standing: :joined, has_ever_joined: true })
+  }
+
+  for id in ["hall", "pond"] {
+    state.items.put(id, agenda.Item { title: "Item", decided_at: Moment.epoch() })
+  }
+
+  state
+}
+
+fn viewer(state: State, name: Str) -> Viewer {
+  access.writer_for(state, saved_state.fake_tx(name, Moment.epoch(), 0))
+}
+
+data Draft {
+  from: Text = "ann",
+  to: Text = "bo",
+  item: Text = "hall",
+  text: Text = "Sell it.",
+  sent_at: Moment = Moment.epoch(),
+  forwards: Text? = none,
+}
+
+fn send(edit state: State, id: Text, draft: Draft) {
+  exchange = chains.Exchange { sender: draft.from, recipients: Set.of([draft.to]) }
+  envelope = Envelope { exchange, items: Set.of([draft.item]), sent_at: draft.sent_at }
+  var message = mail.Outgoing(envelope, draft.text)
+  if draft.forwards is some(original_id) {
+    contents = error.found(access.read_message(state, viewer(state, draft.from), original_id))
+    message = message.forwarding(original_id, state.envelope(original_id), contents)
+  }
+
+  delivery.deliver(edit state, id, message)
+}
+
+// Returns false if it gets 409.
+fn publishes(edit state: State, id: Str) -> Bool {
+  sender = viewer(state, state.envelope(id).exchange.sender)
+  publication = Publication { post_id: "post {id}", at: Moment.epoch() }
+  publish(edit state, sender, id, publication) catch error.Error { status: 409, .. } {
+    return false
+  }
+
+  true
+}
+
+test "a forward waits for the very message that it quotes, and not for its double" {
+  var state = small_council()
+  for id in ["1", "2"] { send(edit state, id, Draft {}) }
+  send(edit state, "3", Draft { from: "bo", to: "cy", forwards: "2" })
+  expect publishes(edit state, "1") and not publishes(edit state, "3")
+  expect publishes(edit state, "2") and publishes(edit state, "3")
+}
+
+test "an old forward waits for a message that it could have been made from" {
+  lookalike = each(
+    Draft { from: "cy" },
+    Draft { to: "cy" },
+    Draft { item: "pond" },
+    Draft { text: "Keep it." },
+    Draft { sent_at: Moment.epoch() + 1ms },
+    Draft { forwards: "0" },
+  )
+
+  var state = small_council()
+  send(edit state, "0", Draft { text: "Hello." })
+  send(edit state, "1", lookalike)
+  send(edit state, "2", Draft {})
+  send(edit state, "3", Draft { from: "bo", to: "cy", forwards: "2" })
+  send(edit state, "4", Draft { from: "cy", to: "ann", forwards: "3" })
+  for id in ["3", "4"] {
+    _ = state.envelopes.update(id, envelope => { envelope.forwards = none })
+  }
+
+  expect publishes(edit state, "0") and publishes(edit state, "1")
+  expect not publishes(edit state, "3") and publishes(edit state, "2")
+  expect not publishes(edit state, "4") and publishes(edit state, "3")
+  expect publishes(edit state, "4")
 }

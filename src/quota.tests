@@ -82,3 +82,18 @@ test "that test has every route by which a councilor can store something" {
     }
   })
 }
+
+test "publishing the longest forward is charged for all that it quotes" {
+  with_server(() => {
+    Council { members: [ann, bo, _, _, _], hall, .. } = set_up_council()
+    text = "a".repeat(8_000)
+    var id = ann.write([bo], [hall], text).text_at("id")
+    for _ in 0..20 {
+      expect ann.publish(id).status() == 200
+      id = ann.forward(id, [bo], text: text).text_at("id")
+    }
+
+    before = bytes_uncharged()
+    expect ann.with_key("1").publish(id).status() == 200 and bytes_uncharged() <= before
+  })
+}

@@ -115,6 +115,14 @@ pub fn published_once(before: State, after: State) -> Bool {
   })
 }
 
+pub fn quotes_are_public(before: State, after: State) -> Bool {
+  after.posts.all_changes(before.posts, (_, _, later) => {
+    post = later else return true
+    origin = post.was_private else return true
+    before.are_public(origin.forwarded)
+  })
+}
+
 // So the rules on envelopes below cover everything that anyone can read.
 pub fn copies_are_addressed(before: State, after: State) -> Bool {
   after.mailboxes.all_changes(before.mailboxes, ((owner, id), _, later) => {

@@ -4,7 +4,7 @@ import server/private_rows { Private }
 import ./agenda { Item }
 import ./chains { Exchange, Reach }
 import ./delivery
-import ./mail { Contents, Post, Publication }
+import ./mail { Contents, Post, Publication, Quote }
 import ./roll { Councilor, Seconding }
 
 // Returns the name of the rule that `user_id` would break by this edit, if any.
@@ -271,6 +271,32 @@ test "a post that was private is its message's only one" {
   post = start.posts.get("post") else panic("it was just put")
   expect broken_rule(start, "ann", state => state.posts.put("again", post))
     == "a post that was private is its message's only one"
+}
+
+// Bo forwards a message back to Ann, and publishes that.
+fn force_quoting(before: State, quote: Quote) -> Text? {
+  var start = copy before
+  start.envelopes.put("second", envelope_for("bo", "ann"))
+  at = Moment.epoch()
+  origin = mail.Origin { id: "second", sent_at: at, forwarded: [quote] }
+  items = Set.of<Text>(["hall"])
+  post = Post { author: "bo", items, posted_at: at, text: "Why?", was_private: origin }
+  broken_rule(start, "bo", state => {
+    state.posts.put("reply", post)
+    state.publications.put("second", Publication { post_id: "reply", at })
+  })
+}
+
+test "a post only quotes what its authors have published" {
+  rule = "a post only quotes what its authors have published"
+  var start = council_in_debate()
+  quote = Quote { author: "ann", sent_at: Moment.epoch(), text: "Sell" }
+  expect force_quoting(start, quote) == rule
+
+  force_post(edit start, _ => {})
+  expect force_quoting(start, quote) is none
+  expect force_quoting(start, Quote { ..quote, text: "Keep" }) == rule
+  expect force_quoting(start, Quote { ..quote, author: "cy" }) == rule
 }
 
 fn invite_bo(edit state: State, mail_after: Text) {

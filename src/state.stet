@@ -4,7 +4,7 @@ import server/private_rows { Private }
 import server/saved_state { Tx }
 import server/store
 import ./agenda { AdoptedLimit, Item }
-import ./mail { Contents, Envelope, Post, Publication }
+import ./mail { Contents, Envelope, Post, Publication, Quote }
 import ./record
 import ./roll { Councilor, max_seats, Seconding }
 import ./safeguards
@@ -12,11 +12,15 @@ import ./safeguards
 // The clerk's rank in server/members. Councilors have rank 0.
 pub const clerk_role = 1
 
-pub data PostIndexes { item: store.Index<Text> }
+pub data PostIndexes {
+  item: store.Index<Text>,
+  sending: store.Index<(Text, Moment)>,  // who sent a published message, and when
+}
 
 pub PostIndexes is store.Indexes<Text, Post> {
   fn add_keys(edit self, _id: Text, post: Post) {
     for item in post.items { @item.add(item) }
+    if post.was_private is some(origin) { @sending.add((post.author, origin.sent_at)) }
   }
 }
 
@@ -115,6 +119,16 @@ pub fn State.envelope(self, id: Str) -> Envelope {
 
 // Returns none while the message is private.
 pub fn State.published_at(self, id: Str) -> Moment? { @publications.get(id)?.at }
+
+// The published messages that read just as this quote does.
+pub fn State.sources_of(self, quote: Quote) -> List<mail.Origin> {
+  posts = @posts.all_with_key(it => it.sending, (quote.author, quote.sent_at)).values()
+  posts.filter_map(post => if post.text == quote.text { post.was_private } else { none })
+}
+
+pub fn State.are_public(self, quotes: [Quote]) -> Bool {
+  quotes.all(quote => not @sources_of(quote).is_empty())
+}
 
 // A councilor, as replies name one.
 pub data Person is Json { id: Text, name: Text }
@@ -220,6 +234,12 @@ pub State is saved_state.Stored {
       safeguards.published_once(before, after),
     )
     proved require published_once
+
+    quotes_are_public = tx.keeps_rule(
+      "a post only quotes what its authors have published",
+      safeguards.quotes_are_public(before, after),
+    )
+    proved require quotes_are_public
 
     copies_are_addressed = tx.keeps_rule(
       "a copy goes only to a party, along with its envelope",
