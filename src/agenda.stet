@@ -8,8 +8,8 @@ pub data Item {
   decided_at: Moment? = none,
   stepped_aside: Set<Text> = Set(),  // councilors' ids
 
-  // Of the messages that were sent while it was undecided. It's large, and looking up an item
-  // copies the item, so the copies share it.
+  // Of its private messages, now or at its decision. It's large, and looking up an item copies the
+  // item, so the copies share it.
   reach: Frozen<Reach> = Frozen.of(Reach()),
 }
 

@@ -74,20 +74,31 @@ fn Reach.sources(self, exchange: Exchange) -> Set<Text> {
   @inward_chain(exchange.sender).union(exchange.quoted)
 }
 
-pub fn Reach.after(self, exchange: Exchange) -> Reach {
+// A quick test that most repeated exchanges pass, so that a long history is cheap to go over again.
+fn Reach.gains_nothing(self, exchange: Exchange) -> Bool {
+  sources = @heard.get(exchange.sender) else return false
+  sources.has(exchange.sender)
+    and sources.has_all(exchange.quoted)
+    and exchange.recipients.all(hearer => @heard.get(hearer)?.has_all(sources) == true)
+}
+
+pub fn Reach.after(take self, exchange: Exchange) -> Reach {
   claim every source: Text, hearer: Text {
     result.connects(source, hearer) == @would_connect(exchange, source, hearer)
   }
 
-  var next = copy self
+  if @gains_nothing(exchange) { return self }
   (sources, parties) = (@sources(exchange), exchange.parties())
+  spec before = self
+  var next = self
   for hearer in parties {
     invariant every from: Text, to: Text {
       next.connects(from, to)
-        == (@connects(from, to) or (sources.has(from) and parties.has(to) and not _rest.has(to)))
+        == (before.connects(from, to)
+          or (sources.has(from) and parties.has(to) and not _rest.has(to)))
     }
 
-    next.heard[hearer] = @inward_chain(hearer).union(sources)
+    next.heard[hearer] = next.inward_chain(hearer).union(sources)
   }
 
   next

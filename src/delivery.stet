@@ -149,7 +149,7 @@ pub fn deliver(edit state: State, id: Text, message: Outgoing) {
   for item_id in envelope.items {
     var item = state.items.get(item_id) else panic("`refusal` found every item")
     if item.decided_at is none {
-      item.reach = Frozen.of(item.reach.after(envelope.exchange))
+      item.reach = Frozen.of((copy item.reach.value).after(envelope.exchange))
       state.items.put(item_id, item)
     }
   }

@@ -215,7 +215,7 @@ fn refuse(reason: Refusal, sender_id: Str, offer: Offer) -> Response {
     }.respond(409)
     :chain_limit(item) => Stopped {
       error: "chain_limit",
-      message: "Nothing was sent, because a private chain would reach the limit. You can post it publicly.",
+      message: "Nothing was sent, because a private chain would reach the limit. You can post it publicly, and publishing earlier messages can make room.",
       item,
       offer,
     }.respond(409)

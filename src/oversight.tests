@@ -1,14 +1,7 @@
 import server/scenarios { anonymous }
-import ./scenes { Council, seat, set_up_council, with_server }
+import ./scenes { chain_lines, Council, seat, set_up_council, with_server }
 
 with scenarios
-
-// Returns a line for each chain, such as "ann outward: ann bo".
-fn chain_lines(clerk: scenarios.TestClient, item: Str) -> List<Text> {
-  json.decode<ChainsView>(clerk.get("/items/{item}/chains").body).chains.map(chain => {
-    "{chain.councilor.name} {chain.direction.name}: {chain.members.map(member => member.name).join(" ")}"
-  })
-}
 
 test "the clerk sees each chain, and the envelopes that made it, in time order" {
   with_server(() => {

@@ -1,15 +1,19 @@
-// The route by which a private message's sender makes it public.
+// The route by which a private message's sender makes it public, which takes it out of the chains.
 import error
 import server/http { Request, Response, SignedIn }
 import server/rules
 import server/verbs { Verbs }
 import ./access { Viewer }
+import ./chains { Reach }
 import ./mail { Envelope, Origin, Post, Publication, Quote }
 import ./messages
 import ./state { database, State }
 
 pub fn add_routes(edit router: http.Router<Text>) {
-  router.write("PUT /messages/:id/published", put_published)
+  // This goes over every private message on the items, and nothing limits how many there are.
+  router.with(http.Options { cpu: 60s }, group => {
+    group.write("PUT /messages/:id/published", put_published)
+  })
 }
 
 fn put_published(caller: SignedIn<Text>, request: Request, id: Str) -> Response {
@@ -58,4 +62,22 @@ fn publish(edit state: State, sender: Viewer, id: Str, publication: Publication)
   })
 
   state.charge(sender.id(), contents.stored_size())
+  for item_id in envelope.items {
+    var item = state.items.get(item_id) else panic("an item is never removed")
+    if item.decided_at is none {
+      item.reach = Frozen.of(private_reach(state, item_id))
+      state.items.put(item_id, item)
+    }
+  }
+}
+
+// Works out an item's chains afresh. A message can't just be subtracted from them, since later ones
+// have passed its views on, and others may have carried the same views.
+fn private_reach(state: State, item_id: Text) -> Reach {
+  var reach = Reach()
+  for id in state.envelopes.all_with_key(it => it.item, item_id).keys() {
+    if not state.publications.has(id) { reach = reach.after(state.envelope(id).exchange) }
+  }
+
+  reach
 }

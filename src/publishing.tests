@@ -4,8 +4,11 @@ import server/scenarios { anonymous, Reply, stored_rows, wait }
 import ./agenda
 import ./chains
 import ./delivery
+import ./main
 import ./roll
-import ./scenes { Council, is_refused, Member, set_up_council, with_server }
+import ./scenes {
+  chain_lines, Council, log_in, seat, is_refused, Member, set_up_council, with_server,
+}
 
 with scenarios
 
@@ -115,6 +118,98 @@ test "a forward can be published once every message that it quotes has been" {
     expect texts_on(pond) == ["Dredge it.", "Why?", "Silt."]
     expect posts_on(pond).json_at("results.2.was_private.forwarded") == message.json_at("forwarded")
     expect message.text_at("forwarded.1.text") == "Dredge it."
+  })
+}
+
+test "publishing makes room in a chain, which a stop says" {
+  with_server(() => {
+    Council { clerk, members: [ann, bo, cy, di, _], hall, .. } = set_up_council()
+    id = ann.write([bo], [hall], "Sell it.").text_at("id")
+    stopped = bo.write([cy], [hall], "Agreed?")
+    expect is_refused(stopped, 409, "chain_limit")
+    expect stopped.text_at("message").contains("publishing earlier messages can make room")
+
+    expect ann.publish(id).status() == 200 and chain_lines(clerk, hall).is_empty()
+    expect bo.write([cy], [hall], "Agreed?").status() == 201
+    expect is_refused(cy.write([di], [hall]), 409, "chain_limit")
+  })
+}
+
+// Di has sent Ed "Dredge it.", and he has forwarded it back to her with "Why?".
+fn publish_the_pond(ann: Member, di: Member, ed: Member, pond: Text) {
+  (clerk, mail) = (log_in("clerk"), ed.client.get("/messages"))
+  (why, dredge) = (mail.text_at("results.0.id"), mail.text_at("results.1.id"))
+  for i in 0..2 { expect mail.json_at("results.{i}.published_at") == "null" }
+  expect is_refused(ed.publish(why), 409, "quotes_private") and texts_on(pond).is_empty()
+
+  expect di.publish(dredge).status() == 200
+  expect chain_lines(clerk, pond)
+    == ["di outward: di ed", "di inward: di ed", "ed outward: di ed", "ed inward: di ed"]
+  expect is_refused(di.write([ann], [pond]), 409, "chain_limit")
+
+  expect ed.publish(why).status() == 200 and texts_on(pond) == ["Dredge it.", "Why?"]
+  expect posts_on(pond).text_at("results.1.was_private.forwarded.0.text") == "Dredge it."
+  expect chain_lines(clerk, pond).is_empty() and di.write([ann], [pond]).status() == 201
+}
+
+test "a private forward still counts with an author whose message is public" {
+  with_server(() => {
+    Council { members: [ann, _, _, di, ed], pond, .. } = set_up_council()
+    _ = ed.forward(di.write([ed], [pond], "Dredge it.").text_at("id"), [di], text: "Why?")
+    publish_the_pond(ann, di, ed, pond)
+  })
+}
+
+// The last build from before publishing wrote this in a scene, so that a scene can log in to it. It
+// has `set_up_council`'s council, and those two messages.
+const old_data = embed "../test/before-publishing/"
+
+test "a message and a forward that an old build stored can be published" {
+  scenarios.run(main.main, settings: ["DATA=."], files: old_data, () => {
+    council = anonymous().get("/council")
+    members = List.filled_by(5, i => Member {
+      id: council.text_at("councilors.{i}.id"),
+      client: log_in(council.text_at("councilors.{i}.name")),
+    })
+
+    pond = anonymous().get("/items").text_at("results.0.id")
+    publish_the_pond(members[0], members[3], members[4], pond)
+  })
+}
+
+test "the remaining messages count in the order that they were sent, also after a restart" {
+  with_server(() => {
+    Council { clerk, members: [ann, bo, cy, di, _], .. } = set_up_council()
+    for name in ["fay", "gus"] { _ = seat(clerk, name) }
+    bridge = scenes.add_item(clerk, "Bridge")
+    one = ann.write([bo], [bridge], "One").text_at("id")
+    _ = bo.write([cy], [bridge], "Two")
+    three = ann.write([bo], [bridge], "Three").text_at("id")
+    expect is_refused(cy.write([di], [bridge]), 409, "chain_limit")
+
+    expect ann.publish(one).status() == 200
+    expect chain_lines(clerk, bridge)
+      == ["ann outward: ann bo", "bo outward: bo cy", "bo inward: ann bo", "cy inward: bo cy"]
+    scenarios.power_loss()
+    scenarios.start([])
+    expect cy.write([di], [bridge]).status() == 201
+
+    expect scenes.rejoin(clerk, ann, "ann", seconder: bo).publish(three).status() == 404
+    expect chain_lines(clerk, bridge).has("ann outward: ann bo") and texts_on(bridge) == ["One"]
+  })
+}
+
+test "publishing leaves a decided item's chains as they were" {
+  with_server(() => {
+    Council { clerk, members: [_, _, _, _, ed], hall, pond } = set_up_council()
+    (fay, gus) = (seat(clerk, "fay"), seat(clerk, "gus"))
+    id = ed.write([fay, gus], [hall, pond], "Paint both.").text_at("id")
+    _ = clerk.put("/items/{hall}/decided", "")
+    ed.step_aside(pond)
+    expect ed.publish(id).status() == 200
+    expect chain_lines(clerk, hall)
+      == ["ed outward: ed fay gus", "fay inward: ed fay", "gus inward: ed gus"]
+    expect chain_lines(clerk, pond).is_empty()
   })
 }
 

@@ -6,14 +6,14 @@ import ./history { agrees, has_reached }
 import ./mail { Envelope }
 import ./state { State }
 
-// The stored messages about an item, oldest first.
+// The messages about an item that are still private, oldest first.
 pub spec fn history_of(state: State, item_id: Text) -> [Exchange] {
   state.envelopes.entries()
-    .filter(((_, envelope)) => envelope.items.has(item_id))
+    .filter(((id, envelope)) => envelope.items.has(item_id) and state.publications.row(id) is none)
     .map(((_, envelope)) => envelope.exchange)
 }
 
-// An undecided item's chains are just what its stored messages make them, and no message is about
+// An undecided item's chains are just what its private messages make them, and no message is about
 // an item that's yet to be added.
 spec fn is_true_of(state: State, item_id: Text) -> Bool {
   messages = history_of(state, item_id)

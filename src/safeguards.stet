@@ -184,20 +184,32 @@ pub fn is_counted(before: State, after: State) -> Bool {
   }))
 }
 
-pub fn never_forgets(before: State, after: State) -> Bool {
-  after.items.all_changes(before.items, (_, earlier, later) => {
+// Whether the change publishes a message about this item, which is undecided. Its chains are then
+// worked out afresh, and record.stet says what they have to be.
+fn is_recounted(before: State, after: State, item_id: Text) -> Bool {
+  before.items.get(item_id) is some(item)
+    and item.decided_at is none
+    and not after.publications.all_changes(before.publications, (id, _, _) => {
+      before.envelopes.get(id)?.items.has(item_id) != true
+    })
+}
+
+pub fn forgets_by_publishing(before: State, after: State) -> Bool {
+  after.items.all_changes(before.items, (id, earlier, later) => {
     was = earlier else return true
-    later is some(item) and item.reach.includes(was.reach)
+    later is some(item) and (item.reach.includes(was.reach) or is_recounted(before, after, id))
   })
 }
 
 // Otherwise a chain could stop a fair message, and show the clerk a talk that never happened.
-pub fn grows_by_messages(before: State, after: State) -> Bool {
+pub fn changes_by_messages(before: State, after: State) -> Bool {
   after.items.all_changes(before.items, (id, earlier, later) => {
     item = later else return true
     was = earlier else return item.reach.value == Reach()
     is_discussed = not all_new_envelopes(before, after, envelope => not envelope.items.has(id))
-    item.reach == was.reach or (was.decided_at is none and is_discussed)
+    item.reach == was.reach
+      or (was.decided_at is none and is_discussed)
+      or is_recounted(before, after, id)
   })
 }
 

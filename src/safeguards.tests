@@ -143,7 +143,7 @@ test "a message can't be left out of a chain" {
     == "a message counts in the chains of its undecided items"
   expect broken_rule(start, "clerk", state => edit_hall(edit state, item => {
     item.reach = Frozen.of(Reach())
-  })) == "a chain never forgets"
+  })) == "a chain only forgets when a message on its undecided item is published"
 }
 
 fn invent_chain(edit state: State, item_id: Str) {
@@ -152,8 +152,8 @@ fn invent_chain(edit state: State, item_id: Str) {
   })
 }
 
-test "a chain only grows by a message on its undecided item" {
-  rule = "a chain only grows by a message on its undecided item"
+test "a chain only changes by a message on its undecided item" {
+  rule = "a chain only changes by a message on its undecided item"
   var start = council_in_debate()
   start.items.put("pond", Item { title: "Pond" })
   expect broken_rule(start, "cy", state => invent_chain(edit state, "hall")) == rule
@@ -271,6 +271,23 @@ test "a post that was private is its message's only one" {
   post = start.posts.get("post") else panic("it was just put")
   expect broken_rule(start, "ann", state => state.posts.put("again", post))
     == "a post that was private is its message's only one"
+}
+
+fn publish_and_forget(edit state: State, item_id: Str) {
+  force_post(edit state, _ => {})
+  expect state.items.update(item_id, item => { item.reach = Frozen.of(Reach()) })
+}
+
+test "a chain only forgets when a message on its undecided item is published" {
+  rule = "a chain only forgets when a message on its undecided item is published"
+  var start = council_in_debate()
+  start.items.put("pond", Item { title: "Pond" })
+  invent_chain(edit start, "pond")
+  expect broken_rule(start, "ann", state => publish_and_forget(edit state, "hall")) is none
+  expect broken_rule(start, "ann", state => publish_and_forget(edit state, "pond")) == rule
+
+  edit_hall(edit start, item => { item.decided_at = Moment.epoch() })
+  expect broken_rule(start, "ann", state => publish_and_forget(edit state, "hall")) == rule
 }
 
 // Bo forwards a message back to Ann, and publishes that.

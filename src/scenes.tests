@@ -1,6 +1,6 @@
 // Steps that the tests of the whole server share. They run it on a simulated network, disk and
 // clock.
-import json
+import json { Json }
 import server/scenarios { Reply, TestClient, anonymous, as_user }
 import ./main
 
@@ -113,4 +113,15 @@ pub fn Member.message_count(self) -> Int { @client.get("/messages").int_at("resu
 
 pub fn is_refused(reply: Reply, status: Int, code: Str) -> Bool {
   reply.status() == status and reply.text_at("error") == code
+}
+
+data Named { name: Text }
+data Chain { councilor: Named, direction: Text, members: List<Named> }
+data Chains is Json { chains: List<Chain> }
+
+// Returns a line for each chain, such as "ann outward: ann bo".
+pub fn chain_lines(clerk: TestClient, item: Str) -> List<Text> {
+  json.decode<Chains>(clerk.get("/items/{item}/chains").body).chains.map(chain => {
+    "{chain.councilor.name} {chain.direction}: {chain.members.map(member => member.name).join(" ")}"
+  })
 }

@@ -283,14 +283,17 @@ pub State is saved_state.Stored {
       tx.keeps_rule("every party gets a copy", safeguards.every_party_has_a_copy(before, after))
     proved require every_party_has_a_copy
 
-    never_forgets = tx.keeps_rule("a chain never forgets", safeguards.never_forgets(before, after))
-    proved require never_forgets
-
-    grows_by_messages = tx.keeps_rule(
-      "a chain only grows by a message on its undecided item",
-      safeguards.grows_by_messages(before, after),
+    forgets_by_publishing = tx.keeps_rule(
+      "a chain only forgets when a message on its undecided item is published",
+      safeguards.forgets_by_publishing(before, after),
     )
-    proved require grows_by_messages
+    proved require forgets_by_publishing
+
+    changes_by_messages = tx.keeps_rule(
+      "a chain only changes by a message on its undecided item",
+      safeguards.changes_by_messages(before, after),
+    )
+    proved require changes_by_messages
 
     // These two are about all of the messages so far, so they're proved and never run.
     if not tx.skips_proof {

@@ -1,0 +1,2 @@
+
+30229758 13327 26 2 4512
