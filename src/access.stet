@@ -72,3 +72,16 @@ pub fn read_message(state: State, viewer: Viewer, id: Str) -> Contents? {
 
   stored.read(viewer.reader)
 }
+
+// A message's sender sees everyone who has asked them to publish it. Anyone else sees only their
+// own ask.
+pub fn askers_shown(state: State, viewer: Viewer, id: Str) -> Set<Text> {
+  claim every asker: Text {
+    result.has(asker)
+      == (state.asks.row(id)?.has(asker) == true
+        and (asker == viewer.id() or state.envelopes.row(id)?.exchange.sender == viewer.id()))
+  }
+
+  is_sender = state.envelope(id).exchange.sender == viewer.id()
+  state.askers(id).filter(asker => is_sender or asker == viewer.id())
+}

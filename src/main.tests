@@ -3,7 +3,7 @@ import json
 import tasks
 import server/access_test { Customer }
 import server/request_search
-import server/scenarios { anonymous, Reply }
+import server/scenarios { Reply }
 import ./scenes {
   add_item, Council, log_in, Member, message_body, seat, set_up_council, with_server,
 }
@@ -47,6 +47,8 @@ fn set_up_pair(name: Str) -> Customer {
   id = writer.write([reader, leaver], [item], "The view of {name}").text_at("id")
   _ = reader.forward(id, [writer, leaver])
   _ = writer.write([leaver], [other], "Another view of {name}")
+  expect reader.ask(id).status() == 200
+  expect writer.publish(writer.write([reader], [item], "For all").text_at("id")).status() == 200
   _ = writer.client.post("/posts", json.object().put("items", [item]).put("text", "Hello").finish())
   reader.step_aside(other)
   _ = clerk.put("/councilors/{leaver.id}/left", "")
@@ -96,12 +98,13 @@ fn with_chair(scene: fn()) {
 
 fn set_up_writer(name: Str) -> Customer {
   clerk = log_in("clerk")
-  chair = Member { id: clerk.get("/council").text_at("councilors.0.id"), client: anonymous() }
+  chair = Member { id: clerk.get("/council").text_at("councilors.0.id"), client: log_in("chair") }
   agenda = clerk.get("/items")
   items = [agenda.text_at("results.0.id"), agenda.text_at("results.1.id")]
   writer = seat(clerk, name)
   id = writer.write([chair], items, "The view of {name}").text_at("id")
   expect writer.forward(id, [chair]).status() == 201
+  expect writer.ask(chair.write([writer], items, "To {name}").text_at("id")).status() == 200
   Customer { people: [writer.client] }
 }
 
@@ -123,6 +126,10 @@ fn set_up_leavers(name: Str) -> Customer {
   _ = clerk.put("/items/{item}/decided", "")
   id = writer.write([resigner, locked_out], [item], "The view of {name}").text_at("id")
   expect writer.forward(id, [resigner, locked_out]).status() == 201
+  for leaver in [resigner, locked_out] {
+    expect writer.ask(leaver.write([writer], [item], "To {name}").text_at("id")).status() == 200
+  }
+
   Customer {
     people: [writer.client],
     leavers: [

@@ -28,11 +28,12 @@ data MessageView {
   text: Text,
   forwarded: List<QuoteView>,
   published_at: Moment?,
+  asked_by: List<Person>,
 }
 
 pub MessageView is Json { writes_null = true }
 
-fn view(state: State, id: Str, contents: Contents) -> MessageView {
+fn view(state: State, viewer: Viewer, id: Str, contents: Contents) -> MessageView {
   Envelope { exchange, items, sent_at, forwards: _ } = state.envelope(id)
   MessageView {
     id,
@@ -43,6 +44,7 @@ fn view(state: State, id: Str, contents: Contents) -> MessageView {
     text: contents.text,
     forwarded: posts.view_quotes(state, contents.forwarded),
     published_at: state.published_at(id),
+    asked_by: state.people(access.askers_shown(state, viewer, id)),
   }
 }
 
@@ -52,7 +54,7 @@ fn list(caller: SignedIn<Text>, request: Request, wanted: Wanted) -> Page<Messag
     viewer = access.viewer_for(state, caller)
     rows = state.mailboxes.all().under(viewer.id()).reversed()
     Page(rows.page(wanted.from, wanted.limit, ((_, id), _) => {
-      view(state, id, try access.read_message(state, viewer, id))
+      view(state, viewer, id, try access.read_message(state, viewer, id))
     }))
   })
 }
@@ -65,7 +67,7 @@ pub fn open(state: State, viewer: Viewer, id: Str) -> MessageView {
   claim succeeds == (access.read_message(state, viewer, id) is not none)
   claim if succeeds { access.read_message(state, viewer, id)?.text == result.text }
 
-  view(state, id, error.found(access.read_message(state, viewer, id)))
+  view(state, viewer, id, error.found(access.read_message(state, viewer, id)))
 }
 
 type Recipients = List<Text> where 1 <= it.size < max_seats, "must list 1 to 99 councilors"

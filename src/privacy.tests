@@ -71,6 +71,25 @@ test "nothing that a seat's next holder is sent depends on the text of its earli
   })
 }
 
+test "neither the clerk, the public nor another recipient can tell that someone has asked" {
+  set_time_limit(120s)
+  two_worlds.run(with_server, worlds => {
+    Council { clerk, members: [ann, bo, cy, di, _], hall, .. } = set_up_council()
+    _ = seat(clerk, "flo")
+    ids = List.filled_by(2, _ => ann.write([bo, cy], [hall], "Sell it").text_at("id"))
+    _ = worlds.secretly(
+      owner: ann.client,
+      outsiders: [clerk, cy.client, di.client, anonymous()],
+      () => {
+        _ = bo.ask(ids[0])
+        bo.ask(ids[1])
+      },
+    )
+
+    expect ann.publish(ids[0]).status() == 200
+  })
+}
+
 test "nobody but its sender can tell that a message was stopped" {
   set_time_limit(120s)
   two_worlds.run(with_server, worlds => {

@@ -1,4 +1,5 @@
-// The route by which a private message's sender makes it public, which takes it out of the chains.
+// The routes by which a private message's sender makes it public, which takes it out of the chains,
+// and by which a recipient asks them to.
 import error
 import server/http { Request, Response, SignedIn }
 import server/rules
@@ -10,19 +11,40 @@ import ./messages
 import ./state { database, State }
 
 pub fn add_routes(edit router: http.Router<Text>) {
+  router.write("PUT /messages/:id/asked", put_asked)
+
   // This goes over every private message on the items, and nothing limits how many there are.
   router.with(http.Options { cpu: 60s }, group => {
     group.write("PUT /messages/:id/published", put_published)
   })
 }
 
+// Doing either of these twice does no harm, and a stored reply would get round the quota.
+fn put_asked(caller: SignedIn<Text>, request: Request, id: Str) -> Response {
+  database.write(request, rules.caller(caller).ignore_idempotency_key(), (state, tx) => {
+    recipient = access.writer_for(state, tx)
+    ask(edit state, recipient, id)
+    http.json_of(200, messages.open(state, recipient, id))
+  })
+}
+
 fn put_published(caller: SignedIn<Text>, request: Request, id: Str) -> Response {
-  // Doing this twice does no harm, and a stored reply would get round the quota.
   database.write(request, rules.caller(caller).ignore_idempotency_key(), (state, tx) => {
     sender = access.writer_for(state, tx)
     publish(edit state, sender, id, Publication { post_id: tx.new_id(), at: tx.now })
     http.json_of(200, messages.open(state, sender, id))
   })
+}
+
+// An ask isn't charged for. There's at most one for each copy, and the sender has paid for those.
+fn ask(edit state: State, recipient: Viewer, id: Str) {
+  _ = error.found(access.read_message(state, recipient, id))
+  if not state.envelope(id).exchange.recipients.has(recipient.id()) {
+    fail error.forbidden("Only a recipient can ask for a message.", code: "not_allowed")
+  }
+
+  var askers = state.askers(id)
+  if not state.publications.has(id) and askers.add(recipient.id()) { state.asks.put(id, askers) }
 }
 
 // Two messages can read alike, so this looks for the very one that was forwarded, if any was.

@@ -213,6 +213,68 @@ test "publishing leaves a decided item's chains as they were" {
   })
 }
 
+data Named { name: Text }
+data Asked is Json { asked_by: List<Named> }
+
+fn Member.sees_asked_by(self, id: Str) -> List<Text> {
+  json.decode<Asked>(@client.get("/messages/{id}").body).asked_by.map(asker => asker.name)
+}
+
+test "only a recipient can ask for a message, and that counts in no chain" {
+  with_server(() => {
+    council = set_up_council()
+    Council { clerk, members: [ann, bo, cy, _, _], hall, .. } = council
+    id = ann.write([bo], [hall], "Sell it.").text_at("id")
+    for _ in 0..2 {
+      reply = bo.ask(id)
+      expect reply.status() == 200 and reply.body == bo.client.get("/messages/{id}").body
+      expect reply.text_at("asked_by.0.id") == bo.id
+    }
+
+    for other in [ann, council.clerk_as_member()] {
+      expect is_refused(other.ask(id), 403, "not_allowed")
+    }
+
+    expect cy.ask(id).status() == 404 and bo.ask("moon").status() == 404
+    expect ann.sees_asked_by(id) == ["bo"] and ann.message_count() == 1
+    expect chain_lines(clerk, hall) == ["ann outward: ann bo", "bo inward: ann bo"]
+
+    bo.step_aside(hall)
+    expect bo.ask(id).status() == 404
+    expect scenes.rejoin(clerk, ann, "ann", seconder: bo).ask(id).status() == 404
+  })
+}
+
+test "a sender sees everyone who asked in time, in order of name, and a recipient only themself" {
+  with_server(() => {
+    Council { clerk, members: [ann, bo, cy, _, ed], hall, .. } = set_up_council()
+    _ = clerk.put("/items/{hall}/decided", "")
+    id = ed.write([ann, bo, cy], [hall]).text_at("id")
+    for asker in [cy, ann] { expect asker.ask(id).status() == 200 }
+    expect ed.sees_asked_by(id) == ["ann", "cy"]
+    expect cy.sees_asked_by(id) == ["cy"] and bo.sees_asked_by(id).is_empty()
+
+    expect ed.publish(id).status() == 200
+    expect bo.ask(id).json_at("asked_by") == "[]" and ed.sees_asked_by(id) == ["ann", "cy"]
+    expect not posts_on(hall).contains("asked")
+  })
+}
+
+test "its sender's standing or stepping aside doesn't prevent an ask" {
+  with_server(() => {
+    Council { clerk, members: [ann, bo, _, _, _], hall, .. } = set_up_council()
+    id = ann.write([bo], [hall]).text_at("id")
+    (method, path) = each(
+      ("PUT", "/items/{hall}/stepped-aside/{ann.id}"),
+      ("PUT", "/councilors/{ann.id}/left"),
+      ("POST", "/councilors/{ann.id}/invitation"),
+    )
+
+    expect clerk.call(method, path, "").status() is 200 | 201
+    expect bo.ask(id).status() == 200 and bo.sees_asked_by(id) == ["bo"]
+  })
+}
+
 // The tests below have no server, so that every message can be sent at the same instant.
 fn small_council() -> State {
   var state = State {}

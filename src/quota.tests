@@ -32,6 +32,7 @@ table Write      | route: Str {
   forward        | "POST /messages"
   post           | "POST /posts"
   publishing     | "PUT /messages/:id/published"
+  asking         | "PUT /messages/:id/asked"
   stepping_aside | "PUT /items/:id/stepped-aside/:councilor"
   seconding      | "POST /councilors/:id/second"
 }
@@ -42,6 +43,7 @@ fn Write.send(self, by: Member, to: Member, items: [Text], text: Str, original: 
     :forward => expect by.forward(original, [to], text: text).status() == 201
     :post => expect by.post(items, text).status() == 201
     :publishing => expect by.publish(original).status() == 200
+    :asking => expect to.with_key(original).ask(original).status() == 200
     :stepping_aside => by.step_aside(items[0])
     :seconding => expect by.second(to.id).status() == 201
   }

@@ -123,6 +123,18 @@ pub fn quotes_are_public(before: State, after: State) -> Bool {
   })
 }
 
+pub fn asked_by_recipient(before: State, after: State, tx: Tx) -> Bool {
+  after.asks.all_changes(before.asks, (id, _, later) => {
+    earlier = before.askers(id)
+    later is some(askers)
+      and askers.has_all(earlier)
+      and askers.all(asker => asker == tx.user_id or earlier.has(asker))
+      and before.envelopes.get(id) is some(envelope)
+      and envelope.exchange.recipients.has(tx.user_id)
+      and not before.publications.has(id)
+  })
+}
+
 // So the rules on envelopes below cover everything that anyone can read.
 pub fn copies_are_addressed(before: State, after: State) -> Bool {
   after.mailboxes.all_changes(before.mailboxes, ((owner, id), _, later) => {

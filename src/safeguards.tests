@@ -316,6 +316,25 @@ test "a post only quotes what its authors have published" {
   expect force_quoting(start, Quote { ..quote, author: "cy" }) == rule
 }
 
+fn put_askers(edit state: State, askers: [Text]) { state.asks.put("first", Set.of(askers)) }
+
+test "only a recipient asks, for themself and for a private message, and no ask is lost" {
+  rule = "only a recipient asks, for themself and for a private message, and no ask is lost"
+  var start = council_in_debate(), published = council_in_debate()
+  expect broken_rule(start, "bo", state => put_askers(edit state, ["bo"])) is none
+  expect broken_rule(start, "bo", state => put_askers(edit state, ["bo", "cy"])) == rule
+  for id in ["ann", "cy", "clerk"] {
+    expect broken_rule(start, id, state => put_askers(edit state, [id])) == rule
+  }
+
+  force_post(edit published, _ => {})
+  expect broken_rule(published, "bo", state => put_askers(edit state, ["bo"])) == rule
+
+  put_askers(edit start, ["bo"])
+  expect broken_rule(start, "bo", state => put_askers(edit state, [])) == rule
+  expect broken_rule(start, "ann", state => state.asks.remove("first")) == rule
+}
+
 fn invite_bo(edit state: State, mail_after: Text) {
   expect state.councilors.update("bo", bo => {
     bo.standing = :invited

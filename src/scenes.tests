@@ -106,6 +106,8 @@ pub fn Member.forward(
 
 pub fn Member.publish(self, id: Str) -> Reply { @client.put("/messages/{id}/published", "") }
 
+pub fn Member.ask(self, id: Str) -> Reply { @client.put("/messages/{id}/asked", "") }
+
 // The clerk, for trying what only a councilor may do.
 pub fn Council.clerk_as_member(self) -> Member { Member { id: "", client: @clerk } }
 

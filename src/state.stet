@@ -41,6 +41,7 @@ pub type State {
   pub posts: store.Table<Text, Post, store.InMemory, PostIndexes> = store.Table(),
   pub envelopes: store.Table<Text, Envelope, store.InMemory, EnvelopeIndexes> = store.Table(),
   pub publications: store.Table<Text, Publication> = store.Table(),  // by the message's id
+  pub asks: store.Table<Text, Set<Text>> = store.Table(),  // who has asked for each to be published
 
   // Each party's own copy of a message, by their id and the message's. Only access.stet can open
   // one.
@@ -120,6 +121,8 @@ pub fn State.envelope(self, id: Str) -> Envelope {
 // Returns none while the message is private.
 pub fn State.published_at(self, id: Str) -> Moment? { @publications.get(id)?.at }
 
+pub fn State.askers(self, id: Str) -> Set<Text> { @asks.get(id) else Set() }
+
 // The published messages that read just as this quote does.
 pub fn State.sources_of(self, quote: Quote) -> List<mail.Origin> {
   posts = @posts.all_with_key(it => it.sending, (quote.author, quote.sent_at)).values()
@@ -156,6 +159,7 @@ pub State is saved_state.Stored {
       posts: _,
       envelopes: _,
       publications: _,
+      asks: _,
       mailboxes: _,
     } = after
 
@@ -240,6 +244,12 @@ pub State is saved_state.Stored {
       safeguards.quotes_are_public(before, after),
     )
     proved require quotes_are_public
+
+    asked_by_recipient = tx.keeps_rule(
+      "only a recipient asks, for themself and for a private message, and no ask is lost",
+      safeguards.asked_by_recipient(before, after, tx),
+    )
+    proved require asked_by_recipient
 
     copies_are_addressed = tx.keeps_rule(
       "a copy goes only to a party, along with its envelope",
