@@ -48,12 +48,32 @@ fn view(state: State, viewer: Viewer, id: Str, contents: Contents) -> MessageVie
   }
 }
 
+type OnlyTrue = Text where it == "true", "must be true"
+
+data Filter { item: Text? = none, asked: OnlyTrue? = none }
+Filter is http.Query { null_is_none = false }
+
+fn Filter.keeps(self, state: State, viewer: Viewer, id: Str) -> Bool {
+  if @item is some(item_id) and not state.envelope(id).items.has(item_id) { return false }
+  @asked is none
+    or (state.asks.has(id)
+      and not state.publications.has(id)
+      and state.envelope(id).exchange.sender == viewer.id())
+}
+
 // What the caller has sent and received, newest first.
-fn list(caller: SignedIn<Text>, request: Request, wanted: Wanted) -> Page<MessageView> {
+fn list(
+  caller: SignedIn<Text>,
+  request: Request,
+  filter: Filter,
+  wanted: Wanted,
+) -> Page<MessageView> {
   database.read(request, state => {
     viewer = access.viewer_for(state, caller)
+    if filter.item is some(item_id) and not state.items.has(item_id) { fail error.not_found() }
     rows = state.mailboxes.all().under(viewer.id()).reversed()
     Page(rows.page(wanted.from, wanted.limit, ((_, id), _) => {
+      if not filter.keeps(state, viewer, id) { return none }
       view(state, viewer, id, try access.read_message(state, viewer, id))
     }))
   })

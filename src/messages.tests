@@ -234,3 +234,41 @@ test "a forward holds at most 20 messages and 10 items" {
     expect is_refused(ann.forward(id, [bo]), 400, "too_long")
   })
 }
+
+test "a list can be narrowed to one item, to what the caller has been asked to publish, or both" {
+  with_server(() => {
+    Council { clerk, members: [ann, bo, cy, _, _], hall, pond } = set_up_council()
+    sell = ann.write([bo], [hall], "Sell it.").text_at("id")
+    dredge = ann.write([bo], [pond], "Dredge it.").text_at("id")
+    _ = bo.write([ann], [pond, hall], "Agreed?")
+    expect bo.finds("item={hall}") == ["Agreed?", "Sell it."] and cy.finds("item={hall}").is_empty()
+    expect ann.finds("asked=true").is_empty()
+
+    for id in [sell, dredge] { _ = bo.ask(id) }
+    expect ann.finds("asked=true") == ["Dredge it.", "Sell it."]
+    expect ann.finds("asked=true&item={hall}") == ["Sell it."] and bo.finds("asked=true").is_empty()
+    _ = ann.publish(sell)
+    expect ann.finds("asked=true") == ["Dredge it."]
+    expect ann.finds("item={hall}") == ["Agreed?", "Sell it."]
+
+    // Neither filter finds a closed message.
+    bo.step_aside(hall)
+    expect bo.finds("item={hall}") == ["Agreed?"]
+    expect scenes.rejoin(clerk, ann, "ann", seconder: bo).finds("asked=true").is_empty()
+  })
+}
+
+test "a list refuses an unknown item, and any `asked` but true" {
+  with_server(() => {
+    Council { clerk, members: [ann, _, _, _, _], hall, .. } = set_up_council()
+    for item in ["moon", ""] {
+      expect ann.client.get("/messages?item={item}").status() == 404
+    }
+
+    for value in ["maybe", "false", "TRUE", "1", "", "true&asked=maybe"] {
+      expect ann.client.get("/messages?asked={value}").status() == 400
+    }
+
+    expect clerk.get("/messages?item={hall}&asked=true").status() == 403
+  })
+}

@@ -113,6 +113,20 @@ pub fn Council.clerk_as_member(self) -> Member { Member { id: "", client: @clerk
 
 pub fn Member.message_count(self) -> Int { @client.get("/messages").int_at("results.size") }
 
+data Written { text: Text }
+data Listed is Json { results: List<Written>, next: Text? }
+
+// The texts in their list of messages under this query, read one to a page.
+pub fn Member.finds(self, query: Str) -> List<Text> {
+  var texts = List<Text>(), from = ""
+  loop {
+    page = json.decode<Listed>(@client.get("/messages?{query}&limit=1&from={from}").body)
+    expect page.results.size == 1 or (from.is_empty() and page.next is none)
+    texts.extend(page.results.map(message => message.text))
+    from = page.next else return texts
+  }
+}
+
 pub fn is_refused(reply: Reply, status: Int, code: Str) -> Bool {
   reply.status() == status and reply.text_at("error") == code
 }
