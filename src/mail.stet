@@ -91,5 +91,10 @@ pub data Post {
   was_private: Origin? = none,
 }
 
+pub fn Post.stored_size(self) -> Int {
+  quotes = @was_private?.forwarded else []
+  Contents { text: @text, forwarded: quotes }.stored_size()
+}
+
 // The post that a message was published as, and when.
 pub data Publication { post_id: Text, at: Moment }

@@ -3,7 +3,7 @@ import json
 import tasks
 import server/access_test { Customer }
 import server/request_search
-import server/scenarios { Reply }
+import server/scenarios { anonymous, Reply }
 import ./scenes {
   add_item, Council, log_in, Member, message_body, seat, set_up_council, with_server,
 }
@@ -26,6 +26,38 @@ test "whatever fails, an accepted message is kept, and a retry neither repeats i
     expect retries.sorted() == [201, 409]
     expect ann.message_count() == 1 and others.sum(member => member.message_count()) == 1
   })
+}
+
+// Ann publishes what stands in Bo's way, as he asks her to and writes to Cy.
+test "whatever fails, a message leaves its chains just when it's public, and is posted once" {
+  set_time_limit(120s)
+  with_server(() => {
+    Council { clerk, members: [ann, bo, cy, _, _], hall, pond } = set_up_council()
+    id = ann.write([bo], [hall, pond]).text_at("id")
+    replies = simulate(() => tasks.map_index(4, i => match i {
+      0 | 1 => ann.publish(id)
+      2 => bo.ask(id)
+      else => write_once(bo, cy, hall)
+    }))
+
+    is_public = post_count(hall) == 1
+    if replies[..2].any(reply => reply.end is :status(200)) or cy.message_count() == 1 {
+      expect is_public
+    }
+
+    for item in [hall, pond] {
+      expect post_count(item) == Int(is_public)
+      expect scenes.chain_lines(clerk, item).any(line => line.contains("ann")) == not is_public
+    }
+
+    expect ann.publish(id).status() == 200 and write_once(bo, cy, hall).status() == 201
+    expect post_count(hall) == 1 and post_count(pond) == 1
+    expect scenes.chain_lines(clerk, hall) == ["bo outward: bo cy", "cy inward: bo cy"]
+  })
+}
+
+fn post_count(item: Str) -> Int {
+  anonymous().get("/items/{item}/posts").int_at("results.size")
 }
 
 fn write_once(sender: Member, recipient: Member, item: Text) -> Reply {

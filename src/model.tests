@@ -22,10 +22,19 @@ data Letter {
 }
 
 type Letters = List<Letter> where it.size <= 6
+
+// Someone acts on the message that's this far `back` from the latest, going round if there are too
+// few. Without a `by`, it's the sender who publishes, and the first recipient who asks.
+type Distance = Int where 0 <= it <= 5
+data Pick { back: Distance, by: Seat? = none }
+type Picks = List<Pick> where it.size <= 4
+
 type Limit = Int where 2 <= it <= 5
 
 type Action =
   | write(Letters)
+  | publish(Picks)
+  | ask(Picks)
   | step_aside(Seat, Matter)
   | decide(Matter)
   | adopt(Limit)
@@ -35,22 +44,25 @@ type Action =
 
 type Actions = List<Action> where it.size <= 12
 
-data Quote { author: Seat, text: Text }
+data Quote { id: Text, author: Seat, text: Text }
 
 data Message {
   id: Text = "",
   from: Seat,
   to: List<Seat>,
   about: List<Matter>,
-  counts_on: List<Matter> = [],  // those that were undecided
+  // those that were undecided, less any still so when it was published
+  counts_on: List<Matter> = [],
   text: Text,
   quotes: List<Quote> = [],
+  asked_by: List<Seat> = [],
 }
 
 fn Message.has_party(self, seat: Seat) -> Bool { @from == seat or @to.has(seat) }
 
 data Model {
   history: List<Message> = [],
+  published: List<Text> = [],  // ids, in the order that they were published
   standings: [Standing; 7] = [:joined; 7],
   closed: List<(Seat, Text)> = [],  // the messages that came before each new invitation
   keys_used: [Int; 7] = [0; 7],     // since each seat's latest invitation
@@ -151,7 +163,7 @@ fn Model.send(edit self, server: Server, letter: Letter) {
   recipients = to.map(seat => server.member(seat))
   reply = if original is some(first) {
     message.about = Matter.all.filter(matter => matter == letter.about or first.about.has(matter))
-    message.quotes = [Quote { author: first.from, text: first.text }]
+    message.quotes = [Quote { id: first.id, author: first.from, text: first.text }]
     message.quotes.extend(first.quotes)
     sender.forward(first.id, recipients, [server.item(letter.about)], message.text)
   } else {
@@ -168,9 +180,55 @@ fn Model.send(edit self, server: Server, letter: Letter) {
   }
 }
 
+fn Model.position(self, pick: Pick) -> Int? {
+  if @history.is_empty() { return none }
+  @history.size - 1 - pick.back % @history.size
+}
+
+fn Model.refusal_to_open(self, seat: Seat, message: Message) -> Refusal? {
+  if not @has_joined(seat) { return Refusal { status: 401, code: "bad_key" } }
+  if not @can_read(seat, message) { return Refusal { status: 404, code: "not_found" } }
+  none
+}
+
+fn Model.publish(edit self, server: Server, pick: Pick) {
+  at = @position(pick) else return
+  message = copy @history[at]
+  by = pick.by else message.from
+  reply = server.member(by).publish(message.id)
+  if @refusal_to_open(by, message) is some(refusal) {
+    expect is_refused(reply, refusal.status, refusal.code)
+  } else if by != message.from {
+    expect is_refused(reply, 403, "not_allowed")
+  } else if not message.quotes.all(quote => @published.has(quote.id)) {
+    expect is_refused(reply, 409, "quotes_private")
+  } else {
+    expect reply.status() == 200
+    @published.push_unique(message.id)
+    @history[at].counts_on = message.counts_on.filter(matter => @decided.has(matter))
+  }
+}
+
+fn Model.ask(edit self, server: Server, pick: Pick) {
+  at = @position(pick) else return
+  message = copy @history[at]
+  by = pick.by else message.to[0]
+  reply = server.member(by).ask(message.id)
+  if @refusal_to_open(by, message) is some(refusal) {
+    expect is_refused(reply, refusal.status, refusal.code)
+  } else if by == message.from {
+    expect is_refused(reply, 403, "not_allowed")
+  } else {
+    expect reply.status() == 200
+    if not @published.has(message.id) { @history[at].asked_by.push_unique(by) }
+  }
+}
+
 fn Model.act(edit self, edit server: Server, action: Action) {
   match action {
     :write(letters) => for letter in letters { @send(server, letter) }
+    :publish(picks) => for pick in picks { @publish(server, pick) }
+    :ask(picks) => for pick in picks { @ask(server, pick) }
     :step_aside(seat, matter) => {
       member = server.member(seat)
       by = if @has_joined(seat) { member.client } else { server.clerk }
@@ -221,7 +279,12 @@ data ShownMessage {
   items: Set<Text>,
   text: Text,
   forwarded: List<ShownQuote>,
+  asked_by: List<Named>,
 }
+
+data ShownOrigin { id: Text, to: List<Named>, forwarded: List<ShownQuote> }
+data ShownPost { from: Named, items: Set<Text>, text: Text, was_private: ShownOrigin }
+data Posts is Json { results: List<ShownPost> }
 
 data ShownEnvelope { id: Text, from: Named, to: List<Named>, forwarded_from: List<Named> }
 data ShownChain { councilor: Named, direction: Text, size: Int, members: List<Named> }
@@ -231,11 +294,15 @@ data Chains is Json { chains: List<ShownChain> }
 
 fn named(seat: Seat) -> Named { Named { name: seat.name } }
 
+fn shown_quote(quote: Quote) -> ShownQuote {
+  ShownQuote { from: named(quote.author), text: quote.text }
+}
+
 // In small pages, so that some begin and end among closed messages.
-fn whole_mailbox(client: TestClient) -> List<ShownMessage> {
+fn whole_mailbox(client: TestClient, filter: Str = "") -> List<ShownMessage> {
   var messages = List<ShownMessage>(), from = ""
   loop {
-    page = json.decode<Mailbox>(client.get("/messages?limit=2&from={from}").body)
+    page = json.decode<Mailbox>(client.get("/messages?limit=2&from={from}{filter}").body)
     messages.extend(page.results)
     from = page.next else return messages
   }
@@ -255,11 +322,22 @@ fn Model.check_mailbox(self, server: Server, seat: Seat) {
     to: message.to.map(named),
     items: Set.of(message.about.map(matter => server.item(matter))),
     text: message.text,
-    forwarded: message.quotes.map(quote => ShownQuote {
-      from: named(quote.author),
-      text: quote.text,
-    }),
+    forwarded: message.quotes.map(shown_quote),
+    asked_by: Seat.all
+      .filter(asker => message.asked_by.has(asker) and (seat == asker or seat == message.from))
+      .map(named),
   })
+
+  on_hall = readable.filter(message => message.about.has(:hall))
+  expect whole_mailbox(client, "&item={server.item(:hall)}").map(message => message.id)
+    == on_hall.map(message => message.id)
+
+  asked = readable.filter(message => {
+    message.from == seat and not message.asked_by.is_empty() and not @published.has(message.id)
+  })
+
+  expect whole_mailbox(client, "&asked=true").map(message => message.id)
+    == asked.map(message => message.id)
 }
 
 fn Model.check_item(self, server: Server, matter: Matter) {
@@ -297,6 +375,23 @@ fn Model.check_item(self, server: Server, matter: Matter) {
 
   expect json.decode<Envelopes>(server.clerk.get("{path}/envelopes?limit=200").body).results
     == envelopes
+
+  posts = @published
+    .filter_map(
+      id => @history.first_where(message => message.id == id and message.about.has(matter))
+    )
+    .map(message => ShownPost {
+      from: named(message.from),
+      items: Set.of(message.about.map(other => server.item(other))),
+      text: message.text,
+      was_private: ShownOrigin {
+        id: message.id,
+        to: message.to.map(named),
+        forwarded: message.quotes.map(shown_quote),
+      },
+    })
+
+  expect json.decode<Posts>(anonymous().get("{path}/posts?limit=200").body).results == posts
 }
 
 // Plays the actions on a new server, and returns the model as it ends.
@@ -346,4 +441,18 @@ test "a chain of three is delivered, and outlasts its members' leaving and comin
       expect told_by(model.history, matter, :ann) == [:ann, :bo, :cy]
     }
   })
+}
+
+// Most of the actions above stop later messages, so these runs have just the ones that don't.
+data Round { letters: Letters, asks: Picks, publishings: Picks }
+type Rounds = List<Round> where it.size <= 5
+
+test "the server publishes and makes room just as the model does" (rounds: Rounds) {
+  set_time_limit(120s)
+  actions = rounds.flat_map(round => {
+    steps: List<Action> = [:write(round.letters), :ask(round.asks), :publish(round.publishings)]
+    steps
+  })
+
+  with_server(() => { _ = play(actions) })
 }

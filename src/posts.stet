@@ -86,7 +86,7 @@ fn create(caller: SignedIn<Text>, request: Request, new: NewPost) -> Response {
 
     // The reply has the text too, and may be stored in case the request is repeated.
     reply = json.encode(view(state, id, post))
-    state.charge(post.author, mail.stored_size(post.text) + reply.size)
+    state.charge(post.author, post.stored_size() + reply.size)
     http.json(201, reply)
   })
 }

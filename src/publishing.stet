@@ -6,7 +6,7 @@ import server/rules
 import server/verbs { Verbs }
 import ./access { Viewer }
 import ./chains { Reach }
-import ./mail { Envelope, Origin, Post, Publication, Quote }
+import ./mail { Contents, Envelope, Origin, Post, Publication, Quote }
 import ./messages
 import ./state { database, State }
 
@@ -31,7 +31,10 @@ fn put_asked(caller: SignedIn<Text>, request: Request, id: Str) -> Response {
 fn put_published(caller: SignedIn<Text>, request: Request, id: Str) -> Response {
   database.write(request, rules.caller(caller).ignore_idempotency_key(), (state, tx) => {
     sender = access.writer_for(state, tx)
-    publish(edit state, sender, id, Publication { post_id: tx.new_id(), at: tx.now })
+    if post_for(state, sender, id, tx.now) is some(post) {
+      publish(edit state, id, tx.new_id(), post)
+    }
+
     http.json_of(200, messages.open(state, sender, id))
   })
 }
@@ -61,30 +64,28 @@ fn is_original_published(state: State, forward: Envelope, quotes: [Quote]) -> Bo
   })
 }
 
-fn publish(edit state: State, sender: Viewer, id: Str, publication: Publication) {
-  contents = error.found(access.read_message(state, sender, id))
+// The post that a message would be published as, or none if it has been already.
+fn post_for(state: State, sender: Viewer, id: Str, now: Moment) -> Post? {
+  Contents { text, forwarded } = error.found(access.read_message(state, sender, id))
   envelope = state.envelope(id)
   if envelope.exchange.sender != sender.id() {
     fail error.forbidden("Only its sender can publish a message.", code: "not_allowed")
   }
 
-  if state.publications.has(id) { return }
-  quotes = contents.forwarded
-  if not (state.are_public(quotes) and is_original_published(state, envelope, quotes)) {
+  if state.publications.has(id) { return none }
+  if not (state.are_public(forwarded) and is_original_published(state, envelope, forwarded)) {
     fail error.conflict("It quotes a message that's still private.", code: "quotes_private")
   }
 
-  state.publications.insert(id, publication)
-  state.posts.insert(publication.post_id, Post {
-    author: sender.id(),
-    items: envelope.items,
-    posted_at: publication.at,
-    text: contents.text,
-    was_private: Origin { id, sent_at: envelope.sent_at, forwarded: quotes },
-  })
+  origin = Origin { id, sent_at: envelope.sent_at, forwarded }
+  Post { author: sender.id(), items: envelope.items, posted_at: now, text, was_private: origin }
+}
 
-  state.charge(sender.id(), contents.stored_size())
-  for item_id in envelope.items {
+fn publish(edit state: State, id: Text, post_id: Text, post: Post) {
+  state.posts.insert(post_id, post)
+  state.publications.insert(id, Publication { post_id, at: post.posted_at })
+  state.charge(post.author, post.stored_size())
+  for item_id in post.items {
     var item = state.items.get(item_id) else panic("an item is never removed")
     if item.decided_at is none {
       item.reach = Frozen.of(private_reach(state, item_id))

@@ -58,9 +58,9 @@ test "a published message is one post on each of its items, placed by when it wa
 
     wait(1m)
     _ = cy.post(hall, "After")
-    charged = stored_rows("bytes_stored").map(row => row.value)
+    stored = stored_rows().map(row => row.value)
     expect ann.publish(id).body == message.body
-    expect stored_rows("bytes_stored").map(row => row.value) == charged
+    expect stored_rows().map(row => row.value) == stored
     expect texts_on(hall) == ["Before", " Sell it.\n", "After"] and texts_on(pond).size == 1
 
     shown = posts_on(hall)
@@ -94,6 +94,16 @@ test "a sender may publish after a decision or stepping aside, but not after a n
     successor = scenes.rejoin(clerk, ann, "ann", seconder: bo)
     for sent in [first, second] { expect successor.publish(sent.text_at("id")).status() == 404 }
     expect texts_on(hall) == ["One"] and texts_on(pond) == ["One"]
+  })
+}
+
+test "publishing or asking again needs no room on the disk" {
+  with_server(() => {
+    Council { members: [ann, bo, _, _, _], hall, .. } = set_up_council()
+    id = ann.write([bo], [hall]).text_at("id")
+    expect bo.ask(id).status() == 200 and ann.publish(id).status() == 200
+    scenarios.set_disk_fault(:full, optional: true)
+    expect bo.ask(id).status() == 200 and ann.publish(id).status() == 200
   })
 }
 
@@ -317,11 +327,11 @@ fn send(edit state: State, id: Text, draft: Draft) {
 // Returns false if it gets 409.
 fn publishes(edit state: State, id: Str) -> Bool {
   sender = viewer(state, state.envelope(id).exchange.sender)
-  publication = Publication { post_id: "post {id}", at: Moment.epoch() }
-  publish(edit state, sender, id, publication) catch error.Error { status: 409, .. } {
+  post = post_for(state, sender, id, Moment.epoch()) catch error.Error { status: 409, .. } {
     return false
   }
 
+  publish(edit state, id, "post {id}", post else panic("it's public already"))
   true
 }
 
