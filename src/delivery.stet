@@ -142,6 +142,7 @@ pub fn deliver(edit state: State, id: Text, message: Outgoing) {
 
   // So nothing is made public.
   claim identical(state.posts, old state.posts)
+  claim identical(state.publications, old state.publications)
 
   envelope = message.envelope
   if refusal(state, envelope) is some(reason) { fail reason }

@@ -127,7 +127,7 @@ fn send(caller: SignedIn<Text>, request: Request, new: NewMessage) -> Response {
 // The message is stored as it was asked for: from its sender, to just those recipients, on its own
 // items and those of what it forwards, and with its text in every party's copy.
 spec fn is_sent(state: State, sender_id: Text, new: NewMessage, id: Text) -> Bool {
-  Envelope { exchange, items, .. } = state.envelopes.row(id) else return false
+  Envelope { exchange, items, forwards, .. } = state.envelopes.row(id) else return false
   original = if new.forwards is some(original_id) { state.envelopes.row(original_id) } else { none }
   exchange.sender == sender_id
     and (every other: Text { exchange.recipients.has(other) == new.to.has(other) })
@@ -135,6 +135,7 @@ spec fn is_sent(state: State, sender_id: Text, new: NewMessage, id: Text) -> Boo
       items.has(item)
         == (new.items.has(item) or (original is some(first) and first.items.has(item)))
     })
+    and forwards == new.forwards
     and (if original is some(first) { exchange.quoted.has(first.exchange.sender) })
     and every party: Text {
       if exchange.has_party(party) {

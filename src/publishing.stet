@@ -6,8 +6,10 @@ import server/rules
 import server/verbs { Verbs }
 import ./access { Viewer }
 import ./chains { Reach }
+import ./history { agrees }
 import ./mail { Contents, Envelope, Origin, Post, Publication, Quote }
 import ./messages
+import ./record
 import ./state { database, State }
 
 pub fn add_routes(edit router: http.Router<Text>) {
@@ -41,6 +43,14 @@ fn put_published(caller: SignedIn<Text>, request: Request, id: Str) -> Response 
 
 // An ask isn't charged for. There's at most one for each copy, and the sender has paid for those.
 fn ask(edit state: State, recipient: Viewer, id: Str) {
+  claim succeeds
+    == (access.read_message(old state, recipient, id) is not none
+      and (old state).envelopes.row(id)?.exchange.recipients.has(recipient.id()) == true)
+  claim if succeeds and state.publications.row(id) is none { state.askers(id).has(recipient.id()) }
+
+  // So it counts in no chain.
+  claim identical(state, State { ..old state, asks: state.asks })
+
   _ = error.found(access.read_message(state, recipient, id))
   if not state.envelope(id).exchange.recipients.has(recipient.id()) {
     fail error.forbidden("Only a recipient can ask for a message.", code: "not_allowed")
@@ -64,8 +74,47 @@ fn is_original_published(state: State, forward: Envelope, quotes: [Quote]) -> Bo
   })
 }
 
+spec fn is_own(state: State, sender: Viewer, id: Text) -> Bool {
+  access.read_message(state, sender, id) is not none
+    and state.envelopes.row(id)?.exchange.sender == sender.id()
+}
+
+// The post has the whole message, word for word, and no words that aren't its sender's or public.
+spec fn shows_just(state: State, sender: Viewer, id: Text, post: Post) -> Bool {
+  access.read_message(state, sender, id) is some(contents)
+    and state.envelopes.row(id) is some(envelope)
+    and post.author == envelope.exchange.sender
+    and post.items == envelope.items
+    and post.text == contents.text
+    and post.was_private == Origin { id, sent_at: envelope.sent_at, forwarded: contents.forwarded }
+    and every quote in contents.forwarded { state.has_published(quote) }
+}
+
 // The post that a message would be published as, or none if it has been already.
 fn post_for(state: State, sender: Viewer, id: Str, now: Moment) -> Post? {
+  claim if succeeds {
+    is_own(state, sender, id) and (result is none) == (state.publications.row(id) is not none)
+  }
+
+  claim if succeeds and result is some(post) {
+    shows_just(state, sender, id, post) and post.posted_at == now
+  }
+
+  // Only what it quotes can keep a sender from publishing a message that they can open.
+  claim if fails and is_own(state, sender, id) {
+    state.publications.row(id) is none
+      and state.envelopes.row(id) is some(envelope)
+      and (envelope.forwards is not none
+        or access.read_message(state, sender, id)?.forwarded.size != 0)
+  }
+
+  // A forward that names its original waits for that very message.
+  claim if succeeds
+      and result is not none
+      and state.envelopes.row(id)?.forwards is some(original_id) {
+    state.publications.row(original_id) is not none
+  }
+
   Contents { text, forwarded } = error.found(access.read_message(state, sender, id))
   envelope = state.envelope(id)
   if envelope.exchange.sender != sender.id() {
@@ -82,6 +131,13 @@ fn post_for(state: State, sender: Viewer, id: Str, now: Moment) -> Post? {
 }
 
 fn publish(edit state: State, id: Text, post_id: Text, post: Post) {
+  proved require state.envelopes.row(id)?.items == post.items
+
+  claim identical(state.posts.row(post_id), some(post))
+  claim record.is_recounted(old state, state, post.items)
+  claim if record.is_true(old state) { record.is_true(state) }
+  claim record.draws_in_no_majority(old state, state)
+
   state.posts.insert(post_id, post)
   state.publications.insert(id, Publication { post_id, at: post.posted_at })
   state.charge(post.author, post.stored_size())
@@ -92,14 +148,25 @@ fn publish(edit state: State, id: Text, post_id: Text, post: Post) {
       state.items.put(item_id, item)
     }
   }
+
+  proof record.publishing_keeps_it(old state, state, id, post.items)
 }
 
 // Works out an item's chains afresh. A message can't just be subtracted from them, since later ones
 // have passed its views on, and others may have carried the same views.
 fn private_reach(state: State, item_id: Text) -> Reach {
+  spec messages = record.history_of(state, item_id)
+  claim agrees(result, messages)
+
+  var ids = state.envelopes.all_with_key(it => it.item, item_id).keys()
+  ids.retain(id => not state.publications.has(id))
+  proof record.ids_give_history(state, item_id, ids)
+
   var reach = Reach()
-  for id in state.envelopes.all_with_key(it => it.item, item_id).keys() {
-    if not state.publications.has(id) { reach = reach.after(state.envelope(id).exchange) }
+  for at, id in ids {
+    invariant agrees(reach, messages[..at])
+
+    reach = reach.after(state.envelope(id).exchange)
   }
 
   reach

@@ -1,16 +1,30 @@
 // What history.stet's proofs mean for the stored data. `State.rules` proves both rules here for
 // every route, starting from an empty store. None of this runs.
+import server/store
+import ./agenda { Item }
 import ./chains { Exchange }
 import ./delivery { is_counted, is_deliverable }
 import ./history { agrees, has_reached }
-import ./mail { Envelope }
+import ./mail { Envelope, Publication }
 import ./state { State }
+
+type Publications = store.Table<Text, Publication>
+
+spec fn private_among(
+  rows: [(Text, Envelope)],
+  published: Publications,
+  item_id: Text,
+) -> [(Text, Envelope)] {
+  rows.filter(((id, envelope)) => envelope.items.has(item_id) and published.row(id) is none)
+}
+
+spec fn exchanges(rows: [(Text, Envelope)]) -> [Exchange] {
+  rows.map(((_, envelope)) => envelope.exchange)
+}
 
 // The messages about an item that are still private, oldest first.
 pub spec fn history_of(state: State, item_id: Text) -> [Exchange] {
-  state.envelopes.entries()
-    .filter(((id, envelope)) => envelope.items.has(item_id) and state.publications.row(id) is none)
-    .map(((_, envelope)) => envelope.exchange)
+  exchanges(private_among(state.envelopes.entries(), state.publications, item_id))
 }
 
 // An undecided item's chains are just what its private messages make them, and no message is about
@@ -21,8 +35,11 @@ spec fn is_true_of(state: State, item_id: Text) -> Bool {
   item.decided_at is not none or agrees(item.reach, messages)
 }
 
+// Nor is a message published before it's sent.
 pub spec fn is_true(state: State) -> Bool {
-  every item_id: Text { is_true_of(state, item_id) }
+  (every item_id: Text { is_true_of(state, item_id) }) and every id: Text {
+    state.publications.row(id) is none or state.envelopes.row(id) is not none
+  }
 }
 
 pub proof fn a_new_store_is_true() { claim is_true(State {}) }
@@ -54,10 +71,11 @@ spec fn is_appended(before: State, after: State, id: Text, envelope: Envelope) -
   (every other: Text { before.envelopes.row(other) is none or other < id })
     and after.envelopes.differs_only_at(before.envelopes, id)
     and identical(after.envelopes.row(id), some(envelope))
+    and identical(after.publications, before.publications)
 }
 
 proof fn history_grows(before: State, after: State, id: Text, envelope: Envelope, item_id: Text) {
-  require is_appended(before, after, id, envelope)
+  require is_appended(before, after, id, envelope), before.publications.row(id) is none
 
   spec earlier = history_of(before, item_id)
   claim identical(
@@ -73,6 +91,7 @@ pub proof fn delivery_keeps_it(before: State, after: State, id: Text, envelope: 
   claim if is_true(before) { is_true(after) }
   claim if is_true(before) { draws_in_no_majority(before, after) }
 
+  if not is_true(before) { return }
   prove every item_id: Text {
     if is_true_of(before, item_id) { is_true_of(after, item_id) }
   } by {
@@ -83,5 +102,99 @@ pub proof fn delivery_keeps_it(before: State, after: State, id: Text, envelope: 
     if is_true_of(before, item_id) { leaves_out(before, after, item_id, other, group) }
   } by {
     history_grows(before, after, id, envelope, item_id)
+  }
+}
+
+// An item's history can be read off the ids of its private messages, in order.
+pub proof fn ids_give_history(state: State, item_id: Text, ids: [Text]) {
+  require every i in 0..ids.size, j in 0..i { ids[j] < ids[i] }
+  require every id: Text {
+    ids.has(id)
+      == (state.envelopes.row(id)?.items.has(item_id) == true
+        and state.publications.row(id) is none)
+  }
+
+  spec messages = history_of(state, item_id)
+  claim messages.size == ids.size
+  claim every i in 0..ids.size {
+    state.envelopes.row(ids[i]) is some(envelope) and identical(envelope.exchange, messages[i])
+  }
+
+  spec rows = private_among(state.envelopes.entries(), state.publications, item_id)
+  same_members_sorted(ids, rows.map(((id, _)) => id), (a, b) => a < b)
+}
+
+// With more of the same messages published, nobody's views have reached anyone new.
+proof fn fewer_reach_less(
+  rows: [(Text, Envelope)],
+  earlier: Publications,
+  later: Publications,
+  item_id: Text,
+) {
+  require every id: Text { earlier.row(id) is none or later.row(id) is not none }
+
+  claim every source: Text, hearer: Text {
+    if has_reached(exchanges(private_among(rows, later, item_id)), source, hearer) {
+      has_reached(exchanges(private_among(rows, earlier, item_id)), source, hearer)
+    }
+  }
+
+  if rows.size > 0 {
+    fewer_reach_less(rows[..rows.size - 1], earlier, later, item_id)
+  }
+}
+
+// Each undecided one of these items has just the chains that its private messages make, and nothing
+// else on the agenda has changed.
+pub spec fn is_recounted(before: State, after: State, items: Set<Text>) -> Bool {
+  every item_id: Text {
+    if items.has(item_id) and before.items.row(item_id) is some(was) and was.decided_at is none {
+      after.items.row(item_id) is some(item)
+        and identical(item, Item { ..was, reach: item.reach })
+        and agrees(item.reach, history_of(after, item_id))
+    } else {
+      identical(after.items.row(item_id), before.items.row(item_id))
+    }
+  }
+}
+
+proof fn same_rows_stay_private(
+  rows: [(Text, Envelope)],
+  earlier: Publications,
+  later: Publications,
+  item_id: Text,
+) {
+  spec is_untouched = every (id, envelope) in rows {
+    not envelope.items.has(item_id) or (earlier.row(id) is none) == (later.row(id) is none)
+  }
+
+  claim if is_untouched {
+    identical(private_among(rows, later, item_id), private_among(rows, earlier, item_id))
+  }
+}
+
+pub proof fn publishing_keeps_it(before: State, after: State, id: Text, items: Set<Text>) {
+  require identical(after.envelopes, before.envelopes), before.envelopes.row(id)?.items == items
+  require after.publications.differs_only_at(before.publications, id)
+  require after.publications.row(id) is not none, is_recounted(before, after, items)
+
+  claim if is_true(before) { is_true(after) }
+  claim draws_in_no_majority(before, after)
+
+  prove every item_id: Text {
+    if is_true_of(before, item_id) { is_true_of(after, item_id) }
+  } by {
+    same_rows_stay_private(
+      before.envelopes.entries(),
+      before.publications,
+      after.publications,
+      item_id,
+    )
+  }
+
+  prove every item_id: Text, other: Text, group: Set<Text> {
+    leaves_out(before, after, item_id, other, group)
+  } by {
+    fewer_reach_less(before.envelopes.entries(), before.publications, after.publications, item_id)
   }
 }

@@ -19,6 +19,12 @@ pub data PostIndexes {
 
 pub PostIndexes is store.Indexes<Text, Post> {
   fn add_keys(edit self, _id: Text, post: Post) {
+    claim every key: (Text, Moment) {
+      @sending.has(key)
+        == ((old @sending).has(key)
+          or (post.was_private is some(origin) and key == (post.author, origin.sent_at)))
+    }
+
     for item in post.items { @item.add(item) }
     if post.was_private is some(origin) { @sending.add((post.author, origin.sent_at)) }
   }
@@ -28,6 +34,10 @@ pub data EnvelopeIndexes { item: store.Index<Text> }
 
 pub EnvelopeIndexes is store.Indexes<Text, Envelope> {
   fn add_keys(edit self, _id: Text, envelope: Envelope) {
+    claim every key: Text {
+      @item.has(key) == ((old @item).has(key) or envelope.items.has(key))
+    }
+
     for item in envelope.items { @item.add(item) }
   }
 }
@@ -125,11 +135,25 @@ pub fn State.askers(self, id: Str) -> Set<Text> { @asks.get(id) else Set() }
 
 // The published messages that read just as this quote does.
 pub fn State.sources_of(self, quote: Quote) -> List<mail.Origin> {
+  claim (result.size > 0) == @has_published(quote)
+
   posts = @posts.all_with_key(it => it.sending, (quote.author, quote.sent_at)).values()
   posts.filter_map(post => if post.text == quote.text { post.was_private } else { none })
 }
 
+// Whether the quote's author has published a message with these words, sent at that time.
+pub spec fn State.has_published(self, quote: Quote) -> Bool {
+  any id: Text {
+    @posts.row(id) is some(post)
+      and post.author == quote.author
+      and post.text == quote.text
+      and post.was_private?.sent_at == quote.sent_at
+  }
+}
+
 pub fn State.are_public(self, quotes: [Quote]) -> Bool {
+  claim result == every quote in quotes { @has_published(quote) }
+
   quotes.all(quote => not @sources_of(quote).is_empty())
 }
 
