@@ -14,7 +14,10 @@ data Joining is Json { code: Text, second_code: Text?, password: Text }
 data Saved is Json { id: Text }
 data Written is Json { text: Text }
 data Message is Json { text: Text, forwarded: List<Written> }
-data Page<T> { results: List<T> }
+data Asked is Json { asked_by: List<Saved> }
+data Origin is Json { to: List<Saved>, forwarded: List<Written> }
+data Published is Json { was_private: Origin? }
+data Page<T> { results: List<T>, next: Text? }
 Page<T: Json> is Json
 data Chain is Json { size: Int }
 data Chains is Json { chains: List<Chain> }
@@ -95,6 +98,42 @@ fn use_every_key(url: Url, clerk: web.Client, name: Str, id: Str, draft: Draft) 
   }
 }
 
+fn put(councilor: web.Client, id: Str, what: Str) {
+  _ = councilor.request("/messages/{id}/{what}", web.Request { method: "PUT" })
+}
+
+// Every recipient asks for the largest message, and its sender publishes it.
+fn publish_the_largest(councilors: [web.Client], id: Str, item: Str) {
+  for recipient in councilors[1..] { put(recipient, id, "asked") }
+  asked = councilors[0].get_json<Page<Asked>>("/messages?asked=true&item={item}").results
+  if asked.map(message => message.asked_by.size) != [99] { panic("an ask is lost") }
+
+  put(councilors[0], id, "published")
+
+  // Posts this large end a page early.
+  var page = councilors[0].get_json<Page<Published>>("/items/{item}/posts")
+  while page.next is some(next) {
+    page = councilors[0].get_json<Page<Published>>("/items/{item}/posts?from={next}")
+  }
+
+  origin = page.results.last()?.was_private else panic("it wasn't published")
+  if origin.to.size != 99 or origin.forwarded.size != 20 { panic("it wasn't published in full") }
+}
+
+// Publishing has to go over 10,000 later messages on each of ten items.
+fn publish_under_many(clerk: web.Client, councilors: [web.Client], ids: [Text]) {
+  items = List.filled_by(10, _ => clerk.post_json<Saved>("/items", `{"title":"Busy"}`).id)
+  first =
+    send(councilors[2], Draft { to: [ids[3]], items, text: "Yes" }) else panic("it was stopped")
+  draft = Draft { to: [ids[4]], items, text: "Yes" }
+  sent = tasks.map_index(10_000, max_tasks: 16, _ => send(councilors[3], draft))
+  if sent.has(none) { panic("a pair was stopped") }
+
+  put(councilors[2], first, "published")
+  chains = clerk.get_json<Chains>("/items/{items[9]}/chains").chains
+  if chains.map(chain => chain.size) != [2, 2] { panic("publishing made no room") }
+}
+
 fn main() {
   url = settings.url("URL") else panic("URL isn't set")
   var server = start()
@@ -114,7 +153,7 @@ fn main() {
   }
 
   // The longest forward there can be.
-  var latest: Text? = none
+  var latest: Text? = none, quoted = List<Text>()
   for _ in 0..20 {
     latest = send(councilors[0], Draft {
       to: [ids[1]],
@@ -122,6 +161,8 @@ fn main() {
       text: copy text,
       forwards: latest,
     }) else panic("a pair was stopped")
+
+    quoted.push(latest else panic("it was just set"))
   }
 
   longest = Draft { to: copy ids[1..50], items, text, forwards: latest }
@@ -153,16 +194,24 @@ fn main() {
     panic("the post is lost")
   }
 
+  // The pair have talked elsewhere, so publishing what that forward quotes leaves every chain full.
+  for id in quoted { put(councilors[0], id, "published") }
+  recounted = clerk.get_json<Chains>("/items/{items[0]}/chains").chains
+  if recounted != chains { panic("publishing changed the chains") }
+  publish_under_many(clerk, councilors, ids)
+
   // Once it's all decided, that forward can go to everyone, until it uses up its sender's quota.
   for item in items {
     _ = clerk.request("/items/{item}/decided", web.Request { method: "PUT" })
   }
 
   to_everyone = Draft { ..longest, to: copy ids[1..] }
-  delivered = List.filled_by(11, _ => send(councilors[0], to_everyone)).count(id => id is not none)
-  if delivered != 10 {
-    panic("the quota allowed {delivered} of the largest messages")
+  delivered = List.filled_by(11, _ => send(councilors[0], to_everyone)).filter_map(id => id)
+  if delivered.size != 10 {
+    panic("the quota allowed {delivered.size} of the largest messages")
   }
+
+  publish_the_largest(councilors, delivered[0], items[0])
 
   use_every_key(url, clerk, "councilor 98", ids[98], Draft { to: [ids[99]], items, text: "Yes" })
 
