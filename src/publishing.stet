@@ -16,7 +16,7 @@ pub fn add_routes(edit router: http.Router<Text>) {
   router.write("PUT /messages/:id/asked", put_asked)
 
   // This goes over every private message on the items, and nothing limits how many there are.
-  router.with(http.Options { cpu: 60s }, group => {
+  router.with(http.Options { cpu: 30s }, group => {
     group.write("PUT /messages/:id/published", put_published)
   })
 }
