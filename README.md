@@ -3,7 +3,8 @@
 An HTTP messaging service for a parish council. Councilors tag each private message with the agenda
 items that it's about. The service follows whose views have reached whom, in time order and through
 forwards. It stops a message that would bring a chain to the council's limit, and offers to post it
-publicly instead. The clerk sees the chains, and never the text.
+publicly instead. A sender can also publish a message that they've already sent, which takes it out
+of the chains, and a recipient can ask them to. The clerk sees the chains, and never a private text.
 
 Each councilor has two chains on an item: everyone their views have reached, and everyone whose
 views have reached them. The limit is a majority of those who can vote on the item, or a lower
@@ -27,12 +28,16 @@ server says why, exits with a failure, and shuts nobody out.
 The data isn't encrypted, so whoever runs the machine can read every message. Don't let that be the
 clerk.
 
-Take a backup before you upgrade from a build that had no second codes, since that build won't open
-the data again.
+Take a backup before you upgrade from a build that had no second codes or no publishing. The first
+won't open the data again, and nor will the second once anyone has forwarded, asked or published.
 
 All of the data is kept in memory. A councilor who uses their whole quota can add about 400 MB, and
 once three quarters of the memory (`STET_MEMORY`, or the machine's) is in use, every councilor's
 writes get 507.
+
+Publishing goes over every private message on that message's undecided items, while other writes
+wait. On ten items with 40,000 short messages, that took half a second, and with 3,000 messages to 49
+recipients each, 0.8 seconds. It gives up after 30 seconds, and changes nothing.
 
 With `curl` and `python3`, this seats a council of five, and stops a relay at its third councilor:
 
@@ -62,14 +67,17 @@ call "$clerk" "/items/$hall/chains"
 |-|-|-|
 | Anyone | `GET /council` | The roll, and the limit that the clerk recorded. `seconded_by` is who seconded a councilor's latest joining, or null |
 | | `GET /items`, `GET /items/:id` | Each item's limit, decision, and who has stepped aside |
-| | `GET /items/:id/posts` | Public posts, oldest first |
+| | `GET /items/:id/posts` | Public posts, oldest first. A published message is placed by when it was published, and its `was_private` is `{id, to, sent_at, forwarded}`. Any other post's is null |
 | | `POST /join` | `{code, password}` accepts an invitation. A seat that has been joined before needs a `second_code` too |
 | | `POST /login` | `{name, password}` gives a bearer `token` |
 | | `GET /healthz` | 200 while it's serving |
 | Signed in | `POST /logout`, `PUT /password` | `{old_password, new_password}` for the second |
 | Councilor | `POST /messages` | `{to, items, text}`, and to forward a message, its id as `forwards` |
-| | `GET /messages`, `GET /messages/:id` | What they've sent and received, newest first |
-| | `POST /posts` | `{items, text}` |
+| | `GET /messages`, `GET /messages/:id` | What they've sent and received, newest first. `published_at` is null while it's private. `asked_by` shows its sender everyone who asked, and a recipient only themself |
+| | `GET /messages?item=ID&asked=true` | Either filter, or both: those about that item, and their own that are asked for and still private |
+| A message's sender | `PUT /messages/:id/published` | Makes it a post on each of its items, for good, and gives the message. A forward gets 409 `quotes_private` until all that it quotes is published |
+| A message's recipient | `PUT /messages/:id/asked` | Asks its sender to publish it, and gives the message |
+| Councilor | `POST /posts` | `{items, text}` |
 | | `POST /councilors/:id/second` | A `second_code` to hand over in person, if that seat has been joined before and is invited again. Any other seat gets 409 |
 | That councilor, or the clerk | `PUT /items/:id/stepped-aside/:councilor` | |
 | Clerk | `POST /councilors` | `{name}` gives a `code` to hand over, good for a week |
@@ -78,7 +86,7 @@ call "$clerk" "/items/$hall/chains"
 | | `PUT /council/limit` | `{limit}`, of 2 or more |
 | | `POST /items`, `PUT /items/:id/decided` | `{title}` for the first |
 | | `GET /items/:id/chains` | Each chain's members, largest first |
-| | `GET /items/:id/envelopes` | Who wrote to whom and when, oldest first |
+| | `GET /items/:id/envelopes` | Who wrote to whom and when, oldest first, with `published_at` |
 
 Councilors and items are named by id. A list of items, posts, messages or envelopes is
 `{results, next}`, and takes `?from=NEXT&limit=50`. A write may be retried under the same
@@ -91,10 +99,14 @@ Councilors and items are named by id. A list of items, posts, messages or envelo
 **Proved for every route,** including any that's added later (`State.rules` in src/state.stet):
 - No change completes the spread of one councilor's views to a group that could decide an undecided
   item, or is at the limit that the clerk recorded. Nor does it complete the gathering of such a
-  group's views by one councilor. That's stated from the roll and the stored messages alone.
-- An undecided item's chains are just who has reached whom in its stored messages, forward in time,
-  with each councilor counted once. They take in every relay, never forget, and stop growing at the
-  decision.
+  group's views by one councilor. That's stated from the roll and the still-private messages alone.
+- An undecided item's chains are just who has reached whom in its still-private messages, forward in
+  time, with each councilor counted once. They take in every relay, only forget when one of those
+  messages is published, and don't change after the decision.
+- Only its sender publishes a message, and that's never undone. The same change makes its one post,
+  in the sender's name and on all of its items. A post's `was_private` only quotes words that their
+  author had already published.
+- Only a recipient asks for a message, only for themself and only while it's private.
 - No message is saved if a chain that it's part of would be at the limit, if its sender or a
   recipient has stepped aside from one of its items, or if one of them hasn't joined.
 - Each of a message's parties gets a copy, nobody else does, and neither it nor its envelope changes.
@@ -125,6 +137,13 @@ rest are also checked on every change (src/safeguards.stet).
 - A councilor can open a message exactly when they have a copy, it came after their latest
   invitation, and they either sent it or haven't stepped aside from any of its items. They then get
   that copy's text. No other code can read a copy.
+- A message is only published by a sender who can open it. Its post then has the text and the quotes
+  of their copy, word for word. A forward that names its original waits for that very message. A
+  message that isn't a forward is never refused to such a sender, short of the quota.
+- Publishing makes the chains of the message's undecided items just what their remaining private
+  messages make them, and changes nothing else on the agenda.
+- An ask is accepted exactly when it's from a recipient who can open the message, and changes nothing
+  but the asks. Those picked for a sender to see are all of them, and for anyone else just their own.
 - Given an invitation's code, a seat is taken exactly when it has never been joined, or the second
   code has the hash that its latest seconding stored, for that same invitation. Otherwise the roll
   and the secondings stay as they were.
@@ -141,17 +160,21 @@ has a later id than all of those before it. The proofs take that order for the o
 
 **Only tested:**
 - That a route passes its caller and its request to those functions, which requests are malformed,
-  and the rest of what replies show, including the list of messages, the clerk's view and the offer.
-- That no other reply gives away a text, even to whoever holds a seat next and retries its old
+  and the rest of what replies show, including the list of messages and its filters, the clerk's
+  view, the offer, and that anyone can read all of a published message and who it went to.
+- That a forward can be published once all that it quotes has been, and which message an old forward
+  is taken to quote. That publishing or asking again saves nothing.
+- That no other reply gives away an ask.
+- That no other reply gives away a private text, even to whoever holds a seat next and retries its old
   requests. That no reply to anyone but its sender shows that a message was stopped, and that a
   refusal's reply doesn't say who is in the chain.
-- That the quota is charged for what a councilor's writes store.
+- That the quota is charged for what a councilor's messages, posts and publishing store.
 - That no text reaches the log, and no stopped one reaches the disk.
 - That a second code is shown only to its seconder, and that a wrong one leaves the invitation's code
   usable.
 - Invitation codes, logging in, and that an old session ends on leaving or a new invitation.
 - That a start leaves only the clerk that it names, and that a former clerk can't get back in.
-- That old data is upgraded as NOTES.md says.
+- That old data is upgraded as NOTES.md says, and that its messages can be published.
 - Races, crashes and retries.
 
 The tests include a plain model of a council of seven, and a run of the built server at its largest
@@ -160,7 +183,8 @@ sizes.
 **Not covered:** the service takes tags on trust, and knows nothing of talk elsewhere, or of text
 that's copied by hand under another tag. A councilor can work out who is in a chain from which of
 their messages are stopped. Restoring a backup forgets the chains that have formed since, though
-their members don't.
+their members don't. A message whose sender has left or been invited again can't be published, so it
+counts until the decision, and so does any forward that quotes it.
 
 A clerk could still use a seat's first invitation, or act with a councilor, even an invented one,
 whom the roll would then show as the seconder. Either way, they could read that seat's new mail and
