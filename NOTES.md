@@ -1,7 +1,10 @@
 # Notes
 
 ## Open questions for the owner
-None.
+- Should messages that were sent while an item was decided count once it's reopened? The ticket has
+  it pick up where it left off, with its chains, but rules 1, 8 and 13 need every still-private
+  message to count. So they do, and those published in the meantime don't. A free discussion after
+  a decision can therefore leave a reopened item with chains that are at or over its limit.
 
 ## What must always hold
 1. No private message is delivered if it would bring a chain of still-private messages on an undecided item to the limit.
@@ -11,13 +14,15 @@ None.
 5. Only its sender and its recipients can read a private message. The clerk can't, short of the limit that README.md gives.
 6. A stopped message reaches nobody, and nothing becomes public unless its author posts or publishes it.
 7. A message that was accepted isn't lost: every recipient gets a copy, with the text that was sent.
-8. An undecided item's chains are just what its still-private messages make them, in the order that they were sent. A decided item's stay as they were.
+8. An undecided item's chains are just what its still-private messages make them, in the order that they were sent. That includes any sent while it was decided. A decided item's stay as they were until it's reopened.
 9. Only that councilor or the clerk records a stepping aside.
 10. Nobody gets into a seat that has been joined before with only what the clerk is given, or only what its seconder is given.
 11. Only the current clerk has a clerk's powers.
 12. A private message's words become public only when its own author publishes them, also where they're quoted in a forward.
 13. A message stops counting in a chain only once anyone can read all of it, and who it went to, on every one of its items.
 14. Only a message's sender, and whoever asked, sees an ask to publish it.
+15. Only the clerk reopens an item, and anyone can see that it has been reopened.
+16. Reopening loses no message or post, and undoes no stepping aside.
 
 ## Other rules
 - Chains branch both ways. Each councilor has two on an item: *outward*, everyone their views have reached, and *inward*, everyone whose views have reached them. Both include that councilor, and both are limited.
@@ -38,11 +43,14 @@ None.
 - An ask counts in no chain, and the sender's standing or stepping aside doesn't prevent it. It can't be withdrawn, and stays in `asked_by` once the message is published.
 - An empty `item=` is an unknown item, and an empty `asked=` gets 400.
 - Publishing and asking ignore an idempotency key, since repeating them changes nothing.
-- Once an item is decided, it has no limit and its chains stay as they were. The clerk still sees new envelopes.
-- Stepping aside lasts past the decision, and also closes the messages already received about that item. What that councilor sent stays open to them, with whatever it quotes.
+- While an item is decided, it has no limit and its chains stay as they were. The clerk still sees new envelopes.
+- A reopening isn't refused for a chain that's then at or over the limit. That chain can't be continued, just as when a limit falls, until publishing makes room.
+- Only the latest reopening's time is kept, and that of the decision that it took back isn't.
+- Deciding or reopening again under the same idempotency key gives the first reply and changes nothing, even if the item has been reopened or decided since.
+- Stepping aside lasts past a decision and a reopening, and also closes the messages already received about that item. What that councilor sent stays open to them, with whatever it quotes.
 - Someone who has stepped aside may still post on the item. Their earlier messages stay in its chains, and others may still forward them.
 - If a sender has stepped aside from any of a message's items, including those that a forward brings, the 409 names the sender, even if a recipient has stepped aside too. The 400 for a recipient who hasn't joined, and the 404 for forwarding a closed message, come before that.
-- A decision, a stepping aside and a publishing can't be undone. Messages and posts can't be edited or deleted.
+- A stepping aside and a publishing can't be undone. Messages and posts can't be edited or deleted.
 - A councilor who is invited has a vote, but can't be written to until they join. One who has left has neither, and still counts in the chains that they were in.
 - The clerk isn't a councilor, and can't send, receive, post or second.
 - A former clerk's sessions get 401, their login gets 403, and their name can't be used again. The invitations that they made stay good, so the new clerk should replace any that they don't trust.
