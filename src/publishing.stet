@@ -5,11 +5,10 @@ import server/http { Request, Response, SignedIn }
 import server/rules
 import server/verbs { Verbs }
 import ./access { Viewer }
-import ./chains { Reach }
-import ./history { agrees }
 import ./mail { Contents, Envelope, Origin, Post, Publication, Quote }
 import ./messages
 import ./record
+import ./recount
 import ./state { database, State }
 
 pub fn add_routes(edit router: http.Router<Text>) {
@@ -144,30 +143,10 @@ fn publish(edit state: State, id: Text, post_id: Text, post: Post) {
   for item_id in post.items {
     var item = state.items.get(item_id) else panic("an item is never removed")
     if item.decided_at is none {
-      item.reach = Frozen.of(private_reach(state, item_id))
+      item.reach = Frozen.of(recount.private_reach(state, item_id))
       state.items.put(item_id, item)
     }
   }
 
   proof record.publishing_keeps_it(old state, state, id, post.items)
-}
-
-// Works out an item's chains afresh. A message can't just be subtracted from them, since later ones
-// have passed its views on, and others may have carried the same views.
-fn private_reach(state: State, item_id: Text) -> Reach {
-  spec messages = record.history_of(state, item_id)
-  claim agrees(result, messages)
-
-  var ids = state.envelopes.all_with_key(it => it.item, item_id).keys()
-  ids.retain(id => not state.publications.has(id))
-  proof record.ids_give_history(state, item_id, ids)
-
-  var reach = Reach()
-  for at, id in ids {
-    invariant agrees(reach, messages[..at])
-
-    reach = reach.after(state.envelope(id).exchange)
-  }
-
-  reach
 }
