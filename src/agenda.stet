@@ -11,6 +11,8 @@ pub data Item {
   // Of its private messages, now or at its decision. It's large, and looking up an item copies the
   // item, so the copies share it.
   reach: Frozen<Reach> = Frozen.of(Reach()),
+
+  reopened_at: Moment? = none,  // when a decision was last taken back
 }
 
 pub fn Item.first_stepped_aside(self, councilors: Set<Text>) -> Text? {

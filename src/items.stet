@@ -7,6 +7,7 @@ import server/verbs { Verbs }
 import ./access
 import ./agenda { Item, Title }
 import ./paging { Page, Wanted }
+import ./recount
 import ./state { database, Person, State }
 
 pub fn add_routes(edit router: http.Router<Text>) {
@@ -15,6 +16,11 @@ pub fn add_routes(edit router: http.Router<Text>) {
   router.write("POST /items", create)
   router.write("PUT /items/:id/decided", decide)
   router.write("PUT /items/:id/stepped-aside/:councilor", step_aside)
+
+  // This goes over every private message on the item, and nothing limits how many there are.
+  router.with(http.Options { cpu: 30s }, group => {
+    group.write("DELETE /items/:id/decided", take_back_decision)
+  })
 }
 
 // A decided item has no limit.
@@ -23,6 +29,7 @@ data ItemView {
   title: Text,
   limit: Int?,
   decided_at: Moment?,
+  reopened_at: Moment?,
   stepped_aside: List<Person>,
 }
 
@@ -34,6 +41,7 @@ fn view(state: State, id: Str, item: Item) -> ItemView {
     title: item.title,
     limit: if item.decided_at is none { state.limit_on(item) } else { none },
     decided_at: item.decided_at,
+    reopened_at: item.reopened_at,
     stepped_aside: state.people(item.stepped_aside),
   }
 }
@@ -66,6 +74,26 @@ fn decide(clerk: Staff<Text>, request: Request, id: Str) -> Response {
     state.items.put(id, item)
     http.json_of(200, view(state, id, item))
   })
+}
+
+fn take_back_decision(clerk: Staff<Text>, request: Request, id: Str) -> Response {
+  database.write(request, clerk, (state, tx) => {
+    item = reopen(edit state, id, tx.now)
+    http.json_of(200, view(state, id, item))
+  })
+}
+
+// Returns the item as it now is.
+fn reopen(edit state: State, id: Text, now: Moment) -> Item {
+  var item = error.found(state.items.get(id))
+  if item.decided_at is none { return item }
+  item.decided_at = none
+  item.reopened_at = now
+
+  // Its chains stood still while it was decided, but messages could be sent and published.
+  item.reach = Frozen.of(recount.private_reach(state, id))
+  state.items.put(id, item)
+  item
 }
 
 fn step_aside(caller: SignedIn<Text>, request: Request, id: Str, councilor: Str) -> Response {

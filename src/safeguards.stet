@@ -20,8 +20,23 @@ pub fn clerk_sets_agenda(before: State, after: State, tx: Tx) -> Bool {
 pub fn nothing_is_undone(before: State, after: State) -> Bool {
   after.items.all_changes(before.items, (_, earlier, later) => {
     was = earlier else return true
-    later is some(item)
-      and item.stepped_aside.has_all(was.stepped_aside)
+    later is some(item) and item.stepped_aside.has_all(was.stepped_aside)
+  })
+}
+
+fn is_reopened(before: State, after: State, item_id: Text) -> Bool {
+  before.items.get(item_id)?.decided_at is not none
+    and after.items.get(item_id) is some(item)
+    and item.decided_at is none
+}
+
+// So not even the clerk can take back or redate a decision unseen.
+pub fn reopening_is_recorded(before: State, after: State, tx: Tx) -> Bool {
+  after.items.all_changes(before.items, (id, earlier, later) => {
+    item = later else return true
+    was = earlier else return item.reopened_at is none
+    if is_reopened(before, after, id) { return item.reopened_at == tx.now }
+    item.reopened_at == was.reopened_at
       and (was.decided_at is none or item.decided_at == was.decided_at)
   })
 }
@@ -196,9 +211,10 @@ pub fn is_counted(before: State, after: State) -> Bool {
   }))
 }
 
-// Whether the change publishes a message about this item, which is undecided. Its chains are then
-// worked out afresh, and record.stet says what they have to be.
+// Whether the change reopens this item, or publishes a message about it while it's undecided. Its
+// chains are then worked out afresh, and record.stet says what they have to be.
 fn is_recounted(before: State, after: State, item_id: Text) -> Bool {
+  if is_reopened(before, after, item_id) { return true }
   before.items.get(item_id) is some(item)
     and item.decided_at is none
     and not after.publications.all_changes(before.publications, (id, _, _) => {
@@ -206,7 +222,7 @@ fn is_recounted(before: State, after: State, item_id: Text) -> Bool {
     })
 }
 
-pub fn forgets_by_publishing(before: State, after: State) -> Bool {
+pub fn forgets_by_recount(before: State, after: State) -> Bool {
   after.items.all_changes(before.items, (id, earlier, later) => {
     was = earlier else return true
     later is some(item) and (item.reach.includes(was.reach) or is_recounted(before, after, id))

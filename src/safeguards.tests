@@ -56,8 +56,8 @@ fn edit_hall(edit state: State, make_edit: fn(edit Item)) {
   expect state.items.update("hall", make_edit)
 }
 
-test "an item, a decision and a stepping aside are never undone" {
-  rule = "an item, a decision and a stepping aside are never undone"
+test "an item and a stepping aside are never undone" {
+  rule = "an item and a stepping aside are never undone"
   var start = State {}
   start.items.put("hall", Item {
     title: "Hall",
@@ -66,15 +66,51 @@ test "an item, a decision and a stepping aside are never undone" {
   })
 
   expect broken_rule(start, "clerk", state => state.items.remove("hall")) == rule
-  expect broken_rule(start, "clerk", state => edit_hall(edit state, item => {
-    item.decided_at = none
-  })) == rule
-
   expect broken_rule(
     start,
     "ann",
     state => edit_hall(edit state, item => item.stepped_aside.clear()),
   ) == rule
+
+  expect broken_rule(start, "clerk", state => {
+    reopen_hall(edit state)
+    edit_hall(edit state, item => item.stepped_aside.clear())
+  }) == rule
+}
+
+// `broken_rule` makes each change at the epoch.
+fn reopen_hall(edit state: State, reopened_at: Moment? = Moment.epoch()) {
+  edit_hall(edit state, item => {
+    item.decided_at = none
+    item.reopened_at = reopened_at
+  })
+}
+
+test "a decision stands until the clerk reopens its item, which says when that last was" {
+  rule = "a decision stands until its item is reopened, and the item says when that last was"
+  earlier = Moment.epoch() - 1h
+  var start = State {}
+  start.items.put("hall", Item { title: "Hall", decided_at: earlier, reopened_at: earlier })
+  expect broken_rule(start, "clerk", state => reopen_hall(edit state)) is none
+  expect broken_rule(start, "ann", state => reopen_hall(edit state))
+    == "only the clerk sets the agenda"
+  for time in [none, some(earlier)] {
+    expect broken_rule(start, "clerk", state => reopen_hall(edit state, time)) == rule
+  }
+
+  expect broken_rule(start, "clerk", state => edit_hall(edit state, item => {
+    item.decided_at = Moment.epoch()
+  })) == rule
+
+  expect broken_rule(start, "clerk", state => {
+    state.items.put("pond", Item { title: "Pond", reopened_at: Moment.epoch() })
+  }) == rule
+
+  // Once it's undecided, there's nothing to reopen, and the record can't be wiped.
+  reopen_hall(edit start, earlier)
+  for time in [none, some(Moment.epoch())] {
+    expect broken_rule(start, "clerk", state => reopen_hall(edit state, time)) == rule
+  }
 }
 
 fn envelope_for(sender: Str, recipient: Text) -> Envelope {
@@ -143,7 +179,7 @@ test "a message can't be left out of a chain" {
     == "a message counts in the chains of its undecided items"
   expect broken_rule(start, "clerk", state => edit_hall(edit state, item => {
     item.reach = Frozen.of(Reach())
-  })) == "a chain only forgets when a message on its undecided item is published"
+  })) == "a chain only forgets on reopening, or when a message on its undecided item is published"
 }
 
 fn invent_chain(edit state: State, item_id: Str) {
@@ -152,8 +188,8 @@ fn invent_chain(edit state: State, item_id: Str) {
   })
 }
 
-test "a chain only changes by a message on its undecided item" {
-  rule = "a chain only changes by a message on its undecided item"
+test "a chain only changes on reopening, or by a message on its undecided item" {
+  rule = "a chain only changes on reopening, or by a message on its undecided item"
   var start = council_in_debate()
   start.items.put("pond", Item { title: "Pond" })
   expect broken_rule(start, "cy", state => invent_chain(edit state, "hall")) == rule
@@ -278,8 +314,8 @@ fn publish_and_forget(edit state: State, item_id: Str) {
   expect state.items.update(item_id, item => { item.reach = Frozen.of(Reach()) })
 }
 
-test "a chain only forgets when a message on its undecided item is published" {
-  rule = "a chain only forgets when a message on its undecided item is published"
+test "a chain only forgets on reopening, or when a message on its undecided item is published" {
+  rule = "a chain only forgets on reopening, or when a message on its undecided item is published"
   var start = council_in_debate()
   start.items.put("pond", Item { title: "Pond" })
   invent_chain(edit start, "pond")
@@ -288,6 +324,30 @@ test "a chain only forgets when a message on its undecided item is published" {
 
   edit_hall(edit start, item => { item.decided_at = Moment.epoch() })
   expect broken_rule(start, "ann", state => publish_and_forget(edit state, "hall")) == rule
+}
+
+test "a reopening loses no message or post, and changes no other item's chains" {
+  var start = council_in_debate()
+  start.items.put("pond", Item { title: "Pond" })
+  force_post(edit start, _ => {})
+  edit_hall(edit start, item => { item.decided_at = Moment.epoch() })
+  for change in 0..4 {
+    expect broken_rule(start, "clerk", state => {
+      reopen_hall(edit state)
+      match change {
+        0 => state.envelopes.remove("first")
+        1 => state.mailboxes.remove(("bo", "first"))
+        2 => state.posts.remove("post")
+        else => invent_chain(edit state, "pond")
+      }
+    })
+      == [
+        "an envelope names its sender and an item, and never changes",
+        "a copy goes only to a party, along with its envelope",
+        "only its author makes a post, and it never changes",
+        "a chain only changes on reopening, or by a message on its undecided item",
+      ][change]
+  }
 }
 
 // Bo forwards a message back to Ann, and publishes that.

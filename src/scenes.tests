@@ -81,6 +81,10 @@ pub fn Council.adopt_limit(self, limit: Int) -> Reply {
   @clerk.put("/council/limit", json.object().put("limit", limit).finish())
 }
 
+pub fn Council.decide(self, item: Str) -> Reply { @clerk.put("/items/{item}/decided", "") }
+
+pub fn Council.reopen(self, item: Str) -> Reply { @clerk.delete("/items/{item}/decided") }
+
 pub fn message_body(to: [Member], items: [Text], text: Str = "My view") -> Text {
   json.object()
     .put("to", to.map(member => member.id))

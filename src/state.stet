@@ -198,10 +198,16 @@ pub State is saved_state.Stored {
     proved require clerk_sets_agenda
 
     nothing_is_undone = tx.keeps_rule(
-      "an item, a decision and a stepping aside are never undone",
+      "an item and a stepping aside are never undone",
       safeguards.nothing_is_undone(before, after),
     )
     proved require nothing_is_undone
+
+    reopening_is_recorded = tx.keeps_rule(
+      "a decision stands until its item is reopened, and the item says when that last was",
+      safeguards.reopening_is_recorded(before, after, tx),
+    )
+    proved require reopening_is_recorded
 
     declares_own_interest = tx.keeps_rule(
       "only that councilor or the clerk records a stepping aside",
@@ -317,14 +323,14 @@ pub State is saved_state.Stored {
       tx.keeps_rule("every party gets a copy", safeguards.every_party_has_a_copy(before, after))
     proved require every_party_has_a_copy
 
-    forgets_by_publishing = tx.keeps_rule(
-      "a chain only forgets when a message on its undecided item is published",
-      safeguards.forgets_by_publishing(before, after),
+    forgets_by_recount = tx.keeps_rule(
+      "a chain only forgets on reopening, or when a message on its undecided item is published",
+      safeguards.forgets_by_recount(before, after),
     )
-    proved require forgets_by_publishing
+    proved require forgets_by_recount
 
     changes_by_messages = tx.keeps_rule(
-      "a chain only changes by a message on its undecided item",
+      "a chain only changes on reopening, or by a message on its undecided item",
       safeguards.changes_by_messages(before, after),
     )
     proved require changes_by_messages

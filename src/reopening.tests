@@ -1,0 +1,143 @@
+// Taking a decision back.
+import json
+import server/scenarios { anonymous, kill, Reply, start, stored_rows }
+import ./scenes { chain_lines, Council, is_refused, set_up_council, with_server }
+
+with scenarios
+
+fn shown(item: Str) -> Reply { anonymous().get("/items/{item}") }
+
+// Ann has sent Bo "Sell it." on the hall, which was then decided. Returns when it's reopened.
+fn reopen_the_hall(council: Council) -> Text {
+  Council { clerk, members: [_, bo, cy, di, ed], hall, .. } = council
+  expect shown(hall).json_at("limit") == "null" and shown(hall).json_at("reopened_at") == "null"
+  reply = council.reopen(hall)
+  expect reply.status() == 200 and reply.json_at("decided_at") == "null"
+  expect reply.text_at("id") == hall and reply.text_at("title") == "Hall"
+  expect reply.int_at("limit") == 3 and reply.is_time_near("reopened_at", 0s)
+  expect shown(hall).body == reply.body
+  expect anonymous().get("/items").json_at("results.1") == reply.body
+
+  expect chain_lines(clerk, hall) == ["ann outward: ann bo", "bo inward: ann bo"]
+  expect clerk.get("/items/{hall}/envelopes").int_at("results.size") == 1
+  stopped = bo.write([cy], [hall], "Agreed?")
+  expect is_refused(stopped, 409, "chain_limit") and stopped.text_at("offer.body.text") == "Agreed?"
+  expect di.write([ed], [hall]).status() == 201
+  reply.text_at("reopened_at")
+}
+
+test "only the clerk can reopen an item" {
+  with_server(() => {
+    council = set_up_council()
+    path = "/items/{council.hall}/decided"
+    decided = council.decide(council.hall)
+    expect council.members[0].client.delete(path).status() == 403
+    expect anonymous().delete(path).status() == 401
+    expect council.reopen("moon").status() == 404
+    expect shown(council.hall).body == decided.body
+  })
+}
+
+test "a reopened item picks up where it left off, and can be decided and reopened again" {
+  with_server(() => {
+    council = set_up_council()
+    Council { members: [ann, bo, cy, _, _], hall, .. } = council
+    id = ann.write([bo], [hall], "Sell it.").text_at("id")
+    decided_at = council.decide(hall).text_at("decided_at")
+    reopened_at = reopen_the_hall(council)
+
+    kill()
+    start([])
+    expect shown(hall).json_at("decided_at") == "null"
+    expect shown(hall).text_at("reopened_at") == reopened_at
+    expect ann.publish(id).status() == 200 and bo.write([cy], [hall], "Agreed?").status() == 201
+
+    again = council.decide(hall)
+    expect again.text_at("decided_at") > decided_at and again.json_at("limit") == "null"
+    expect again.text_at("reopened_at") == reopened_at
+    expect council.reopen(hall).text_at("reopened_at") > reopened_at
+    expect is_refused(cy.write([ann], [hall]), 409, "chain_limit")
+  })
+}
+
+test "reopening an item that isn't decided changes nothing" {
+  with_server(() => {
+    council = set_up_council()
+    _ = council.decide(council.hall)
+    first = council.reopen(council.hall)
+    stored = stored_rows().map(row => row.value)
+    (again, never_decided) = (council.reopen(council.hall), council.reopen(council.pond))
+    expect again.status() == 200 and again.body == first.body
+    expect never_decided.status() == 200 and never_decided.json_at("reopened_at") == "null"
+    expect stored_rows().map(row => row.value) == stored
+  })
+}
+
+test "reopening keeps the posts and steppings aside, and its limit is of the council as it is now" {
+  with_server(() => {
+    council = set_up_council()
+    Council { members: [ann, bo, cy, di, ed], pond, .. } = council
+    _ = council.decide(pond)
+    _ = cy.client.post(
+      "/posts",
+      json.object().put("items", [pond]).put("text", "Well done.").finish(),
+    )
+    for member in [di, ed] { member.step_aside(pond) }
+
+    reply = council.reopen(pond)
+    expect reply.int_at("limit") == 2 and reply.int_at("stepped_aside.size") == 2
+    expect reply.text_at("stepped_aside.0.id") == di.id
+      and reply.text_at("stepped_aside.1.id") == ed.id
+    expect anonymous().get("/items/{pond}/posts").text_at("results.0.text") == "Well done."
+    expect is_refused(ann.write([ed], [pond]), 409, "stepped_aside")
+    expect is_refused(ann.write([bo], [pond]), 409, "chain_limit")
+  })
+}
+
+test "what was sent while an item was decided counts once it's reopened, even past the limit" {
+  with_server(() => {
+    council = set_up_council()
+    Council { clerk, members: [ann, bo, cy, di, ed], hall, .. } = council
+    _ = ann.write([bo], [hall])
+    _ = council.decide(hall)
+    relayed = bo.write([cy], [hall]).text_at("id")
+    expect council.reopen(hall).status() == 200 and cy.message_count() == 1
+    expect chain_lines(clerk, hall) == [
+      "ann outward: ann bo cy",
+      "cy inward: ann bo cy",
+      "bo outward: bo cy",
+      "bo inward: ann bo",
+    ]
+    expect is_refused(cy.write([di], [hall]), 409, "chain_limit")
+    expect di.write([ed], [hall]).status() == 201
+
+    expect bo.publish(relayed).status() == 200 and cy.write([ann], [hall]).status() == 201
+  })
+}
+
+test "what was published while an item was decided stops counting once it's reopened" {
+  with_server(() => {
+    council = set_up_council()
+    Council { clerk, members: [ann, bo, cy, _, _], hall, .. } = council
+    id = ann.write([bo], [hall]).text_at("id")
+    _ = council.decide(hall)
+    expect ann.publish(id).status() == 200 and chain_lines(clerk, hall).size == 2
+    expect council.reopen(hall).status() == 200 and chain_lines(clerk, hall).is_empty()
+    expect bo.write([cy], [hall]).status() == 201
+  })
+}
+
+test "a late retry under its key doesn't undo a later decision or reopening" {
+  with_server(() => {
+    Council { clerk, hall, .. } = set_up_council()
+    path = "/items/{hall}/decided"
+    (deciding, reopening) =
+      (clerk.with_header("idempotency-key", "1"), clerk.with_header("idempotency-key", "2"))
+    decided = deciding.put(path, "")
+    reopened = reopening.delete(path)
+    expect deciding.put(path, "").body == decided.body and shown(hall).body == reopened.body
+
+    again = clerk.put(path, "")
+    expect reopening.delete(path).body == reopened.body and shown(hall).body == again.body
+  })
+}
