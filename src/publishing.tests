@@ -176,14 +176,8 @@ const old_data = embed "../test/before-publishing/"
 
 test "a message and a forward that an old build stored can be published" {
   scenarios.run(main.main, settings: ["DATA=."], files: old_data, () => {
-    council = anonymous().get("/council")
-    members = List.filled_by(5, i => Member {
-      id: council.text_at("councilors.{i}.id"),
-      client: log_in(council.text_at("councilors.{i}.name")),
-    })
-
-    pond = anonymous().get("/items").text_at("results.0.id")
-    publish_the_pond(members[0], members[3], members[4], pond)
+    Council { members: [ann, _, _, di, ed], pond, .. } = scenes.find_council()
+    publish_the_pond(ann, di, ed, pond)
   })
 }
 

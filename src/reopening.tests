@@ -1,6 +1,7 @@
 // Taking a decision back.
 import json
 import server/scenarios { anonymous, kill, Reply, start, stored_rows }
+import ./main
 import ./scenes { chain_lines, Council, is_refused, set_up_council, with_server }
 
 with scenarios
@@ -139,5 +140,22 @@ test "a late retry under its key doesn't undo a later decision or reopening" {
 
     again = clerk.put(path, "")
     expect reopening.delete(path).body == reopened.body and shown(hall).body == again.body
+  })
+}
+
+// The last build from before reopening wrote this in a scene, with `set_up_council`'s council. Ann
+// sent Bo "Sell it." on the hall, Di wrote to Ed on the pond, and both were decided. Then Di
+// published her message, and Ann wrote to Cy on the pond.
+const old_data = embed "../test/before-reopening/"
+
+test "items that an old build stored as decided can be reopened" {
+  scenarios.run(main.main, settings: ["DATA=."], files: old_data, () => {
+    council = scenes.find_council()
+    _ = reopen_the_hall(council)
+
+    Council { clerk, pond, .. } = council
+    expect chain_lines(clerk, pond) == ["di outward: di ed", "ed inward: di ed"]
+    expect council.reopen(pond).status() == 200
+    expect chain_lines(clerk, pond) == ["ann outward: ann cy", "cy inward: ann cy"]
   })
 }
