@@ -56,6 +56,35 @@ test "whatever fails, a message leaves its chains just when it's public, and is 
   })
 }
 
+// The clerk reopens the hall twice over, as Bo relays Ann's view to Cy, which only a decided item
+// allows.
+test "whatever fails, a message that races a reopening is either stopped or counted" {
+  set_time_limit(120s)
+  with_server(() => {
+    council = set_up_council()
+    Council { clerk, members: [ann, bo, cy, _, _], hall, .. } = council
+    _ = ann.write([bo], [hall])
+    _ = council.decide(hall)
+    replies = simulate(() => tasks.map_index(3, i => match i {
+      0 | 1 => council.reopen(hall)
+      else => write_once(bo, cy, hall)
+    }))
+
+    item = anonymous().get("/items/{hall}")
+    expect (item.json_at("decided_at") == "null") == (item.json_at("reopened_at") != "null")
+    for reply in replies[..2] {
+      if reply.end is :status(200) { expect reply.body == item.body }
+    }
+
+    expect council.reopen(hall).status() == 200
+    is_delivered = cy.message_count() == 1
+    if replies[2].end is :status(201) { expect is_delivered }
+    expect scenes.chain_lines(clerk, hall)[0]
+      == if is_delivered { "ann outward: ann bo cy" } else { "ann outward: ann bo" }
+    expect bo.write([cy], [hall]).status() == 409
+  })
+}
+
 fn post_count(item: Str) -> Int {
   anonymous().get("/items/{item}/posts").int_at("results.size")
 }

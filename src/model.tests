@@ -37,6 +37,7 @@ type Action =
   | ask(Picks)
   | step_aside(Seat, Matter)
   | decide(Matter)
+  | reopen(Matter)
   | adopt(Limit)
   | leave(Seat)
   | invite_again(seat: Seat, joins: Bool)
@@ -51,7 +52,7 @@ data Message {
   from: Seat,
   to: List<Seat>,
   about: List<Matter>,
-  // those that were undecided, less any still so when it was published
+  // those that have been undecided while it was private, less any undecided since it was published
   counts_on: List<Matter> = [],
   text: Text,
   quotes: List<Quote> = [],
@@ -68,6 +69,7 @@ data Model {
   keys_used: [Int; 7] = [0; 7],     // since each seat's latest invitation
   aside: List<(Seat, Matter)> = [],
   decided: List<Matter> = [],
+  reopened: List<Matter> = [],
   adopted: Int = 7,
 }
 
@@ -224,6 +226,19 @@ fn Model.ask(edit self, server: Server, pick: Pick) {
   }
 }
 
+fn Model.reopen(edit self, server: Server, matter: Matter) {
+  expect server.clerk.delete("/items/{server.item(matter)}/decided").status() == 200
+  if not @decided.has(matter) { return }
+  @decided.retain(other => other != matter)
+  @reopened.push(matter)
+  for edit message in @history {
+    message.counts_on.retain(other => other != matter)
+    if message.about.has(matter) and not @published.has(message.id) {
+      message.counts_on.push(matter)
+    }
+  }
+}
+
 fn Model.act(edit self, edit server: Server, action: Action) {
   match action {
     :write(letters) => for letter in letters { @send(server, letter) }
@@ -239,6 +254,7 @@ fn Model.act(edit self, edit server: Server, action: Action) {
       expect server.clerk.put("/items/{server.item(matter)}/decided", "").status() == 200
       @decided.push(matter)
     }
+    :reopen(matter) => @reopen(server, matter)
     :adopt(limit) => {
       expect server.clerk.put("/council/limit", json.object().put("limit", limit).finish()).status()
         == 204
@@ -346,6 +362,7 @@ fn Model.check_item(self, server: Server, matter: Matter) {
   while not @is_at_limit(matter, limit) { limit += 1 }
   expect anonymous().get(path).json_at("limit")
     == if @decided.has(matter) { "null" } else { "{limit}" }
+  expect (anonymous().get(path).json_at("reopened_at") != "null") == @reopened.has(matter)
 
   var chains = List<ShownChain>()
   for seat in Seat.all {
@@ -453,6 +470,26 @@ test "the server publishes and makes room just as the model does" (rounds: Round
     steps: List<Action> = [:write(round.letters), :ask(round.asks), :publish(round.publishings)]
     steps
   })
+
+  with_server(() => { _ = play(actions) })
+}
+
+// Drawn actions seldom write or publish between a decision and its reopening.
+data Recess { matter: Matter, meanwhile: Letters, publishings: Picks, afterwards: Letters }
+type Recesses = List<Recess> where it.size <= 3
+
+test "the server reopens an item just as the model does" (first: Letters, recesses: Recesses) {
+  set_time_limit(120s)
+  var actions: List<Action> = [:write(first)]
+  for Recess { matter, meanwhile, publishings, afterwards } in recesses {
+    actions.extend([
+      :decide(matter),
+      :write(meanwhile),
+      :publish(publishings),
+      :reopen(matter),
+      :write(afterwards),
+    ])
+  }
 
   with_server(() => { _ = play(actions) })
 }
