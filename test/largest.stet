@@ -134,6 +134,17 @@ fn publish_under_many(clerk: web.Client, councilors: [web.Client], ids: [Text]) 
   if chains.map(chain => chain.size) != [2, 2] { panic("publishing made no room") }
 }
 
+// Reopening has to go over the 10,000 messages that were sent while the item was decided, some of
+// them to the whole council.
+fn reopen_under_many(clerk: web.Client, councilors: [web.Client], ids: [Text], item: Text) {
+  _ = clerk.request("/items/{item}/decided", web.Request { method: "DELETE" })
+  chains = clerk.get_json<Chains>("/items/{item}/chains").chains
+  if chains[0].size != 100 { panic("what was sent after the decision isn't counted") }
+  if send(councilors[1], Draft { to: [ids[2]], items: [item], text: "Yes" }) is not none {
+    panic("a chain over the limit was continued")
+  }
+}
+
 fn main() {
   url = settings.url("URL") else panic("URL isn't set")
   var server = start()
@@ -221,6 +232,8 @@ fn main() {
   if councilors[99].send("/messages", web.Request { timeout: 3s }).status() != 200 {
     panic("closed messages hold up a mailbox")
   }
+
+  reopen_under_many(clerk, councilors, ids, items[0])
 
   if exec.stop(server, :term, 10s) is not :exited(0) { panic("the server didn't stop cleanly") }
 }
