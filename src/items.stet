@@ -6,7 +6,9 @@ import server/rules
 import server/verbs { Verbs }
 import ./access
 import ./agenda { Item, Title }
+import ./history { agrees }
 import ./paging { Page, Wanted }
+import ./record
 import ./recount
 import ./state { database, Person, State }
 
@@ -85,6 +87,19 @@ fn take_back_decision(clerk: Staff<Text>, request: Request, id: Str) -> Response
 
 // Returns the item as it now is.
 fn reopen(edit state: State, id: Text, now: Moment) -> Item {
+  claim succeeds == ((old state).items.row(id) is not none)
+  claim if succeeds { identical(state.items.row(id), some(result)) }
+  claim if succeeds and (old state).items.row(id) is some(was) and was.decided_at is not none {
+    identical(result, Item { ..was, decided_at: none, reopened_at: now, reach: result.reach })
+      and agrees(result.reach, record.history_of(state, id))
+  } else {
+    identical(state, old state)
+  }
+
+  // So no message, post or ask is lost, and no other item is touched.
+  claim identical(state, State { ..old state, items: state.items })
+  claim state.items.differs_only_at(old state.items, id)
+
   var item = error.found(state.items.get(id))
   if item.decided_at is none { return item }
   item.decided_at = none
