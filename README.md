@@ -8,7 +8,9 @@ of the chains, and a recipient can ask them to. The clerk sees the chains, and n
 
 Each councilor has two chains on an item: everyone their views have reached, and everyone whose
 views have reached them. The limit is a majority of those who can vote on the item, or a lower
-number that the clerk records. NOTES.md has the open questions and the smaller rules.
+number that the clerk records. A decided item has no limit, but the clerk can reopen it. All of its
+still-private messages then count, including any that were sent while it was decided. NOTES.md has
+the open questions and the smaller rules.
 
 ## Running it
 
@@ -28,8 +30,9 @@ server says why, exits with a failure, and shuts nobody out.
 The data isn't encrypted, so whoever runs the machine can read every message. Don't let that be the
 clerk.
 
-Take a backup before you upgrade from a build that had no second codes or no publishing. The first
-won't open the data again, and nor will the second once anyone has forwarded, asked or published.
+Take a backup before you upgrade from a build that had no second codes, no publishing or no
+reopening. The first won't open the data again. Nor will the second once anyone has forwarded, asked
+or published, or any of them once an item has been reopened.
 
 All of the data is kept in memory. A councilor who uses their whole quota can add about 400 MB, and
 once three quarters of the memory (`STET_MEMORY`, or the machine's) is in use, every councilor's
@@ -37,7 +40,9 @@ writes get 507.
 
 Publishing goes over every private message on that message's undecided items, while other writes
 wait. On ten items with 40,000 short messages, that took half a second, and with 3,000 messages to 49
-recipients each, 0.8 seconds. It gives up after 30 seconds, and changes nothing.
+recipients each, 0.8 seconds. It gives up after 30 seconds, and changes nothing. Reopening does the
+same for its one item. That took 0.3 seconds with 175,000 short messages, and 3.4 seconds with 30,000
+messages to 99 recipients each.
 
 With `curl` and `python3`, this seats a council of five, and stops a relay at its third councilor:
 
@@ -66,7 +71,7 @@ call "$clerk" "/items/$hall/chains"
 | Who | Route | Body, or what it gives |
 |-|-|-|
 | Anyone | `GET /council` | The roll, and the limit that the clerk recorded. `seconded_by` is who seconded a councilor's latest joining, or null |
-| | `GET /items`, `GET /items/:id` | Each item's limit, decision, and who has stepped aside |
+| | `GET /items`, `GET /items/:id` | Each item's limit, decision, and who has stepped aside. `reopened_at` is when it was last reopened, or null |
 | | `GET /items/:id/posts` | Public posts, oldest first. A published message is placed by when it was published, and its `was_private` is `{id, to, sent_at, forwarded}`. Any other post's is null |
 | | `POST /join` | `{code, password}` accepts an invitation. A seat that has been joined before needs a `second_code` too |
 | | `POST /login` | `{name, password}` gives a bearer `token` |
@@ -85,6 +90,7 @@ call "$clerk" "/items/$hall/chains"
 | | `PUT /councilors/:id/left` | |
 | | `PUT /council/limit` | `{limit}`, of 2 or more |
 | | `POST /items`, `PUT /items/:id/decided` | `{title}` for the first |
+| | `DELETE /items/:id/decided` | Reopens the item, and gives it. If it isn't decided, nothing changes |
 | | `GET /items/:id/chains` | Each chain's members, largest first |
 | | `GET /items/:id/envelopes` | Who wrote to whom and when, oldest first, with `published_at` |
 
@@ -99,10 +105,11 @@ Councilors and items are named by id. A list of items, posts, messages or envelo
 **Proved for every route,** including any that's added later (`State.rules` in src/state.stet):
 - No change completes the spread of one councilor's views to a group that could decide an undecided
   item, or is at the limit that the clerk recorded. Nor does it complete the gathering of such a
-  group's views by one councilor. That's stated from the roll and the still-private messages alone.
+  group's views by one councilor. That's stated from the roll and the still-private messages alone,
+  and doesn't cover what's sent while an item is decided, even if it's later reopened.
 - An undecided item's chains are just who has reached whom in its still-private messages, forward in
-  time, with each councilor counted once. They take in every relay, only forget when one of those
-  messages is published, and don't change after the decision.
+  time, with each councilor counted once. They take in every relay, and only forget when one of those
+  messages is published or the item is reopened. They don't change while it stays decided.
 - Only its sender publishes a message, and that's never undone. The same change makes its one post,
   in the sender's name and on all of its items. A post's `was_private` only quotes words that their
   author had already published.
@@ -111,8 +118,10 @@ Councilors and items are named by id. A list of items, posts, messages or envelo
   recipient has stepped aside from one of its items, or if one of them hasn't joined.
 - Each of a message's parties gets a copy, nobody else does, and neither it nor its envelope changes.
 - Only the clerk changes the roll (apart from a councilor's joining), the limit, titles and
-  decisions. Only that councilor or the clerk records a stepping aside. Neither that nor a decision
-  is undone. Only its author makes a post.
+  decisions. Only that councilor or the clerk records a stepping aside, and that's never undone.
+  Only its author makes a post, and no post or message is ever removed.
+- A decision keeps its time until its item is reopened, which only the clerk does. The item then
+  records the time of that change, and nothing else alters that record.
 - A seat that has been joined before is only joined again if a joined councilor has seconded the
   invitation that it holds, and the roll then records that councilor. Nothing else changes that
   record, or makes a seat count as never joined.
@@ -142,6 +151,9 @@ rest are also checked on every change (src/safeguards.stet).
   message that isn't a forward is never refused to such a sender, short of the quota.
 - Publishing makes the chains of the message's undecided items just what their remaining private
   messages make them, and changes nothing else on the agenda.
+- Reopening is accepted exactly when the item exists. A decided item becomes undecided, with just the
+  chains that its still-private messages make, and only the time of reopening changes besides. If it
+  wasn't decided, nothing changes.
 - An ask is accepted exactly when it's from a recipient who can open the message, and changes nothing
   but the asks. Those picked for a sender to see are all of them, and for anyone else just their own.
 - Given an invitation's code, a seat is taken exactly when it has never been joined, or the second
@@ -161,7 +173,8 @@ has a later id than all of those before it. The proofs take that order for the o
 **Only tested:**
 - That a route passes its caller and its request to those functions, which requests are malformed,
   and the rest of what replies show, including the list of messages and its filters, the clerk's
-  view, the offer, and that anyone can read all of a published message and who it went to.
+  view, the offer, that anyone can read all of a published message and who it went to, and that
+  anyone can see when an item was reopened.
 - That a forward can be published once all that it quotes has been, and which message an old forward
   is taken to quote. That publishing or asking again saves nothing.
 - That no other reply gives away an ask.
@@ -174,7 +187,8 @@ has a later id than all of those before it. The proofs take that order for the o
   usable.
 - Invitation codes, logging in, and that an old session ends on leaving or a new invitation.
 - That a start leaves only the clerk that it names, and that a former clerk can't get back in.
-- That old data is upgraded as NOTES.md says, and that its messages can be published.
+- That old data is upgraded as NOTES.md says, that its messages can be published, and that its
+  decided items can be reopened.
 - Races, crashes and retries.
 
 The tests include a plain model of a council of seven, and a run of the built server at its largest
@@ -184,7 +198,10 @@ sizes.
 that's copied by hand under another tag. A councilor can work out who is in a chain from which of
 their messages are stopped. Restoring a backup forgets the chains that have formed since, though
 their members don't. A message whose sender has left or been invited again can't be published, so it
-counts until the decision, and so does any forward that quotes it.
+counts whenever its item is undecided, and so does any forward that quotes it.
+
+A majority may talk in private while an item is decided, and the clerk may then reopen it. The
+clerk's chains then show that talk, but the public only sees that there was a reopening.
 
 A clerk could still use a seat's first invitation, or act with a councilor, even an invented one,
 whom the roll would then show as the seconder. Either way, they could read that seat's new mail and
