@@ -1,6 +1,5 @@
 // Steps that the tests of the whole server share. They run it on a simulated network, disk and
 // clock.
-import arrays
 import json { Json }
 import server/scenarios { Reply, TestClient, anonymous, as_user }
 import ./main
@@ -62,14 +61,18 @@ pub fn set_up_council() -> Council {
   Council { clerk, members, hall: add_item(clerk, "Hall"), pond: add_item(clerk, "Pond") }
 }
 
-// Logs in to that council, in data that an earlier build wrote.
-pub fn find_council() -> Council {
-  (roll, agenda) = (anonymous().get("/council"), anonymous().get("/items"))
-  members = arrays.map([0, 1, 2, 3, 4], i => Member {
-    id: roll.text_at("councilors.{i}.id"),
-    client: log_in(roll.text_at("councilors.{i}.name")),
-  })
+fn find_member(position: Int) -> Member {
+  roll = anonymous().get("/council")
+  Member {
+    id: roll.text_at("councilors.{position}.id"),
+    client: log_in(roll.text_at("councilors.{position}.name")),
+  }
+}
 
+// Logs in to `set_up_council`'s council, in data that an earlier build wrote.
+pub fn find_council() -> Council {
+  members = [find_member(0), find_member(1), find_member(2), find_member(3), find_member(4)]
+  agenda = anonymous().get("/items")
   (hall, pond) = (agenda.text_at("results.1.id"), agenda.text_at("results.0.id"))
   Council { clerk: log_in("clerk"), members, hall, pond }
 }
