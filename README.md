@@ -41,8 +41,8 @@ writes get 507.
 Publishing goes over every private message on that message's undecided items, while other writes
 wait. On ten items with 40,000 short messages, that took half a second, and with 3,000 messages to 49
 recipients each, 0.8 seconds. It gives up after 30 seconds, and changes nothing. Reopening does the
-same for its one item. That took 0.3 seconds with 175,000 short messages, and 3.4 seconds with 30,000
-messages to 99 recipients each.
+same for its one item. That took 0.3 seconds with 175,000 short messages, and 3.4 seconds with
+30,000 messages to 99 recipients each.
 
 With `curl` and `python3`, this seats a council of five, and stops a relay at its third councilor:
 
@@ -108,8 +108,8 @@ Councilors and items are named by id. A list of items, posts, messages or envelo
   group's views by one councilor. That's stated from the roll and the still-private messages alone,
   and doesn't cover what's sent while an item is decided, even if it's later reopened.
 - An undecided item's chains are just who has reached whom in its still-private messages, forward in
-  time, with each councilor counted once. They take in every relay, and only forget when one of those
-  messages is published or the item is reopened. They don't change while it stays decided.
+  time, with each councilor counted once. They take in every relay, and only forget when one of
+  those messages is published or the item is reopened. They don't change while it stays decided.
 - Only its sender publishes a message, and that's never undone. The same change makes its one post,
   in the sender's name and on all of its items. A post's `was_private` only quotes words that their
   author had already published.
