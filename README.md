@@ -102,89 +102,98 @@ Councilors and items are named by id. A list of items, posts, messages or envelo
 
 ## How sure it is
 
-**Proved for every route,** including any that's added later (`State.rules` in src/state.stet):
-- No change completes the spread of one councilor's views to a group that could decide an undecided
-  item, or is at the limit that the clerk recorded. Nor does it complete the gathering of such a
-  group's views by one councilor. That's stated from the roll and the still-private messages alone,
-  and doesn't cover what's sent while an item is decided, even if it's later reopened.
-- An undecided item's chains are just who has reached whom in its still-private messages, forward in
-  time, with each councilor counted once. They take in every relay, and only forget when one of
-  those messages is published or the item is reopened. They don't change while it stays decided.
-- Only its sender publishes a message, and that's never undone. The same change makes its one post,
-  in the sender's name and on all of its items. A post's `was_private` only quotes words that their
-  author had already published.
-- Only a recipient asks for a message, only for themself and only while it's private.
-- No message is saved if a chain that it's part of would be at the limit, if its sender or a
-  recipient has stepped aside from one of its items, or if one of them hasn't joined.
-- Each of a message's parties gets a copy, nobody else does, and neither it nor its envelope changes.
-- Only the clerk changes the roll (apart from a councilor's joining), the limit, titles and
-  decisions. Only that councilor or the clerk records a stepping aside, and that's never undone.
-  Only its author makes a post, and no post or message is ever removed.
-- A decision keeps its time until its item is reopened, which only the clerk does. The item then
-  records the time of that change, and nothing else alters that record.
-- A seat that has been joined before is only joined again if a joined councilor has seconded the
-  invitation that it holds, and the roll then records that councilor. Nothing else changes that
-  record, or makes a seat count as never joined.
+A private message is stored as an *envelope*, which names its sender, recipients, items and quoted
+authors, and as a *copy* of its text for each *party*, meaning its sender and each recipient.
 
-The first of those, and that chains agree with the messages, hold for a store that began empty and
-has only been changed by these routes (src/record.stet). Nothing checks them of the data on disk. The
-rest are also checked on every change (src/safeguards.stet).
+**Proved for every route,** including any that's added later (`State.rules` in src/state.stet):
+- While an item is undecided, no message completes the spread of one councilor's views to a group as
+  large as its limit, or the gathering of such a group's views by one councilor. A chain can still
+  come to be at the limit without a message: when the limit falls, or when an item is reopened after
+  free talk.
+- An undecided item's chains are just who has reached whom in its still-private messages, forward in
+  time, with each councilor counted once, so they take in every relay. They only shrink when one of
+  those messages is published or the item is reopened. They don't change while it stays decided.
+- No message is saved if a chain that it's part of would be at an undecided item's limit, if a party
+  has stepped aside from one of its items, or if a party hasn't joined.
+- Each party gets a copy, and nobody else does. Copies, envelopes and posts are never changed or
+  removed.
+- Only its author makes a post. Only its sender publishes a message, and that's never undone. It
+  becomes one post, in the sender's name and on all of its items, and only quotes words that their
+  author had already published.
+- Only a recipient asks for a message to be published, only for themself and only while it's
+  private.
+- Only the clerk changes the roll (apart from a councilor's joining), the recorded limit, titles and
+  decisions. Only that councilor or the clerk records a stepping aside, and that's never undone.
+- A decision keeps its time until the clerk reopens the item. Only a reopening changes
+  `reopened_at`, and it always sets it to the time of that reopening.
+- A seat that has been joined before is only joined again once its latest invitation has been
+  seconded, by someone who was a joined councilor at the time. The roll then records who, and
+  nothing else changes that record, or makes a seat count as never joined.
+
+The first two assume that the data began empty and that only these routes have changed it
+(src/record.stet). Nothing compares the stored chains with the stored messages at a start. The rest
+are also checked on every change (src/safeguards.stet).
 
 **Proved of the functions that routes call:**
 - An item's limit is exactly a majority of the invited and joined councilors who haven't stepped
-  aside from it, or the one that the clerk recorded if that's lower.
-- Delivery accepts a message exactly when its recipients have joined, its items exist, neither its
-  sender nor a recipient has stepped aside from one, and every chain that it's part of stays below
-  the limit on each undecided one. Otherwise it changes nothing, and its reason is true and names
-  only the message's own items and parties. If the sender has stepped aside, no recipient is named
-  for that. It never makes a post.
-- A message that gets 201 is stored with the sender, recipients and items that were asked for, and
-  with its text in every copy. Each recipient can then open it. Any other answer saves nothing.
-- Only a message that's open to its sender can be forwarded. The forward has all of the original's
-  items. Every copy quotes the original word for word, with that one's own quotes. A message's
-  envelope names the authors that it quotes, and no others.
+  aside from it, or the one that the clerk recorded if that's lower. So an unused invitation can
+  raise it.
+- A well-formed message is accepted exactly when its recipients have joined, its items exist, no
+  party has stepped aside from one, and every chain that it's part of stays below the limit on each
+  undecided one. Sending never makes a post.
+- A refused message saves nothing. The reason is true, and names only the message's own items and
+  parties. If the sender has stepped aside, no recipient is named for that.
+- An accepted message is stored with the sender, recipients and items that were asked for, and with
+  its text in every copy. Each recipient can then open it.
+- A councilor can only forward a message that they can open. The forward has all of the original's
+  items, and quotes it word for word, with that one's own quotes. Its envelope names the authors
+  that it quotes, and no others.
 - A councilor can open a message exactly when they have a copy, it came after their latest
   invitation, and they either sent it or haven't stepped aside from any of its items. They then get
-  that copy's text. No other code can read a copy.
-- A message is only published by a sender who can open it. Its post then has the text and the quotes
-  of their copy, word for word. A forward that names its original waits for that very message. A
-  message that isn't a forward is never refused to such a sender, short of the quota.
+  that copy's text. There's no other way to read a copy.
+- A sender can only publish a message that they can open, and always may if it isn't a forward. A
+  forward waits until the very message that it forwards is published, unless it's from a build that
+  didn't record which that was. The post has the text and the quotes, word for word.
 - Publishing makes the chains of the message's undecided items just what their remaining private
   messages make them, and changes nothing else on the agenda.
-- Reopening is accepted exactly when the item exists. A decided item becomes undecided, with just the
-  chains that its still-private messages make, and only the time of reopening changes besides. If it
+- Reopening is accepted exactly when the item exists. A decided item becomes undecided, with just
+  the chains that its still-private messages make, and only `reopened_at` changes besides. If it
   wasn't decided, nothing changes.
-- An ask is accepted exactly when it's from a recipient who can open the message, and changes nothing
-  but the asks. Those picked for a sender to see are all of them, and for anyone else just their own.
-- Given an invitation's code, a seat is taken exactly when it has never been joined, or the second
-  code has the hash that its latest seconding stored, for that same invitation. Otherwise the roll
-  and the secondings stay as they were.
-- The clerk can only reset a password by a new invitation, which closes every message so far.
-- The clerk's chains and envelopes, and the reply to `GET /messages/:id`, are the same whatever is in
-  anyone else's copy of a message, and however much storage its sender has used. That includes their
-  refusals, but not their timing.
+- An ask is accepted exactly when it's from a recipient who can open the message, and changes
+  nothing but the asks. The sender is shown all of those, and anyone else just their own.
+- Someone with an invitation's code gets the seat exactly when it has never been joined, or they
+  also have the latest second code for that invitation. Otherwise the roll and the second codes stay
+  as they were.
+- The clerk can only reset a councilor's password by a new invitation, which closes all of that
+  councilor's earlier messages.
+- The clerk's chains and envelopes, and the reply to `GET /messages/:id`, don't depend on the text
+  in anyone else's copy of a message, or on how much storage its sender has used. That includes
+  their refusals, but not their timing.
 
-The proofs trust the library's sign-in and store, and most say nothing of a call that panics, which
-saves nothing.
+A write that these rules accept can still fail, for the quota, a lack of memory or disk, or taking
+too long. After a 5xx or no reply, a write may have been saved, so retry it under the same
+`idempotency-key`. The proofs trust the library's sign-in and store, and most say nothing of a call
+that panics, which saves nothing.
 
 **Checked at run time:** the 100 seats, the storage quota, and that each new message or invitation
 has a later id than all of those before it. The proofs take that order for the order in time.
 
 **Only tested:**
-- That a route passes its caller and its request to those functions, which requests are malformed,
-  and the rest of what replies show, including the list of messages and its filters, the clerk's
-  view, the offer, that anyone can read all of a published message and who it went to, and that
-  anyone can see when an item was reopened.
+- That each route calls those functions with its caller and its request, and saves or shows just
+  what they give. Which requests count as well-formed.
+- The rest of what replies show: the list of messages and its filters, the clerk's view, the offer,
+  that anyone can read all of a published message and who it went to, and that anyone can see when
+  an item was reopened.
 - That a forward can be published once all that it quotes has been, and which message an old forward
   is taken to quote. That publishing or asking again saves nothing.
 - That no other reply gives away an ask.
-- That no other reply gives away a private text, even to whoever holds a seat next and retries its old
-  requests. That no reply to anyone but its sender shows that a message was stopped, and that a
+- That no other reply gives away a private text, even to whoever holds a seat next and retries its
+  old requests. That no reply to anyone but its sender shows that a message was stopped, and that a
   refusal's reply doesn't say who is in the chain.
 - That the quota is charged for what a councilor's messages, posts and publishing store.
 - That no text reaches the log, and no stopped one reaches the disk.
-- That a second code is shown only to its seconder, and that a wrong one leaves the invitation's code
-  usable.
+- That a second code is shown only to its seconder, and that a wrong one leaves the invitation's
+  code usable.
 - Invitation codes, logging in, and that an old session ends on leaving or a new invitation.
 - That a start leaves only the clerk that it names, and that a former clerk can't get back in.
 - That old data is upgraded as NOTES.md says, that its messages can be published, and that its
@@ -203,6 +212,6 @@ counts whenever its item is undecided, and so does any forward that quotes it.
 A majority may talk in private while an item is decided, and the clerk may then reopen it. The
 clerk's chains then show that talk, but the public only sees that there was a reopening.
 
-A clerk could still use a seat's first invitation, or act with a councilor, even an invented one,
-whom the roll would then show as the seconder. Either way, they could read that seat's new mail and
-write in its name.
+A dishonest clerk can take over a seat without help, and then read its new mail and write in its
+name. They could use its first invitation themselves, or have a new one seconded by a councilor,
+even an invented one, whom the roll would then show as the seconder.
