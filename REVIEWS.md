@@ -53,3 +53,48 @@ The owner's ticket in 7c237c5 has already accepted these, and they're still so:
   Di on the hall. It gets 201, though the four are at the limit, since forwards retag nothing.
 - Ann's 409 for writing to Di, and 201 for writing to Bo, tell her that Di is in a chain.
 - A councilor who has used up their quota can't publish to make room for others.
+
+## 2027-01-09, of 0df2838: no bug found
+
+This looked where the review above didn't. Tried on the built server:
+- The server's clock set back by 30 s to 57 years, and 50 years fast and then put right, both while
+  running and across stops and kills. Chains, the order of mail and posts, and closed mail all held.
+  The times that are shown follow the clock.
+- Invitations and idempotency keys two minutes either side of their expiry, and sessions a day either
+  side of theirs. An expired code works again if the clock goes back into its week.
+- 240 races of a login, a joining or a change of password against a new invitation or a leaving. No
+  old session or password got in afterward. Eight callers racing for the 100th seat seated one.
+- Writes that the disk refused and later took, a restart and a new clerk with memory full, copies
+  taken while busy, and data files removed or replaced while in use.
+- Going back to the real builds from before second codes, publishing and reopening. Each either
+  refused the data or left it whole. The first does open data in which only sessions have changed,
+  though README.md says that it won't.
+- Odd clerks' names, e-mail addresses as names, repeated JSON fields, one key on several routes,
+  someone else's cursor, README.md's example, and its proxy settings under a password guesser.
+- A mailbox of 380,000 messages, filtered or all closed (under 0.5 s), the longest forward in control
+  characters to 99 recipients, and publishing up to and past its time limit.
+
+### For the owner to decide
+Each of these was seen, and is in addition to those above. The council is the same five.
+
+11. **A new `CLERK_PASSWORD` under the same `CLERK_NAME` is ignored without a word.** An operator who
+    hands the account `clerk` to a successor that way sees a normal start. The new password gets 401,
+    and the former clerk can still log in with the old one, and decide an item.
+12. **A typo in `CLERK_NAME` shuts the clerk out for good.** After one start as `clrek`, a start as
+    `clerk` fails, so the clerk needs a new name.
+13. **One councilor can keep another out of their seat, unseen.** Bo is invited again and Ann seconds
+    him. Each time, Cy seconds him too and keeps the code, so Bo's joining gets 403. Neither the
+    refusal nor the roll names Cy, and Bo's seat still counts toward the limit.
+14. **An expired invitation goes on raising the limit.** 400 days after Fay was invited, her code got
+    403, but the limit was still 4, and Ann's message to Bo and Cy together got 201. The roll doesn't
+    show that it has expired.
+15. **A council that's all invited again can't rejoin.** The clerk marks all five as left, as at an
+    election, and invites them again. Nobody can second, so all five get 403 until the clerk seats
+    someone new.
+16. **Publishing has about 10 s when anyone else writes, and not README.md's 30.** With 100 seats and
+    12,000 messages to 99 recipients each, on ten items that were then reopened, it took 20 s alone
+    and got 200. When one other message arrived meanwhile, that waited 10 s, and the publishing got
+    503 after 21 s, as did its retry. Nothing was lost. With 4,000 such messages it took 6 s, so no
+    parish council should meet this.
+17. **`GET /healthz` gives 200 while nothing can be saved.** With the data's file replaced under the
+    running server, it still gave 200 after four messages in a row had got 503.
