@@ -1,11 +1,5 @@
 # Notes
 
-## Open questions for the owner
-- Should messages that were sent while an item was decided count once it's reopened? The ticket has
-  it pick up where it left off, with its chains, but rules 1, 8 and 13 need every still-private
-  message to count. So they do, and those published in the meantime don't. A free discussion after
-  a decision can therefore leave a reopened item with chains that are at or over its limit.
-
 ## What must always hold
 1. No private message is delivered if it would bring a chain of still-private messages on an undecided item to the limit.
 2. A chain only runs forward in time, and counts each councilor once.

@@ -10,7 +10,7 @@ Each councilor has two chains on an item: everyone their views have reached, and
 views have reached them. The limit is a majority of those who can vote on the item, or a lower
 number that the clerk records. A decided item has no limit, but the clerk can reopen it. All of its
 still-private messages then count, including any that were sent while it was decided. NOTES.md has
-the open questions and the smaller rules.
+the smaller rules.
 
 ## Running it
 
