@@ -1,7 +1,7 @@
 // Compares the whole server with a plain model of NOTES.md's rules, which works everything out
 // afresh from the history each time. It has seven seats, so a chain of three is allowed at first.
 import json { Json }
-import server/scenarios { anonymous, kill, start, TestClient }
+import server/scenarios { anonymous, day, kill, start, TestClient, wait }
 import ./scenes { is_refused, log_in, Member, with_server }
 
 with scenarios
@@ -30,6 +30,7 @@ data Pick { back: Distance, by: Seat? = none }
 type Picks = List<Pick> where it.size <= 4
 
 type Limit = Int where 2 <= it <= 5
+type Days = Int where 1 <= it <= 8
 
 type Action =
   | write(Letters)
@@ -41,6 +42,7 @@ type Action =
   | adopt(Limit)
   | leave(Seat)
   | invite_again(seat: Seat, joins: Bool)
+  | wait(Days)
   | crash
 
 type Actions = List<Action> where it.size <= 12
@@ -65,6 +67,7 @@ data Model {
   history: List<Message> = [],
   published: List<Text> = [],  // ids, in the order that they were published
   standings: [Standing; 7] = [:joined; 7],
+  days_waited: [Int; 7] = [0; 7],   // since each seat's latest invitation
   closed: List<(Seat, Text)> = [],  // the messages that came before each new invitation
   keys_used: [Int; 7] = [0; 7],     // since each seat's latest invitation
   aside: List<(Seat, Matter)> = [],
@@ -74,6 +77,10 @@ data Model {
 }
 
 fn Model.has_joined(self, seat: Seat) -> Bool { @standings[Int(seat)] is :joined }
+
+fn Model.has_lapsed(self, seat: Seat) -> Bool {
+  @standings[Int(seat)] is :invited and @days_waited[Int(seat)] >= 7
+}
 
 fn Model.can_read(self, seat: Seat, message: Message) -> Bool {
   is_aside = message.about.any(matter => @aside.has((seat, matter)))
@@ -98,7 +105,10 @@ fn heard_by(history: [Message], matter: Matter, hearer: Seat) -> List<Seat> {
 }
 
 fn Model.is_at_limit(self, matter: Matter, size: Int) -> Bool {
-  voters = Seat.all.count(seat => @standings[Int(seat)] != :left and not @aside.has((seat, matter)))
+  voters = Seat.all.count(seat => {
+    @standings[Int(seat)] != :left and not @has_lapsed(seat) and not @aside.has((seat, matter))
+  })
+
   size * 2 > voters or size >= @adopted
 }
 
@@ -270,10 +280,21 @@ fn Model.act(edit self, edit server: Server, action: Action) {
       @closed.extend(@history.map(message => (seat, message.id)))
       @keys_used[Int(seat)] = 0
       @standings[Int(seat)] = :invited
+      @days_waited[Int(seat)] = 0
       if joins and Seat.all.first_where(other => @has_joined(other)) is some(seconder) {
         second_code = server.member(seconder).second_code(server.member(seat).id)
         expect scenes.join(seat.name, code, second_code).status() == 204
         @standings[Int(seat)] = :joined
+        server.members[Int(seat)].client = log_in(seat.name)
+      }
+    }
+    :wait(days) => {
+      wait(day * days, jumps: 1)
+      for edit waited in @days_waited { waited += days }
+
+      // A session only lasts for 30 days.
+      server.clerk = log_in("clerk")
+      for seat in Seat.all.filter(seat => @has_joined(seat)) {
         server.members[Int(seat)].client = log_in(seat.name)
       }
     }
@@ -411,6 +432,14 @@ fn Model.check_item(self, server: Server, matter: Matter) {
   expect json.decode<Posts>(anonymous().get("{path}/posts?limit=200").body).results == posts
 }
 
+fn Model.check_roll(self) {
+  roll = anonymous().get("/council")
+  for i, seat in Seat.all {
+    expect roll.text_at("councilors.{i}.standing") == @standings[i].name
+    expect roll.json_at("councilors.{i}.lapsed") == "{@has_lapsed(seat)}"
+  }
+}
+
 // Plays the actions on a new server, and returns the model as it ends.
 fn play(actions: [Action]) -> Model {
   clerk = log_in("clerk")
@@ -421,6 +450,7 @@ fn play(actions: [Action]) -> Model {
 
   for seat in Seat.all { model.check_mailbox(server, seat) }
   for matter in Matter.all { model.check_item(server, matter) }
+  model.check_roll()
   model
 }
 
@@ -490,6 +520,26 @@ test "the server reopens an item just as the model does" (first: Letters, recess
       :write(afterwards),
     ])
   }
+
+  with_server(() => { _ = play(actions) })
+}
+
+// Drawn actions seldom leave an invitation unused for about a week, and then write.
+data Vacancy { seat: Seat, days: Days, afterwards: Letters }
+type Vacancies = List<Vacancy> where it.size <= 4
+
+test "the server's limit falls as invitations lapse, just as the model's does" (
+  vacancies: Vacancies,
+) {
+  set_time_limit(120s)
+  actions = vacancies.flat_map(vacancy => {
+    steps: List<Action> = [
+      :invite_again(vacancy.seat, false),
+      :wait(vacancy.days),
+      :write(vacancy.afterwards),
+    ]
+    steps
+  })
 
   with_server(() => { _ = play(actions) })
 }
