@@ -17,10 +17,11 @@
 14. Only a message's sender, and whoever asked, sees an ask to publish it.
 15. Only the clerk reopens an item, and anyone can see that it has been reopened.
 16. Reopening loses no message or post, and undoes no stepping aside.
+17. A lapsed invitation raises no limit and opens no seat.
 
 ## Other rules
 - Chains branch both ways. Each councilor has two on an item: *outward*, everyone their views have reached, and *inward*, everyone whose views have reached them. Both include that councilor, and both are limited.
-- An item's limit is a majority of the sitting councilors who haven't stepped aside from it, and an invited seat counts as sitting. A limit that the clerk records only applies if it's lower. Absences and the chair's casting vote aren't allowed for.
+- An item's limit is a majority of the sitting councilors who haven't stepped aside from it, and an invited seat counts as sitting until its invitation lapses. A limit that the clerk records only applies if it's lower. Absences and the chair's casting vote aren't allowed for.
 - A message that would reach the limit is stopped, so with a limit of 4, a chain holds at most 3.
 - A councilor may work out who is in a chain from which of their messages are stopped, even without delivering any.
 - A message needs at least one item. It goes to all of its recipients or to none.
@@ -45,13 +46,14 @@
 - Someone who has stepped aside may still post on the item. Their earlier messages stay in its chains, and others may still forward them.
 - If a sender has stepped aside from any of a message's items, including those that a forward brings, the 409 names the sender, even if a recipient has stepped aside too. The 400 for a recipient who hasn't joined, and the 404 for forwarding a closed message, come before that.
 - A stepping aside and a publishing can't be undone. Messages and posts can't be edited or deleted.
-- A councilor who is invited has a vote, but can't be written to until they join. One who has left has neither, and still counts in the chains that they were in.
+- A councilor who is invited has a vote until that lapses, but can't be written to until they join. One who has left has neither, and still counts in the chains that they were in.
 - The clerk isn't a councilor, and can't send, receive, post or second.
 - A former clerk's sessions get 401, their login gets 403, and their name can't be used again. The invitations that they made stay good, so the new clerk should replace any that they don't trust.
 - An empty `CLERK_NAME` counts as none. Data that an earlier build left with several clerks keeps them all until a start names one.
 - A new invitation at once ends that councilor's sessions, and closes all of their earlier messages for good. It doesn't change their chains.
-- A second code serves one invitation, and ends when that's used, expires or is replaced, or the seat is marked as left. A later seconding replaces it. It doesn't end if its seconder leaves or is invited again.
-- A seat whose invitation has expired is still `invited`, and can be seconded, but that second code opens nothing.
+- A second code serves one invitation, and ends when that's used, lapses or is replaced, or the seat is marked as left. A later seconding replaces it. It doesn't end if its seconder leaves or is invited again.
+- A lapsed seat can be seconded, but that second code opens nothing.
+- An invitation lapses exactly a week after it was made. If the server's clock is then set back into that week, it's good again, and its seat counts again.
 - A missing or wrong second code changes nothing, so `POST /join` has no limit on tries. A seat that has never been joined ignores one.
 - `seconded_by` only changes at a joining, so it stays while that councilor is invited again or has left.
 - In data from before there were second codes, every seat counts as having been joined, unless it was still invited on its first invitation.

@@ -12,6 +12,12 @@ number that the clerk records. A decided item has no limit, but the clerk can re
 still-private messages then count, including any that were sent while it was decided. NOTES.md has
 the smaller rules.
 
+An invited councilor counts as a voter until their invitation *lapses*, which it does if it's unused
+after a week. Its code then gets 403 `bad_code`, and the seat counts toward no majority until it's
+invited again, even if it has been joined before. The service can't tell a vacancy from a councilor
+who hasn't got round to joining, so it takes the lower limit. A lapsed seat is still `invited`, and
+still takes one of the 100.
+
 ## Running it
 
     stet build
@@ -70,7 +76,7 @@ call "$clerk" "/items/$hall/chains"
 
 | Who | Route | Body, or what it gives |
 |-|-|-|
-| Anyone | `GET /council` | The roll, and the limit that the clerk recorded. `seconded_by` is who seconded a councilor's latest joining, or null |
+| Anyone | `GET /council` | The roll, and the limit that the clerk recorded. `seconded_by` is who seconded a councilor's latest joining, or null. `lapsed` is true while their invitation has lapsed |
 | | `GET /items`, `GET /items/:id` | Each item's limit, decision, and who has stepped aside. `reopened_at` is when it was last reopened, or null |
 | | `GET /items/:id/posts` | Public posts, oldest first. A published message is placed by when it was published, and its `was_private` is `{id, to, sent_at, forwarded}`. Any other post's is null |
 | | `POST /join` | `{code, password}` accepts an invitation. A seat that has been joined before needs a `second_code` too |

@@ -34,27 +34,33 @@ fn join(_: Anyone<NoLimit>, request: Request, form: Joining) -> Response {
     database,
     max_hourly_attempts: system.no_limit,
     (Draft { state, tx }, _) => {
-      take_seat(edit state, tx.user_id, form.second_code)
+      take_seat(edit state, tx.user_id, form.second_code, tx.now)
       http.empty(204)
     },
   )
 }
 
-// Whether the seat has never been joined, or this is the second code of its latest invitation.
-spec fn opens(state: State, id: Text, second_code: Text?) -> Bool {
+// Whether the seat's latest invitation is in time, and either the seat has never been joined or
+// this is that invitation's second code.
+spec fn opens(state: State, id: Text, second_code: Text?, now: Moment) -> Bool {
   seat = state.councilors.row(id) else return false
+  if not state.is_in_time(id, now) { return false }
   if not seat.has_ever_joined { return true }
   (some(code), some(seconding)) = (second_code, state.secondings.row(id)) else return false
   seconding.invitation == seat.mail_after and seconding.code_hash == sha256.sha256(code)
 }
 
 // For someone who has shown the code of this seat's invitation.
-fn take_seat(edit state: State, id: Str, second_code: Text?) {
-  claim succeeds == opens(old state, id, second_code)
+fn take_seat(edit state: State, id: Str, second_code: Text?, now: Moment) {
+  claim succeeds == opens(old state, id, second_code, now)
   claim if succeeds { state.has_joined(id) } else { identical(state, old state) }
 
   var councilor = state.councilors.get(id) else panic("only councilors are invited")
   if councilor.standing is not :invited { panic("joining or leaving ends an invitation") }
+  if state.has_lapsed(id, now) {
+    fail error.forbidden("That invitation has lapsed.", code: "bad_code")
+  }
+
   if councilor.needs_second() {
     councilor.seconded_by = seconder(state, id, second_code) else fail error.forbidden(
       "This needs the latest second code from a councilor.",

@@ -8,7 +8,7 @@ import server/password_reset
 import server/verbs { Verbs }
 import ./access
 import ./agenda { AdoptedLimit }
-import ./roll { Councilor, Seconding, Standing }
+import ./roll { Councilor, invitation_lifetime, Seconding, Standing }
 import ./state { database, Person, State }
 
 pub fn add_routes(edit router: http.Router<Text>) {
@@ -20,20 +20,27 @@ pub fn add_routes(edit router: http.Router<Text>) {
   router.write("PUT /councilors/:id/left", record_leaving)
 }
 
-data CouncilorView { id: Text, name: Text, standing: Standing, seconded_by: Person? }
+data CouncilorView { id: Text, name: Text, standing: Standing, lapsed: Bool, seconded_by: Person? }
 CouncilorView is Json { writes_null = true }
 
 data CouncilView { adopted_limit: Int?, councilors: List<CouncilorView> }
 CouncilView is Json { writes_null = true }
 
-fn view(state: State, id: Str, councilor: Councilor) -> CouncilorView {
+fn view(state: State, id: Str, councilor: Councilor, now: Moment) -> CouncilorView {
   seconded_by = councilor.seconded_by.map(seconder => state.person(seconder))
-  CouncilorView { id, name: councilor.name, standing: councilor.standing, seconded_by }
+  CouncilorView {
+    id,
+    name: councilor.name,
+    standing: councilor.standing,
+    lapsed: state.has_lapsed(id, now),
+    seconded_by,
+  }
 }
 
 fn show(_: Anyone, request: Request) -> CouncilView {
+  now = Clock.now()
   database.read(request, state => {
-    councilors = state.councilors.all().map(row => view(state, row.key(), row.value()))
+    councilors = state.councilors.all().map(row => view(state, row.key(), row.value(), now))
     CouncilView { adopted_limit: state.adopted_limit, councilors }
   })
 }
@@ -54,35 +61,51 @@ data NewCouncilor is Json { name: Text }
 fn add_councilor(clerk: Staff<Text>, request: Request, new: NewCouncilor) -> Response {
   (code, permission) = (auth.new_token(), members.as_staff(clerk))
   response = database.write(request, clerk, (state, tx) => {
-    member = password_reset.invite_by_hand(edit tx, new.name, code, permission, database)
+    member = password_reset.invite_by_hand(
+      edit tx,
+      new.name,
+      code,
+      permission,
+      database,
+      invitation_lifetime,
+    )
     if state.councilors.has(member.id) {
       fail error.conflict("That name is in use.", code: "taken")
     }
 
     councilor = Councilor { name: member.name, standing: :invited }
     state.councilors.insert(member.id, councilor)
-    Created(view(state, member.id, councilor)).respond()
+    state.invited_until.put(member.id, tx.now + invitation_lifetime)
+    Created(view(state, member.id, councilor, tx.now)).respond()
   })
 
   response.with_token("code", code)
 }
 
-// For a code that has expired, a forgotten password, or someone who is back on the council. They
-// keep their id, so that every chain still knows what they've heard.
+// For a lapsed invitation, a forgotten password, or someone who is back on the council. They keep
+// their id, so that every chain still knows what they've heard.
 fn invite_again(clerk: Staff<Text>, request: Request, id: Str) -> Response {
   claim before members.set_password(_, member_id, _, _, _) { reopen_seat(id: member_id) returned _ }
 
   (code, permission) = (auth.new_token(), members.as_staff(clerk))
   response = database.write(request, clerk, (state, tx) => {
     councilor = reopen_seat(edit state, id, tx.new_id())
+    state.invited_until.put(id, tx.now + invitation_lifetime)
     members.enable(edit tx, id, permission, database)
     members.set_password(edit tx, id, members.no_password(), permission, database)
-    _ = password_reset.invite_by_hand(edit tx, councilor.name, code, permission, database)
+    _ = password_reset.invite_by_hand(
+      edit tx,
+      councilor.name,
+      code,
+      permission,
+      database,
+      invitation_lifetime,
+    )
 
     // An idempotency key is stored with a hash of its request, so a retry could test a guess at the
     // text of an old message.
     while tx.remove_idempotency_keys(id) {}
-    Created(view(state, id, councilor)).respond()
+    Created(view(state, id, councilor, tx.now)).respond()
   })
 
   response.with_token("code", code)
@@ -125,6 +148,6 @@ fn record_leaving(clerk: Staff<Text>, request: Request, id: Str) -> Response {
     members.disable(edit tx, id, permission, database)
     councilor.standing = :left
     state.councilors.put(id, councilor)
-    http.json_of(200, view(state, id, councilor))
+    http.json_of(200, view(state, id, councilor, tx.now))
   })
 }

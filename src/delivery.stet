@@ -15,16 +15,18 @@ pub type Refusal =
 
 // Whether an item allows this exchange: it's on the agenda, no party has stepped aside from it, and
 // no chain on it would be at the limit while it's undecided.
-spec fn allows(state: State, item_id: Text, exchange: Exchange) -> Bool {
+spec fn allows(state: State, item_id: Text, exchange: Exchange, now: Moment) -> Bool {
   state.items.row(item_id) is some(item)
     and not item.stepped_aside.has(exchange.sender)
     and (every recipient in exchange.recipients { not item.stepped_aside.has(recipient) })
-    and (item.decided_at is not none or item.reach.stays_below(exchange, state.limit_on(item)))
+    and (item.decided_at is not none or item.reach.stays_below(exchange, state.limit_on(item, now)))
 }
 
 pub spec fn is_deliverable(state: State, envelope: Envelope) -> Bool {
   (every recipient in envelope.exchange.recipients { state.has_joined(recipient) })
-    and every item_id in envelope.items { allows(state, item_id, envelope.exchange) }
+    and every item_id in envelope.items {
+      allows(state, item_id, envelope.exchange, envelope.sent_at)
+    }
 }
 
 spec fn has_stepped_aside(state: State, id: Text, items: Set<Text>) -> Bool {
@@ -48,7 +50,7 @@ pub spec fn is_fair(state: State, envelope: Envelope, reason: Refusal) -> Bool {
     :chain_limit(item_id) => items.has(item_id)
       and state.items.row(item_id) is some(item)
       and item.decided_at is none
-      and not allows(state, item_id, exchange)
+      and not allows(state, item_id, exchange, envelope.sent_at)
   }
 }
 
@@ -78,7 +80,8 @@ fn refusal(state: State, envelope: Envelope) -> Refusal? {
 
   for item_id in envelope.items {
     item = state.items.get(item_id) else return :unknown_item(item_id)
-    if item.decided_at is none and not item.reach.admits(exchange, state.limit_on(item)) {
+    if item.decided_at is none
+        and not item.reach.admits(exchange, state.limit_on(item, envelope.sent_at)) {
       return :chain_limit(item_id)
     }
   }
@@ -137,7 +140,8 @@ pub fn deliver(edit state: State, id: Text, message: Outgoing) {
   }
 
   claim if succeeds and record.is_true(old state) {
-    record.is_true(state) and record.draws_in_no_majority(old state, state)
+    record.is_true(state)
+      and record.draws_in_no_majority(old state, state, message.envelope.sent_at)
   }
 
   // So nothing is made public.

@@ -37,11 +37,11 @@ data ItemView {
 
 ItemView is Json { writes_null = true }
 
-fn view(state: State, id: Str, item: Item) -> ItemView {
+fn view(state: State, id: Str, item: Item, now: Moment) -> ItemView {
   ItemView {
     id,
     title: item.title,
-    limit: if item.decided_at is none { state.limit_on(item) } else { none },
+    limit: if item.decided_at is none { state.limit_on(item, now) } else { none },
     decided_at: item.decided_at,
     reopened_at: item.reopened_at,
     stepped_aside: state.people(item.stepped_aside),
@@ -49,14 +49,16 @@ fn view(state: State, id: Str, item: Item) -> ItemView {
 }
 
 fn list(_: Anyone, request: Request, wanted: Wanted) -> Page<ItemView> {
+  now = Clock.now()
   database.read(request, state => {
     rows = state.items.all().reversed()
-    Page(rows.page(wanted.from, wanted.limit, (id, item) => view(state, id, item)))
+    Page(rows.page(wanted.from, wanted.limit, (id, item) => view(state, id, item, now)))
   })
 }
 
 fn show(_: Anyone, request: Request, id: Str) -> ItemView {
-  database.read(request, state => view(state, id, error.found(state.items.get(id))))
+  now = Clock.now()
+  database.read(request, state => view(state, id, error.found(state.items.get(id)), now))
 }
 
 data NewItem is Json { title: Title }
@@ -65,7 +67,7 @@ fn create(clerk: Staff<Text>, request: Request, new: NewItem) -> Response {
   database.write(request, clerk, (state, tx) => {
     (id, item) = (tx.new_id(), Item { title: new.title })
     state.items.insert(id, item)
-    Created(view(state, id, item)).respond()
+    Created(view(state, id, item, tx.now)).respond()
   })
 }
 
@@ -74,14 +76,14 @@ fn decide(clerk: Staff<Text>, request: Request, id: Str) -> Response {
     var item = error.found(state.items.get(id))
     if item.decided_at is none { item.decided_at = tx.now }
     state.items.put(id, item)
-    http.json_of(200, view(state, id, item))
+    http.json_of(200, view(state, id, item, tx.now))
   })
 }
 
 fn take_back_decision(clerk: Staff<Text>, request: Request, id: Str) -> Response {
   database.write(request, clerk, (state, tx) => {
     item = reopen(edit state, id, tx.now)
-    http.json_of(200, view(state, id, item))
+    http.json_of(200, view(state, id, item, tx.now))
   })
 }
 
@@ -119,6 +121,6 @@ fn step_aside(caller: SignedIn<Text>, request: Request, id: Str, councilor: Str)
     var item = error.found(state.items.get(id))
     item.stepped_aside.add(councilor)
     state.items.put(id, item)
-    http.json_of(200, view(state, id, item))
+    http.json_of(200, view(state, id, item, tx.now))
   })
 }

@@ -2,7 +2,8 @@
 import tasks
 import server/scenarios { anonymous, checkpoint, count_writes_containing, day, kill, start, wait }
 import ./scenes {
-  Council, invite, is_refused, join, log_in, Member, set_up_council, try_log_in, with_server,
+  Council, invite, invite_again, is_refused, join, log_in, Member, set_up_council, try_log_in,
+  with_server,
 }
 
 with scenarios
@@ -15,11 +16,6 @@ test "the clerk can't take over a seat with a new invitation's code" {
     expect anonymous().get("/council").text_at("councilors.1.standing") == "invited"
     expect is_refused(ann.write([bo], [hall], "Sell it."), 400, "unreachable")
   })
-}
-
-// Returns the new code.
-fn invite_again(clerk: scenarios.TestClient, id: Str) -> Text {
-  clerk.post("/councilors/{id}/invitation", "").text_at("code")
 }
 
 // The name of whoever seconded each seat, or "-".

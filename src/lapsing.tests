@@ -1,10 +1,11 @@
 // Invitations that go unused.
-import server/scenarios { anonymous, day, wait }
-import ./scenes { Council, invite, is_refused, join, set_up_council, with_server }
+import server/scenarios { anonymous, day, move_clock, wait }
+import ./scenes {
+  Council, invite, invite_again, is_refused, join, lapsed_names, limit_on, set_up_council,
+  with_server,
+}
 
 with scenarios
-
-fn limit_on(item: Str) -> Int { anonymous().get("/items/{item}").int_at("limit") }
 
 test "an invitation whose week is up no longer lets a majority talk in private" {
   with_server(() => {
@@ -13,5 +14,49 @@ test "an invitation whose week is up no longer lets a majority talk in private" 
     wait(day * 8)
     expect is_refused(join("fay", code), 403, "bad_code")
     expect is_refused(ann.write([bo, cy], [hall]), 409, "chain_limit") and limit_on(hall) == 3
+  })
+}
+
+test "a seat stops counting just when its code stops working" {
+  with_server(() => {
+    Council { clerk, hall, .. } = set_up_council()
+    code = invite(clerk, "fay").text_at("code")
+    wait(day * 7 - 1s)
+    expect lapsed_names().is_empty() and limit_on(hall) == 4
+    if each(false, true) {
+      expect join("fay", code).status() == 204
+      wait(2s)
+      expect lapsed_names().is_empty() and limit_on(hall) == 4
+    } else {
+      wait(1s)
+      expect lapsed_names() == ["fay"] and is_refused(join("fay", code), 403, "bad_code")
+      expect limit_on(hall) == 3 and anonymous().get("/items").int_at("results.1.limit") == 3
+    }
+  })
+}
+
+test "a seat that has been joined before lapses too, and counts once it's invited again" {
+  with_server(() => {
+    Council { clerk, members: [ann, bo, _, _, _], hall, .. } = set_up_council()
+    _ = scenes.seat(clerk, "fay")
+    _ = invite_again(clerk, bo.id)
+    wait(day * 8)
+    expect ann.second(bo.id).status() == 201
+    expect lapsed_names() == ["bo"] and limit_on(hall) == 3
+
+    code = invite_again(clerk, bo.id)
+    expect lapsed_names().is_empty() and limit_on(hall) == 4
+    expect join("bo", code, ann.second_code(bo.id)).status() == 204
+  })
+}
+
+test "the week goes by the server's clock" {
+  with_server(() => {
+    Council { clerk, hall, .. } = set_up_council()
+    code = invite(clerk, "fay").text_at("code")
+    move_clock(day * 8)
+    expect lapsed_names() == ["fay"] and limit_on(hall) == 3
+    move_clock(day * -2)
+    expect lapsed_names().is_empty() and limit_on(hall) == 4 and join("fay", code).status() == 204
   })
 }

@@ -170,7 +170,9 @@ fn submit(edit state: State, sender: Viewer, new: NewMessage, id: Text, now: Mom
   }
 
   claim if succeeds and result.status == 201 {
-    state.envelopes.row(id) is some(envelope) and delivery.is_deliverable(old state, envelope)
+    state.envelopes.row(id) is some(envelope)
+      and envelope.sent_at == now
+      and delivery.is_deliverable(old state, envelope)
   }
 
   // That covers stepping aside, but the proof of that safeguard needs it in these words.

@@ -135,7 +135,7 @@ fn publish(edit state: State, id: Text, post_id: Text, post: Post) {
   claim identical(state.posts.row(post_id), some(post))
   claim record.is_recounted(old state, state, post.items)
   claim if record.is_true(old state) { record.is_true(state) }
-  claim record.draws_in_no_majority(old state, state)
+  claim record.draws_in_no_majority(old state, state, post.posted_at)
 
   state.posts.insert(post_id, post)
   state.publications.insert(id, Publication { post_id, at: post.posted_at })
@@ -148,5 +148,5 @@ fn publish(edit state: State, id: Text, post_id: Text, post: Post) {
     }
   }
 
-  proof record.publishing_keeps_it(old state, state, id, post.items)
+  proof record.publishing_keeps_it(old state, state, id, post.items, post.posted_at)
 }

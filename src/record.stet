@@ -52,9 +52,16 @@ spec fn has_heard(history: [Exchange], hearer: Text, group: Set<Text>) -> Bool {
   every member in group { has_reached(history, member, hearer) }
 }
 
-spec fn leaves_out(before: State, after: State, item_id: Text, id: Text, group: Set<Text>) -> Bool {
+spec fn leaves_out(
+  before: State,
+  after: State,
+  item_id: Text,
+  id: Text,
+  group: Set<Text>,
+  now: Moment,
+) -> Bool {
   item = before.items.row(item_id) else return true
-  if item.decided_at is not none or not before.is_at_limit(item, group.size) { return true }
+  if item.decided_at is not none or not before.is_at_limit(item, group.size, now) { return true }
   (earlier, later) = (history_of(before, item_id), history_of(after, item_id))
   (has_told(earlier, id, group) or not has_told(later, id, group))
     and (has_heard(earlier, id, group) or not has_heard(later, id, group))
@@ -63,8 +70,10 @@ spec fn leaves_out(before: State, after: State, item_id: Text, id: Text, group: 
 // The harm, in terms of the roll and the messages alone. Take a group that could outvote the other
 // voters on an undecided item, or is at the council's own limit. No change completes the passing of
 // one councilor's views to all of them, or of all their views to one councilor.
-pub spec fn draws_in_no_majority(before: State, after: State) -> Bool {
-  every item_id: Text, id: Text, group: Set<Text> { leaves_out(before, after, item_id, id, group) }
+pub spec fn draws_in_no_majority(before: State, after: State, now: Moment) -> Bool {
+  every item_id: Text, id: Text, group: Set<Text> {
+    leaves_out(before, after, item_id, id, group, now)
+  }
 }
 
 spec fn is_appended(before: State, after: State, id: Text, envelope: Envelope) -> Bool {
@@ -89,7 +98,7 @@ pub proof fn delivery_keeps_it(before: State, after: State, id: Text, envelope: 
   require is_deliverable(before, envelope), is_counted(before, after, envelope)
 
   claim if is_true(before) { is_true(after) }
-  claim if is_true(before) { draws_in_no_majority(before, after) }
+  claim if is_true(before) { draws_in_no_majority(before, after, envelope.sent_at) }
 
   if not is_true(before) { return }
   prove every item_id: Text {
@@ -99,7 +108,9 @@ pub proof fn delivery_keeps_it(before: State, after: State, id: Text, envelope: 
   }
 
   prove every item_id: Text, other: Text, group: Set<Text> {
-    if is_true_of(before, item_id) { leaves_out(before, after, item_id, other, group) }
+    if is_true_of(before, item_id) {
+      leaves_out(before, after, item_id, other, group, envelope.sent_at)
+    }
   } by {
     history_grows(before, after, id, envelope, item_id)
   }
@@ -173,13 +184,19 @@ proof fn same_rows_stay_private(
   }
 }
 
-pub proof fn publishing_keeps_it(before: State, after: State, id: Text, items: Set<Text>) {
+pub proof fn publishing_keeps_it(
+  before: State,
+  after: State,
+  id: Text,
+  items: Set<Text>,
+  now: Moment,
+) {
   require identical(after.envelopes, before.envelopes), before.envelopes.row(id)?.items == items
   require after.publications.differs_only_at(before.publications, id)
   require after.publications.row(id) is not none, is_recounted(before, after, items)
 
   claim if is_true(before) { is_true(after) }
-  claim draws_in_no_majority(before, after)
+  claim draws_in_no_majority(before, after, now)
 
   prove every item_id: Text {
     if is_true_of(before, item_id) { is_true_of(after, item_id) }
@@ -193,7 +210,7 @@ pub proof fn publishing_keeps_it(before: State, after: State, id: Text, items: S
   }
 
   prove every item_id: Text, other: Text, group: Set<Text> {
-    leaves_out(before, after, item_id, other, group)
+    leaves_out(before, after, item_id, other, group, now)
   } by {
     fewer_reach_less(before.envelopes.entries(), before.publications, after.publications, item_id)
   }

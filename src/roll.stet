@@ -1,8 +1,8 @@
 // Who is on the council.
 import server/store
 
-// An invited councilor holds a seat and has a vote, but hasn't chosen a password yet. One who has
-// left stays on the roll, since chains still count them.
+// An invited councilor holds a seat, but hasn't chosen a password yet. They have a vote until that
+// invitation lapses. One who has left stays on the roll, since chains still count them.
 pub type Standing = invited | joined | left
 
 pub data Councilor {
@@ -38,3 +38,4 @@ pub fn Councilor.needs_second(self) -> Bool { @standing is :invited and @has_eve
 pub data Seconding { invitation: Text, by: Text, code_hash: [u8; 32] }
 
 pub const max_seats = 100
+pub const invitation_lifetime = 168h  // a week

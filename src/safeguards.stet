@@ -3,6 +3,7 @@
 import server/saved_state { Tx }
 import ./chains { Reach }
 import ./mail { Envelope }
+import ./roll
 import ./state { clerk_role, State }
 
 fn is_clerk(tx: Tx) -> Bool { tx.role >= clerk_role }
@@ -66,6 +67,21 @@ pub fn old_mail_is_closed(before: State, after: State) -> Bool {
     } else {
       now.mail_after >= was.mail_after
     }
+  })
+}
+
+pub fn invited_for_a_week(before: State, after: State, tx: Tx) -> Bool {
+  after.invited_until.all_changes(before.invited_until, (id, _, later) => {
+    later == tx.now + roll.invitation_lifetime
+      and after.councilors.get(id) is some(seat)
+      and seat.standing is :invited
+      and before.councilors.get(id)?.mail_after != seat.mail_after
+  })
+}
+
+pub fn joined_in_time(before: State, after: State, tx: Tx) -> Bool {
+  after.councilors.all_changes(before.councilors, (id, _, later) => {
+    later?.standing != :joined or not before.has_lapsed(id, tx.now)
   })
 }
 
@@ -196,10 +212,11 @@ pub fn none_stepped_aside(before: State, after: State) -> Bool {
   }))
 }
 
-pub fn below_limit(before: State, after: State) -> Bool {
+pub fn below_limit(before: State, after: State, tx: Tx) -> Bool {
   all_new_envelopes(before, after, envelope => envelope.items.all(id => {
     item = before.items.get(id) else return false
-    item.decided_at is not none or item.reach.admits(envelope.exchange, before.limit_on(item))
+    item.decided_at is not none
+      or item.reach.admits(envelope.exchange, before.limit_on(item, tx.now))
   }))
 }
 

@@ -16,6 +16,8 @@ fn broken_rule(before: State, user_id: Str, make_edit: fn(edit State)) -> Text? 
   tx.broken_rule.map(failure => "{failure.text()}")
 }
 
+const week_ahead = Moment.epoch() + 168h
+
 fn add_item(edit state: State) { state.items.insert("hall", Item { title: "Hall" }) }
 
 test "only the clerk sets the agenda" {
@@ -25,6 +27,7 @@ test "only the clerk sets the agenda" {
 
 fn put_councilor(edit state: State, name: Str, standing: roll.Standing) {
   state.councilors.put(name, Councilor { name, standing, has_ever_joined: standing == :joined })
+  if standing is :invited { state.invited_until.put(name, week_ahead) }
 }
 
 test "only the clerk changes the roll, though a councilor can join" {
@@ -42,6 +45,7 @@ test "a council has at most 100 seats" {
   for i in 0..99 { put_councilor(edit start, "{i}", :joined) }
   expect broken_rule(start, "clerk", state => put_councilor(edit state, "ann", :invited)) is none
   put_councilor(edit start, "ann", :invited)
+  if each(false, true) { start.invited_until.put("ann", Moment.epoch()) }  // It has lapsed.
   expect broken_rule(start, "clerk", state => put_councilor(edit state, "bo", :invited))
     == "The council is full."
 }
@@ -164,11 +168,16 @@ test "a route that skips the checks on a message can't save it" {
     == "no party has stepped aside"
 }
 
-test "the safeguard's limit counts those who are invited, and not those who have left" {
+test "the safeguard's limit counts those who are invited, and not those who have lapsed or left" {
   var start = council_in_debate()
   put_councilor(edit start, "gus", :invited)
   expect broken_rule(start, "bo", state => force(edit state, envelope_for("bo", "cy"))) is none
-  put_councilor(edit start, "gus", :left)
+  if each(false, true) {
+    start.invited_until.put("gus", Moment.epoch())
+  } else {
+    put_councilor(edit start, "gus", :left)
+  }
+
   expect broken_rule(start, "bo", state => force(edit state, envelope_for("bo", "cy")))
     == "no message brings a chain to the limit"
 }
@@ -400,6 +409,8 @@ fn invite_bo(edit state: State, mail_after: Text) {
     bo.standing = :invited
     bo.mail_after = mail_after
   })
+
+  state.invited_until.put("bo", week_ahead)
 }
 
 test "a new invitation closes the mail that came before it" {
@@ -413,6 +424,36 @@ test "a new invitation closes the mail that came before it" {
   var invited = copy start
   invite_bo(edit invited, mail_after: "late")
   expect broken_rule(invited, "bo", state => put_councilor(edit state, "bo", :joined)) == rule
+}
+
+test "only a new invitation gives a seat more time, and that's a week" {
+  rule = "only a new invitation gives a seat more time, and that's a week"
+  var start = council_in_debate()
+  invite_bo(edit start, mail_after: "late")
+  start.invited_until.put("bo", Moment.epoch())
+  expect broken_rule(start, "clerk", state => invite_bo(edit state, mail_after: "later")) is none
+  for id in ["bo", "cy", "nobody"] {
+    expect broken_rule(start, "clerk", state => state.invited_until.put(id, week_ahead)) == rule
+  }
+
+  expect broken_rule(start, "clerk", state => {
+    invite_bo(edit state, mail_after: "later")
+    state.invited_until.put("bo", week_ahead + 1ms)
+  }) == rule
+
+  expect broken_rule(start, "ann", state => state.invited_until.remove("bo")) == rule
+}
+
+test "a lapsed invitation opens no seat" {
+  rule = "a lapsed invitation opens no seat"
+  var start = State {}
+  put_councilor(edit start, "ann", :invited)
+  start.invited_until.put("ann", Moment.epoch() + 1ms)
+  expect broken_rule(start, "ann", state => put_councilor(edit state, "ann", :joined)) is none
+  start.invited_until.put("ann", Moment.epoch())
+  expect broken_rule(start, "ann", state => put_councilor(edit state, "ann", :joined)) == rule
+  start.invited_until.remove("ann")
+  expect broken_rule(start, "ann", state => put_councilor(edit state, "ann", :joined)) == rule
 }
 
 fn second_bo(edit state: State, by: Text, invitation: Text = "late") {

@@ -19,6 +19,11 @@ pub fn invite(clerk: TestClient, name: Str) -> Reply {
   clerk.post("/councilors", json.object().put("name", name).finish())
 }
 
+// Returns the new code.
+pub fn invite_again(clerk: TestClient, id: Str) -> Text {
+  clerk.post("/councilors/{id}/invitation", "").text_at("code")
+}
+
 pub fn join(name: Str, code: Str, second_code: Str? = none) -> Reply {
   var body = json.object().put("code", code).put("password", "{name} password")
   if second_code is some(second) { body = body.put("second_code", second) }
@@ -36,7 +41,7 @@ pub fn seat(clerk: TestClient, name: Str) -> Member {
 
 // Invites a councilor again, who joins with a second code and logs in.
 pub fn rejoin(clerk: TestClient, member: Member, name: Str, seconder: Member) -> Member {
-  code = clerk.post("/councilors/{member.id}/invitation", "").text_at("code")
+  code = invite_again(clerk, member.id)
   expect join(name, code, seconder.second_code(member.id)).status() == 204
   Member { id: member.id, client: log_in(name) }
 }
@@ -45,6 +50,8 @@ pub fn rejoin(clerk: TestClient, member: Member, name: Str, seconder: Member) ->
 pub fn add_item(clerk: TestClient, title: Str) -> Text {
   clerk.post("/items", json.object().put("title", title).finish()).text_at("id")
 }
+
+pub fn limit_on(item: Str) -> Int { anonymous().get("/items/{item}").int_at("limit") }
 
 pub data Council { clerk: TestClient, members: [Member; 5], hall: Text, pond: Text }
 
@@ -149,6 +156,14 @@ pub fn Member.finds(self, query: Str) -> List<Text> {
 
 pub fn is_refused(reply: Reply, status: Int, code: Str) -> Bool {
   reply.status() == status and reply.text_at("error") == code
+}
+
+data Seat { name: Text, lapsed: Bool }
+data Roll is Json { councilors: List<Seat> }
+
+pub fn lapsed_names() -> List<Text> {
+  roll = json.decode<Roll>(anonymous().get("/council").body)
+  roll.councilors.filter(councilor => councilor.lapsed).map(councilor => councilor.name)
 }
 
 data Named { name: Text }

@@ -53,6 +53,9 @@ pub type State {
   pub publications: store.Table<Text, Publication> = store.Table(),  // by the message's id
   pub asks: store.Table<Text, Set<Text>> = store.Table(),  // who has asked for each to be published
 
+  // When each seat's latest invitation lapses, by its id. If there's no row, it already has.
+  pub invited_until: store.Table<Text, Moment> = store.Table(),
+
   // Each party's own copy of a message, by their id and the message's. Only access.stet can open
   // one.
   pub mailboxes: store.Table<(Text, Text), Private<Contents>> = store.Table(),
@@ -74,25 +77,36 @@ pub fn State.sitting(self) -> List<Text> {
   @councilors.all().keys().filter(id => @councilors.get(id)?.standing != :left)
 }
 
+// Whether this seat is still invited, on an invitation that can no longer be used.
+pub fn State.has_lapsed(self, id: Str, now: Moment) -> Bool {
+  if @councilors.get(id)?.standing != :invited { return false }
+  now >= (@invited_until.get(id) else return true)
+}
+
+pub spec fn State.is_in_time(self, id: Text, now: Moment) -> Bool {
+  @invited_until.row(id) is some(end) and now < end
+}
+
 // How many will decide the item, counted straight from the roll.
-pub spec fn State.voters_on(self, item: Item) -> Int {
+pub spec fn State.voters_on(self, item: Item, now: Moment) -> Int {
   @councilors.entries().count(((id, councilor)) => {
-    councilor.standing is :invited | :joined and not item.stepped_aside.has(id)
+    (councilor.standing is :joined or (councilor.standing is :invited and @is_in_time(id, now)))
+      and not item.stepped_aside.has(id)
   })
 }
 
 // Whether a group of this size could outvote the item's other voters, or is at the council's limit.
-pub spec fn State.is_at_limit(self, item: Item, size: Int) -> Bool {
-  size > @voters_on(item) - size or (@adopted_limit is some(adopted) and size >= adopted)
+pub spec fn State.is_at_limit(self, item: Item, size: Int, now: Moment) -> Bool {
+  size > @voters_on(item, now) - size or (@adopted_limit is some(adopted) and size >= adopted)
 }
 
-// The size that no chain on this item may reach. It falls as councilors step aside, since fewer of
-// those who are left can then decide it.
-pub fn State.limit_on(self, item: Item) -> Int {
-  claim every size: Int { (size >= result) == @is_at_limit(item, size) }
+// The size that no chain on this item may reach. It falls as councilors step aside or invitations
+// lapse, since fewer of those who are left can then decide it.
+pub fn State.limit_on(self, item: Item, now: Moment) -> Int {
+  claim every size: Int { (size >= result) == @is_at_limit(item, size, now) }
 
-  voters = @sitting().count(id => not item.stepped_aside.has(id))
-  prove voters == @voters_on(item)
+  voters = @sitting().count(id => not item.stepped_aside.has(id) and not @has_lapsed(id, now))
+  prove voters == @voters_on(item, now)
   agenda.limit_for(@adopted_limit, voters)
 }
 
@@ -184,6 +198,7 @@ pub State is saved_state.Stored {
       envelopes: _,
       publications: _,
       asks: _,
+      invited_until: _,
       mailboxes: _,
     } = after
 
@@ -226,6 +241,18 @@ pub State is saved_state.Stored {
       safeguards.old_mail_is_closed(before, after),
     )
     proved require old_mail_is_closed
+
+    invited_for_a_week = tx.keeps_rule(
+      "only a new invitation gives a seat more time, and that's a week",
+      safeguards.invited_for_a_week(before, after, tx),
+    )
+    proved require invited_for_a_week
+
+    joined_in_time = tx.keeps_rule(
+      "a lapsed invitation opens no seat",
+      safeguards.joined_in_time(before, after, tx),
+    )
+    proved require joined_in_time
 
     seconded_by_councilor = tx.keeps_rule(
       "only a joined councilor seconds, and only the invitation that a seat holds",
@@ -309,8 +336,10 @@ pub State is saved_state.Stored {
       tx.keeps_rule("no party has stepped aside", safeguards.none_stepped_aside(before, after))
     proved require none_stepped_aside
 
-    below_limit =
-      tx.keeps_rule("no message brings a chain to the limit", safeguards.below_limit(before, after))
+    below_limit = tx.keeps_rule(
+      "no message brings a chain to the limit",
+      safeguards.below_limit(before, after, tx),
+    )
     proved require below_limit
 
     is_counted = tx.keeps_rule(
@@ -338,7 +367,9 @@ pub State is saved_state.Stored {
     // These two are about all of the messages so far, so they're proved and never run.
     if not tx.skips_proof {
       proved require if record.is_true(before) { record.is_true(after) }
-      proved require if record.is_true(before) { record.draws_in_no_majority(before, after) }
+      proved require if record.is_true(before) {
+        record.draws_in_no_majority(before, after, tx.now)
+      }
     }
   }
 }
