@@ -3,7 +3,7 @@ import server/scenarios {
   anonymous, run_command, send_sigterm, served_routes, start, start_command, TestClient, wait,
 }
 import ./main
-import ./scenes { Council, log_in, set_up_council, try_log_in, with_server }
+import ./scenes { Council, is_refused, log_in, set_up_council, try_log_in, with_server }
 
 with scenarios
 
@@ -23,6 +23,15 @@ test "a start with a new clerk's name shuts out the old clerk for good" {
     expect anonymous().get("/items/{hall}").json_at("decided_at") == "null"
     expect try_log_in("clerk").status() == 403
     expect log_in("clerk2").get("/items/{hall}/chains").status() == 200
+  })
+}
+
+test "a former clerk can't take a seat with a code that they kept" {
+  with_server(() => {
+    code = scenes.invite(set_up_council().clerk, "fay").text_at("code")
+    start_as("clerk2")
+    expect is_refused(scenes.join("fay", code), 403, "bad_code")
+    expect try_log_in("fay").status() == 401
   })
 }
 
