@@ -123,14 +123,51 @@ type Name = ann | bo | cy | clerk | deputy | pat | sam
 type Start = named(Name) | without_password(Name) | unnamed
 type Starts = List<Start> where it.size <= 5
 
+// An unused invitation, with all that's needed to join on it.
+data Invitation { name: Text, code: Text, second_code: Text?, has_lapsed: Bool = false }
+
 // A plain model, with a session for everyone who has been a clerk.
-data Clerks { serving: List<Name>, sessions: List<(Name, TestClient)> }
+data Clerks {
+  serving: List<Name>,
+  sessions: List<(Name, TestClient)>,
+  invitations: List<Invitation>,
+}
+
+// Each serving clerk invites someone new, and someone who has been on the council before.
+fn Clerks.invite_more(edit self, seconder: scenes.Member) {
+  for clerk_name in @serving {
+    (_, clerk) = @sessions.first_where(((other, _)) => other == clerk_name) else panic("logged in")
+    (newcomer, returner) = ("new{@invitations.size}", "back{@invitations.size}")
+    code = scenes.invite(clerk, newcomer).text_at("code")
+    @invitations.push(Invitation { name: newcomer, code, second_code: none })
+
+    id = scenes.seat(clerk, returner).id
+    @invitations.push(Invitation {
+      name: returner,
+      code: scenes.invite_again(clerk, id),
+      second_code: seconder.second_code(id),
+    })
+  }
+}
+
+fn Clerks.try_invitations(self) {
+  expect scenes.lapsed_names()
+    == @invitations.filter(invitation => invitation.has_lapsed).map(invitation => invitation.name)
+  for Invitation { name, code, second_code, has_lapsed } in @invitations {
+    reply = scenes.join(name, code, second_code)
+    expect if has_lapsed { is_refused(reply, 403, "bad_code") } else { reply.status() == 204 }
+  }
+}
 
 fn Clerks.start_with(edit self, name: Name, has_password: Bool) {
   password = if has_password { "{name.name} password" } else { "" }
   is_new = name is not :ann | :bo | :cy and not @sessions.any(((other, _)) => other == name)
   if @serving.has(name) or (is_new and has_password) {
     start(["CLERK_NAME={name.name}", "CLERK_PASSWORD={password}"])
+    if @serving != [name] {
+      for edit invitation in @invitations { invitation.has_lapsed = true }
+    }
+
     @serving = [name]
     @sessions.push((name, log_in(name.name)))
   } else {
@@ -156,7 +193,7 @@ fn Clerks.check(self, hall: Str) {
   }
 }
 
-test "whatever the starts, only the last clerk who was named has a clerk's powers" (
+test "whatever the starts, only the last clerk who was named has a clerk's powers or codes" (
   has_old_deputy: Bool,
   starts: Starts,
 ) {
@@ -164,11 +201,17 @@ test "whatever the starts, only the last clerk who was named has a clerk's power
   settings = ["CLERK_NAME=clerk", "CLERK_PASSWORD=clerk password"]
   scenarios.run(either_build, settings: settings, () => {
     clerk = log_in("clerk")
-    (ann, _) = (scenes.seat(clerk, "ann"), scenes.invite(clerk, "bo"))
+    ann = scenes.seat(clerk, "ann")
+    bo = Invitation {
+      name: "bo",
+      code: scenes.invite(clerk, "bo").text_at("code"),
+      second_code: none,
+    }
+
     _ = clerk.put("/councilors/{scenes.seat(clerk, "cy").id}/left", "")
     hall = scenes.add_item(clerk, "Hall")
 
-    var clerks = Clerks { serving: [:clerk], sessions: [(:clerk, clerk)] }
+    var clerks = Clerks { serving: [:clerk], sessions: [(:clerk, clerk)], invitations: [bo] }
     if has_old_deputy {
       send_sigterm()
       expect run_command("OLD_CLERK=deputy OLD_PASSWORD='deputy password'").exit_code == 0
@@ -178,6 +221,7 @@ test "whatever the starts, only the last clerk who was named has a clerk's power
     }
 
     for next in starts {
+      clerks.invite_more(ann)
       match next {
         :named(name) => clerks.start_with(name, has_password: true)
         :without_password(name) => clerks.start_with(name, has_password: false)
@@ -187,5 +231,7 @@ test "whatever the starts, only the last clerk who was named has a clerk's power
       clerks.check(hall)
       expect ann.message_count() == 0 and ann.client.get("/items/{hall}/chains").status() == 403
     }
+
+    clerks.try_invitations()
   })
 }
