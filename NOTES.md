@@ -18,6 +18,7 @@
 15. Only the clerk reopens an item, and anyone can see that it has been reopened.
 16. Reopening loses no message or post, and undoes no stepping aside.
 17. A lapsed invitation raises no limit and opens no seat.
+18. No code that a former clerk was given opens a seat.
 
 ## Other rules
 - Chains branch both ways. Each councilor has two on an item: *outward*, everyone their views have reached, and *inward*, everyone whose views have reached them. Both include that councilor, and both are limited.
@@ -48,12 +49,13 @@
 - A stepping aside and a publishing can't be undone. Messages and posts can't be edited or deleted.
 - A councilor who is invited has a vote until that lapses, but can't be written to until they join. One who has left has neither, and still counts in the chains that they were in.
 - The clerk isn't a councilor, and can't send, receive, post or second.
-- A former clerk's sessions get 401, their login gets 403, and their name can't be used again. The invitations that they made stay good, so the new clerk should replace any that they don't trust.
-- An empty `CLERK_NAME` counts as none. Data that an earlier build left with several clerks keeps them all until a start names one.
+- A former clerk's sessions get 401, their login gets 403, and their name can't be used again.
+- An empty `CLERK_NAME` counts as none. Data that an earlier build left with several clerks keeps them all until a start names one. Every unused invitation then lapses, even that clerk's own.
+- A start settles who the clerk is before it listens. So one that then can't use its port has still replaced the clerk, and the invitations have lapsed.
 - A new invitation at once ends that councilor's sessions, and closes all of their earlier messages for good. It doesn't change their chains.
 - A second code serves one invitation, and ends when that's used, lapses or is replaced, or the seat is marked as left. A later seconding replaces it. It doesn't end if its seconder leaves or is invited again.
 - A lapsed seat can be seconded, but that second code opens nothing.
-- An invitation lapses exactly a week after it was made. If the server's clock is then set back into that week, it's good again, and its seat counts again.
+- An invitation lapses exactly a week after it was made. If the server's clock is then set back into that week, it's good again, and its seat counts again. One that lapsed at a start or at the upgrade stays lapsed, whatever the clock says.
 - A missing or wrong second code changes nothing, so `POST /join` has no limit on tries. A seat that has never been joined ignores one.
 - `seconded_by` only changes at a joining, so it stays while that councilor is invited again or has left.
 - In data from before there were second codes, every seat counts as having been joined, unless it was still invited on its first invitation.

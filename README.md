@@ -29,12 +29,16 @@ Those two settings create the clerk's account at the first start. `HOST` and `PO
 one, all clients count as one, and anyone can lock a councilor out by guessing at their password.
 
 To replace the clerk, start with a new `CLERK_NAME` and `CLERK_PASSWORD`. After a start with
-`CLERK_NAME`, that account is the only clerk, and every other is shut out for good. A start without
-it changes nothing. If it names a councilor or a former clerk, or the account can't be made, the
-server says why, exits with a failure, and shuts nobody out.
+`CLERK_NAME`, that account is the only clerk, and every other is shut out for good. A start that
+shuts out a clerk also makes every unused invitation lapse, so the new clerk has to invite those
+councilors again. A start without `CLERK_NAME` changes nothing. If it names a councilor or a former
+clerk, or the account can't be made, the server says why, exits with a failure, and changes nothing.
 
 The data isn't encrypted, so whoever runs the machine can read every message. Don't let that be the
 clerk.
+
+**When you upgrade from a build in which invitations didn't lapse, every unused invitation lapses at
+once.** Its code stops working and limits may fall, until the clerk invites that councilor again.
 
 Take a backup before you upgrade from a build that had no second codes, no publishing or no
 reopening. The first won't open the data again. Nor will the second once anyone has forwarded, asked

@@ -1,5 +1,6 @@
 // Invitations that go unused.
 import server/scenarios { anonymous, day, move_clock, wait }
+import ./main
 import ./scenes {
   Council, invite, invite_again, is_refused, join, lapsed_names, limit_on, set_up_council,
   with_server,
@@ -58,5 +59,36 @@ test "the week goes by the server's clock" {
     expect lapsed_names() == ["fay"] and limit_on(hall) == 3
     move_clock(day * -2)
     expect lapsed_names().is_empty() and limit_on(hall) == 4 and join("fay", code).status() == 204
+  })
+}
+
+// The last build from before lapsing wrote this in a scene, with `set_up_council`'s council. A
+// minute before it stopped, Fay had been invited, and Gus had joined, been invited again and been
+// seconded.
+const old_data = embed "../test/before-lapsing/"
+
+fn with_old_data(scene: fn()) {
+  settings = ["DATA=.", "CLERK_NAME=clerk", "CLERK_PASSWORD=clerk password"]
+  scenarios.run(main.main, settings: settings, files: old_data, scene)
+}
+
+test "an old build's unused invitations lapse at the upgrade, and can be made again" {
+  with_old_data(() => {
+    Council { clerk, members: [ann, _, _, _, _], hall, .. } = scenes.find_council()
+    expect lapsed_names() == ["fay", "gus"] and limit_on(hall) == 3
+    old_second_code = "d749921c89b21bc9955a11a506d6ef98"
+    expect is_refused(join("fay", "d3d10f453defaf2251aff6d99d9bcfde"), 403, "bad_code")
+    expect is_refused(
+      join("gus", "0e1d9d0489e04dffaa30bb5088e72b7a", old_second_code),
+      403,
+      "bad_code",
+    )
+
+    roll = anonymous().get("/council")
+    (fay, gus) = (roll.text_at("councilors.5.id"), roll.text_at("councilors.6.id"))
+    expect join("fay", invite_again(clerk, fay)).status() == 204
+    code = invite_again(clerk, gus)
+    expect is_refused(join("gus", code, old_second_code), 403, "bad_code")
+    expect join("gus", code, ann.second_code(gus)).status() == 204
   })
 }

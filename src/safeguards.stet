@@ -70,9 +70,11 @@ pub fn old_mail_is_closed(before: State, after: State) -> Bool {
   })
 }
 
+// A start may cut that week short. It acts as the clerk whom it adds, or else as nobody.
 pub fn invited_for_a_week(before: State, after: State, tx: Tx) -> Bool {
   after.invited_until.all_changes(before.invited_until, (id, _, later) => {
-    later == tx.now + roll.invitation_lifetime
+    end = later else return is_clerk(tx) or tx.user_id == ""
+    end == tx.now + roll.invitation_lifetime
       and after.councilors.get(id) is some(seat)
       and seat.standing is :invited
       and before.councilors.get(id)?.mail_after != seat.mail_after

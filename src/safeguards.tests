@@ -442,6 +442,9 @@ test "only a new invitation gives a seat more time, and that's a week" {
   }) == rule
 
   expect broken_rule(start, "ann", state => state.invited_until.remove("bo")) == rule
+  for id in ["clerk", ""] {
+    expect broken_rule(start, id, state => state.invited_until.remove("bo")) is none
+  }
 }
 
 test "a lapsed invitation opens no seat" {

@@ -90,9 +90,10 @@ test "a start that names the same clerk needs no room on the disk" {
   })
 }
 
-test "whatever fails as a new clerk takes over, there's just one clerk afterward" {
+test "whatever fails as a new clerk takes over, there's just one clerk, and only their codes work" {
   set_time_limit(120s)
   with_server(() => {
+    code = scenes.invite(log_in("clerk"), "fay").text_at("code")
     send_sigterm()
     simulate(() => {
       server = start_command("CLERK_NAME=clerk2 CLERK_PASSWORD='clerk2 password'")
@@ -102,6 +103,8 @@ test "whatever fails as a new clerk takes over, there's just one clerk afterward
 
     start_with_no_name()
     expect ["clerk", "clerk2"].count(name => try_log_in(name).status() == 200) == 1
+    expect scenes.join("fay", code).status()
+      == if try_log_in("clerk").status() == 200 { 204 } else { 403 }
   })
 }
 
