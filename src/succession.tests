@@ -59,6 +59,13 @@ test "a start that names a councilor or a former clerk, or can't add a clerk, sh
   })
 }
 
+test "a start with a new password under the clerk's name fails, and says to use a new name" {
+  with_server(() => {
+    send_sigterm()
+    expect start_fails("clerk", "another password").contains("a new clerk needs a new name")
+  })
+}
+
 test "a clerk's name is matched as it is at a login, and may be an e-mail address" {
   with_server(() => {
     start_as("pat@council.example")
