@@ -8,9 +8,10 @@ pub fn with_server(scene: fn()) {
   scenarios.run(main.main, settings: ["CLERK_NAME=clerk", "CLERK_PASSWORD=clerk password"], scene)
 }
 
-pub fn try_log_in(name: Str) -> Reply {
-  anonymous()
-    .post("/login", json.object().put("name", name).put("password", "{name} password").finish())
+pub fn try_log_in(name: Str, password: Str? = none) -> Reply {
+  usual = "{name} password"
+  body = json.object().put("name", name).put("password", password else usual)
+  anonymous().post("/login", body.finish())
 }
 
 pub fn log_in(name: Str) -> TestClient { as_user(name).with_login(try_log_in(name)) }

@@ -1,6 +1,8 @@
 // Who is the clerk, after each kind of start.
+import json
 import server/scenarios {
-  anonymous, run_command, send_sigterm, served_routes, start, start_command, TestClient, wait,
+  anonymous, as_user, run_command, send_sigterm, served_routes, start, start_command, TestClient,
+  wait,
 }
 import ./main
 import ./scenes { Council, is_refused, log_in, set_up_council, try_log_in, with_server }
@@ -130,23 +132,43 @@ fn add_old_clerk() {
 
 // Ann has joined, Bo is invited and Cy has left. The rest may become clerks.
 type Name = ann | bo | cy | clerk | deputy | pat | sam
-type Start = named(Name) | without_password(Name) | unnamed
-type Starts = List<Start> where it.size <= 5
+
+// The CLERK_PASSWORD of a start. `changed` is the one that a clerk chooses by PUT /password.
+type Given = usual | other | changed | too_short | nothing
+
+fn Given.text_for(self, name: Name) -> Text {
+  match self {
+    :usual => "{name.name} password"
+    :other | :changed => "{name.name} {@name} password"
+    :too_short => "short"
+    :nothing => ""
+  }
+}
+
+type Step = named(Name, Given) | same_clerk(Given) | unnamed | change_password
+type Steps = List<Step> where it.size <= 5
+
+// `original` is none for an old build's clerk, until a start gives one.
+data Account { password: Text, original: Text? = none, session: TestClient }
+
+fn Account.new(name: Name, password: Text) -> Account {
+  Account { session: as_user(name.name).with_login(try_log_in(name.name, password)), password }
+}
 
 // An unused invitation, with all that's needed to join on it.
 data Invitation { name: Text, code: Text, second_code: Text?, has_lapsed: Bool = false }
 
-// A plain model, with a session for everyone who has been a clerk.
+// A plain model, with an account for everyone who has been a clerk.
 data Clerks {
   serving: List<Name>,
-  sessions: List<(Name, TestClient)>,
+  accounts: Map<Name, Account> = Map(),
   invitations: List<Invitation>,
 }
 
 // Each serving clerk invites someone new, and someone who has been on the council before.
 fn Clerks.invite_more(edit self, seconder: scenes.Member) {
   for clerk_name in @serving {
-    (_, clerk) = @sessions.first_where(((other, _)) => other == clerk_name) else panic("logged in")
+    clerk = @accounts.get(clerk_name)?.session else panic("every clerk has an account")
     (newcomer, returner) = ("new{@invitations.size}", "back{@invitations.size}")
     code = scenes.invite(clerk, newcomer).text_at("code")
     @invitations.push(Invitation { name: newcomer, code, second_code: none })
@@ -169,27 +191,40 @@ fn Clerks.try_invitations(self) {
   }
 }
 
-fn Clerks.start_with(edit self, name: Name, has_password: Bool) {
-  password = if has_password { "{name.name} password" } else { "" }
-  is_new = name is not :ann | :bo | :cy and not @sessions.any(((other, _)) => other == name)
-  if @serving.has(name) or (is_new and has_password) {
-    start(["CLERK_NAME={name.name}", "CLERK_PASSWORD={password}"])
-    if @serving != [name] {
-      for edit invitation in @invitations { invitation.has_lapsed = true }
-    }
-
-    @serving = [name]
-    @sessions.push((name, log_in(name.name)))
-  } else {
+fn Clerks.start_with(edit self, name: Name, given: Given) {
+  password = given.text_for(name)
+  is_new = name is not :ann | :bo | :cy and not @accounts.has(name)
+  is_other = given != :nothing and (@accounts.get(name)?.original else password) != password
+  if not ((@serving.has(name) and not is_other)
+      or (is_new and given is not :too_short | :nothing)) {
     send_sigterm()
-    expect start_fails(name.name, password).contains("CLERK_NAME")
-    start_with_no_name()
+    said = start_fails(name.name, password)
+    expect said.contains("CLERK_NAME")
+    expect said.contains("a new clerk needs a new name") == @serving.has(name)
+    return start_with_no_name()
   }
+
+  start(["CLERK_NAME={name.name}", "CLERK_PASSWORD={password}"])
+  if @serving != [name] {
+    for edit invitation in @invitations { invitation.has_lapsed = true }
+  }
+
+  @serving = [name]
+  if is_new { @accounts[name] = Account(name, password) }
+  if given != :nothing and edit @accounts.get(name) is some(account) { account.original = password }
+}
+
+fn Clerks.change_password(edit self, name: Name) {
+  edit account = @accounts.get(name) else panic("every clerk has an account")
+  new_password = Given.changed.text_for(name)
+  body = json.object().put("old_password", account.password).put("new_password", new_password)
+  expect account.session.put("/password", body.finish()).status() == 200
+  account = Account { ..Account(name, new_password), original: account.original }
 }
 
 fn Clerks.check(self, hall: Str) {
-  for (name, session) in @sessions {
-    expect (try_log_in(name.name).status() == 200) == @serving.has(name)
+  for name, Account { password, session, .. } in @accounts {
+    expect (try_log_in(name.name, password).status() == 200) == @serving.has(name)
     if @serving.has(name) {
       expect session.get("/items/{hall}/chains").status() == 200
       continue
@@ -205,7 +240,7 @@ fn Clerks.check(self, hall: Str) {
 
 test "whatever the starts, only the last clerk who was named has a clerk's powers or codes" (
   has_old_deputy: Bool,
-  starts: Starts,
+  steps: Steps,
 ) {
   set_time_limit(120s)
   settings = ["CLERK_NAME=clerk", "CLERK_PASSWORD=clerk password"]
@@ -221,21 +256,29 @@ test "whatever the starts, only the last clerk who was named has a clerk's power
     _ = clerk.put("/councilors/{scenes.seat(clerk, "cy").id}/left", "")
     hall = scenes.add_item(clerk, "Hall")
 
-    var clerks = Clerks { serving: [:clerk], sessions: [(:clerk, clerk)], invitations: [bo] }
+    var clerks = Clerks { serving: [:clerk], invitations: [bo] }
+    clerks.accounts[:clerk] = Account {
+      password: "clerk password",
+      original: "clerk password",
+      session: clerk,
+    }
+
     if has_old_deputy {
       send_sigterm()
       expect run_command("OLD_CLERK=deputy OLD_PASSWORD='deputy password'").exit_code == 0
       start_with_no_name()
       clerks.serving.push(:deputy)
-      clerks.sessions.push((:deputy, log_in("deputy")))
+      clerks.accounts[:deputy] = Account(:deputy, "deputy password")
     }
 
-    for next in starts {
+    for step in steps {
       clerks.invite_more(ann)
-      match next {
-        :named(name) => clerks.start_with(name, has_password: true)
-        :without_password(name) => clerks.start_with(name, has_password: false)
+      latest = clerks.serving.last() else panic("there's always a clerk")
+      match step {
+        :named(name, given) => clerks.start_with(name, given)
+        :same_clerk(given) => clerks.start_with(latest, given)
         :unnamed => start_with_no_name()
+        :change_password => clerks.change_password(latest)
       }
 
       clerks.check(hall)
