@@ -50,6 +50,8 @@
 - A councilor who is invited has a vote until that lapses, but can't be written to until they join. One who has left has neither, and still counts in the chains that they were in.
 - The clerk isn't a councilor, and can't send, receive, post or second.
 - A former clerk's sessions get 401, their login gets 403, and their name can't be used again.
+- A clerk's original `CLERK_PASSWORD` is the only one that starts the server under their name, so the one that they've since changed to doesn't. Without `CLERK_NAME`, it's ignored.
+- For an earlier build's clerk, the first `CLERK_PASSWORD` is taken however short or common it is. One with a control character, or of over 4,096 bytes, fails the start and isn't taken.
 - An empty `CLERK_NAME` counts as none. Data that an earlier build left with several clerks keeps them all until a start names one. Every unused invitation then lapses, even that clerk's own.
 - A start settles who the clerk is before it listens. So one that then can't use its port has still replaced the clerk, and the invitations have lapsed.
 - A new invitation at once ends that councilor's sessions, and closes all of their earlier messages for good. It doesn't change their chains.

@@ -34,6 +34,15 @@ shuts out a clerk also makes every unused invitation lapse, so the new clerk has
 councilors again. A start without `CLERK_NAME` changes nothing. If it names a councilor or a former
 clerk, or the account can't be made, the server says why, exits with a failure, and changes nothing.
 
+A new password alone doesn't hand the job over. If a start names the current clerk, and gives a
+`CLERK_PASSWORD` other than the one that the account was made with, it fails in the same way, and
+says that a new clerk needs a new name. The original still starts the server after the clerk has
+changed theirs by `PUT /password`, and doesn't undo that change. So does a missing or empty one.
+
+Earlier builds didn't record the original. For a clerk whom one of those made, the first
+`CLERK_PASSWORD` that a start gives with their name is taken as the original, unchecked. So that one
+start can't notice a new password, which won't log anyone in.
+
 The data isn't encrypted, so whoever runs the machine can read every message. Don't let that be the
 clerk.
 

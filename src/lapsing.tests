@@ -1,5 +1,5 @@
 // Invitations that go unused.
-import server/scenarios { anonymous, day, move_clock, wait }
+import server/scenarios { anonymous, day, move_clock, send_sigterm, start, wait }
 import ./main
 import ./scenes {
   Council, invite, invite_again, is_refused, join, lapsed_names, limit_on, set_up_council,
@@ -90,5 +90,18 @@ test "an old build's unused invitations lapse at the upgrade, and can be made ag
     code = invite_again(clerk, gus)
     expect is_refused(join("gus", code, old_second_code), 403, "bad_code")
     expect join("gus", code, ann.second_code(gus)).status() == 204
+  })
+}
+
+test "an old build's clerk takes the first password that a start gives with their name as the original" {
+  first = each("clerk password", "short")
+  settings = ["DATA=.", "CLERK_NAME=clerk"]
+  scenarios.run(main.main, settings: settings, files: old_data, () => {
+    start(["CLERK_NAME=", "CLERK_PASSWORD=given with no name"])
+    start(["CLERK_NAME=clerk", "CLERK_PASSWORD={first}"])
+    send_sigterm()
+    expect scenes.start_fails("clerk", "another password").contains("needs a new name")
+    start([])
+    expect scenes.try_log_in("clerk").status() == 200
   })
 }

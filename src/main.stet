@@ -33,7 +33,7 @@ claim never uses private_rows.Private.read_for_index
 claim never uses members.set_password except [council.invite_again]
 
 // Only a start makes a clerk, and only a new invitation lets a shut-out account back in.
-claim never uses members.add_admin_from_env_with except [succession.appoint_clerk]
+claim never uses members.add_admin_from_env_with except [succession.add_clerk]
 claim never uses members.add_admin_from_env
 claim never uses members.set_role
 claim never uses members.enable except [council.invite_again]

@@ -12,6 +12,10 @@ pub fn clerk_sets_limit(before: State, after: State, tx: Tx) -> Bool {
   is_clerk(tx) or after.adopted_limit == before.adopted_limit
 }
 
+pub fn originals_stand(before: State, after: State) -> Bool {
+  after.original_passwords.all_old_rows(before.original_passwords, _ => false)
+}
+
 pub fn clerk_sets_agenda(before: State, after: State, tx: Tx) -> Bool {
   is_clerk(tx) or after.items.all_changes(before.items, (_, earlier, later) => {
     earlier?.title == later?.title and earlier?.decided_at == later?.decided_at

@@ -56,6 +56,16 @@ test "only the clerk sets the limit" {
     == "only the clerk sets the limit"
 }
 
+test "a clerk's original password never changes" {
+  rule = "a clerk's original password never changes"
+  var start = State {}
+  start.original_passwords.put("clerk", "a hash")
+  expect broken_rule(start, "", state => state.original_passwords.put("deputy", "another")) is none
+  expect broken_rule(start, "clerk", state => state.original_passwords.put("clerk", "another"))
+    == rule
+  expect broken_rule(start, "clerk", state => state.original_passwords.remove("clerk")) == rule
+}
+
 fn edit_hall(edit state: State, make_edit: fn(edit Item)) {
   expect state.items.update("hall", make_edit)
 }

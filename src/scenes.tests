@@ -1,11 +1,22 @@
 // Steps that the tests of the whole server share. They run it on a simulated network, disk and
 // clock.
 import json { Json }
-import server/scenarios { Reply, TestClient, anonymous, as_user }
+import server/scenarios { Reply, TestClient, anonymous, as_user, start, start_command }
 import ./main
 
 pub fn with_server(scene: fn()) {
   scenarios.run(main.main, settings: ["CLERK_NAME=clerk", "CLERK_PASSWORD=clerk password"], scene)
+}
+
+pub fn start_as(name: Str) {
+  start(["CLERK_NAME={name}", "CLERK_PASSWORD={name} password"])
+}
+
+// Returns what the server logged.
+pub fn start_fails(name: Str, password: Str) -> Text {
+  server = start_command("CLERK_NAME='{name}' CLERK_PASSWORD='{password}'")
+  expect server.wait_for_exit(10s) is some(code) and code != 0
+  server.stderr()
 }
 
 pub fn try_log_in(name: Str, password: Str? = none) -> Reply {

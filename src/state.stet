@@ -56,6 +56,10 @@ pub type State {
   // When each seat's latest invitation lapses, by its id. If there's no row, it already has.
   pub invited_until: store.Table<Text, Moment> = store.Table(),
 
+  // The hash of the CLERK_PASSWORD that each clerk was made with, by member id. They may have
+  // chosen another since.
+  pub original_passwords: store.Table<Text, Text> = store.Table(),
+
   // Each party's own copy of a message, by their id and the message's. Only access.stet can open
   // one.
   pub mailboxes: store.Table<(Text, Text), Private<Contents>> = store.Table(),
@@ -199,12 +203,19 @@ pub State is saved_state.Stored {
       publications: _,
       asks: _,
       invited_until: _,
+      original_passwords: _,
       mailboxes: _,
     } = after
 
     clerk_sets_limit =
       tx.keeps_rule("only the clerk sets the limit", safeguards.clerk_sets_limit(before, after, tx))
     proved require clerk_sets_limit
+
+    originals_stand = tx.keeps_rule(
+      "a clerk's original password never changes",
+      safeguards.originals_stand(before, after),
+    )
+    proved require originals_stand
 
     clerk_sets_agenda = tx.keeps_rule(
       "only the clerk sets the agenda",

@@ -1,31 +1,76 @@
 // Settles who the clerk is, as the server starts.
+import error
 import settings
+import server/account
 import server/members
 import server/rules
 import server/saved_state { Draft, Tx }
 import ./state { clerk_role, database, State }
 
 // Makes the account that CLERK_NAME names the only clerk, adding it if it's new. If that name can't
-// be the clerk's, this fails and shuts nobody out.
+// be the clerk's, or CLERK_PASSWORD isn't the one that it was made with, this fails and changes
+// nothing.
 pub fn appoint_clerk() {
   name = settings.text("CLERK_NAME") else return
-
-  // A new clerk takes over in one change, so that a crash can't leave two.
-  members.add_admin_from_env_with(
-    "CLERK_NAME",
-    "CLERK_PASSWORD",
-    database,
-    role: clerk_role,
-    (Draft { state, tx }, clerk) => shut_out_others(edit state, edit tx, clerk.id),
-  )
+  if database.members().by_name(name) is none { add_clerk() }
 
   // If the library couldn't add them, it has only logged why.
   clerk = database.members().by_name(name) else fail refusal("that account couldn't be made")
   if clerk.role < clerk_role { fail refusal("that's a councilor's name") }
   if clerk.disabled { fail refusal("that clerk has been shut out for good") }
 
-  // Earlier builds could leave several clerks.
-  database.change(rules.no_caller(), (state, tx) => shut_out_others(edit state, edit tx, clerk.id))
+  original = database.state().original_passwords.get(clerk.id)
+  if original is some(hash) and gives_other_password(hash) {
+    fail refusal(
+      "that clerk was made with another CLERK_PASSWORD, and a new clerk needs a new name"
+    )
+  }
+
+  // Earlier builds recorded no password, and could leave several clerks.
+  unrecorded = if original is none { hash_given_password() } else { none }
+  database.change(rules.no_caller(), (state, tx) => {
+    take_office(edit state, edit tx, clerk.id, unrecorded)
+  })
+}
+
+// A new clerk takes over in one change, so that a crash can't leave two.
+fn add_clerk() {
+  password_hash = hash_given_password()
+  members.add_admin_from_env_with(
+    "CLERK_NAME",
+    "CLERK_PASSWORD",
+    database,
+    role: clerk_role,
+    (Draft { state, tx }, clerk) => take_office(edit state, edit tx, clerk.id, password_hash),
+  )
+}
+
+// The library judges a new clerk's password as it adds them. This module only records and compares.
+const any_password = account.PasswordRules {
+  min_chars: 1,
+  common_passwords: account.allow_common_passwords(),
+}
+
+fn hash_given_password() -> Text? {
+  if settings.secret("CLERK_PASSWORD") is none { return none }
+  account.hash_env_password("CLERK_PASSWORD", any_password)
+}
+
+fn gives_other_password(original_hash: Str) -> Bool {
+  if settings.secret("CLERK_PASSWORD") is none { return false }
+
+  // The library gives 500 for a text that can't be a password, such as one with a line break.
+  {
+    account.hash_env_password_if_changed("CLERK_PASSWORD", any_password, original_hash) is not none
+  } catch error.Error { status: 500, .. } {
+    true
+  }
+}
+
+fn take_office(edit state: State, edit tx: Tx, clerk_id: Str, password_hash: Text?) {
+  tx.allow_when_full()
+  if password_hash is some(hash) { state.original_passwords.insert(clerk_id, hash) }
+  shut_out_others(edit state, edit tx, clerk_id)
 }
 
 fn refusal(reason: LogLine) -> settings.Invalid { settings.invalid("CLERK_NAME", reason) }
@@ -39,7 +84,6 @@ fn shut_out_others(edit state: State, edit tx: Tx, clerk_id: Str) {
 
   claim if members.disable.calls.size == 0 { identical(state, old state) }
 
-  tx.allow_when_full()
   for member in tx.members.list().items {
     if member.role >= clerk_role and member.id != clerk_id and not member.disabled {
       members.disable(edit tx, member.id, members.allowed_by_app(), database)

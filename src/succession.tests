@@ -1,17 +1,15 @@
 // Who is the clerk, after each kind of start.
 import json
 import server/scenarios {
-  anonymous, as_user, run_command, send_sigterm, served_routes, start, start_command, TestClient,
-  wait,
+  anonymous, as_user, count_writes_containing, run_command, send_sigterm, served_routes, start,
+  start_command, TestClient, stored_rows, wait,
 }
 import ./main
-import ./scenes { Council, is_refused, log_in, set_up_council, try_log_in, with_server }
+import ./scenes {
+  Council, is_refused, log_in, set_up_council, start_as, start_fails, try_log_in, with_server,
+}
 
 with scenarios
-
-fn start_as(name: Str) {
-  start(["CLERK_NAME={name}", "CLERK_PASSWORD={name} password"])
-}
 
 // An empty setting isn't set.
 fn start_with_no_name() { start(["CLERK_NAME=", "CLERK_PASSWORD="]) }
@@ -37,13 +35,6 @@ test "a former clerk can't take a seat with a code that they kept" {
   })
 }
 
-// Returns what the server logged.
-fn start_fails(name: Str, password: Str) -> Text {
-  server = start_command("CLERK_NAME='{name}' CLERK_PASSWORD='{password}'")
-  expect server.wait_for_exit(10s) is some(code) and code != 0
-  server.stderr()
-}
-
 test "a start that names a councilor or a former clerk, or can't add a clerk, shuts nobody out" {
   with_server(() => {
     Council { members: [ann, _, _, _, _], hall, .. } = set_up_council()
@@ -63,8 +54,29 @@ test "a start that names a councilor or a former clerk, or can't add a clerk, sh
 
 test "a start with a new password under the clerk's name fails, and says to use a new name" {
   with_server(() => {
+    _ = scenes.invite(log_in("clerk"), "fay")
+    start([])  // Stopping saves when each session was last used.
+    stored = stored_rows().map(row => row.value)
     send_sigterm()
-    expect start_fails("clerk", "another password").contains("a new clerk needs a new name")
+
+    // No account could have been made with most of these.
+    for password in [
+      "another password",
+      "Clerk password",
+      "clerk password ",
+      "short",
+      "password",
+      " ",
+      "clerk\tpassword",
+      "a".repeat(5_000),
+    ] {
+      expect start_fails("clerk", password).contains("a new clerk needs a new name")
+    }
+
+    expect start_fails("CLERK", "another password").contains("a new clerk needs a new name")
+    start_as("clerk")
+    expect stored_rows().map(row => row.value) == stored
+    expect count_writes_containing("clerk password") == 0
   })
 }
 
@@ -72,7 +84,7 @@ test "a clerk's name is matched as it is at a login, and may be an e-mail addres
   with_server(() => {
     start_as("pat@council.example")
     clerk = log_in("pat@council.example")
-    start_as("Pat@Council.example")
+    start(["CLERK_NAME=Pat@Council.example"])  // The password stays as it was.
     expect scenes.invite(clerk, "ann").status() == 201 and try_log_in("clerk").status() == 403
   })
 }
