@@ -70,6 +70,16 @@ test "the clerk's code and the latest second code open a seat, and the roll says
   })
 }
 
+test "a councilor can't keep a colleague out by seconding them too" {
+  with_server(() => {
+    Council { clerk, members: [ann, bo, cy, _, _], .. } = set_up_council()
+    code = invite_again(clerk, bo.id)
+    anns = ann.second_code(bo.id)
+    expect cy.second(bo.id).status() == 201
+    expect join("bo", code, anns).status() == 204 and seconders() == "- ann - - -"
+  })
+}
+
 test "a seat that has never been joined needs no second code, and ignores one" {
   with_server(() => {
     Council { clerk, members: [ann, _, _, _, _], .. } = set_up_council()
