@@ -174,14 +174,14 @@ test "a joining that races a new invitation leaves no way in without a new secon
 
 // What can happen to Fay's seat. Ann and Bo second it.
 type Seconder = ann | bo
-type Step = invite_again | leave | second(Seconder) | join | crash
+type Step = invite_again | leave | second(Seconder) | join(Seconder) | crash
 type Steps = List<Step> where it.size <= 10
 
 // A plain model of that seat, with every code that has been given out for it.
 data Seat {
   id: Text,
-  code: Text?,  // of the invitation that it holds
-  second: (Seconder, Text)? = none,
+  code: Text?,                                // of the invitation that it holds
+  second_codes: Map<Seconder, Text> = Map(),  // each one's latest, for that invitation
   all_codes: List<Text>,
   standing: Text = "invited",
   times_joined: Int = 0,
@@ -189,11 +189,12 @@ data Seat {
 }
 
 fn Seat.opens_to(self, code: Text, second_code: Text?) -> Bool {
-  @code == code and (@times_joined == 0 or (@second is some((_, right)) and second_code == right))
+  @code == code and (@times_joined == 0 or @second_codes.any((_, right) => second_code == right))
 }
 
-// Tries each code in each field, with the right pair last if there is one.
-fn Seat.try_every_pair(edit self) {
+// Tries each wrong pair of codes, and then a right one if there is one. Of several, that's the one
+// from `preferred`.
+fn Seat.try_every_pair(edit self, preferred: Seconder) {
   for code in @all_codes {
     if not @opens_to(code, none) { expect is_refused(join("fay", code), 403, "bad_code") }
     for second_code in @all_codes {
@@ -204,9 +205,16 @@ fn Seat.try_every_pair(edit self) {
 
   expect (try_log_in("fay").status() == 200) == (@standing == "joined")
   code = @code else return
-  if not @opens_to(code, @second?.1) { return }
-  expect join("fay", code, @second?.1).status() == 204
-  @seconded_by = @second?.0
+  seconder: Seconder? = if @second_codes.has(preferred) {
+    preferred
+  } else {
+    @second_codes.keys().first()
+  }
+
+  second_code: Text? = if seconder is some(by) { @second_codes.get(by) } else { none }
+  if not @opens_to(code, second_code) { return }
+  expect join("fay", code, second_code).status() == 204
+  @seconded_by = seconder
   @times_joined += 1
   @end_invitation("joined")
 }
@@ -214,7 +222,7 @@ fn Seat.try_every_pair(edit self) {
 fn Seat.end_invitation(edit self, standing: Text) {
   @standing = standing
   @code = none
-  @second = none
+  @second_codes.clear()
 }
 
 fn Seat.take_step(edit self, council: Council, step: Step) {
@@ -233,11 +241,11 @@ fn Seat.take_step(edit self, council: Council, step: Step) {
       reply = council.members[Int(seconder)].second(@id)
       expect reply.status() == if @code is not none and @times_joined > 0 { 201 } else { 409 }
       if reply.status() == 201 {
-        @second = (seconder, reply.text_at("second_code"))
+        @second_codes[seconder] = reply.text_at("second_code")
         @all_codes.push(reply.text_at("second_code"))
       }
     }
-    :join => @try_every_pair()
+    :join(preferred) => @try_every_pair(preferred)
     :crash => {
       kill()
       start([])
@@ -254,23 +262,35 @@ fn Seat.check_roll(self) {
   }
 }
 
-test "a seat opens to its latest invitation, with that one's latest second code if it has ever been joined" (
-  starts_joined: Bool,
-  steps: Steps,
-) {
-  set_time_limit(120s)
+fn play(starts_joined: Bool, steps: [Step], preferred: Seconder) {
   with_server(() => {
     council = set_up_council()
     invitation = invite(council.clerk, "fay")
     code = invitation.text_at("code")
     var seat = Seat { id: invitation.text_at("id"), code, all_codes: [code] }
     if starts_joined {
-      seat.try_every_pair()
+      seat.try_every_pair(preferred)
       seat.take_step(council, :invite_again)
     }
 
     for step in steps { seat.take_step(council, step) }
-    seat.try_every_pair()
+    seat.try_every_pair(preferred)
     seat.check_roll()
   })
+}
+
+test "a seat opens to its latest invitation, with any seconder's latest code if it has ever been joined" (
+  starts_joined: Bool,
+  steps: Steps,
+  preferred: Seconder,
+) {
+  set_time_limit(120s)
+  play(starts_joined, steps, preferred)
+}
+
+// Drawn steps seldom have both councilors second one invitation.
+test "in whatever order councilors second, nobody spoils another's code" {
+  set_time_limit(120s)
+  steps = List.filled_by(3, _ => Step.second(each(Seconder.all)))
+  play(starts_joined: true, steps, each(Seconder.all))
 }
