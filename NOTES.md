@@ -19,6 +19,7 @@
 16. Reopening loses no message or post, and undoes no stepping aside.
 17. A lapsed invitation raises no limit and opens no seat.
 18. No code that a former clerk was given opens a seat.
+19. No councilor can spoil another's second code.
 
 ## Other rules
 - Chains branch both ways. Each councilor has two on an item: *outward*, everyone their views have reached, and *inward*, everyone whose views have reached them. Both include that councilor, and both are limited.
@@ -55,7 +56,7 @@
 - An empty `CLERK_NAME` counts as none. Data that an earlier build left with several clerks keeps them all until a start names one. Every unused invitation then lapses, even that clerk's own.
 - A start settles who the clerk is before it listens. So one that then can't use its port has still replaced the clerk, and the invitations have lapsed.
 - A new invitation at once ends that councilor's sessions, and closes all of their earlier messages for good. It doesn't change their chains.
-- A second code serves one invitation, and ends when that's used, lapses or is replaced, or the seat is marked as left. A later seconding replaces it. It doesn't end if its seconder leaves or is invited again.
+- A second code serves one invitation, and ends when that's used, lapses or is replaced, or the seat is marked as left. A later seconding by the same councilor replaces it. It doesn't end if its seconder leaves or is invited again.
 - A lapsed seat can be seconded, but that second code opens nothing.
 - An invitation lapses exactly a week after it was made. If the server's clock is then set back into that week, it's good again, and its seat counts again. One that lapsed at a start or at the upgrade stays lapsed, whatever the clock says.
 - A missing or wrong second code changes nothing, so `POST /join` has no limit on tries. A seat that has never been joined ignores one.

@@ -49,9 +49,7 @@ clerk.
 **When you upgrade from a build in which invitations didn't lapse, every unused invitation lapses at
 once.** Its code stops working and limits may fall, until the clerk invites that councilor again.
 
-Take a backup before you upgrade from a build that had no second codes, no publishing or no
-reopening. The first won't open the data again. Nor will the second once anyone has forwarded, asked
-or published, or any of them once an item has been reopened.
+Take a backup before that upgrade, since no such build will open the data again.
 
 All of the data is kept in memory. A councilor who uses their whole quota can add about 400 MB, and
 once three quarters of the memory (`STET_MEMORY`, or the machine's) is in use, every councilor's
@@ -89,7 +87,7 @@ call "$clerk" "/items/$hall/chains"
 
 | Who | Route | Body, or what it gives |
 |-|-|-|
-| Anyone | `GET /council` | The roll, and the limit that the clerk recorded. `seconded_by` is who seconded a councilor's latest joining, or null. `lapsed` is true while their invitation has lapsed |
+| Anyone | `GET /council` | The roll, and the limit that the clerk recorded. `seconded_by` is whose second code was used at a councilor's latest joining, or null. `lapsed` is true while their invitation has lapsed |
 | | `GET /items`, `GET /items/:id` | Each item's limit, decision, and who has stepped aside. `reopened_at` is when it was last reopened, or null |
 | | `GET /items/:id/posts` | Public posts, oldest first. A published message is placed by when it was published, and its `was_private` is `{id, to, sent_at, forwarded}`. Any other post's is null |
 | | `POST /join` | `{code, password}` accepts an invitation. A seat that has been joined before needs a `second_code` too |
@@ -102,7 +100,7 @@ call "$clerk" "/items/$hall/chains"
 | A message's sender | `PUT /messages/:id/published` | Makes it a post on each of its items, for good, and gives the message. A forward gets 409 `quotes_private` until all that it quotes is published |
 | A message's recipient | `PUT /messages/:id/asked` | Asks its sender to publish it, and gives the message |
 | Councilor | `POST /posts` | `{items, text}` |
-| | `POST /councilors/:id/second` | A `second_code` to hand over in person, if that seat has been joined before and is invited again. Any other seat gets 409 |
+| | `POST /councilors/:id/second` | A `second_code` to hand over in person, if that seat has been joined before and is invited again. Any other seat gets 409. It replaces only that councilor's earlier one, so any seconder's latest code serves |
 | That councilor, or the clerk | `PUT /items/:id/stepped-aside/:councilor` | |
 | Clerk | `POST /councilors` | `{name}` gives a `code` to hand over, good for a week |
 | | `POST /councilors/:id/invitation` | A new `code`, as for a forgotten password |

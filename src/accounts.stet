@@ -40,20 +40,28 @@ fn join(_: Anyone<NoLimit>, request: Request, form: Joining) -> Response {
   )
 }
 
-// Whether the seat's latest invitation is in time, and either the seat has never been joined or
-// this is that invitation's second code.
+// Whether this is that councilor's latest second code for the seat's latest invitation.
+spec fn was_given(state: State, id: Text, by: Text, second_code: Text?) -> Bool {
+  (some(code), some(seconding)) = (second_code, state.second_codes.row((id, by))) else return false
+  state.councilors.row(id)?.mail_after == seconding.invitation
+    and seconding.code_hash == sha256.sha256(code)
+}
+
 spec fn opens(state: State, id: Text, second_code: Text?, now: Moment) -> Bool {
   seat = state.councilors.row(id) else return false
-  if not state.is_in_time(id, now) { return false }
-  if not seat.has_ever_joined { return true }
-  (some(code), some(seconding)) = (second_code, state.secondings.row(id)) else return false
-  seconding.invitation == seat.mail_after and seconding.code_hash == sha256.sha256(code)
+  state.is_in_time(id, now)
+    and (not seat.has_ever_joined or any by: Text { was_given(state, id, by, second_code) })
 }
 
 // For someone who has shown the code of this seat's invitation.
 fn take_seat(edit state: State, id: Str, second_code: Text?, now: Moment) {
   claim succeeds == opens(old state, id, second_code, now)
   claim if succeeds { state.has_joined(id) } else { identical(state, old state) }
+
+  // The roll names the seconder whose code was used.
+  claim if succeeds and (old state).councilors.row(id)?.has_ever_joined == true {
+    state.councilors.row(id)?.seconded_by is some(by) and was_given(old state, id, by, second_code)
+  }
 
   var councilor = state.councilors.get(id) else panic("only councilors are invited")
   if councilor.standing is not :invited { panic("joining or leaving ends an invitation") }
@@ -62,10 +70,8 @@ fn take_seat(edit state: State, id: Str, second_code: Text?, now: Moment) {
   }
 
   if councilor.needs_second() {
-    councilor.seconded_by = seconder(state, id, second_code) else fail error.forbidden(
-      "This needs the latest second code from a councilor.",
-      code: "bad_code",
-    )
+    councilor.seconded_by = seconder(state, id, second_code)
+      else fail error.forbidden("This needs a councilor's latest second code.", code: "bad_code")
   }
 
   councilor.has_ever_joined = true
@@ -73,10 +79,14 @@ fn take_seat(edit state: State, id: Str, second_code: Text?, now: Moment) {
   state.councilors.put(id, councilor)
 }
 
-// Returns none unless this is the second code of the invitation that the seat holds.
+// Returns who gave this second code, if it's for the invitation that the seat holds.
 fn seconder(state: State, id: Str, second_code: Text?) -> Text? {
-  seconding = try state.seconding_of(id)
-  if seconding.code_hash == sha256.sha256(try second_code) { seconding.by } else { none }
+  code_hash = sha256.sha256(try second_code)
+  for (_, by) in state.second_codes.all().under(id).keys() {
+    if state.seconding_of(id, by)?.code_hash == code_hash { return by }
+  }
+
+  none
 }
 
 // The library limits the rate of this itself.

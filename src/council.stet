@@ -133,8 +133,8 @@ fn second(caller: SignedIn<Text>, request: Request, id: Str) -> Response {
       fail error.conflict("That seat has no invitation that needs seconding.", code: "not_needed")
     }
 
-    seconding = Seconding { invitation: seat.mail_after, by: seconder.id(), code_hash: code.hash }
-    state.secondings.put(id, seconding)
+    seconding = Seconding { invitation: seat.mail_after, code_hash: code.hash }
+    state.second_codes.put((id, seconder.id()), seconding)
     http.json(201, `{}`)
   })
 

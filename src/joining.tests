@@ -44,7 +44,7 @@ test "only a councilor seconds, and only a new invitation to a seat that has bee
   })
 }
 
-test "the clerk's code and the latest second code open a seat, and the roll says who seconded" {
+test "the clerk's code and a seconder's latest code open a seat, and the roll says who seconded" {
   with_server(() => {
     Council { clerk, members: [ann, bo, cy, di, ed], hall, .. } = set_up_council()
     var code = invite_again(clerk, bo.id)
@@ -62,9 +62,10 @@ test "the clerk's code and the latest second code open a seat, and the roll says
     cys = cy.second_code(bo.id)
     code = invite_again(clerk, bo.id)
     expect is_refused(join("bo", code, cys), 403, "bad_code")
-    (eds, dis) = (ed.second_code(bo.id), di.second_code(bo.id))
+    (replaced, dis) = (di.second_code(bo.id), di.second_code(bo.id))
+    _ = ed.second_code(bo.id)
     start([])
-    expect is_refused(join("bo", code, eds), 403, "bad_code") and seconders() == "- ann - - -"
+    expect is_refused(join("bo", code, replaced), 403, "bad_code") and seconders() == "- ann - - -"
     expect join("bo", code, dis).status() == 204 and seconders() == "- di - - -"
     expect log_in("bo").get("/messages").int_at("results.size") == 0
   })
@@ -140,7 +141,7 @@ test "a second code is shown once, and reaches neither the disk nor the log" {
   })
 }
 
-test "of two secondings at once, one code works, and the roll names whoever gave it" {
+test "of two secondings and joinings at once, one gets the seat, and the roll names its seconder" {
   set_time_limit(120s)
   with_server(() => {
     Council { clerk, members: [ann, bo, cy, _, _], .. } = set_up_council()

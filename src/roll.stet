@@ -35,7 +35,7 @@ pub CouncilorV1 is store.Row
 pub fn Councilor.needs_second(self) -> Bool { @standing is :invited and @has_ever_joined }
 
 // A councilor's backing for one invitation, which is known by the `mail_after` that it set.
-pub data Seconding { invitation: Text, by: Text, code_hash: [u8; 32] }
+pub data Seconding { invitation: Text, code_hash: [u8; 32] }
 
 pub const max_seats = 100
 pub const invitation_lifetime = 168h  // a week

@@ -91,11 +91,12 @@ pub fn joined_in_time(before: State, after: State, tx: Tx) -> Bool {
   })
 }
 
+// So nobody can replace or remove a colleague's second code.
 pub fn seconded_by_councilor(before: State, after: State, tx: Tx) -> Bool {
-  after.secondings.all_changes(before.secondings, (id, _, later) => {
+  after.second_codes.all_changes(before.second_codes, ((id, by), _, later) => {
     later is some(seconding)
-      and seconding.by == tx.user_id
-      and before.councilors.get(seconding.by)?.standing == :joined
+      and by == tx.user_id
+      and before.councilors.get(by)?.standing == :joined
       and before.councilors.get(id) is some(seat)
       and seat.needs_second()
       and seconding.invitation == seat.mail_after
@@ -110,7 +111,7 @@ pub fn rejoining_is_seconded(before: State, after: State) -> Bool {
     if was.has_ever_joined and not now.has_ever_joined { return false }
     is_rejoining = was.has_ever_joined and was.standing != :joined and now.standing == :joined
     if is_rejoining {
-      before.seconding_of(id) is some(seconding) and now.seconded_by == seconding.by
+      now.seconded_by is some(by) and before.seconding_of(id, by) is not none
     } else {
       now.seconded_by == was.seconded_by
     }

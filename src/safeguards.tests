@@ -470,11 +470,11 @@ test "a lapsed invitation opens no seat" {
 }
 
 fn second_bo(edit state: State, by: Text, invitation: Text = "late") {
-  state.secondings.put("bo", Seconding { invitation, by, code_hash: [0; 32] })
+  state.second_codes.put(("bo", by), Seconding { invitation, code_hash: [0; 32] })
 }
 
-test "only a joined councilor seconds, and only the invitation that a seat holds" {
-  rule = "only a joined councilor seconds, and only the invitation that a seat holds"
+test "only a joined councilor seconds, for themself, and only the invitation that a seat holds" {
+  rule = "only a joined councilor seconds, for themself, and only the invitation that a seat holds"
   var start = council_in_debate()
   expect broken_rule(start, "ann", state => second_bo(edit state, "ann", invitation: "")) == rule
 
@@ -486,6 +486,12 @@ test "only a joined councilor seconds, and only the invitation that a seat holds
   for id in ["clerk", "bo", "gus"] {
     expect broken_rule(start, id, state => second_bo(edit state, id)) == rule
   }
+
+  // Cy can't spoil Ann's code.
+  start.second_codes.put(("bo", "ann"), Seconding { invitation: "late", code_hash: [1; 32] })
+  expect broken_rule(start, "cy", state => second_bo(edit state, "cy")) is none
+  expect broken_rule(start, "cy", state => second_bo(edit state, "ann")) == rule
+  expect broken_rule(start, "cy", state => state.second_codes.remove(("bo", "ann"))) == rule
 }
 
 fn admit_bo(edit state: State, seconded_by: Text?) {

@@ -45,7 +45,6 @@ pub EnvelopeIndexes is store.Indexes<Text, Envelope> {
 pub type State {
   pub bytes_stored: store.Table<Text, Int> = store.Table(),      // by the councilor who wrote them
   pub councilors: store.Table<Text, Councilor> = store.Table(),  // by member id
-  pub secondings: store.Table<Text, Seconding> = store.Table(),  // each seat's latest, by its id
   pub items: store.Table<Text, Item> = store.Table(),
   pub adopted_limit: AdoptedLimit? = none,
   pub posts: store.Table<Text, Post, store.InMemory, PostIndexes> = store.Table(),
@@ -56,6 +55,9 @@ pub type State {
   // When each seat's latest invitation lapses, by its id. If there's no row, it already has.
   pub invited_until: store.Table<Text, Moment> = store.Table(),
 
+  // Each councilor's latest seconding of each seat, by the seat's id and their own.
+  pub second_codes: store.Table<(Text, Text), Seconding> = store.Table(),
+
   // The hash of the CLERK_PASSWORD that each clerk was made with, by member id. They may have
   // chosen another since.
   pub original_passwords: store.Table<Text, Text> = store.Table(),
@@ -65,7 +67,8 @@ pub type State {
   pub mailboxes: store.Table<(Text, Text), Private<Contents>> = store.Table(),
 }
 
-pub State is store.Tables
+// That table kept one seconding for each seat. They were all for invitations that have lapsed.
+pub State is store.Tables { removed = ["secondings"] }
 
 pub const database = saved_state.Database<State>.new()
 
@@ -116,9 +119,9 @@ pub fn State.limit_on(self, item: Item, now: Moment) -> Int {
 
 pub fn State.has_joined(self, id: Str) -> Bool { @councilors.get(id)?.standing == :joined }
 
-// The seconding of the invitation that this seat holds now.
-pub fn State.seconding_of(self, id: Str) -> Seconding? {
-  (councilor, seconding) = (try @councilors.get(id), try @secondings.get(id))
+// A councilor's seconding of the invitation that this seat holds now.
+pub fn State.seconding_of(self, id: Str, by: Str) -> Seconding? {
+  (councilor, seconding) = (try @councilors.get(id), try @second_codes.get((id, by)))
   if councilor.needs_second() and seconding.invitation == councilor.mail_after {
     seconding
   } else {
@@ -195,7 +198,6 @@ pub State is saved_state.Stored {
     State {
       bytes_stored: _,
       councilors: _,
-      secondings: _,
       items: _,
       adopted_limit: _,
       posts: _,
@@ -203,6 +205,7 @@ pub State is saved_state.Stored {
       publications: _,
       asks: _,
       invited_until: _,
+      second_codes: _,
       original_passwords: _,
       mailboxes: _,
     } = after
@@ -266,7 +269,7 @@ pub State is saved_state.Stored {
     proved require joined_in_time
 
     seconded_by_councilor = tx.keeps_rule(
-      "only a joined councilor seconds, and only the invitation that a seat holds",
+      "only a joined councilor seconds, for themself, and only the invitation that a seat holds",
       safeguards.seconded_by_councilor(before, after, tx),
     )
     proved require seconded_by_councilor
