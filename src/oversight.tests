@@ -31,3 +31,17 @@ test "the clerk sees each chain, and the envelopes that made it, in time order" 
     }
   })
 }
+
+test "the clerk is shown when a chain has come to hold a majority" {
+  with_server(() => {
+    Council { clerk, members: [ann, bo, _, di, ed], hall, .. } = set_up_council()
+    _ = ann.write([bo], [hall])
+    before = clerk.get("/items/{hall}/chains")
+    for member in [di, ed] { member.step_aside(hall) }
+    after = clerk.get("/items/{hall}/chains")
+    expect after.body != before.body
+    for path in ["chains.0.at_limit", "chains.1.at_limit"] {
+      expect before.json_at(path) == "false" and after.json_at(path) == "true"
+    }
+  })
+}
