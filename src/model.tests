@@ -324,7 +324,15 @@ data ShownPost { from: Named, items: Set<Text>, text: Text, was_private: ShownOr
 data Posts is Json { results: List<ShownPost> }
 
 data ShownEnvelope { id: Text, from: Named, to: List<Named>, forwarded_from: List<Named> }
-data ShownChain { councilor: Named, direction: Text, size: Int, members: List<Named> }
+
+data ShownChain {
+  councilor: Named,
+  direction: Text,
+  size: Int,
+  at_limit: Bool,
+  members: List<Named>,
+}
+
 data Mailbox is Json { results: List<ShownMessage>, next: Text? }
 data Envelopes is Json { results: List<ShownEnvelope> }
 data Chains is Json { chains: List<ShownChain> }
@@ -394,6 +402,7 @@ fn Model.check_item(self, server: Server, matter: Matter) {
         councilor: named(seat),
         direction,
         size: members.size,
+        at_limit: not @decided.has(matter) and @is_at_limit(matter, members.size),
         members: members.map(named),
       })
     }
