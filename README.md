@@ -108,7 +108,7 @@ call "$clerk" "/items/$hall/chains"
 | | `PUT /council/limit` | `{limit}`, of 2 or more |
 | | `POST /items`, `PUT /items/:id/decided` | `{title}` for the first |
 | | `DELETE /items/:id/decided` | Reopens the item, and gives it. If it isn't decided, nothing changes |
-| | `GET /items/:id/chains` | Each chain's members, largest first |
+| | `GET /items/:id/chains` | Each chain's members, largest first. `at_limit` is true if the item is undecided and the chain is at or over its present limit |
 | | `GET /items/:id/envelopes` | Who wrote to whom and when, oldest first, with `published_at` |
 
 Councilors and items are named by id. A list of items, posts, messages or envelopes is

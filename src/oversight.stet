@@ -15,22 +15,38 @@ pub fn add_routes(edit router: http.Router<Text>) {
 }
 
 type Direction = outward | inward
-data ChainView is Json { councilor: Person, direction: Direction, size: Int, members: List<Person> }
+
+data ChainView is Json {
+  councilor: Person,
+  direction: Direction,
+  size: Int,
+  at_limit: Bool,
+  members: List<Person>,
+}
+
 data ChainsView is Json { chains: List<ChainView> }
 
 fn list_chains(_: Staff<Text>, request: Request, id: Str) -> ChainsView {
-  database.read(request, state => chains_on(state, id))
+  now = Clock.now()
+  database.read(request, state => chains_on(state, id, now))
 }
 
 // Largest first. A councilor on their own isn't a chain.
-pub fn chains_on(state: State, id: Str) -> ChainsView {
-  reach = error.found(state.items.get(id)).reach
+pub fn chains_on(state: State, id: Str, now: Moment) -> ChainsView {
+  claim if succeeds and state.items.row(id) is some(row) {
+    every chain in result.chains {
+      chain.at_limit == (row.decided_at is none and state.is_at_limit(row, chain.size, now))
+    }
+  }
+
+  item = error.found(state.items.get(id))
+  limit = state.limit_on(item, now)
   var chains = List<ChainView>()
   for councilor in state.councilors.all().keys() {
     for direction in Direction.all {
       members = match direction {
-        :outward => reach.outward_chain(councilor)
-        :inward => reach.inward_chain(councilor)
+        :outward => item.reach.outward_chain(councilor)
+        :inward => item.reach.inward_chain(councilor)
       }
 
       if members.size == 1 { continue }
@@ -38,6 +54,7 @@ pub fn chains_on(state: State, id: Str) -> ChainsView {
         councilor: state.person(councilor),
         direction,
         size: members.size,
+        at_limit: item.decided_at is none and members.size >= limit,
         members: state.people(members),
       })
     }

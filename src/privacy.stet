@@ -25,13 +25,17 @@ fn rewrite(edit state: State, change: Rewrite) {
   state.bytes_stored.put(change.sender, change.bytes_stored)
 }
 
-pub fn chains_hide_text(edit state: State, item_id: Str, change: Rewrite) -> ProofOnly<Bool>
-    fails nothing {
+pub fn chains_hide_text(
+  edit state: State,
+  item_id: Str,
+  now: Moment,
+  change: Rewrite,
+) -> ProofOnly<Bool> fails nothing {
   claim result
 
-  before = outcome(() => oversight.chains_on(state, item_id))
+  before = outcome(() => oversight.chains_on(state, item_id, now))
   rewrite(edit state, change)
-  after = outcome(() => oversight.chains_on(state, item_id))
+  after = outcome(() => oversight.chains_on(state, item_id, now))
   proof_only(identical(before, after))
 }
 
