@@ -156,6 +156,20 @@ test "of two secondings and joinings at once, one gets the seat, and the roll na
   })
 }
 
+test "whatever fails as two councilors second at once, each code that was given out serves" {
+  set_time_limit(120s)
+  used = each(0, 1)
+  with_server(() => {
+    Council { clerk, members: [ann, bo, cy, _, _], .. } = set_up_council()
+    (code, by) = (invite_again(clerk, bo.id), [ann, cy])
+    replies = simulate(() => tasks.map_index(2, i => by[i].second(bo.id)))
+    if replies[used].end is :status(201) {
+      expect join("bo", code, replies[used].text_at("second_code")).status() == 204
+      expect seconders() == ["- ann - - -", "- cy - - -"][used]
+    }
+  })
+}
+
 test "a joining that races a new invitation leaves no way in without a new seconding" {
   set_time_limit(120s)
   with_server(() => {

@@ -90,6 +90,9 @@ test "an old build's unused invitations lapse at the upgrade, and can be made ag
     code = invite_again(clerk, gus)
     expect is_refused(join("gus", code, old_second_code), 403, "bad_code")
     expect join("gus", code, ann.second_code(gus)).status() == 204
+
+    send_sigterm()
+    expect scenes.start_fails("clerk", "another password").contains("needs a new name")
   })
 }
 
