@@ -5,6 +5,7 @@ import server/account
 import server/members
 import server/rules
 import server/saved_state { Draft, Tx }
+import ./safeguards
 import ./state { clerk_role, database, State }
 
 // Makes the account that CLERK_NAME names the only clerk, adding it if it's new. If that name can't
@@ -77,12 +78,18 @@ fn refusal(reason: LogLine) -> settings.Invalid { settings.invalid("CLERK_NAME",
 
 // They keep their role, which puts their account out of any later clerk's reach.
 fn shut_out_others(edit state: State, edit tx: Tx, clerk_id: Str) {
+  // A start acts as the clerk whom it adds, or else as nobody.
+  require tx.role >= clerk_role or tx.user_id == ""
+
   // A clerk may have kept any code, so every invitation lapses just when one is shut out.
   claim if succeeds and members.disable.calls.size > 0 {
-    every id: Text, now: Moment { not state.is_in_time(id, now) }
+    every id: Text { state.invited_until.row(id) is none }
   }
 
   claim if members.disable.calls.size == 0 { identical(state, old state) }
+
+  // The proof of this safeguard needs it in these words.
+  claim if succeeds { safeguards.invited_for_a_week(old state, state, tx) }
 
   for member in tx.members.list().items {
     if member.role >= clerk_role and member.id != clerk_id and not member.disabled {
