@@ -19,21 +19,24 @@ data Origin is Json { to: List<Saved>, forwarded: List<Written> }
 data Published is Json { was_private: Origin? }
 data Page<T> { results: List<T>, next: Text? }
 Page<T: Json> is Json
-data Chain is Json { size: Int }
+data Chain is Json { size: Int, at_limit: Bool }
 data Chains is Json { chains: List<Chain> }
+data Seat is Json { lapsed: Bool, seconded_by: Saved? }
+data Roll is Json { councilors: List<Seat> }
+data Item is Json { limit: Int }
 data Draft is Json { to: List<Text>, items: List<Text>, text: Text, forwards: Text? = none }
 
 const password = "a long password"
 
 // Starts the server, and waits until it says that it's ready.
-fn start() -> exec.Child {
+fn start(clerk_name: Text = "clerk") -> exec.Child {
   program = settings.program("PROGRAM") else panic("PROGRAM isn't set")
   options = exec.Start {
     output: :pipe,
     error: :inherit,
     overrides: exec.any_environment(),
     env: [
-      exec.Variable { name: "CLERK_NAME", value: "clerk" },
+      exec.Variable { name: "CLERK_NAME", value: clerk_name },
       exec.Variable { name: "CLERK_PASSWORD", value: password },
     ],
   }
@@ -140,9 +143,44 @@ fn reopen_under_many(clerk: web.Client, councilors: [web.Client], ids: [Text], i
   _ = clerk.request("/items/{item}/decided", web.Request { method: "DELETE" })
   chains = clerk.get_json<Chains>("/items/{item}/chains").chains
   if chains[0].size != 100 { panic("what was sent after the decision isn't counted") }
+  if chains.any(chain => chain.at_limit != (chain.size >= 51)) {
+    panic("a chain is wrongly marked")
+  }
+
   if send(councilors[1], Draft { to: [ids[2]], items: [item], text: "Yes" }) is not none {
     panic("a chain over the limit was continued")
   }
+}
+
+// Everyone else seconds one councilor, who joins with the first of those codes.
+fn second_by_all(url: Url, clerk: web.Client, ids: [Text]) {
+  invitation = clerk.post_json<Invitation>("/councilors/{ids[99]}/invitation", `{}`)
+  secondings = List.filled_by(99, i => {
+    log_in(url, "councilor {i}").post_json<Seconding>("/councilors/{ids[99]}/second", `{}`)
+  })
+
+  join(clerk, invitation, secondings[0].second_code)
+  if clerk.get_json<Roll>("/council").councilors[99].seconded_by?.id != ids[0] {
+    panic("the roll names the wrong seconder")
+  }
+}
+
+// The whole council is invited again, and then a new clerk takes over.
+fn lapse_every_seat(edit server: exec.Child, clerk: web.Client, ids: [Text], item: Str) {
+  for id in ids {
+    _ = clerk.post_json<Invitation>("/councilors/{id}/invitation", `{}`)
+  }
+
+  if clerk.get_json<Item>("/items/{item}").limit != 51 { panic("an invited seat doesn't count") }
+
+  _ = exec.stop(server, :kill, 0s)
+  server = start("another clerk")
+  stranger = web.Client { site: clerk.site }
+  if stranger.get_json<Roll>("/council").councilors.count(seat => seat.lapsed) != 100 {
+    panic("an invitation outlasted its clerk")
+  }
+
+  if stranger.get_json<Item>("/items/{item}").limit != 1 { panic("a lapsed seat counts") }
 }
 
 fn main() {
@@ -234,6 +272,8 @@ fn main() {
   }
 
   reopen_under_many(clerk, councilors, ids, items[0])
+  second_by_all(url, clerk, ids)
+  lapse_every_seat(edit server, clerk, ids, items[0])
 
   if exec.stop(server, :term, 10s) is not :exited(0) { panic("the server didn't stop cleanly") }
 }
