@@ -65,7 +65,7 @@ fn take_seat(edit state: State, id: Str, second_code: Text?, now: Moment) {
 
   var councilor = state.councilors.get(id) else panic("only councilors are invited")
   if councilor.standing is not :invited { panic("joining or leaving ends an invitation") }
-  if state.has_lapsed(id, now) {
+  if state.has_lapsed(id, councilor, now) {
     fail error.forbidden("That invitation has lapsed.", code: "bad_code")
   }
 

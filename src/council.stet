@@ -32,7 +32,7 @@ fn view(state: State, id: Str, councilor: Councilor, now: Moment) -> CouncilorVi
     id,
     name: councilor.name,
     standing: councilor.standing,
-    lapsed: state.has_lapsed(id, now),
+    lapsed: state.has_lapsed(id, councilor, now),
     seconded_by,
   }
 }

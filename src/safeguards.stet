@@ -86,8 +86,9 @@ pub fn invited_for_a_week(before: State, after: State, tx: Tx) -> Bool {
 }
 
 pub fn joined_in_time(before: State, after: State, tx: Tx) -> Bool {
-  after.councilors.all_changes(before.councilors, (id, _, later) => {
-    later?.standing != :joined or not before.has_lapsed(id, tx.now)
+  after.councilors.all_changes(before.councilors, (id, earlier, later) => {
+    was = earlier else return true
+    later?.standing != :joined or not before.has_lapsed(id, was, tx.now)
   })
 }
 

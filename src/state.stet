@@ -85,9 +85,8 @@ pub fn State.sitting(self) -> List<Text> {
 }
 
 // Whether this seat is still invited, on an invitation that can no longer be used.
-pub fn State.has_lapsed(self, id: Str, now: Moment) -> Bool {
-  if @councilors.get(id)?.standing != :invited { return false }
-  now >= (@invited_until.get(id) else return true)
+pub fn State.has_lapsed(self, id: Str, seat: Councilor, now: Moment) -> Bool {
+  seat.standing is :invited and now >= (@invited_until.get(id) else return true)
 }
 
 pub spec fn State.is_in_time(self, id: Text, now: Moment) -> Bool {
@@ -112,7 +111,10 @@ pub spec fn State.is_at_limit(self, item: Item, size: Int, now: Moment) -> Bool 
 pub fn State.limit_on(self, item: Item, now: Moment) -> Int {
   claim every size: Int { (size >= result) == @is_at_limit(item, size, now) }
 
-  voters = @sitting().count(id => not item.stepped_aside.has(id) and not @has_lapsed(id, now))
+  voters = @councilors.all().to_list().count(((id, seat)) => {
+    seat.standing != :left and not @has_lapsed(id, seat, now) and not item.stepped_aside.has(id)
+  })
+
   prove voters == @voters_on(item, now)
   agenda.limit_for(@adopted_limit, voters)
 }
