@@ -153,10 +153,10 @@ fn reopen_under_many(clerk: web.Client, councilors: [web.Client], ids: [Text], i
 }
 
 // Everyone else seconds one councilor, who joins with the first of those codes.
-fn second_by_all(url: Url, clerk: web.Client, ids: [Text]) {
+fn second_by_all(clerk: web.Client, councilors: [web.Client], ids: [Text]) {
   invitation = clerk.post_json<Invitation>("/councilors/{ids[99]}/invitation", `{}`)
-  secondings = List.filled_by(99, i => {
-    log_in(url, "councilor {i}").post_json<Seconding>("/councilors/{ids[99]}/second", `{}`)
+  secondings = councilors[..99].map(seconder => {
+    seconder.post_json<Seconding>("/councilors/{ids[99]}/second", `{}`)
   })
 
   join(clerk, invitation, secondings[0].second_code)
@@ -188,7 +188,7 @@ fn main() {
   var server = start()
   clerk = log_in(url, "clerk")
   ids = List.filled_by(100, i => seat(clerk, "councilor {i}"))
-  councilors = List.filled_by(100, i => log_in(url, "councilor {i}"))
+  var councilors = List.filled_by(100, i => log_in(url, "councilor {i}"))
   title = json.object().put("title", "t".repeat(500)).finish()
   items = List.filled_by(10, _ => clerk.post_json<Saved>("/items", title).id)
   text = "a".repeat(8_000)
@@ -272,7 +272,8 @@ fn main() {
   }
 
   reopen_under_many(clerk, councilors, ids, items[0])
-  second_by_all(url, clerk, ids)
+  councilors[98] = log_in(url, "councilor 98")  // Their session ended with their keys.
+  second_by_all(clerk, councilors, ids)
   lapse_every_seat(edit server, clerk, ids, items[0])
 
   if exec.stop(server, :term, 10s) is not :exited(0) { panic("the server didn't stop cleanly") }
