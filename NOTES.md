@@ -59,6 +59,7 @@
 - A second code serves one invitation, and ends when that's used, lapses or is replaced, or the seat is marked as left. A later seconding by the same councilor replaces it. It doesn't end if its seconder leaves or is invited again.
 - A lapsed seat can be seconded, but that second code opens nothing.
 - An invitation lapses exactly a week after it was made. If the server's clock is then set back into that week, it's good again, and its seat counts again. One that lapsed at a start or at the upgrade stays lapsed, whatever the clock says.
+- With a password that's too weak, a code that lapsed at a start or at the upgrade gets 400 `bad_password` before its 403, until its week is up.
 - A missing or wrong second code changes nothing, so `POST /join` has no limit on tries. A seat that has never been joined ignores one.
 - `seconded_by` only changes at a joining, so it stays while that councilor is invited again or has left.
 - In data from before there were second codes, every seat counts as having been joined, unless it was still invited on its first invitation.

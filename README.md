@@ -49,17 +49,17 @@ clerk.
 **When you upgrade from a build in which invitations didn't lapse, every unused invitation lapses at
 once.** Its code stops working and limits may fall, until the clerk invites that councilor again.
 
-Take a backup before that upgrade, since no such build will open the data again.
+Take a backup before that upgrade, since an earlier build may not open the data again.
 
 All of the data is kept in memory. A councilor who uses their whole quota can add about 400 MB, and
 once three quarters of the memory (`STET_MEMORY`, or the machine's) is in use, every councilor's
 writes get 507.
 
 Publishing goes over every private message on that message's undecided items, while other writes
-wait. On ten items with 40,000 short messages, that took half a second, and with 3,000 messages to 49
-recipients each, 0.8 seconds. It gives up after 30 seconds, and changes nothing. Reopening does the
-same for its one item. That took 0.3 seconds with 175,000 short messages, and 3.4 seconds with
-30,000 messages to 99 recipients each.
+wait. On ten items with 40,000 short messages, that took half a second, and with 3,000 messages to
+49 recipients each, 0.8 seconds. It gives up after 30 seconds, or sooner if it has kept another
+write waiting for 10, and changes nothing. Reopening does the same for its one item. That took 0.3
+seconds with 175,000 short messages, and 3.4 seconds with 30,000 messages to 99 recipients each.
 
 With `curl` and `python3`, this seats a council of five, and stops a relay at its third councilor:
 
@@ -146,15 +146,21 @@ authors, and as a *copy* of its text for each *party*, meaning its sender and ea
 - A seat that has been joined before is only joined again once its latest invitation has been
   seconded, by someone who was a joined councilor at the time. The roll then records who, and
   nothing else changes that record, or makes a seat count as never joined.
+- A councilor only stores or replaces their own second code for a seat, and nobody removes one.
+- Nobody joins on an invitation that has lapsed. Only a new invitation gives a seat more time, and
+  no councilor can cut it short.
+- The record of a clerk's original password is never changed or removed.
 
 The first two assume that the data began empty and that only these routes have changed it
 (src/record.stet). Nothing compares the stored chains with the stored messages at a start. The rest
 are also checked on every change (src/safeguards.stet).
 
 **Proved of the functions that routes call:**
-- An item's limit is exactly a majority of the invited and joined councilors who haven't stepped
-  aside from it, or the one that the clerk recorded if that's lower. So an unused invitation can
-  raise it.
+- An item's limit is exactly a majority of its voters, or the one that the clerk recorded if that's
+  lower. The voters are those who have joined or whose invitation hasn't lapsed, less any who have
+  stepped aside from it. So an unused invitation can raise it, but only until it lapses.
+- A chain is shown as `at_limit` exactly when its item is undecided, and the size that's shown is at
+  or over that limit.
 - A well-formed message is accepted exactly when its recipients have joined, its items exist, no
   party has stepped aside from one, and every chain that it's part of stays below the limit on each
   undecided one. Sending never makes a post.
@@ -178,9 +184,11 @@ are also checked on every change (src/safeguards.stet).
   wasn't decided, nothing changes.
 - An ask is accepted exactly when it's from a recipient who can open the message, and changes
   nothing but the asks. The sender is shown all of those, and anyone else just their own.
-- Someone with an invitation's code gets the seat exactly when it has never been joined, or they
-  also have the latest second code for that invitation. Otherwise the roll and the second codes stay
-  as they were.
+- Someone with an invitation's code gets the seat exactly when that hasn't lapsed, and either the
+  seat has never been joined or they also have some councilor's latest second code for that
+  invitation. The roll then names that councilor. Otherwise the roll and the second codes stay as
+  they were.
+- When a start shuts out a clerk, every unused invitation lapses in the same change.
 - The clerk can only reset a councilor's password by a new invitation, which closes all of that
   councilor's earlier messages.
 - The clerk's chains and envelopes, and the reply to `GET /messages/:id`, don't depend on the text
@@ -212,9 +220,13 @@ has a later id than all of those before it. The proofs take that order for the o
 - That a second code is shown only to its seconder, and that a wrong one leaves the invitation's
   code usable.
 - Invitation codes, logging in, and that an old session ends on leaving or a new invitation.
-- That a start leaves only the clerk that it names, and that a former clerk can't get back in.
-- That old data is upgraded as NOTES.md says, that its messages can be published, and that its
-  decided items can be reopened.
+- That an invitation lasts for a week, that each route goes by the server's clock, and the roll's
+  `lapsed`.
+- That a start leaves only the clerk that it names, that a former clerk can't get back in, and that
+  no other start makes an invitation lapse.
+- Which passwords start the server.
+- That old data is upgraded as NOTES.md says, that its unused invitations lapse, that its messages
+  can be published, and that its decided items can be reopened.
 - Races, crashes and retries.
 
 The tests include a plain model of a council of seven, and a run of the built server at its largest
@@ -231,4 +243,5 @@ clerk's chains then show that talk, but the public only sees that there was a re
 
 A dishonest clerk can take over a seat without help, and then read its new mail and write in its
 name. They could use its first invitation themselves, or have a new one seconded by a councilor,
-even an invented one, whom the roll would then show as the seconder.
+even an invented one, whom the roll would then show as the seconder. Replacing the clerk doesn't
+take back a seat that they've already joined, until the new clerk invites that councilor again.

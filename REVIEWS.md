@@ -1,5 +1,8 @@
 # Reviews
 
+Gaps 7, 11, 13 and 14 below have since been mended. For gap 5 the clerk now sees `at_limit`, and the
+owner has answered the question in gap 1: such talk does count.
+
 ## 2027-01-09, of 2e19fca: no bug found
 
 Tried on the built server:
