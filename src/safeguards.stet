@@ -74,7 +74,7 @@ pub fn old_mail_is_closed(before: State, after: State) -> Bool {
   })
 }
 
-// A start may cut that week short. It acts as the clerk whom it adds, or else as nobody.
+// A start may end an invitation early. It acts as the clerk whom it adds, or else as nobody.
 pub fn invited_for_a_week(before: State, after: State, tx: Tx) -> Bool {
   after.invited_until.all_changes(before.invited_until, (id, _, later) => {
     end = later else return is_clerk(tx) or tx.user_id == ""

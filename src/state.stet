@@ -67,7 +67,7 @@ pub type State {
   pub mailboxes: store.Table<(Text, Text), Private<Contents>> = store.Table(),
 }
 
-// That table kept one seconding for each seat. They were all for invitations that have lapsed.
+// Earlier builds' secondings are of no use, since their invitations lapse at the upgrade.
 pub State is store.Tables { removed = ["secondings"] }
 
 pub const database = saved_state.Database<State>.new()

@@ -28,9 +28,10 @@ test "a start with a new clerk's name shuts out the old clerk for good" {
 
 test "a former clerk can't take a seat with a code that they kept" {
   with_server(() => {
-    code = scenes.invite(set_up_council().clerk, "fay").text_at("code")
+    fay = scenes.invite(set_up_council().clerk, "fay")
     start_as("clerk2")
-    expect is_refused(scenes.join("fay", code), 403, "bad_code")
+    if each(false, true) { _ = scenes.invite_again(log_in("clerk2"), fay.text_at("id")) }
+    expect is_refused(scenes.join("fay", fay.text_at("code")), 403, "bad_code")
     expect try_log_in("fay").status() == 401
   })
 }
