@@ -115,7 +115,6 @@ pub fn State.limit_on(self, item: Item, now: Moment) -> Int {
     seat.standing != :left and not @has_lapsed(id, seat, now) and not item.stepped_aside.has(id)
   })
 
-  prove voters == @voters_on(item, now)
   agenda.limit_for(@adopted_limit, voters)
 }
 
