@@ -65,9 +65,9 @@ test "someone who leaves is shut out and has no vote, but still counts in chains
     expect is_refused(cy.write([ann], [hall]), 400, "unreachable")
     expect is_refused(bo.write([cy], [hall]), 409, "chain_limit")
 
-    expect anonymous().get("/items/{hall}").int_at("limit") == 3
+    expect scenes.limit_on(hall) == 3
     _ = clerk.put("/councilors/{di.id}/left", "")
-    expect anonymous().get("/items/{hall}").int_at("limit") == 2
+    expect scenes.limit_on(hall) == 2
   })
 }
 

@@ -1,6 +1,5 @@
 // One council's story, in which invitations lapse, the clerk is replaced and a majority turns up in
 // a chain. Each part goes on from the one before.
-import json { Json }
 import server/scenarios { anonymous, day, send_sigterm, start, TestClient, wait }
 import ./scenes {
   Council, invite, invite_again, is_refused, join, lapsed_names, limit_on, log_in, set_up_council,
@@ -9,13 +8,9 @@ import ./scenes {
 
 with scenarios
 
-data Chain { size: Int, at_limit: Bool }
-data Chains is Json { chains: List<Chain> }
-
 // Each chain's size, and whether it's at the limit.
 fn marks(clerk: TestClient, item: Str) -> List<(Int, Bool)> {
-  chains = json.decode<Chains>(clerk.get("/items/{item}/chains").body).chains
-  chains.map(chain => (chain.size, chain.at_limit))
+  scenes.shown_chains(clerk, item).map(chain => (chain.size, chain.at_limit))
 }
 
 fn bos_seconder() -> Text {

@@ -2,7 +2,7 @@ import tasks
 import server/scenarios { anonymous, day, kill, start, wait }
 import ./chains { Exchange, Reach }
 import ./roll
-import ./scenes { add_item, log_in, set_up_council, with_server }
+import ./scenes { add_item, limit_on, log_in, set_up_council, with_server }
 
 with scenarios
 
@@ -22,17 +22,15 @@ test "the clerk keeps the agenda, and anyone can read it, newest first" {
   })
 }
 
-fn shown_limit(item: Str) -> Int { anonymous().get("/items/{item}").int_at("limit") }
-
 test "the limit is a majority of those who can vote, or the council's own if that's lower" {
   with_server(() => {
     council = set_up_council()
-    expect shown_limit(council.hall) == 3
+    expect limit_on(council.hall) == 3
     for member in council.members[..2] { member.step_aside(council.hall) }
-    expect shown_limit(council.hall) == 2 and shown_limit(council.pond) == 3
+    expect limit_on(council.hall) == 2 and limit_on(council.pond) == 3
 
-    expect council.adopt_limit(2).status() == 204 and shown_limit(council.pond) == 2
-    expect council.adopt_limit(5).status() == 204 and shown_limit(council.pond) == 3
+    expect council.adopt_limit(2).status() == 204 and limit_on(council.pond) == 2
+    expect council.adopt_limit(5).status() == 204 and limit_on(council.pond) == 3
     expect council.adopt_limit(1).status() == 400
     expect council.members[0].client.put("/council/limit", `{"limit":3}`).status() == 403
     expect anonymous().get("/council").int_at("adopted_limit") == 5

@@ -1,11 +1,10 @@
 // Tests of the whole server, against faults and generated requests. model.tests has a plain model.
-import json
 import tasks
 import server/access_test { Customer }
 import server/request_search
 import server/scenarios { anonymous, Reply }
 import ./scenes {
-  add_item, Council, log_in, Member, message_body, seat, set_up_council, with_server,
+  add_item, Council, log_in, Member, message_body, seat, set_up_council, texts_on, with_server,
 }
 
 with scenarios
@@ -40,18 +39,18 @@ test "whatever fails, a message leaves its chains just when it's public, and is 
       else => write_once(bo, cy, hall)
     }))
 
-    is_public = post_count(hall) == 1
+    is_public = texts_on(hall).size == 1
     if replies[..2].any(reply => reply.end is :status(200)) or cy.message_count() == 1 {
       expect is_public
     }
 
     for item in [hall, pond] {
-      expect post_count(item) == Int(is_public)
+      expect texts_on(item).size == Int(is_public)
       expect scenes.chain_lines(clerk, item).any(line => line.contains("ann")) == not is_public
     }
 
     expect ann.publish(id).status() == 200 and write_once(bo, cy, hall).status() == 201
-    expect post_count(hall) == 1 and post_count(pond) == 1
+    expect texts_on(hall).size == 1 and texts_on(pond).size == 1
     expect scenes.chain_lines(clerk, hall) == ["bo outward: bo cy", "cy inward: bo cy"]
   })
 }
@@ -85,10 +84,6 @@ test "whatever fails, a message that races a reopening is either stopped or coun
   })
 }
 
-fn post_count(item: Str) -> Int {
-  anonymous().get("/items/{item}/posts").int_at("results.size")
-}
-
 fn write_once(sender: Member, recipient: Member, item: Text) -> Reply {
   sender.client.with_header("idempotency-key", recipient.id)
     .post("/messages", message_body([recipient], [item]))
@@ -110,7 +105,7 @@ fn set_up_pair(name: Str) -> Customer {
   _ = writer.write([leaver], [other], "Another view of {name}")
   expect reader.ask(id).status() == 200
   expect writer.publish(writer.write([reader], [item], "For all").text_at("id")).status() == 200
-  _ = writer.client.post("/posts", json.object().put("items", [item]).put("text", "Hello").finish())
+  _ = writer.post([item], "Hello")
   reader.step_aside(other)
   _ = clerk.put("/councilors/{leaver.id}/left", "")
   Customer {

@@ -111,8 +111,7 @@ test "someone who has stepped aside sends nothing private about the item, but ma
       expect party.client.get("/messages/{id}").text_at("text") == "Dredge it."
     }
 
-    post = json.object().put("items", [pond]).put("text", "I have bid.").finish()
-    expect cy.client.post("/posts", post).status() == 201
+    expect cy.post([pond], "I have bid.").status() == 201
     expect cy.write([ed], [hall]).status() == 201
   })
 }

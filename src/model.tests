@@ -2,7 +2,7 @@
 // afresh from the history each time. It has seven seats, so a chain of three is allowed at first.
 import json { Json }
 import server/scenarios { anonymous, day, kill, start, TestClient, wait }
-import ./scenes { is_refused, log_in, Member, with_server }
+import ./scenes { Chain, is_refused, log_in, Member, Named, with_server }
 
 with scenarios
 
@@ -306,7 +306,6 @@ fn Model.act(edit self, edit server: Server, action: Action) {
 }
 
 // The parts of replies that the model knows, with councilors by name.
-data Named { name: Text }
 data ShownQuote { from: Named, text: Text }
 
 data ShownMessage {
@@ -325,17 +324,8 @@ data Posts is Json { results: List<ShownPost> }
 
 data ShownEnvelope { id: Text, from: Named, to: List<Named>, forwarded_from: List<Named> }
 
-data ShownChain {
-  councilor: Named,
-  direction: Text,
-  size: Int,
-  at_limit: Bool,
-  members: List<Named>,
-}
-
 data Mailbox is Json { results: List<ShownMessage>, next: Text? }
 data Envelopes is Json { results: List<ShownEnvelope> }
-data Chains is Json { chains: List<ShownChain> }
 
 fn named(seat: Seat) -> Named { Named { name: seat.name } }
 
@@ -393,12 +383,12 @@ fn Model.check_item(self, server: Server, matter: Matter) {
     == if @decided.has(matter) { "null" } else { "{limit}" }
   expect (anonymous().get(path).json_at("reopened_at") != "null") == @reopened.has(matter)
 
-  var chains = List<ShownChain>()
+  var chains = List<Chain>()
   for seat in Seat.all {
     (told, heard) = (told_by(@history, matter, seat), heard_by(@history, matter, seat))
     for (direction, members) in [("outward", told), ("inward", heard)] {
       if members.size == 1 { continue }
-      chains.push(ShownChain {
+      chains.push(Chain {
         councilor: named(seat),
         direction,
         size: members.size,
@@ -408,7 +398,7 @@ fn Model.check_item(self, server: Server, matter: Matter) {
     }
   }
 
-  expect json.decode<Chains>(server.clerk.get("{path}/chains").body).chains
+  expect scenes.shown_chains(server.clerk, server.item(matter))
     == chains.sorted_by(chain => -chain.size)
 
   envelopes = @history.filter(message => message.about.has(matter)).map(message => ShownEnvelope {

@@ -1,5 +1,5 @@
 import server/scenarios { anonymous }
-import ./scenes { Council, set_up_council, with_server }
+import ./scenes { Council, posts_on, set_up_council, with_server }
 
 with scenarios
 
@@ -7,14 +7,14 @@ test "a stopped message can be posted in public, but only by taking up the offer
   with_server(() => {
     Council { members: [ann, bo, cy, di, _], hall, pond, .. } = set_up_council()
     stopped = ann.write([bo, cy], [hall], "Sell it")
-    expect anonymous().get("/items/{hall}/posts").int_at("results.size") == 0
+    expect posts_on(hall).int_at("results.size") == 0
 
     (method, path) = (stopped.text_at("offer.method"), stopped.text_at("offer.path"))
     expect ann.client.call(method, path, stopped.json_at("offer.body")).status() == 201
-    shown = anonymous().get("/items/{hall}/posts")
+    shown = posts_on(hall)
     expect shown.text_at("results.0.text") == "Sell it"
       and shown.text_at("results.0.from.name") == "ann"
-    expect anonymous().get("/items/{pond}/posts").int_at("results.size") == 0
+    expect posts_on(pond).int_at("results.size") == 0
 
     // What's public starts no chain.
     expect bo.write([di], [hall]).status() == 201
@@ -28,6 +28,6 @@ test "only a councilor posts, and only on the agenda's items" {
     expect anonymous().post("/posts", body).status() == 401
     expect clerk.post("/posts", body).status() == 403
     expect members[0].client.post("/posts", body.replace(hall, "moon")).status() == 400
-    expect anonymous().get("/items/moon/posts").status() == 404
+    expect posts_on("moon").status() == 404
   })
 }

@@ -7,23 +7,11 @@ import ./delivery
 import ./main
 import ./roll
 import ./scenes {
-  chain_lines, Council, log_in, seat, is_refused, Member, set_up_council, with_server,
+  chain_lines, Council, is_refused, log_in, Member, Named, posts_on, seat, set_up_council, texts_on,
+  with_server,
 }
 
 with scenarios
-
-data Written { text: Text }
-data Record is Json { results: List<Written> }
-
-fn posts_on(item: Str) -> Reply { anonymous().get("/items/{item}/posts") }
-
-fn texts_on(item: Str) -> List<Text> {
-  json.decode<Record>(posts_on(item).body).results.map(post => post.text)
-}
-
-fn Member.post(self, item: Text, text: Str) -> Reply {
-  @client.post("/posts", json.object().put("items", [item]).put("text", text).finish())
-}
 
 test "only its sender can publish a message" {
   with_server(() => {
@@ -49,7 +37,7 @@ test "a published message is one post on each of its items, placed by when it wa
   with_server(() => {
     Council { clerk, members: [ann, bo, cy, _, _], hall, pond } = set_up_council()
     id = ann.write([bo], [hall, pond], " Sell it.\n").text_at("id")
-    expect cy.post(hall, "Before").json_at("was_private") == "null"
+    expect cy.post([hall], "Before").json_at("was_private") == "null"
     wait(1m)
     message = ann.publish(id)
     expect message.status() == 200 and message.body == bo.client.get("/messages/{id}").body
@@ -57,7 +45,7 @@ test "a published message is one post on each of its items, placed by when it wa
     expect published_at > message.text_at("sent_at")
 
     wait(1m)
-    _ = cy.post(hall, "After")
+    _ = cy.post([hall], "After")
     stored = stored_rows().map(row => row.value)
     expect ann.publish(id).body == message.body
     expect stored_rows().map(row => row.value) == stored
@@ -115,7 +103,7 @@ test "a forward can be published once every message that it quotes has been" {
     third = di.forward(second, [ed], [hall], "Silt.").text_at("id")
 
     // It isn't enough that the same words are public, in a post or in another message.
-    _ = di.post(hall, "Dredge it.")
+    _ = di.post([hall], "Dredge it.")
     expect di.publish(di.write([ed], [hall], "Dredge it.").text_at("id")).status() == 200
     expect is_refused(ed.publish(second), 409, "quotes_private")
     expect is_refused(di.publish(third), 409, "quotes_private") and texts_on(pond).is_empty()
@@ -217,7 +205,6 @@ test "publishing leaves a decided item's chains as they were" {
   })
 }
 
-data Named { name: Text }
 data Asked is Json { asked_by: List<Named> }
 
 fn Member.sees_asked_by(self, id: Str) -> List<Text> {

@@ -1,5 +1,4 @@
 // Compares what a councilor makes the server keep, in every table, with what they're charged.
-import json
 import server/scenarios { served_routes, stored_rows }
 import ./scenes { add_item, Council, Member, set_up_council, with_server }
 
@@ -11,10 +10,6 @@ const key_allowance = 1_000
 fn bytes_uncharged() -> Int {
   kept = stored_rows().sum(row => row.key.size + row.value.size)
   kept - stored_rows("bytes_stored").sum(row => row.value.to_int() else panic("it's a number"))
-}
-
-fn Member.post(self, items: [Text], text: Str) -> scenarios.Reply {
-  @client.post("/posts", json.object().put("items", items).put("text", text).finish())
 }
 
 test "a long post under an idempotency key is charged for, and so is its stored reply" {

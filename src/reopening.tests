@@ -1,5 +1,4 @@
 // Taking a decision back.
-import json
 import server/scenarios { anonymous, kill, Reply, start, stored_rows }
 import ./main
 import ./scenes { chain_lines, Council, is_refused, set_up_council, with_server }
@@ -79,17 +78,14 @@ test "reopening keeps the posts and steppings aside, and its limit is of the cou
     council = set_up_council()
     Council { members: [ann, bo, cy, di, ed], pond, .. } = council
     _ = council.decide(pond)
-    _ = cy.client.post(
-      "/posts",
-      json.object().put("items", [pond]).put("text", "Well done.").finish(),
-    )
+    _ = cy.post([pond], "Well done.")
     for member in [di, ed] { member.step_aside(pond) }
 
     reply = council.reopen(pond)
     expect reply.int_at("limit") == 2 and reply.int_at("stepped_aside.size") == 2
     expect reply.text_at("stepped_aside.0.id") == di.id
       and reply.text_at("stepped_aside.1.id") == ed.id
-    expect anonymous().get("/items/{pond}/posts").text_at("results.0.text") == "Well done."
+    expect scenes.texts_on(pond) == ["Well done."]
     expect is_refused(ann.write([ed], [pond]), 409, "stepped_aside")
     expect is_refused(ann.write([bo], [pond]), 409, "chain_limit")
   })

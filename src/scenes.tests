@@ -143,6 +143,10 @@ pub fn Member.forward(
   @client.post("/messages", body.put("text", text).put("forwards", id).finish())
 }
 
+pub fn Member.post(self, items: [Text], text: Str) -> Reply {
+  @client.post("/posts", json.object().put("items", items).put("text", text).finish())
+}
+
 pub fn Member.publish(self, id: Str) -> Reply { @client.put("/messages/{id}/published", "") }
 
 pub fn Member.ask(self, id: Str) -> Reply { @client.put("/messages/{id}/asked", "") }
@@ -166,6 +170,13 @@ pub fn Member.finds(self, query: Str) -> List<Text> {
   }
 }
 
+pub fn posts_on(item: Str) -> Reply { anonymous().get("/items/{item}/posts") }
+
+// The texts of an item's posts, oldest first.
+pub fn texts_on(item: Str) -> List<Text> {
+  json.decode<Listed>(posts_on(item).body).results.map(post => post.text)
+}
+
 pub fn is_refused(reply: Reply, status: Int, code: Str) -> Bool {
   reply.status() == status and reply.text_at("error") == code
 }
@@ -178,13 +189,25 @@ pub fn lapsed_names() -> List<Text> {
   roll.councilors.filter(councilor => councilor.lapsed).map(councilor => councilor.name)
 }
 
-data Named { name: Text }
-data Chain { councilor: Named, direction: Text, members: List<Named> }
+pub data Named { name: Text }
+
+pub data Chain {
+  councilor: Named,
+  direction: Text,
+  size: Int,
+  at_limit: Bool,
+  members: List<Named>,
+}
+
 data Chains is Json { chains: List<Chain> }
+
+pub fn shown_chains(clerk: TestClient, item: Str) -> List<Chain> {
+  json.decode<Chains>(clerk.get("/items/{item}/chains").body).chains
+}
 
 // Returns a line for each chain, such as "ann outward: ann bo".
 pub fn chain_lines(clerk: TestClient, item: Str) -> List<Text> {
-  json.decode<Chains>(clerk.get("/items/{item}/chains").body).chains.map(chain => {
+  shown_chains(clerk, item).map(chain => {
     "{chain.councilor.name} {chain.direction}: {chain.members.map(member => member.name).join(" ")}"
   })
 }
