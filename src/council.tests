@@ -1,7 +1,8 @@
 import server/scenarios { anonymous, day, kill, move_clock, start, wait }
 import ./main
 import ./scenes {
-  Council, invite, is_refused, join, log_in, Member, seat, set_up_council, try_log_in, with_server,
+  Council, invite, is_refused, join, log_in, mark_left, Member, seat, set_up_council, try_log_in,
+  with_server,
 }
 
 with scenarios
@@ -60,13 +61,13 @@ test "someone who leaves is shut out and has no vote, but still counts in chains
   with_server(() => {
     Council { clerk, members: [ann, bo, cy, di, _], hall, .. } = set_up_council()
     _ = ann.write([bo], [hall])
-    expect clerk.put("/councilors/{ann.id}/left", "").text_at("standing") == "left"
+    expect mark_left(clerk, ann.id).text_at("standing") == "left"
     expect ann.client.get("/messages").status() == 401 and try_log_in("ann").status() == 403
     expect is_refused(cy.write([ann], [hall]), 400, "unreachable")
     expect is_refused(bo.write([cy], [hall]), 409, "chain_limit")
 
     expect scenes.limit_on(hall) == 3
-    _ = clerk.put("/councilors/{di.id}/left", "")
+    _ = mark_left(clerk, di.id)
     expect scenes.limit_on(hall) == 2
   })
 }
@@ -75,12 +76,12 @@ test "a code stops working when its councilor leaves or is given another" {
   with_server(() => {
     clerk = log_in("clerk")
     first = invite(clerk, "ann")
-    path = "/councilors/{first.text_at("id")}"
-    second = clerk.post("{path}/invitation", "")
+    id = first.text_at("id")
+    second = scenes.invite_again(clerk, id)
     expect join("ann", first.text_at("code")).status() == 403
-    _ = clerk.put("{path}/left", "")
-    expect join("ann", second.text_at("code")).status() == 403
-    expect join("ann", clerk.post("{path}/invitation", "").text_at("code")).status() == 204
+    _ = mark_left(clerk, id)
+    expect join("ann", second).status() == 403
+    expect join("ann", scenes.invite_again(clerk, id)).status() == 204
   })
 }
 
@@ -88,7 +89,7 @@ test "a new invitation doesn't open old messages, and doesn't reset a chain" {
   with_server(() => {
     Council { clerk, members: [ann, bo, cy, _, _], hall, .. } = set_up_council()
     id = ann.write([bo], [hall]).text_at("id")
-    code = clerk.post("/councilors/{bo.id}/invitation", "").text_at("code")
+    code = scenes.invite_again(clerk, bo.id)
     expect bo.client.get("/messages").status() == 401 and try_log_in("bo").status() == 401
     expect is_refused(ann.write([bo], [hall]), 400, "unreachable")
 
@@ -108,7 +109,7 @@ test "old mail is closed, and new mail is open, though the clock has been set ba
     kill()
     move_clock(-1h)
     start([])
-    code = clerk.post("/councilors/{bo.id}/invitation", "").text_at("code")
+    code = scenes.invite_again(clerk, bo.id)
     expect join("bo", code, ann.second_code(bo.id)).status() == 204
     move_clock(-1h)
     expect ann.write([bo], [hall], "After").status() == 201
@@ -123,10 +124,10 @@ test "whoever uses a new invitation can't check a guess at an old message by ret
     expect bo.with_key("1").write([ann], [hall], "Yes").status() == 201
 
     // The clerk keeps the code, gets Cy's too, and knows the rest of the request from its envelope.
-    code = clerk.post("/councilors/{bo.id}/invitation", "").text_at("code")
+    code = scenes.invite_again(clerk, bo.id)
     expect join("bo", code, cy.second_code(bo.id)).status() == 204
     impostor = Member { id: bo.id, client: log_in("bo") }.with_key("1")
-    expect clerk.put("/councilors/{ann.id}/left", "").status() == 200  // So no guess is delivered.
+    expect mark_left(clerk, ann.id).status() == 200  // So no guess is delivered.
     expect impostor.write([ann], [hall], "No").body == impostor.write([ann], [hall], "Yes").body
   })
 }

@@ -2,8 +2,8 @@
 // a chain. Each part goes on from the one before.
 import server/scenarios { anonymous, day, send_sigterm, start, TestClient, wait }
 import ./scenes {
-  Council, invite, invite_again, is_refused, join, lapsed_names, limit_on, log_in, set_up_council,
-  start_as, start_fails, try_log_in, with_server,
+  Council, decide, invite, invite_again, is_refused, join, lapsed_names, limit_on, log_in, reopen,
+  set_up_council, start_as, start_fails, try_log_in, with_server,
 }
 
 with scenarios
@@ -79,9 +79,9 @@ fn leave_a_pair_in_the_majority(council: Council) {
   expect marks(clerk, hall) == [(2, false), (2, false)]
   for member in [di, ed] { member.step_aside(hall) }
   expect limit_on(hall) == 2 and marks(clerk, hall) == [(2, true), (2, true)]
-  _ = council.decide(hall)
+  _ = decide(clerk, hall)
   expect marks(clerk, hall) == [(2, false), (2, false)]
-  _ = council.reopen(hall)
+  _ = reopen(clerk, hall)
   expect marks(clerk, hall) == [(2, true), (2, true)]
 }
 

@@ -2,7 +2,7 @@ import tasks
 import server/scenarios { anonymous, day, kill, start, wait }
 import ./chains { Exchange, Reach }
 import ./roll
-import ./scenes { add_item, limit_on, log_in, set_up_council, with_server }
+import ./scenes { add_item, adopt_limit, Council, limit_on, log_in, set_up_council, with_server }
 
 with scenarios
 
@@ -29,10 +29,10 @@ test "the limit is a majority of those who can vote, or the council's own if tha
     for member in council.members[..2] { member.step_aside(council.hall) }
     expect limit_on(council.hall) == 2 and limit_on(council.pond) == 3
 
-    expect council.adopt_limit(2).status() == 204 and limit_on(council.pond) == 2
-    expect council.adopt_limit(5).status() == 204 and limit_on(council.pond) == 3
-    expect council.adopt_limit(1).status() == 400
-    expect council.members[0].client.put("/council/limit", `{"limit":3}`).status() == 403
+    expect adopt_limit(council.clerk, 2).status() == 204 and limit_on(council.pond) == 2
+    expect adopt_limit(council.clerk, 5).status() == 204 and limit_on(council.pond) == 3
+    expect adopt_limit(council.clerk, 1).status() == 400
+    expect adopt_limit(council.members[0].client, 3).status() == 403
     expect anonymous().get("/council").int_at("adopted_limit") == 5
   })
 }
@@ -51,13 +51,12 @@ test "only a councilor or the clerk can record that they've stepped aside" {
 
 test "the clerk records a decision once" {
   with_server(() => {
-    council = set_up_council()
-    path = "/items/{council.hall}/decided"
-    expect council.members[0].client.put(path, "").status() == 403
-    first = council.clerk.put(path, "")
+    Council { clerk, members, hall, .. } = set_up_council()
+    expect scenes.decide(members[0].client, hall).status() == 403
+    first = scenes.decide(clerk, hall)
     expect first.json_at("limit") == "null"
     wait(day)
-    expect council.clerk.put(path, "").text_at("decided_at") == first.text_at("decided_at")
+    expect scenes.decide(clerk, hall).text_at("decided_at") == first.text_at("decided_at")
   })
 }
 

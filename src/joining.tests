@@ -2,8 +2,8 @@
 import tasks
 import server/scenarios { anonymous, checkpoint, count_writes_containing, day, kill, start, wait }
 import ./scenes {
-  Council, invite, invite_again, is_refused, join, log_in, Member, set_up_council, try_log_in,
-  with_server,
+  Council, invite, invite_again, is_refused, join, log_in, mark_left, Member, set_up_council,
+  try_log_in, with_server,
 }
 
 with scenarios
@@ -33,7 +33,7 @@ test "only a councilor seconds, and only a new invitation to a seat that has bee
   with_server(() => {
     Council { clerk, members: [ann, bo, cy, di, _], .. } = set_up_council()
     _ = invite_again(clerk, bo.id)
-    _ = clerk.put("/councilors/{di.id}/left", "")
+    _ = mark_left(clerk, di.id)
     for id in [bo.id, cy.id, "nobody"] {
       expect clerk.post("/councilors/{id}/second", "").status() == 403
     }
@@ -90,7 +90,7 @@ test "a seat that has never been joined needs no second code, and ignores one" {
     expect join("fay", code, each<Str?>(none, "a guess")).status() == 204
     expect seconders() == "- - - - - -"
 
-    _ = clerk.put("/councilors/{fay}/left", "")
+    _ = mark_left(clerk, fay)
     expect is_refused(join("fay", invite_again(clerk, fay)), 403, "bad_code")
   })
 }
@@ -114,7 +114,7 @@ test "a second code outlasts its seconder's seat, but not its invitation's week"
     Council { clerk, members: [ann, bo, cy, _, _], .. } = set_up_council()
     (bos_code, cys_code) = (invite_again(clerk, bo.id), invite_again(clerk, cy.id))
     (for_bo, for_cy) = (ann.second_code(bo.id), ann.second_code(cy.id))
-    _ = clerk.put("/councilors/{ann.id}/left", "")
+    _ = mark_left(clerk, ann.id)
     expect join("bo", bos_code, for_bo).status() == 204 and seconders() == "- ann - - -"
 
     wait(day * 8)
@@ -249,7 +249,7 @@ fn Seat.take_step(edit self, council: Council, step: Step) {
       @all_codes.push(code)
     }
     :leave => {
-      expect council.clerk.put("/councilors/{@id}/left", "").status() == 200
+      expect mark_left(council.clerk, @id).status() == 200
       @end_invitation("left")
     }
     :second(seconder) => {

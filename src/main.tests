@@ -4,7 +4,8 @@ import server/access_test { Customer }
 import server/request_search
 import server/scenarios { anonymous, Reply }
 import ./scenes {
-  add_item, Council, log_in, Member, message_body, seat, set_up_council, texts_on, with_server,
+  add_item, Council, decide, invite_again, log_in, mark_left, Member, reopen, seat, set_up_council,
+  texts_on, with_server,
 }
 
 with scenarios
@@ -60,12 +61,11 @@ test "whatever fails, a message leaves its chains just when it's public, and is 
 test "whatever fails, a message that races a reopening is either stopped or counted" {
   set_time_limit(120s)
   with_server(() => {
-    council = set_up_council()
-    Council { clerk, members: [ann, bo, cy, _, _], hall, .. } = council
+    Council { clerk, members: [ann, bo, cy, _, _], hall, .. } = set_up_council()
     _ = ann.write([bo], [hall])
-    _ = council.decide(hall)
+    _ = decide(clerk, hall)
     replies = simulate(() => tasks.map_index(3, i => match i {
-      0 | 1 => council.reopen(hall)
+      0 | 1 => reopen(clerk, hall)
       else => write_once(bo, cy, hall)
     }))
 
@@ -75,7 +75,7 @@ test "whatever fails, a message that races a reopening is either stopped or coun
       if reply.end is :status(200) { expect reply.body == item.body }
     }
 
-    expect council.reopen(hall).status() == 200
+    expect reopen(clerk, hall).status() == 200
     is_delivered = cy.message_count() == 1
     if replies[2].end is :status(201) { expect is_delivered }
     expect scenes.chain_lines(clerk, hall)[0]
@@ -85,8 +85,7 @@ test "whatever fails, a message that races a reopening is either stopped or coun
 }
 
 fn write_once(sender: Member, recipient: Member, item: Text) -> Reply {
-  sender.client.with_header("idempotency-key", recipient.id)
-    .post("/messages", message_body([recipient], [item]))
+  sender.with_key(recipient.id).write([recipient], [item])
 }
 
 // To the first access test and the search, a pair who write to each other are a customer, and the
@@ -96,10 +95,10 @@ fn set_up_pair(name: Str) -> Customer {
   (writer, reader, leaver) =
     (seat(clerk, "{name}a"), seat(clerk, "{name}b"), seat(clerk, "{name}c"))
   returner = seat(clerk, "{name}d")  // With a fourth seat, a pair isn't a majority.
-  _ = clerk.post("/councilors/{returner.id}/invitation", "")
+  _ = invite_again(clerk, returner.id)
   expect writer.second(returner.id).status() == 201
   (item, other) = (add_item(clerk, "Hall"), add_item(clerk, "Pond"))
-  _ = clerk.put("/items/{item}/decided", "")
+  _ = decide(clerk, item)
   id = writer.write([reader, leaver], [item], "The view of {name}").text_at("id")
   _ = reader.forward(id, [writer, leaver])
   _ = writer.write([leaver], [other], "Another view of {name}")
@@ -107,7 +106,7 @@ fn set_up_pair(name: Str) -> Customer {
   expect writer.publish(writer.write([reader], [item], "For all").text_at("id")).status() == 200
   _ = writer.post([item], "Hello")
   reader.step_aside(other)
-  _ = clerk.put("/councilors/{leaver.id}/left", "")
+  _ = mark_left(clerk, leaver.id)
   Customer {
     people: [writer.client, reader.client],
     staff: [clerk],
@@ -147,7 +146,7 @@ fn with_chair(scene: fn()) {
   with_server(() => {
     clerk = log_in("clerk")
     _ = seat(clerk, "chair")
-    for title in ["Hall", "Pond"] { _ = clerk.put("/items/{add_item(clerk, title)}/decided", "") }
+    for title in ["Hall", "Pond"] { _ = decide(clerk, add_item(clerk, title)) }
     scene()
   })
 }
@@ -179,7 +178,7 @@ fn set_up_leavers(name: Str) -> Customer {
   (writer, resigner, locked_out) =
     (seat(clerk, "{name}a"), seat(clerk, "{name}b"), seat(clerk, "{name}c"))
   item = add_item(clerk, "Hall")
-  _ = clerk.put("/items/{item}/decided", "")
+  _ = decide(clerk, item)
   id = writer.write([resigner, locked_out], [item], "The view of {name}").text_at("id")
   expect writer.forward(id, [resigner, locked_out]).status() == 201
   for leaver in [resigner, locked_out] {

@@ -1,6 +1,6 @@
 import tasks
 import server/scenarios { anonymous, power_loss, start }
-import ./scenes { Council, invite, is_refused, Member, set_up_council, with_server }
+import ./scenes { Council, decide, invite, is_refused, Member, set_up_council, with_server }
 
 with scenarios
 
@@ -88,7 +88,7 @@ test "someone who has stepped aside receives nothing about the item, even once i
     expect is_refused(stopped, 409, "stepped_aside") and stopped.text_at("councilor") == bo.id
     expect ann.write([bo], [pond]).status() == 201
 
-    _ = clerk.put("/items/{hall}/decided", "")
+    _ = decide(clerk, hall)
     expect is_refused(ann.write([cy, bo], [hall]), 409, "stepped_aside") and cy.message_count() == 0
   })
 }
@@ -122,9 +122,7 @@ test "a sender who has stepped aside is named before any recipient, even once it
     cy.step_aside(pond)
     bo.step_aside(pond)
     di.step_aside(hall)
-    if each(false, true) {
-      expect clerk.put("/items/{pond}/decided", "").status() == 200
-    }
+    if each(false, true) { expect decide(clerk, pond).status() == 200 }
 
     for recipient in [ann, bo, di] {
       expect is_stopped_by(cy.write([recipient], [hall, pond]), cy, pond)
@@ -158,7 +156,7 @@ test "a pair stops talking in private once they could decide the item alone" {
 test "a decided item has no limit" {
   with_server(() => {
     Council { clerk, members, hall, pond } = set_up_council()
-    _ = clerk.put("/items/{hall}/decided", "")
+    _ = decide(clerk, hall)
     expect members[0].write(members[1..], [hall]).status() == 201
     expect is_refused(members[0].write(members[1..], [hall, pond]), 409, "chain_limit")
   })
@@ -186,7 +184,7 @@ test "a forward stays on the original's items, whatever it's tagged with" {
   with_server(() => {
     Council { clerk, members: [ann, bo, cy, _, _], hall, pond } = set_up_council()
     id = ann.write([bo], [hall], "Sell it").text_at("id")
-    _ = clerk.put("/items/{pond}/decided", "")
+    _ = decide(clerk, pond)
     for stopped in [bo.forward(id, [cy]), bo.forward(id, [cy], [pond])] {
       expect is_refused(stopped, 409, "chain_limit") and stopped.text_at("item") == hall
       expect stopped.text_at("offer.body.text") == "See this" and not stopped.contains("Sell it")
@@ -200,7 +198,7 @@ test "a forward stays on the original's items, whatever it's tagged with" {
 test "the authors of forwarded material count on an item that the forward adds" {
   with_server(() => {
     Council { clerk, members: [ann, bo, cy, di, _], hall, pond } = set_up_council()
-    _ = clerk.put("/items/{pond}/decided", "")
+    _ = decide(clerk, pond)
     first = ann.write([bo], [pond], "Sell it").text_at("id")
     expect is_refused(bo.forward(first, [cy], [hall]), 409, "chain_limit")
 

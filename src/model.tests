@@ -2,7 +2,10 @@
 // afresh from the history each time. It has seven seats, so a chain of three is allowed at first.
 import json { Json }
 import server/scenarios { anonymous, day, kill, start, TestClient, wait }
-import ./scenes { Chain, is_refused, log_in, Member, Named, with_server }
+import ./scenes {
+  adopt_limit, Chain, decide, invite_again, is_refused, log_in, mark_left, Member, Named, reopen,
+  with_server,
+}
 
 with scenarios
 
@@ -237,7 +240,7 @@ fn Model.ask(edit self, server: Server, pick: Pick) {
 }
 
 fn Model.reopen(edit self, server: Server, matter: Matter) {
-  expect server.clerk.delete("/items/{server.item(matter)}/decided").status() == 200
+  expect reopen(server.clerk, server.item(matter)).status() == 200
   if not @decided.has(matter) { return }
   @decided.retain(other => other != matter)
   @reopened.push(matter)
@@ -261,22 +264,20 @@ fn Model.act(edit self, edit server: Server, action: Action) {
       @aside.push((seat, matter))
     }
     :decide(matter) => {
-      expect server.clerk.put("/items/{server.item(matter)}/decided", "").status() == 200
+      expect decide(server.clerk, server.item(matter)).status() == 200
       @decided.push(matter)
     }
     :reopen(matter) => @reopen(server, matter)
     :adopt(limit) => {
-      expect server.clerk.put("/council/limit", json.object().put("limit", limit).finish()).status()
-        == 204
+      expect adopt_limit(server.clerk, limit).status() == 204
       @adopted = limit
     }
     :leave(seat) => {
-      expect server.clerk.put("/councilors/{server.member(seat).id}/left", "").status() == 200
+      expect mark_left(server.clerk, server.member(seat).id).status() == 200
       @standings[Int(seat)] = :left
     }
     :invite_again(seat, joins) => {
-      code =
-        server.clerk.post("/councilors/{server.member(seat).id}/invitation", "").text_at("code")
+      code = invite_again(server.clerk, server.member(seat).id)
       @closed.extend(@history.map(message => (seat, message.id)))
       @keys_used[Int(seat)] = 0
       @standings[Int(seat)] = :invited

@@ -2,7 +2,10 @@
 // and have to be sent the same bytes each time.
 import server/scenarios { anonymous, as_user, checkpoint, count_writes_containing, wait }
 import server/two_worlds
-import ./scenes { add_item, Council, is_refused, log_in, Member, seat, set_up_council, with_server }
+import ./scenes {
+  add_item, Council, invite_again, is_refused, log_in, mark_left, Member, seat, set_up_council,
+  with_server,
+}
 
 with scenarios
 
@@ -55,8 +58,8 @@ test "nothing that a seat's next holder is sent depends on the text of its earli
       )
       .text_at("id")
 
-    if has_left { _ = clerk.put("/councilors/{bo.id}/left", "") }
-    code = clerk.post("/councilors/{bo.id}/invitation", "").text_at("code")
+    if has_left { _ = mark_left(clerk, bo.id) }
+    code = invite_again(clerk, bo.id)
     expect scenes.join("bo", code, cy.second_code(bo.id)).status() == 204
 
     // With Cy's help, the clerk is now signed in as Bo.
@@ -126,7 +129,7 @@ test "a refusal doesn't say who is in the chain" {
         () => flo.write([cy], [hall]),
       )
 
-      _ = clerk.post("/councilors/{seat(clerk, "gus").id}/invitation", "")  // for Bo to second
+      _ = invite_again(clerk, seat(clerk, "gus").id)  // for Bo to second
       id = cy.write([bo], [hall]).text_at("id")
       for stopped in [
         bo.write([di], [hall]),
@@ -147,8 +150,7 @@ test "a stopped message never reaches the disk, and no message reaches the log" 
     id = ann.write([bo], [hall], "Sell the hall").text_at("id")
 
     // Some replies are stored for a retry, and this one has the text in its offer.
-    retrying = Member { id: bo.id, client: bo.client.with_header("idempotency-key", "first") }
-    expect retrying.forward(id, [cy], text: "Do you agree?").contains("Do you agree?")
+    expect bo.with_key("first").forward(id, [cy], text: "Do you agree?").contains("Do you agree?")
     wait(10s)
     expect count_writes_containing("Sell the hall") > 0
       and count_writes_containing("Do you agree?") == 0

@@ -7,8 +7,8 @@ import ./delivery
 import ./main
 import ./roll
 import ./scenes {
-  chain_lines, Council, is_refused, log_in, Member, Named, posts_on, seat, set_up_council, texts_on,
-  with_server,
+  chain_lines, Council, decide, is_refused, log_in, Member, Named, posts_on, seat, set_up_council,
+  texts_on, with_server,
 }
 
 with scenarios
@@ -75,7 +75,7 @@ test "a sender may publish after a decision or stepping aside, but not after a n
   with_server(() => {
     Council { clerk, members: [ann, bo, _, _, _], hall, pond } = set_up_council()
     (first, second) = (ann.write([bo], [hall, pond], "One"), ann.write([bo], [hall, pond], "Two"))
-    _ = clerk.put("/items/{hall}/decided", "")
+    _ = decide(clerk, hall)
     ann.step_aside(pond)
     expect ann.publish(first.text_at("id")).status() == 200
 
@@ -196,7 +196,7 @@ test "publishing leaves a decided item's chains as they were" {
     Council { clerk, members: [_, _, _, _, ed], hall, pond } = set_up_council()
     (fay, gus) = (seat(clerk, "fay"), seat(clerk, "gus"))
     id = ed.write([fay, gus], [hall, pond], "Paint both.").text_at("id")
-    _ = clerk.put("/items/{hall}/decided", "")
+    _ = decide(clerk, hall)
     ed.step_aside(pond)
     expect ed.publish(id).status() == 200
     expect chain_lines(clerk, hall)
@@ -239,7 +239,7 @@ test "only a recipient can ask for a message, and that counts in no chain" {
 test "a sender sees everyone who asked in time, in order of name, and a recipient only themself" {
   with_server(() => {
     Council { clerk, members: [ann, bo, cy, _, ed], hall, .. } = set_up_council()
-    _ = clerk.put("/items/{hall}/decided", "")
+    _ = decide(clerk, hall)
     id = ed.write([ann, bo, cy], [hall]).text_at("id")
     for asker in [cy, ann] { expect asker.ask(id).status() == 200 }
     expect ed.sees_asked_by(id) == ["ann", "cy"]

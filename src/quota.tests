@@ -1,6 +1,6 @@
 // Compares what a councilor makes the server keep, in every table, with what they're charged.
 import server/scenarios { served_routes, stored_rows }
-import ./scenes { add_item, Council, Member, set_up_council, with_server }
+import ./scenes { add_item, Council, invite_again, Member, set_up_council, with_server }
 
 with scenarios
 
@@ -51,7 +51,7 @@ test "no write keeps more than it's charged for, however long its text or its re
     Council { clerk, members: [ann, bo, _, _, _], .. } = set_up_council()
     items = List.filled_by(item_count, _ => add_item(clerk, "t".repeat(500)))
     originals = List.filled_by(2, _ => ann.write([bo], items, text).text_at("id"))
-    if write is :seconding { _ = clerk.post("/councilors/{bo.id}/invitation", "") }
+    if write is :seconding { _ = invite_again(clerk, bo.id) }
 
     // Chains, steppings aside and secondings only grow with the council, so the first write isn't
     // measured.

@@ -1,7 +1,7 @@
 // Taking a decision back.
 import server/scenarios { anonymous, kill, Reply, start, stored_rows }
 import ./main
-import ./scenes { chain_lines, Council, is_refused, set_up_council, with_server }
+import ./scenes { chain_lines, Council, decide, is_refused, reopen, set_up_council, with_server }
 
 with scenarios
 
@@ -11,7 +11,7 @@ fn shown(item: Str) -> Reply { anonymous().get("/items/{item}") }
 fn reopen_the_hall(council: Council) -> Text {
   Council { clerk, members: [_, bo, cy, di, ed], hall, .. } = council
   expect shown(hall).json_at("limit") == "null" and shown(hall).json_at("reopened_at") == "null"
-  reply = council.reopen(hall)
+  reply = reopen(clerk, hall)
   expect reply.status() == 200 and reply.json_at("decided_at") == "null"
   expect reply.text_at("id") == hall and reply.text_at("title") == "Hall"
   expect reply.int_at("limit") == 3 and reply.is_time_near("reopened_at", 0s)
@@ -28,22 +28,21 @@ fn reopen_the_hall(council: Council) -> Text {
 
 test "only the clerk can reopen an item" {
   with_server(() => {
-    council = set_up_council()
-    path = "/items/{council.hall}/decided"
-    decided = council.decide(council.hall)
-    expect council.members[0].client.delete(path).status() == 403
-    expect anonymous().delete(path).status() == 401
-    expect council.reopen("moon").status() == 404
-    expect shown(council.hall).body == decided.body
+    Council { clerk, members, hall, .. } = set_up_council()
+    decided = decide(clerk, hall)
+    expect reopen(members[0].client, hall).status() == 403
+    expect reopen(anonymous(), hall).status() == 401
+    expect reopen(clerk, "moon").status() == 404
+    expect shown(hall).body == decided.body
   })
 }
 
 test "a reopened item picks up where it left off, and can be decided and reopened again" {
   with_server(() => {
     council = set_up_council()
-    Council { members: [ann, bo, cy, _, _], hall, .. } = council
+    Council { clerk, members: [ann, bo, cy, _, _], hall, .. } = council
     id = ann.write([bo], [hall], "Sell it.").text_at("id")
-    decided_at = council.decide(hall).text_at("decided_at")
+    decided_at = decide(clerk, hall).text_at("decided_at")
     reopened_at = reopen_the_hall(council)
 
     kill()
@@ -52,21 +51,21 @@ test "a reopened item picks up where it left off, and can be decided and reopene
     expect shown(hall).text_at("reopened_at") == reopened_at
     expect ann.publish(id).status() == 200 and bo.write([cy], [hall], "Agreed?").status() == 201
 
-    again = council.decide(hall)
+    again = decide(clerk, hall)
     expect again.text_at("decided_at") > decided_at and again.json_at("limit") == "null"
     expect again.text_at("reopened_at") == reopened_at
-    expect council.reopen(hall).text_at("reopened_at") > reopened_at
+    expect reopen(clerk, hall).text_at("reopened_at") > reopened_at
     expect is_refused(cy.write([ann], [hall]), 409, "chain_limit")
   })
 }
 
 test "reopening an item that isn't decided changes nothing" {
   with_server(() => {
-    council = set_up_council()
-    _ = council.decide(council.hall)
-    first = council.reopen(council.hall)
+    Council { clerk, hall, pond, .. } = set_up_council()
+    _ = decide(clerk, hall)
+    first = reopen(clerk, hall)
     stored = stored_rows().map(row => row.value)
-    (again, never_decided) = (council.reopen(council.hall), council.reopen(council.pond))
+    (again, never_decided) = (reopen(clerk, hall), reopen(clerk, pond))
     expect again.status() == 200 and again.body == first.body
     expect never_decided.status() == 200 and never_decided.json_at("reopened_at") == "null"
     expect stored_rows().map(row => row.value) == stored
@@ -75,13 +74,12 @@ test "reopening an item that isn't decided changes nothing" {
 
 test "reopening keeps the posts and steppings aside, and its limit is of the council as it is now" {
   with_server(() => {
-    council = set_up_council()
-    Council { members: [ann, bo, cy, di, ed], pond, .. } = council
-    _ = council.decide(pond)
+    Council { clerk, members: [ann, bo, cy, di, ed], pond, .. } = set_up_council()
+    _ = decide(clerk, pond)
     _ = cy.post([pond], "Well done.")
     for member in [di, ed] { member.step_aside(pond) }
 
-    reply = council.reopen(pond)
+    reply = reopen(clerk, pond)
     expect reply.int_at("limit") == 2 and reply.int_at("stepped_aside.size") == 2
     expect reply.text_at("stepped_aside.0.id") == di.id
       and reply.text_at("stepped_aside.1.id") == ed.id
@@ -93,12 +91,11 @@ test "reopening keeps the posts and steppings aside, and its limit is of the cou
 
 test "what was sent while an item was decided counts once it's reopened, even past the limit" {
   with_server(() => {
-    council = set_up_council()
-    Council { clerk, members: [ann, bo, cy, di, ed], hall, .. } = council
+    Council { clerk, members: [ann, bo, cy, di, ed], hall, .. } = set_up_council()
     _ = ann.write([bo], [hall])
-    _ = council.decide(hall)
+    _ = decide(clerk, hall)
     relayed = bo.write([cy], [hall]).text_at("id")
-    expect council.reopen(hall).status() == 200 and cy.message_count() == 1
+    expect reopen(clerk, hall).status() == 200 and cy.message_count() == 1
     expect chain_lines(clerk, hall) == [
       "ann outward: ann bo cy",
       "cy inward: ann bo cy",
@@ -114,28 +111,27 @@ test "what was sent while an item was decided counts once it's reopened, even pa
 
 test "what was published while an item was decided stops counting once it's reopened" {
   with_server(() => {
-    council = set_up_council()
-    Council { clerk, members: [ann, bo, cy, _, _], hall, .. } = council
+    Council { clerk, members: [ann, bo, cy, _, _], hall, .. } = set_up_council()
     id = ann.write([bo], [hall]).text_at("id")
-    _ = council.decide(hall)
+    _ = decide(clerk, hall)
     expect ann.publish(id).status() == 200 and chain_lines(clerk, hall).size == 2
-    expect council.reopen(hall).status() == 200 and chain_lines(clerk, hall).is_empty()
+    expect reopen(clerk, hall).status() == 200 and chain_lines(clerk, hall).is_empty()
     expect bo.write([cy], [hall]).status() == 201
   })
 }
 
 test "a late retry under its key doesn't undo a later decision or reopening" {
   with_server(() => {
-    Council { clerk, hall, .. } = set_up_council()
-    path = "/items/{hall}/decided"
-    (deciding, reopening) =
-      (clerk.with_header("idempotency-key", "1"), clerk.with_header("idempotency-key", "2"))
-    decided = deciding.put(path, "")
-    reopened = reopening.delete(path)
-    expect deciding.put(path, "").body == decided.body and shown(hall).body == reopened.body
+    council = set_up_council()
+    Council { clerk, hall, .. } = council
+    deciding = council.clerk_as_member().with_key("1").client
+    reopening = council.clerk_as_member().with_key("2").client
+    decided = decide(deciding, hall)
+    reopened = reopen(reopening, hall)
+    expect decide(deciding, hall).body == decided.body and shown(hall).body == reopened.body
 
-    again = clerk.put(path, "")
-    expect reopening.delete(path).body == reopened.body and shown(hall).body == again.body
+    again = decide(clerk, hall)
+    expect reopen(reopening, hall).body == reopened.body and shown(hall).body == again.body
   })
 }
 
@@ -151,7 +147,7 @@ test "items that an old build stored as decided can be reopened" {
 
     Council { clerk, pond, .. } = council
     expect chain_lines(clerk, pond) == ["di outward: di ed", "ed inward: di ed"]
-    expect council.reopen(pond).status() == 200
+    expect reopen(clerk, pond).status() == 200
     expect chain_lines(clerk, pond) == ["ann outward: ann cy", "cy inward: ann cy"]
   })
 }

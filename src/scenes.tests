@@ -36,6 +36,8 @@ pub fn invite_again(clerk: TestClient, id: Str) -> Text {
   clerk.post("/councilors/{id}/invitation", "").text_at("code")
 }
 
+pub fn mark_left(clerk: TestClient, id: Str) -> Reply { clerk.put("/councilors/{id}/left", "") }
+
 pub fn join(name: Str, code: Str, second_code: Str? = none) -> Reply {
   var body = json.object().put("code", code).put("password", "{name} password")
   if second_code is some(second) { body = body.put("second_code", second) }
@@ -61,6 +63,14 @@ pub fn rejoin(clerk: TestClient, member: Member, name: Str, seconder: Member) ->
 // Returns the new item's id.
 pub fn add_item(clerk: TestClient, title: Str) -> Text {
   clerk.post("/items", json.object().put("title", title).finish()).text_at("id")
+}
+
+pub fn decide(clerk: TestClient, item: Str) -> Reply { clerk.put("/items/{item}/decided", "") }
+
+pub fn reopen(clerk: TestClient, item: Str) -> Reply { clerk.delete("/items/{item}/decided") }
+
+pub fn adopt_limit(clerk: TestClient, limit: Int) -> Reply {
+  clerk.put("/council/limit", json.object().put("limit", limit).finish())
 }
 
 pub fn limit_on(item: Str) -> Int { anonymous().get("/items/{item}").int_at("limit") }
@@ -112,24 +122,9 @@ pub fn Member.step_aside(self, item: Str) {
   expect @client.put("/items/{item}/stepped-aside/{@id}", "").status() == 200
 }
 
-pub fn Council.adopt_limit(self, limit: Int) -> Reply {
-  @clerk.put("/council/limit", json.object().put("limit", limit).finish())
-}
-
-pub fn Council.decide(self, item: Str) -> Reply { @clerk.put("/items/{item}/decided", "") }
-
-pub fn Council.reopen(self, item: Str) -> Reply { @clerk.delete("/items/{item}/decided") }
-
-pub fn message_body(to: [Member], items: [Text], text: Str = "My view") -> Text {
-  json.object()
-    .put("to", to.map(member => member.id))
-    .put("items", items)
-    .put("text", text)
-    .finish()
-}
-
 pub fn Member.write(self, to: [Member], items: [Text], text: Str = "My view") -> Reply {
-  @client.post("/messages", message_body(to, items, text))
+  body = json.object().put("to", to.map(member => member.id)).put("items", items)
+  @client.post("/messages", body.put("text", text).finish())
 }
 
 pub fn Member.forward(

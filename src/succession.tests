@@ -6,7 +6,8 @@ import server/scenarios {
 }
 import ./main
 import ./scenes {
-  Council, is_refused, log_in, set_up_council, start_as, start_fails, try_log_in, with_server,
+  Council, decide, is_refused, log_in, mark_left, set_up_council, start_as, start_fails, try_log_in,
+  with_server,
 }
 
 with scenarios
@@ -19,7 +20,7 @@ test "a start with a new clerk's name shuts out the old clerk for good" {
     Council { clerk, hall, .. } = set_up_council()
     start_as("clerk2")
     if each(false, true) { start_with_no_name() }
-    expect clerk.put("/items/{hall}/decided", "").status() == 401
+    expect decide(clerk, hall).status() == 401
     expect anonymous().get("/items/{hall}").json_at("decided_at") == "null"
     expect try_log_in("clerk").status() == 403
     expect log_in("clerk2").get("/items/{hall}/chains").status() == 200
@@ -266,7 +267,7 @@ test "whatever the starts, only the last clerk who was named has a clerk's power
       second_code: none,
     }
 
-    _ = clerk.put("/councilors/{scenes.seat(clerk, "cy").id}/left", "")
+    _ = mark_left(clerk, scenes.seat(clerk, "cy").id)
     hall = scenes.add_item(clerk, "Hall")
 
     var clerks = Clerks { serving: [:clerk], invitations: [bo] }
