@@ -134,12 +134,7 @@ test "whoever uses a new invitation can't check a guess at an old message by ret
 
 // The settings that README.md gives for a server behind a proxy.
 fn with_proxied_server(scene: fn()) {
-  settings = [
-    "CLERK_NAME=clerk",
-    "CLERK_PASSWORD=clerk password",
-    "HOSTS=council.example",
-    "STET_BEHIND_PROXY=https",
-  ]
+  settings = scenes.clerk_settings + ["HOSTS=council.example", "STET_BEHIND_PROXY=https"]
   scenarios.run(main.main, settings: settings, scene)
 }
 

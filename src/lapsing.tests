@@ -1,6 +1,5 @@
 // Invitations that go unused.
 import server/scenarios { anonymous, day, move_clock, send_sigterm, start, wait }
-import ./main
 import ./scenes {
   Council, invite, invite_again, is_refused, join, lapsed_names, limit_on, set_up_council,
   with_server,
@@ -62,18 +61,8 @@ test "the week goes by the server's clock" {
   })
 }
 
-// The last build from before lapsing wrote this in a scene, with `set_up_council`'s council. A
-// minute before it stopped, Fay had been invited, and Gus had joined, been invited again and been
-// seconded.
-const old_data = embed "../test/before-lapsing/"
-
-fn with_old_data(scene: fn()) {
-  settings = ["DATA=.", "CLERK_NAME=clerk", "CLERK_PASSWORD=clerk password"]
-  scenarios.run(main.main, settings: settings, files: old_data, scene)
-}
-
 test "an old build's unused invitations lapse at the upgrade, and can be made again" {
-  with_old_data(() => {
+  scenes.with_old_data(scenes.before_lapsing, scenes.clerk_settings, () => {
     Council { clerk, members: [ann, _, _, _, _], hall, .. } = scenes.find_council()
     expect lapsed_names() == ["fay", "gus"] and limit_on(hall) == 3
     old_second_code = "d749921c89b21bc9955a11a506d6ef98"
@@ -98,8 +87,7 @@ test "an old build's unused invitations lapse at the upgrade, and can be made ag
 
 test "an old build's clerk takes the first password that a start gives with their name as the original" {
   first = each("clerk password", "short")
-  settings = ["DATA=.", "CLERK_NAME=clerk"]
-  scenarios.run(main.main, settings: settings, files: old_data, () => {
+  scenes.with_old_data(scenes.before_lapsing, ["CLERK_NAME=clerk"], () => {
     start(["CLERK_NAME=", "CLERK_PASSWORD=given with no name"])
     start(["CLERK_NAME=clerk", "CLERK_PASSWORD={first}"])
     send_sigterm()

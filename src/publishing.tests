@@ -4,7 +4,6 @@ import server/scenarios { anonymous, Reply, stored_rows, wait }
 import ./agenda
 import ./chains
 import ./delivery
-import ./main
 import ./roll
 import ./scenes {
   chain_lines, Council, decide, is_refused, log_in, Member, Named, posts_on, seat, set_up_council,
@@ -158,12 +157,8 @@ test "a private forward still counts with an author whose message is public" {
   })
 }
 
-// The last build from before publishing wrote this in a scene, so that a scene can log in to it. It
-// has `set_up_council`'s council, and those two messages.
-const old_data = embed "../test/before-publishing/"
-
 test "a message and a forward that an old build stored can be published" {
-  scenarios.run(main.main, settings: ["DATA=."], files: old_data, () => {
+  scenes.with_old_data(scenes.before_publishing, () => {
     Council { members: [ann, _, _, di, ed], pond, .. } = scenes.find_council()
     publish_the_pond(ann, di, ed, pond)
   })

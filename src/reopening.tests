@@ -1,6 +1,5 @@
 // Taking a decision back.
 import server/scenarios { anonymous, kill, Reply, start, stored_rows }
-import ./main
 import ./scenes { chain_lines, Council, decide, is_refused, reopen, set_up_council, with_server }
 
 with scenarios
@@ -135,13 +134,8 @@ test "a late retry under its key doesn't undo a later decision or reopening" {
   })
 }
 
-// The last build from before reopening wrote this in a scene, with `set_up_council`'s council. Ann
-// sent Bo "Sell it." on the hall, Di wrote to Ed on the pond, and both were decided. Then Di
-// published her message, and Ann wrote to Cy on the pond.
-const old_data = embed "../test/before-reopening/"
-
 test "items that an old build stored as decided can be reopened" {
-  scenarios.run(main.main, settings: ["DATA=."], files: old_data, () => {
+  scenes.with_old_data(scenes.before_reopening, () => {
     council = scenes.find_council()
     _ = reopen_the_hall(council)
 

@@ -4,8 +4,26 @@ import json { Json }
 import server/scenarios { Reply, TestClient, anonymous, as_user, start, start_command }
 import ./main
 
-pub fn with_server(scene: fn()) {
-  scenarios.run(main.main, settings: ["CLERK_NAME=clerk", "CLERK_PASSWORD=clerk password"], scene)
+pub const clerk_settings: List<Str> = ["CLERK_NAME=clerk", "CLERK_PASSWORD=clerk password"]
+
+pub fn with_server(scene: fn()) { scenarios.run(main.main, settings: clerk_settings, scene) }
+
+// Data from the last build before each feature. Each was written in a scene, so that a scene can
+// log in to it, and has `set_up_council`'s council.
+
+// Di sent Ed "Dredge it." on the pond, and he forwarded it back to her with "Why?".
+pub const before_publishing = embed "../test/before-publishing/"
+
+// Ann sent Bo "Sell it." on the hall, Di wrote to Ed on the pond, and both were decided. Then Di
+// published her message, and Ann wrote to Cy on the pond.
+pub const before_reopening = embed "../test/before-reopening/"
+
+// A minute before it stopped, Fay had been invited, and Gus had joined, been invited again and been
+// seconded.
+pub const before_lapsing = embed "../test/before-lapsing/"
+
+pub fn with_old_data(files: [(Str, [u8])], settings: [Str] = [], scene: fn()) {
+  scenarios.run(main.main, settings: settings + ["DATA=."], files: files, scene)
 }
 
 pub fn start_as(name: Str) {

@@ -257,8 +257,7 @@ test "whatever the starts, only the last clerk who was named has a clerk's power
   steps: Steps,
 ) {
   set_time_limit(120s)
-  settings = ["CLERK_NAME=clerk", "CLERK_PASSWORD=clerk password"]
-  scenarios.run(either_build, settings: settings, () => {
+  scenarios.run(either_build, settings: scenes.clerk_settings, () => {
     clerk = log_in("clerk")
     ann = scenes.seat(clerk, "ann")
     bo = Invitation {
