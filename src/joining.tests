@@ -74,10 +74,16 @@ test "the clerk's code and a seconder's latest code open a seat, and the roll sa
 test "a councilor can't keep a colleague out by seconding them too" {
   with_server(() => {
     Council { clerk, members: [ann, bo, cy, _, _], .. } = set_up_council()
-    code = invite_again(clerk, bo.id)
-    anns = ann.second_code(bo.id)
-    expect cy.second(bo.id).status() == 201
+    var code = invite_again(clerk, bo.id)
+    (anns, cys) = (ann.second_code(bo.id), cy.second(bo.id))
+    expect cys.status() == 201
     expect join("bo", code, anns).status() == 204 and seconders() == "- ann - - -"
+
+    // The unused code ended with its invitation. On the next, the later of two serves too.
+    code = invite_again(clerk, bo.id)
+    expect is_refused(join("bo", code, cys.text_at("second_code")), 403, "bad_code")
+    _ = ann.second_code(bo.id)
+    expect join("bo", code, cy.second_code(bo.id)).status() == 204 and seconders() == "- cy - - -"
   })
 }
 

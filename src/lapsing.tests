@@ -9,10 +9,14 @@ with scenarios
 
 test "an invitation whose week is up no longer lets a majority talk in private" {
   with_server(() => {
-    Council { clerk, members: [ann, bo, cy, _, _], hall, .. } = set_up_council()
+    Council { clerk, members: [ann, bo, cy, _, _], hall, pond } = set_up_council()
     code = invite(clerk, "fay").text_at("code")
+    expect lapsed_names().is_empty() and limit_on(hall) == 4
+    expect ann.write([bo, cy], [pond]).status() == 201
+
     wait(day * 8)
-    expect is_refused(join("fay", code), 403, "bad_code")
+    expect anonymous().get("/council").text_at("councilors.5.standing") == "invited"
+    expect lapsed_names() == ["fay"] and is_refused(join("fay", code), 403, "bad_code")
     expect is_refused(ann.write([bo, cy], [hall]), 409, "chain_limit") and limit_on(hall) == 3
   })
 }

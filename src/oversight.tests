@@ -1,5 +1,8 @@
-import server/scenarios { anonymous }
-import ./scenes { chain_lines, Council, seat, set_up_council, with_server }
+import server/scenarios { anonymous, day, TestClient, wait }
+import ./scenes {
+  chain_lines, Council, decide, invite, invite_again, lapsed_names, limit_on, reopen, seat,
+  set_up_council, with_server,
+}
 
 with scenarios
 
@@ -32,16 +35,34 @@ test "the clerk sees each chain, and the envelopes that made it, in time order" 
   })
 }
 
-test "the clerk is shown when a chain has come to hold a majority" {
+// Each chain's size, and whether it's at the limit.
+fn marks(clerk: TestClient, item: Str) -> List<(Int, Bool)> {
+  scenes.shown_chains(clerk, item).map(chain => (chain.size, chain.at_limit))
+}
+
+test "the clerk is shown when a chain has come to hold a majority, while its item is undecided" {
   with_server(() => {
     Council { clerk, members: [ann, bo, _, di, ed], hall, .. } = set_up_council()
     _ = ann.write([bo], [hall])
-    before = clerk.get("/items/{hall}/chains")
+    expect marks(clerk, hall) == [(2, false), (2, false)]
     for member in [di, ed] { member.step_aside(hall) }
-    after = clerk.get("/items/{hall}/chains")
-    expect after.body != before.body
-    for path in ["chains.0.at_limit", "chains.1.at_limit"] {
-      expect before.json_at(path) == "false" and after.json_at(path) == "true"
-    }
+    expect limit_on(hall) == 2 and marks(clerk, hall) == [(2, true), (2, true)]
+    _ = decide(clerk, hall)
+    expect marks(clerk, hall) == [(2, false), (2, false)]
+    _ = reopen(clerk, hall)
+    expect marks(clerk, hall) == [(2, true), (2, true)]
+  })
+}
+
+test "a chain can come to be at the limit as an invitation lapses, until that's made again" {
+  with_server(() => {
+    Council { clerk, members: [ann, bo, cy, _, _], pond, .. } = set_up_council()
+    fay = invite(clerk, "fay").text_at("id")
+    _ = ann.write([bo, cy], [pond])
+    wait(day * 8)
+    expect marks(clerk, pond) == [(3, true), (2, false), (2, false)]
+    _ = invite_again(clerk, fay)
+    expect lapsed_names().is_empty() and limit_on(pond) == 4
+    expect marks(clerk, pond) == [(3, false), (2, false), (2, false)]
   })
 }

@@ -37,6 +37,27 @@ test "a former clerk can't take a seat with a code that they kept" {
   })
 }
 
+test "unused invitations lapse at the start that replaces the clerk, and can then be made again" {
+  with_server(() => {
+    Council { clerk, members: [ann, bo, _, _, _], hall, .. } = set_up_council()
+    fays_code = scenes.invite(clerk, "fay").text_at("code")
+    bos_code = scenes.invite_again(clerk, bo.id)
+    second_code = ann.second_code(bo.id)
+    send_sigterm()
+    _ = start_fails("ann", "clerk password")
+    start_as("clerk")
+    expect scenes.lapsed_names().is_empty()
+
+    start_as("clerk2")
+    expect scenes.lapsed_names() == ["bo", "fay"] and scenes.limit_on(hall) == 3
+    expect is_refused(scenes.join("fay", fays_code), 403, "bad_code")
+    expect is_refused(scenes.join("bo", bos_code, second_code), 403, "bad_code")
+
+    _ = scenes.rejoin(log_in("clerk2"), bo, "bo", seconder: ann)
+    expect scenes.lapsed_names() == ["fay"] and ann.write([bo], [hall]).status() == 201
+  })
+}
+
 test "a start that names a councilor or a former clerk, or can't add a clerk, shuts nobody out" {
   with_server(() => {
     Council { members: [ann, _, _, _, _], hall, .. } = set_up_council()
@@ -79,6 +100,22 @@ test "a start with a new password under the clerk's name fails, and says to use 
     start_as("clerk")
     expect stored_rows().map(row => row.value) == stored
     expect count_writes_containing("clerk password") == 0
+  })
+}
+
+test "a clerk's original password still starts the server once they've changed it, and so does none" {
+  with_server(() => {
+    start_as("clerk2")
+    clerk = log_in("clerk2")
+    send_sigterm()
+    expect start_fails("clerk2", "another password").contains("a new clerk needs a new name")
+    start(["CLERK_NAME=clerk2", "CLERK_PASSWORD="])
+    change = `{"old_password":"clerk2 password","new_password":"a changed password"}`
+    expect clerk.put("/password", change).status() == 200
+
+    start_as("clerk2")
+    expect try_log_in("clerk2", "a changed password").status() == 200
+    expect try_log_in("clerk2").status() == 401
   })
 }
 
