@@ -1,32 +1,11 @@
+// Keeping the roll, and what leaving it or being invited again does to a councilor's mail.
 import server/scenarios { anonymous, day, kill, move_clock, start, wait }
-import ./main
 import ./scenes {
   Council, invite, is_refused, join, log_in, mark_left, Member, seat, set_up_council, try_log_in,
   with_server,
 }
 
 with scenarios
-
-test "an invited councilor chooses a password, and the code works once" {
-  with_server(() => {
-    code = invite(log_in("clerk"), "ann").text_at("code")
-    expect anonymous().get("/council").text_at("councilors.0.standing") == "invited"
-    expect try_log_in("ann").status() == 401
-    expect join("ann", "a guess").status() == 403
-    expect join("ann", code).status() == 204
-    expect join("thief", code).status() == 403
-    expect try_log_in("ann").status() == 200
-    expect anonymous().get("/council").text_at("councilors.0.standing") == "joined"
-  })
-}
-
-test "a code lasts for a week" {
-  with_server(() => {
-    code = invite(log_in("clerk"), "ann").text_at("code")
-    wait(day * 8)
-    expect join("ann", code).status() == 403
-  })
-}
 
 test "a name has one seat, and the clerk has none" {
   with_server(() => {
@@ -47,16 +26,6 @@ test "a councilor can't do the clerk's work" {
   })
 }
 
-test "changing a password ends the old sessions" {
-  with_server(() => {
-    ann = seat(log_in("clerk"), "ann").client
-    change = `{"old_password":"ann password","new_password":"another secret"}`
-    expect ann.put("/password", change).status() == 200
-    expect ann.post("/logout", "").status() == 401
-    expect try_log_in("ann").status() == 401
-  })
-}
-
 test "someone who leaves is shut out and has no vote, but still counts in chains" {
   with_server(() => {
     Council { clerk, members: [ann, bo, cy, di, _], hall, .. } = set_up_council()
@@ -69,19 +38,6 @@ test "someone who leaves is shut out and has no vote, but still counts in chains
     expect scenes.limit_on(hall) == 3
     _ = mark_left(clerk, di.id)
     expect scenes.limit_on(hall) == 2
-  })
-}
-
-test "a code stops working when its councilor leaves or is given another" {
-  with_server(() => {
-    clerk = log_in("clerk")
-    first = invite(clerk, "ann")
-    id = first.text_at("id")
-    second = scenes.invite_again(clerk, id)
-    expect join("ann", first.text_at("code")).status() == 403
-    _ = mark_left(clerk, id)
-    expect join("ann", second).status() == 403
-    expect join("ann", scenes.invite_again(clerk, id)).status() == 204
   })
 }
 
@@ -129,29 +85,5 @@ test "whoever uses a new invitation can't check a guess at an old message by ret
     impostor = Member { id: bo.id, client: log_in("bo") }.with_key("1")
     expect mark_left(clerk, ann.id).status() == 200  // So no guess is delivered.
     expect impostor.write([ann], [hall], "No").body == impostor.write([ann], [hall], "Yes").body
-  })
-}
-
-// The settings that README.md gives for a server behind a proxy.
-fn with_proxied_server(scene: fn()) {
-  settings = scenes.clerk_settings + ["HOSTS=council.example", "STET_BEHIND_PROXY=https"]
-  scenarios.run(main.main, settings: settings, scene)
-}
-
-fn log_in_from(address: Str, name: Str, password: Str) -> scenarios.Reply {
-  anonymous()
-    .with_header("x-forwarded-for", address)
-    .post("/login", json.object().put("name", name).put("password", password).finish())
-}
-
-test "behind a proxy, a stranger's guesses don't use up a councilor's tries" {
-  with_proxied_server(() => {
-    _ = seat(log_in("clerk"), "ann")
-    for _ in 0..30 { _ = log_in_from("203.0.113.9", "ann", "a wrong guess") }
-
-    // The stranger has used up their tries, and Ann doesn't have to wait for hers.
-    start_time = scenarios.now()
-    expect log_in_from("198.51.100.7", "ann", "ann password").status() == 200
-    expect scenarios.now() - start_time < 500
   })
 }

@@ -8,6 +8,32 @@ import ./scenes {
 
 with scenarios
 
+test "an invited councilor chooses a password, and the code works once" {
+  with_server(() => {
+    code = invite(log_in("clerk"), "ann").text_at("code")
+    expect anonymous().get("/council").text_at("councilors.0.standing") == "invited"
+    expect try_log_in("ann").status() == 401
+    expect join("ann", "a guess").status() == 403
+    expect join("ann", code).status() == 204
+    expect join("thief", code).status() == 403
+    expect try_log_in("ann").status() == 200
+    expect anonymous().get("/council").text_at("councilors.0.standing") == "joined"
+  })
+}
+
+test "a code stops working when its councilor leaves or is given another" {
+  with_server(() => {
+    clerk = log_in("clerk")
+    first = invite(clerk, "ann")
+    id = first.text_at("id")
+    second = invite_again(clerk, id)
+    expect join("ann", first.text_at("code")).status() == 403
+    _ = mark_left(clerk, id)
+    expect join("ann", second).status() == 403
+    expect join("ann", invite_again(clerk, id)).status() == 204
+  })
+}
+
 test "the clerk can't take over a seat with a new invitation's code" {
   with_server(() => {
     Council { clerk, members: [ann, bo, _, _, _], hall, .. } = set_up_council()

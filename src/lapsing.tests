@@ -83,20 +83,5 @@ test "an old build's unused invitations lapse at the upgrade, and can be made ag
     code = invite_again(clerk, gus)
     expect is_refused(join("gus", code, old_second_code), 403, "bad_code")
     expect join("gus", code, ann.second_code(gus)).status() == 204
-
-    send_sigterm()
-    expect scenes.start_fails("clerk", "another password").contains("needs a new name")
-  })
-}
-
-test "an old build's clerk takes the first password that a start gives with their name as the original" {
-  first = each("clerk password", "short")
-  scenes.with_old_data(scenes.before_lapsing, ["CLERK_NAME=clerk"], () => {
-    start(["CLERK_NAME=", "CLERK_PASSWORD=given with no name"])
-    start(["CLERK_NAME=clerk", "CLERK_PASSWORD={first}"])
-    send_sigterm()
-    expect scenes.start_fails("clerk", "another password").contains("needs a new name")
-    start([])
-    expect scenes.try_log_in("clerk").status() == 200
   })
 }

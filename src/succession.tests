@@ -119,6 +119,25 @@ test "a clerk's original password still starts the server once they've changed i
   })
 }
 
+test "an old build's clerk takes the password that the upgrade is started with as the original" {
+  scenes.with_old_data(scenes.before_lapsing, scenes.clerk_settings, () => {
+    send_sigterm()
+    expect start_fails("clerk", "another password").contains("needs a new name")
+  })
+}
+
+test "an old build's clerk takes the first password that a start gives with their name as the original" {
+  first = each("clerk password", "short")
+  scenes.with_old_data(scenes.before_lapsing, ["CLERK_NAME=clerk"], () => {
+    start(["CLERK_NAME=", "CLERK_PASSWORD=given with no name"])
+    start(["CLERK_NAME=clerk", "CLERK_PASSWORD={first}"])
+    send_sigterm()
+    expect start_fails("clerk", "another password").contains("needs a new name")
+    start([])
+    expect try_log_in("clerk").status() == 200
+  })
+}
+
 test "a clerk's name is matched as it is at a login, and may be an e-mail address" {
   with_server(() => {
     start_as("pat@council.example")
