@@ -22,6 +22,15 @@ test "the clerk keeps the agenda, and anyone can read it, newest first" {
   })
 }
 
+test "a title's size is counted in bytes" {
+  with_server(() => {
+    (clerk, longest) = (set_up_council().clerk, "é".repeat(250))
+    for (title, status) in [(longest, 201), (longest + "a", 400)] {
+      expect clerk.post("/items", json.object().put("title", title).finish()).status() == status
+    }
+  })
+}
+
 test "the limit is a majority of those who can vote, or the council's own if that's lower" {
   with_server(() => {
     council = set_up_council()

@@ -127,6 +127,24 @@ test "a seat that has never been joined needs no second code, and ignores one" {
   })
 }
 
+test "a council that has all left and been invited again needs a newcomer to second it" {
+  with_server(() => {
+    Council { clerk, members, .. } = set_up_council()
+    [ann, bo, _, _, _] = members
+    for member in members { expect mark_left(clerk, member.id).status() == 200 }
+    codes = members.map(member => invite_again(clerk, member.id))
+    for i, name in ["ann", "bo", "cy", "di", "ed"] {
+      expect is_refused(join(name, codes[i]), 403, "bad_code")
+    }
+
+    expect ann.second(bo.id).status() == 401
+
+    fay = scenes.seat(clerk, "fay")
+    expect join("ann", codes[0], fay.second_code(ann.id)).status() == 204
+    expect seconders() == "fay - - - - -"
+  })
+}
+
 test "a second code is for one seat, and wrong ones never use up the right one" {
   with_server(() => {
     Council { clerk, members: [ann, bo, cy, _, _], .. } = set_up_council()

@@ -54,6 +54,23 @@ test "a seat that has been joined before lapses too, and counts once it's invite
   })
 }
 
+test "a lapsed seat gets no mail, keeps its name, and has no vote to lose" {
+  with_server(() => {
+    Council { clerk, members: [ann, _, _, _, _], hall, .. } = set_up_council()
+    fay = scenes.Member { id: invite(clerk, "fay").text_at("id"), client: anonymous() }
+    scenes.start_as("clerk2")
+    successor = scenes.log_in("clerk2")
+    expect lapsed_names() == ["fay"] and is_refused(ann.write([fay], [hall]), 400, "unreachable")
+    expect is_refused(invite(successor, "fay"), 409, "taken")
+    expect successor.put("/items/{hall}/stepped-aside/{fay.id}", "").status() == 200
+    expect limit_on(hall) == 3
+
+    left = scenes.mark_left(successor, fay.id)
+    expect left.text_at("standing") == "left" and left.json_at("lapsed") == "false"
+    expect anonymous().get("/council").json_at("councilors.5") == left.body
+  })
+}
+
 test "the week goes by the server's clock" {
   with_server(() => {
     Council { clerk, hall, .. } = set_up_council()

@@ -6,6 +6,15 @@ import ./scenes { log_in, seat, try_log_in, with_server }
 
 with scenarios
 
+test "logging out ends that session, and no other" {
+  with_server(() => {
+    first = scenes.set_up_council().members[0].client
+    second = log_in("ann")
+    expect first.post("/logout", "").status() == 204
+    expect first.get("/messages").status() == 401 and second.get("/messages").status() == 200
+  })
+}
+
 test "changing a password ends the old sessions" {
   with_server(() => {
     ann = seat(log_in("clerk"), "ann").client

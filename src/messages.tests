@@ -143,6 +143,18 @@ test "what someone sent before stepping aside stays in the chains, and others ma
   })
 }
 
+test "someone who has stepped aside can still read what their own forward quotes" {
+  with_server(() => {
+    Council { members: [ann, bo, _, _, _], hall, .. } = set_up_council()
+    id = ann.write([bo], [hall], "Sell it.").text_at("id")
+    forward = bo.forward(id, [ann]).text_at("id")
+    bo.step_aside(hall)
+    expect bo.client.get("/messages/{id}").status() == 404
+    own = bo.client.get("/messages/{forward}")
+    expect own.status() == 200 and own.text_at("forwarded.0.text") == "Sell it."
+  })
+}
+
 test "a pair stops talking in private once they could decide the item alone" {
   with_server(() => {
     Council { members: [ann, bo, cy, di, _], hall, .. } = set_up_council()
@@ -180,6 +192,28 @@ test "a message needs a councilor at each end, an item and some text" {
   })
 }
 
+test "a message's size is counted in bytes" {
+  with_server(() => {
+    Council { members: [ann, bo, _, _, _], hall, .. } = set_up_council()
+    longest = "é".repeat(4_000)
+    expect ann.write([bo], [hall], longest).status() == 201
+    expect ann.write([bo], [hall], longest + "a").status() == 400
+  })
+}
+
+test "an idempotency key serves one message of its own sender's, and a stop doesn't use it up" {
+  with_server(() => {
+    Council { members: [ann, bo, cy, _, _], hall, .. } = set_up_council()
+    id = ann.with_key("1").write([bo], [hall], "Yes").text_at("id")
+    expect is_refused(ann.with_key("1").write([bo], [hall], "No"), 409, "key_reused")
+    expect bo.message_count() == 1
+
+    expect is_refused(bo.with_key("1").write([cy], [hall]), 409, "chain_limit")
+    expect ann.publish(id).status() == 200
+    expect bo.with_key("1").write([cy], [hall]).status() == 201 and cy.message_count() == 1
+  })
+}
+
 test "a forward stays on the original's items, whatever it's tagged with" {
   with_server(() => {
     Council { clerk, members: [ann, bo, cy, _, _], hall, pond } = set_up_council()
@@ -208,6 +242,19 @@ test "the authors of forwarded material count on an item that the forward adds" 
     expect shown.text_at("forwarded.0.from.name") == "bo"
       and shown.text_at("forwarded.1.text") == "Sell it"
     expect di.client.get("/messages/{first}").status() == 404
+  })
+}
+
+test "a forward that adds an item doesn't count whoever had only reached the authors that it quotes" {
+  with_server(() => {
+    Council { clerk, members: [ann, bo, cy, di, _], hall, pond } = set_up_council()
+    for name in ["fay", "gus"] { _ = scenes.seat(clerk, name) }
+    expect scenes.limit_on(hall) == 4 and ann.write([bo], [hall]).status() == 201
+    id = bo.write([cy], [pond]).text_at("id")
+    expect cy.forward(id, [di], [hall]).status() == 201
+
+    chains = scenes.chain_lines(clerk, hall)
+    expect chains.has("bo outward: bo cy di") and chains.has("ann outward: ann bo")
   })
 }
 

@@ -31,3 +31,12 @@ test "only a councilor posts, and only on the agenda's items" {
     expect posts_on("moon").status() == 404
   })
 }
+
+test "a post's size is counted in bytes" {
+  with_server(() => {
+    Council { members: [ann, _, _, _, _], hall, .. } = set_up_council()
+    longest = "é".repeat(4_000)
+    expect ann.post([hall], longest).status() == 201
+    expect ann.post([hall], longest + "a").status() == 400
+  })
+}
