@@ -153,7 +153,7 @@ authors, and as a *copy* of its text for each *party*, meaning its sender and ea
 
 The first two assume that the data began empty and that only these routes have changed it
 (src/record.stet). Nothing compares the stored chains with the stored messages at a start. The rest
-are also checked on every change (src/safeguards.stet).
+are also checked on every change (src/safeguards/).
 
 **Proved of the functions that routes call:**
 - An item's limit is exactly a majority of its voters, or the one that the clerk recorded if that's

@@ -160,8 +160,12 @@ test "only that councilor or the clerk records a stepping aside" {
 
 // Saves a message and counts it, without asking whether it may be delivered.
 fn force(edit state: State, envelope: Envelope) {
-  state.envelopes.put("forced", envelope)
+  save_uncounted(edit state, envelope)
   edit_hall(edit state, item => { item.reach = Frozen.of(item.reach.after(envelope.exchange)) })
+}
+
+fn save_uncounted(edit state: State, envelope: Envelope) {
+  state.envelopes.put("forced", envelope)
   for party in envelope.exchange.parties() {
     state.mailboxes.put((party, "forced"), Private(party, Contents { text: "Sell" }))
   }
@@ -194,7 +198,7 @@ test "the safeguard's limit counts those who are invited, and not those who have
 
 test "a message can't be left out of a chain" {
   start = council_in_debate()
-  expect broken_rule(start, "cy", state => state.envelopes.put("new", envelope_for("cy", "di")))
+  expect broken_rule(start, "cy", state => save_uncounted(edit state, envelope_for("cy", "di")))
     == "a message counts in the chains of its undecided items"
   expect broken_rule(start, "clerk", state => edit_hall(edit state, item => {
     item.reach = Frozen.of(Reach())

@@ -6,7 +6,7 @@ import server/store
 import ./agenda { AdoptedLimit, Item }
 import ./mail { Contents, Envelope, Post, Publication, Quote }
 import ./record
-import ./roll { Councilor, max_seats, Seconding }
+import ./roll { Councilor, Seconding }
 import ./safeguards
 
 // The clerk's rank in server/members. Councilors have rank 0.
@@ -211,175 +211,17 @@ pub State is saved_state.Stored {
       mailboxes: _,
     } = after
 
-    clerk_sets_limit =
-      tx.keeps_rule("only the clerk sets the limit", safeguards.clerk_sets_limit(before, after, tx))
-    proved require clerk_sets_limit
+    safeguards.check_clerk(before, after, edit tx)
+    safeguards.check_agenda(before, after, edit tx)
+    safeguards.check_roll(before, after, edit tx)
+    safeguards.check_invitations(before, after, edit tx)
+    safeguards.check_messages(before, after, edit tx)
+    safeguards.check_chains(before, after, edit tx)
+    safeguards.check_posts(before, after, edit tx)
+    safeguards.check_storage(before, after, edit tx)
 
-    originals_stand = tx.keeps_rule(
-      "a clerk's original password never changes",
-      safeguards.originals_stand(before, after),
-    )
-    proved require originals_stand
-
-    clerk_sets_agenda = tx.keeps_rule(
-      "only the clerk sets the agenda",
-      safeguards.clerk_sets_agenda(before, after, tx),
-    )
-    proved require clerk_sets_agenda
-
-    nothing_is_undone = tx.keeps_rule(
-      "an item and a stepping aside are never undone",
-      safeguards.nothing_is_undone(before, after),
-    )
-    proved require nothing_is_undone
-
-    reopening_is_recorded = tx.keeps_rule(
-      "a decision stands until its item is reopened, and the item says when that last was",
-      safeguards.reopening_is_recorded(before, after, tx),
-    )
-    proved require reopening_is_recorded
-
-    declares_own_interest = tx.keeps_rule(
-      "only that councilor or the clerk records a stepping aside",
-      safeguards.declares_own_interest(before, after, tx),
-    )
-    proved require declares_own_interest
-
-    clerk_keeps_roll = tx.keeps_rule(
-      "only the clerk changes the roll, and nobody is erased",
-      safeguards.clerk_keeps_roll(before, after, tx),
-    )
-    proved require clerk_keeps_roll
-
-    old_mail_is_closed = tx.keeps_rule(
-      "a new invitation closes the mail that came before it",
-      safeguards.old_mail_is_closed(before, after),
-    )
-    proved require old_mail_is_closed
-
-    invited_for_a_week = tx.keeps_rule(
-      "only a new invitation gives a seat more time, and that's a week",
-      safeguards.invited_for_a_week(before, after, tx),
-    )
-    proved require invited_for_a_week
-
-    joined_in_time = tx.keeps_rule(
-      "a lapsed invitation opens no seat",
-      safeguards.joined_in_time(before, after, tx),
-    )
-    proved require joined_in_time
-
-    seconded_by_councilor = tx.keeps_rule(
-      "only a joined councilor seconds, for themself, and only the invitation that a seat holds",
-      safeguards.seconded_by_councilor(before, after, tx),
-    )
-    proved require seconded_by_councilor
-
-    rejoining_is_seconded = tx.keeps_rule(
-      "a seat is only joined again once that's seconded, and the roll says by whom",
-      safeguards.rejoining_is_seconded(before, after),
-    )
-    proved require rejoining_is_seconded
-
-    tx.guard_rule(
-      "the seats are limited",
-      after.sitting().size <= max_seats,
-      message: "The council is full.",
-    )
-
-    tx.guard_rule(
-      "storage is limited",
-      safeguards.within_quota(before, after),
-      message: "You have used all of your storage.",
-    )
-
-    posted_by_author = tx.keeps_rule(
-      "only its author makes a post, and it never changes",
-      safeguards.posted_by_author(before, after, tx),
-    )
-    proved require posted_by_author
-
-    published_by_sender = tx.keeps_rule(
-      "only its sender publishes a message, for good, as a post on all of its items",
-      safeguards.published_by_sender(before, after, tx),
-    )
-    proved require published_by_sender
-
-    published_once = tx.keeps_rule(
-      "a post that was private is its message's only one",
-      safeguards.published_once(before, after),
-    )
-    proved require published_once
-
-    quotes_are_public = tx.keeps_rule(
-      "a post only quotes what its authors have published",
-      safeguards.quotes_are_public(before, after),
-    )
-    proved require quotes_are_public
-
-    asked_by_recipient = tx.keeps_rule(
-      "only a recipient asks, for themself and for a private message, and no ask is lost",
-      safeguards.asked_by_recipient(before, after, tx),
-    )
-    proved require asked_by_recipient
-
-    copies_are_addressed = tx.keeps_rule(
-      "a copy goes only to a party, along with its envelope",
-      safeguards.copies_are_addressed(before, after),
-    )
-    proved require copies_are_addressed
-
-    envelopes_are_true = tx.keeps_rule(
-      "an envelope names its sender and an item, and never changes",
-      safeguards.envelopes_are_true(before, after, tx),
-    )
-    proved require envelopes_are_true
-
-    parties_have_joined = tx.keeps_rule(
-      "only councilors who have joined send and receive",
-      safeguards.parties_have_joined(before, after),
-    )
-    proved require parties_have_joined
-
-    in_time_order = tx.keeps_rule(
-      "a message comes after all earlier messages and invitations",
-      safeguards.in_time_order(before, after),
-    )
-    proved require in_time_order
-
-    none_stepped_aside =
-      tx.keeps_rule("no party has stepped aside", safeguards.none_stepped_aside(before, after))
-    proved require none_stepped_aside
-
-    below_limit = tx.keeps_rule(
-      "no message brings a chain to the limit",
-      safeguards.below_limit(before, after, tx),
-    )
-    proved require below_limit
-
-    is_counted = tx.keeps_rule(
-      "a message counts in the chains of its undecided items",
-      safeguards.is_counted(before, after),
-    )
-    proved require is_counted
-
-    every_party_has_a_copy =
-      tx.keeps_rule("every party gets a copy", safeguards.every_party_has_a_copy(before, after))
-    proved require every_party_has_a_copy
-
-    forgets_by_recount = tx.keeps_rule(
-      "a chain only forgets on reopening, or when a message on its undecided item is published",
-      safeguards.forgets_by_recount(before, after),
-    )
-    proved require forgets_by_recount
-
-    changes_by_messages = tx.keeps_rule(
-      "a chain only changes on reopening, or by a message on its undecided item",
-      safeguards.changes_by_messages(before, after),
-    )
-    proved require changes_by_messages
-
-    // These two are about all of the messages so far, so they're proved and never run.
+    // These two are about all of the messages so far, so they're proved and never run. Being here,
+    // they also pass the safeguards' own `proved require` lines on to every route.
     if not tx.skips_proof {
       proved require if record.is_true(before) { record.is_true(after) }
       proved require if record.is_true(before) {
