@@ -8,8 +8,9 @@ import server/password_reset
 import server/verbs { Verbs }
 import ./access
 import ./agenda { AdoptedLimit }
+import ./people { Person }
 import ./roll { Councilor, invitation_lifetime, Seconding, Standing }
-import ./state { database, Person, State }
+import ./state { database, State }
 
 pub fn add_routes(edit router: http.Router<Text>) {
   router.read("GET /council", show)
@@ -27,7 +28,7 @@ data CouncilView { adopted_limit: Int?, councilors: List<CouncilorView> }
 CouncilView is Json { writes_null = true }
 
 fn view(state: State, id: Str, councilor: Councilor, now: Moment) -> CouncilorView {
-  seconded_by = councilor.seconded_by.map(seconder => state.person(seconder))
+  seconded_by = councilor.seconded_by.map(seconder => Person(state, seconder))
   CouncilorView {
     id,
     name: councilor.name,

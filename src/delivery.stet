@@ -6,6 +6,7 @@ import ./chains { Exchange }
 import ./mail { Envelope, Outgoing }
 import ./record
 import ./state { State }
+import ./voting
 
 pub type Refusal =
   | unknown_item(item: Text)
@@ -19,7 +20,8 @@ spec fn allows(state: State, item_id: Text, exchange: Exchange, now: Moment) -> 
   state.items.row(item_id) is some(item)
     and not item.stepped_aside.has(exchange.sender)
     and (every recipient in exchange.recipients { not item.stepped_aside.has(recipient) })
-    and (item.decided_at is not none or item.reach.stays_below(exchange, state.limit_on(item, now)))
+    and (item.decided_at is not none
+      or item.reach.stays_below(exchange, voting.limit_on(state, item, now)))
 }
 
 pub spec fn is_deliverable(state: State, envelope: Envelope) -> Bool {
@@ -81,7 +83,7 @@ fn refusal(state: State, envelope: Envelope) -> Refusal? {
   for item_id in envelope.items {
     item = state.items.get(item_id) else return :unknown_item(item_id)
     if item.decided_at is none
-        and not item.reach.admits(exchange, state.limit_on(item, envelope.sent_at)) {
+        and not item.reach.admits(exchange, voting.limit_on(state, item, envelope.sent_at)) {
       return :chain_limit(item_id)
     }
   }

@@ -8,9 +8,11 @@ import ./access
 import ./agenda { Item, Title }
 import ./history { agrees }
 import ./paging { Page, Wanted }
+import ./people { Person }
 import ./record
 import ./recount
-import ./state { database, Person, State }
+import ./state { database, State }
+import ./voting
 
 pub fn add_routes(edit router: http.Router<Text>) {
   router.read("GET /items", list)
@@ -41,10 +43,10 @@ fn view(state: State, id: Str, item: Item, now: Moment) -> ItemView {
   ItemView {
     id,
     title: item.title,
-    limit: if item.decided_at is none { state.limit_on(item, now) } else { none },
+    limit: if item.decided_at is none { voting.limit_on(state, item, now) } else { none },
     decided_at: item.decided_at,
     reopened_at: item.reopened_at,
-    stepped_aside: state.people(item.stepped_aside),
+    stepped_aside: people.in_name_order(state, item.stepped_aside),
   }
 }
 

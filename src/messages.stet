@@ -9,9 +9,10 @@ import ./chains { Exchange }
 import ./delivery { Refusal }
 import ./mail { Body, Contents, Envelope, max_quotes, Outgoing, Quote, Tags }
 import ./paging { Page, Wanted }
+import ./people { Person }
 import ./posts { Offer, QuoteView }
 import ./roll { max_seats }
-import ./state { database, Person, State }
+import ./state { database, State }
 
 pub fn add_routes(edit router: http.Router<Text>) {
   router.read("GET /messages", list)
@@ -37,14 +38,14 @@ fn view(state: State, viewer: Viewer, id: Str, contents: Contents) -> MessageVie
   Envelope { exchange, items, sent_at, forwards: _ } = state.envelope(id)
   MessageView {
     id,
-    from: state.person(exchange.sender),
-    to: state.people(exchange.recipients),
+    from: Person(state, exchange.sender),
+    to: people.in_name_order(state, exchange.recipients),
     items: items.keys(),
     sent_at,
     text: contents.text,
     forwarded: posts.view_quotes(state, contents.forwarded),
     published_at: state.published_at(id),
-    asked_by: state.people(access.askers_shown(state, viewer, id)),
+    asked_by: people.in_name_order(state, access.askers_shown(state, viewer, id)),
   }
 }
 

@@ -5,7 +5,9 @@ import server/http { Request, Staff }
 import server/verbs { Verbs }
 import ./mail { Envelope }
 import ./paging { Page, Wanted }
-import ./state { database, Person, State }
+import ./people { Person }
+import ./state { database, State }
+import ./voting
 
 pub fn add_routes(edit router: http.Router<Text>) {
   claim before http.Router.adds(_, route, _) { route.entry is :staff }
@@ -35,12 +37,12 @@ fn list_chains(_: Staff<Text>, request: Request, id: Str) -> ChainsView {
 pub fn chains_on(state: State, id: Str, now: Moment) -> ChainsView {
   claim if succeeds and state.items.row(id) is some(row) {
     every chain in result.chains {
-      chain.at_limit == (row.decided_at is none and state.is_at_limit(row, chain.size, now))
+      chain.at_limit == (row.decided_at is none and voting.is_at_limit(state, row, chain.size, now))
     }
   }
 
   item = error.found(state.items.get(id))
-  limit = state.limit_on(item, now)
+  limit = voting.limit_on(state, item, now)
   var chains = List<ChainView>()
   for councilor in state.councilors.all().keys() {
     for direction in Direction.all {
@@ -51,11 +53,11 @@ pub fn chains_on(state: State, id: Str, now: Moment) -> ChainsView {
 
       if members.size == 1 { continue }
       chains.push(ChainView {
-        councilor: state.person(councilor),
+        councilor: Person(state, councilor),
         direction,
         size: members.size,
         at_limit: item.decided_at is none and members.size >= limit,
-        members: state.people(members),
+        members: people.in_name_order(state, members),
       })
     }
   }
@@ -77,9 +79,9 @@ EnvelopeView is Json { writes_null = true }
 fn view(state: State, id: Str, envelope: Envelope) -> EnvelopeView {
   EnvelopeView {
     id,
-    from: state.person(envelope.exchange.sender),
-    to: state.people(envelope.exchange.recipients),
-    forwarded_from: state.people(envelope.exchange.quoted),
+    from: Person(state, envelope.exchange.sender),
+    to: people.in_name_order(state, envelope.exchange.recipients),
+    forwarded_from: people.in_name_order(state, envelope.exchange.quoted),
     sent_at: envelope.sent_at,
     published_at: state.published_at(id),
   }

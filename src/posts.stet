@@ -6,7 +6,8 @@ import server/verbs { Verbs }
 import ./access
 import ./mail { Body, Origin, Post, Quote, Tags }
 import ./paging { Page, Wanted }
-import ./state { database, Person, State }
+import ./people { Person }
+import ./state { database, State }
 
 pub fn add_routes(edit router: http.Router<Text>) {
   router.read("GET /items/:id/posts", list)
@@ -17,7 +18,7 @@ pub data QuoteView is Json { from: Person, sent_at: Moment, text: Text }
 
 pub fn view_quotes(state: State, quotes: [Quote]) -> List<QuoteView> {
   quotes.map(quote => {
-    QuoteView { from: state.person(quote.author), sent_at: quote.sent_at, text: quote.text }
+    QuoteView { from: Person(state, quote.author), sent_at: quote.sent_at, text: quote.text }
   })
 }
 
@@ -26,7 +27,7 @@ data OriginView { id: Text, to: List<Person>, sent_at: Moment, forwarded: List<Q
 fn view_origin(state: State, origin: Origin) -> OriginView {
   OriginView {
     id: origin.id,
-    to: state.people(state.envelope(origin.id).exchange.recipients),
+    to: people.in_name_order(state, state.envelope(origin.id).exchange.recipients),
     sent_at: origin.sent_at,
     forwarded: view_quotes(state, origin.forwarded),
   }
@@ -46,7 +47,7 @@ PostView is Json { writes_null = true }
 fn view(state: State, id: Str, post: Post) -> PostView {
   PostView {
     id,
-    from: state.person(post.author),
+    from: Person(state, post.author),
     items: post.items.keys(),
     posted_at: post.posted_at,
     text: post.text,

@@ -7,6 +7,7 @@ import server/verbs { Verbs }
 import ./access { Viewer }
 import ./mail { Contents, Envelope, Origin, Post, Publication, Quote }
 import ./messages
+import ./quotations
 import ./record
 import ./recount
 import ./state { database, State }
@@ -65,7 +66,7 @@ fn is_original_published(state: State, forward: Envelope, quotes: [Quote]) -> Bo
   newest = quotes.first() else return true
 
   // An old forward doesn't name its original, so any that it could have been made from will do.
-  state.sources_of(newest).any(source => {
+  quotations.sources_of(state, newest).any(source => {
     original = state.envelope(source.id)
     original.exchange.parties().has(forward.exchange.sender)
       and forward.items.has_all(original.items)
@@ -86,7 +87,7 @@ spec fn shows_just(state: State, sender: Viewer, id: Text, post: Post) -> Bool {
     and post.items == envelope.items
     and post.text == contents.text
     and post.was_private == Origin { id, sent_at: envelope.sent_at, forwarded: contents.forwarded }
-    and every quote in contents.forwarded { state.has_published(quote) }
+    and every quote in contents.forwarded { quotations.has_published(state, quote) }
 }
 
 // The post that a message would be published as, or none if it has been already.
@@ -121,7 +122,8 @@ fn post_for(state: State, sender: Viewer, id: Str, now: Moment) -> Post? {
   }
 
   if state.publications.has(id) { return none }
-  if not (state.are_public(forwarded) and is_original_published(state, envelope, forwarded)) {
+  if not (quotations.are_public(state, forwarded)
+      and is_original_published(state, envelope, forwarded)) {
     fail error.conflict("It quotes a message that's still private.", code: "quotes_private")
   }
 

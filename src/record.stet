@@ -7,6 +7,7 @@ import ./delivery { is_counted, is_deliverable }
 import ./history { agrees, has_reached }
 import ./mail { Envelope, Publication }
 import ./state { State }
+import ./voting
 
 type Publications = store.Table<Text, Publication>
 
@@ -61,7 +62,10 @@ spec fn leaves_out(
   now: Moment,
 ) -> Bool {
   item = before.items.row(item_id) else return true
-  if item.decided_at is not none or not before.is_at_limit(item, group.size, now) { return true }
+  if item.decided_at is not none or not voting.is_at_limit(before, item, group.size, now) {
+    return true
+  }
+
   (earlier, later) = (history_of(before, item_id), history_of(after, item_id))
   (has_told(earlier, id, group) or not has_told(later, id, group))
     and (has_heard(earlier, id, group) or not has_heard(later, id, group))

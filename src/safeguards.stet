@@ -9,7 +9,9 @@ part safeguards/messages, safeguards/chains, safeguards/posts, safeguards/storag
 import server/saved_state { Tx }
 import ./chains { Reach }
 import ./mail { Envelope }
+import ./quotations
 import ./roll { max_seats }
 import ./state { clerk_role, State }
+import ./voting
 
 fn is_clerk(tx: Tx) -> Bool { tx.role >= clerk_role }

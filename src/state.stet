@@ -1,10 +1,9 @@
 // The stored data. safeguards.stet has the rules that every change to it has to pass.
-import json { Json }
 import server/private_rows { Private }
 import server/saved_state { Tx }
 import server/store
 import ./agenda { AdoptedLimit, Item }
-import ./mail { Contents, Envelope, Post, Publication, Quote }
+import ./mail { Contents, Envelope, Post, Publication }
 import ./record
 import ./roll { Councilor, Seconding }
 import ./safeguards
@@ -93,31 +92,6 @@ pub spec fn State.is_in_time(self, id: Text, now: Moment) -> Bool {
   @invited_until.row(id) is some(end) and now < end
 }
 
-// How many will decide the item, counted straight from the roll.
-pub spec fn State.voters_on(self, item: Item, now: Moment) -> Int {
-  @councilors.entries().count(((id, councilor)) => {
-    (councilor.standing is :joined or (councilor.standing is :invited and @is_in_time(id, now)))
-      and not item.stepped_aside.has(id)
-  })
-}
-
-// Whether a group of this size could outvote the item's other voters, or is at the council's limit.
-pub spec fn State.is_at_limit(self, item: Item, size: Int, now: Moment) -> Bool {
-  size > @voters_on(item, now) - size or (@adopted_limit is some(adopted) and size >= adopted)
-}
-
-// The size that no chain on this item may reach. It falls as councilors step aside or invitations
-// lapse, since fewer of those who are left can then decide it.
-pub fn State.limit_on(self, item: Item, now: Moment) -> Int {
-  claim every size: Int { (size >= result) == @is_at_limit(item, size, now) }
-
-  voters = @councilors.all().to_list().count(((id, seat)) => {
-    seat.standing != :left and not @has_lapsed(id, seat, now) and not item.stepped_aside.has(id)
-  })
-
-  agenda.limit_for(@adopted_limit, voters)
-}
-
 pub fn State.has_joined(self, id: Str) -> Bool { @councilors.get(id)?.standing == :joined }
 
 // A councilor's seconding of the invitation that this seat holds now.
@@ -154,42 +128,6 @@ pub fn State.envelope(self, id: Str) -> Envelope {
 pub fn State.published_at(self, id: Str) -> Moment? { @publications.get(id)?.at }
 
 pub fn State.askers(self, id: Str) -> Set<Text> { @asks.get(id) else Set() }
-
-// The published messages that read just as this quote does.
-pub fn State.sources_of(self, quote: Quote) -> List<mail.Origin> {
-  claim (result.size > 0) == @has_published(quote)
-
-  posts = @posts.all_with_key(it => it.sending, (quote.author, quote.sent_at)).values()
-  posts.filter_map(post => if post.text == quote.text { post.was_private } else { none })
-}
-
-// Whether the quote's author has published a message with these words, sent at that time.
-pub spec fn State.has_published(self, quote: Quote) -> Bool {
-  any id: Text {
-    @posts.row(id) is some(post)
-      and post.author == quote.author
-      and post.text == quote.text
-      and post.was_private?.sent_at == quote.sent_at
-  }
-}
-
-pub fn State.are_public(self, quotes: [Quote]) -> Bool {
-  claim result == every quote in quotes { @has_published(quote) }
-
-  quotes.all(quote => not @sources_of(quote).is_empty())
-}
-
-// A councilor, as replies name one.
-pub data Person is Json { id: Text, name: Text }
-
-pub fn State.person(self, id: Str) -> Person {
-  councilor = @councilors.get(id) else panic("nobody is erased from the roll")
-  Person { id, name: councilor.name }
-}
-
-pub fn State.people(self, ids: Set<Text>) -> List<Person> {
-  ids.map(id => @person(id)).sorted_by(person => person.name[..])
-}
 
 pub State is saved_state.Stored {
   keeps_members = true

@@ -29,7 +29,7 @@ fn below_limit(before: State, after: State, tx: Tx) -> Bool {
   all_new_envelopes(before, after, envelope => envelope.items.all(id => {
     item = before.items.get(id) else return false
     item.decided_at is not none
-      or item.reach.admits(envelope.exchange, before.limit_on(item, tx.now))
+      or item.reach.admits(envelope.exchange, voting.limit_on(before, item, tx.now))
   }))
 }
 

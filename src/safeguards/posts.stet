@@ -68,7 +68,7 @@ fn quotes_are_public(before: State, after: State) -> Bool {
   after.posts.all_changes(before.posts, (_, _, later) => {
     post = later else return true
     origin = post.was_private else return true
-    before.are_public(origin.forwarded)
+    quotations.are_public(before, origin.forwarded)
   })
 }
 
