@@ -4,6 +4,7 @@ import server/http
 import server/private_rows { Private, Reader }
 import server/saved_state { Tx }
 import ./mail { Contents }
+import ./seats
 import ./state { clerk_role, State }
 
 // A councilor declares their own interest, or the clerk records one that was declared at a meeting.
@@ -34,7 +35,7 @@ pub fn writer_for(state: State, tx: Tx) -> Viewer {
 }
 
 fn permit_councilor(state: State, id: Str) {
-  if not state.has_joined(id) {
+  if not seats.has_joined(state, id) {
     fail error.forbidden("Only a councilor can do this.", code: "not_allowed")
   }
 }

@@ -9,6 +9,7 @@ import server/members
 import server/password_reset
 import server/saved_state { Draft }
 import server/verbs { Verbs }
+import ./seats
 import ./state { database, State }
 
 pub fn add_routes(edit router: http.Router<Text>) {
@@ -56,7 +57,7 @@ spec fn opens(state: State, id: Text, second_code: Text?, now: Moment) -> Bool {
 // For someone who has shown the code of this seat's invitation.
 fn take_seat(edit state: State, id: Str, second_code: Text?, now: Moment) {
   claim succeeds == opens(old state, id, second_code, now)
-  claim if succeeds { state.has_joined(id) } else { identical(state, old state) }
+  claim if succeeds { seats.has_joined(state, id) } else { identical(state, old state) }
 
   // The roll names the seconder whose code was used.
   claim if succeeds and (old state).councilors.row(id)?.has_ever_joined == true {

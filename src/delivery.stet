@@ -5,6 +5,7 @@ import ./agenda { Item }
 import ./chains { Exchange }
 import ./mail { Envelope, Outgoing }
 import ./record
+import ./seats
 import ./state { State }
 import ./voting
 
@@ -25,7 +26,7 @@ spec fn allows(state: State, item_id: Text, exchange: Exchange, now: Moment) -> 
 }
 
 pub spec fn is_deliverable(state: State, envelope: Envelope) -> Bool {
-  (every recipient in envelope.exchange.recipients { state.has_joined(recipient) })
+  (every recipient in envelope.exchange.recipients { seats.has_joined(state, recipient) })
     and every item_id in envelope.items {
       allows(state, item_id, envelope.exchange, envelope.sent_at)
     }
@@ -43,7 +44,7 @@ pub spec fn is_fair(state: State, envelope: Envelope, reason: Refusal) -> Bool {
   Envelope { exchange, items, .. } = envelope
   match reason {
     :unknown_item(item_id) => items.has(item_id) and state.items.row(item_id) is none
-    :unreachable(id) => exchange.recipients.has(id) and not state.has_joined(id)
+    :unreachable(id) => exchange.recipients.has(id) and not seats.has_joined(state, id)
     :stepped_aside(item_id, id) => items.has(item_id)
       and exchange.has_party(id)
       and (id == exchange.sender or not has_stepped_aside(state, exchange.sender, items))
@@ -64,7 +65,7 @@ fn refusal(state: State, envelope: Envelope) -> Refusal? {
 
   exchange = envelope.exchange
   for recipient in exchange.recipients {
-    if not state.has_joined(recipient) { return :unreachable(recipient) }
+    if not seats.has_joined(state, recipient) { return :unreachable(recipient) }
   }
 
   for item_id in envelope.items {

@@ -11,6 +11,7 @@ import ./chains { Reach }
 import ./mail { Envelope }
 import ./quotations
 import ./roll { max_seats }
+import ./seats
 import ./state { clerk_role, State }
 import ./voting
 

@@ -71,18 +71,6 @@ pub State is store.Tables { removed = ["secondings"] }
 
 pub const database = saved_state.Database<State>.new()
 
-pub spec fn State.has_seat(self, id: Text) -> Bool {
-  @councilors.row(id) is some(councilor) and councilor.standing is :invited | :joined
-}
-
-// The councilors who hold a seat.
-pub fn State.sitting(self) -> List<Text> {
-  claim every id: Text { result.has(id) == @has_seat(id) }
-  claim every i in 0..result.size, j in 0..i { result[j] != result[i] }
-
-  @councilors.all().keys().filter(id => @councilors.get(id)?.standing != :left)
-}
-
 // Whether this seat is still invited, on an invitation that can no longer be used.
 pub fn State.has_lapsed(self, id: Str, seat: Councilor, now: Moment) -> Bool {
   seat.standing is :invited and now >= (@invited_until.get(id) else return true)
@@ -91,8 +79,6 @@ pub fn State.has_lapsed(self, id: Str, seat: Councilor, now: Moment) -> Bool {
 pub spec fn State.is_in_time(self, id: Text, now: Moment) -> Bool {
   @invited_until.row(id) is some(end) and now < end
 }
-
-pub fn State.has_joined(self, id: Str) -> Bool { @councilors.get(id)?.standing == :joined }
 
 // A councilor's seconding of the invitation that this seat holds now.
 pub fn State.seconding_of(self, id: Str, by: Str) -> Seconding? {

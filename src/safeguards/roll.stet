@@ -10,7 +10,7 @@ pub fn check_roll(before: State, after: State, edit tx: Tx) {
 
   tx.guard_rule(
     "the seats are limited",
-    after.sitting().size <= max_seats,
+    seats.taken(after).size <= max_seats,
     message: "The council is full.",
   )
 }
