@@ -40,12 +40,12 @@ fn permit_councilor(state: State, id: Str) {
   }
 }
 
-// Whether a councilor's copy of a message is still open to them. A new invitation closes it. Nobody
-// knows whether a message has been read yet, so stepping aside also closes those that had already
-// arrived about the item.
+// Whether a councilor's copy of a message is still open to them. A new invitation closes it, since
+// the clerk sees its code. Nobody knows whether a message has been read yet, so stepping aside also
+// closes those that had already arrived about the item.
 pub spec fn is_open_to(state: State, reader_id: Text, id: Text) -> Bool {
   state.councilors.row(reader_id) is some(reader)
-    and id > reader.mail_after
+    and id > reader.invitation_id
     and state.envelopes.row(id) is some(envelope)
     and (envelope.exchange.sender == reader_id or every item_id in envelope.items {
       state.items.row(item_id) is some(item) and not item.stepped_aside.has(reader_id)
@@ -62,7 +62,7 @@ pub fn read_message(state: State, viewer: Viewer, id: Str) -> Contents? {
   }
 
   stored = try state.mailboxes.get((viewer.id(), id))
-  if id <= (try state.councilors.get(viewer.id())).mail_after { return none }
+  if id <= (try state.councilors.get(viewer.id())).invitation_id { return none }
   envelope = state.envelope(id)
   if envelope.exchange.sender != viewer.id() {
     for item_id in envelope.items {

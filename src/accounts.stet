@@ -44,7 +44,7 @@ fn join(_: Anyone<NoLimit>, request: Request, form: Joining) -> Response {
 // Whether this is that councilor's latest second code for the seat's latest invitation.
 spec fn was_given(state: State, id: Text, by: Text, second_code: Text?) -> Bool {
   (some(code), some(seconding)) = (second_code, state.second_codes.row((id, by))) else return false
-  state.councilors.row(id)?.mail_after == seconding.invitation
+  state.councilors.row(id)?.invitation_id == seconding.invitation
     and seconding.code_hash == sha256.sha256(code)
 }
 

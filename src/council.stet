@@ -119,7 +119,7 @@ fn reopen_seat(edit state: State, id: Str, invitation_id: Text) -> Councilor {
   claim every message_id: Text { not access.is_open_to(state, id, message_id) }
 
   was = error.found(state.councilors.get(id))
-  councilor = Councilor { ..was, standing: :invited, mail_after: invitation_id }
+  councilor = Councilor { ..was, standing: :invited, invitation_id: invitation_id }
   state.councilors.put(id, councilor)
   councilor
 }
@@ -134,7 +134,7 @@ fn second(caller: SignedIn<Text>, request: Request, id: Str) -> Response {
       fail error.conflict("That seat has no invitation that needs seconding.", code: "not_needed")
     }
 
-    seconding = Seconding { invitation: seat.mail_after, code_hash: code.hash }
+    seconding = Seconding { invitation: seat.invitation_id, code_hash: code.hash }
     state.second_codes.put((id, seconder.id()), seconding)
     http.json(201, `{}`)
   })

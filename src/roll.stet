@@ -9,9 +9,9 @@ pub data Councilor {
   name: Text,
   standing: Standing,
 
-  // Only messages with later ids can be read. The clerk sees each invitation's code, so a new one
-  // mustn't open what came before it.
-  mail_after: Text = "",
+  // The id of their latest invitation, or "" for their first. Ids sort in time order, so this also
+  // says which messages came before it.
+  invitation_id: Text = "",
 
   has_ever_joined: Bool = false,
   seconded_by: Text? = none,  // the id of whoever seconded their latest joining
@@ -19,12 +19,13 @@ pub data Councilor {
 
 pub Councilor is store.Row {
   version = 2
+  invitation_id as "mail_after"
 
   // The first version didn't record who had joined, and only set `mail_after` at a new invitation.
   fn upgrade(take old: CouncilorV1) -> Councilor {
     CouncilorV1 { name, standing, mail_after } = take old
     has_ever_joined = standing != :invited or mail_after != ""
-    Councilor { name, standing, mail_after, has_ever_joined }
+    Councilor { name, standing, invitation_id: mail_after, has_ever_joined }
   }
 }
 
@@ -34,7 +35,7 @@ pub CouncilorV1 is store.Row
 // The clerk sees each invitation's code, so that alone mustn't open a seat that has had a holder.
 pub fn Councilor.needs_second(self) -> Bool { @standing is :invited and @has_ever_joined }
 
-// A councilor's backing for one invitation, which is known by the `mail_after` that it set.
+// A councilor's backing for the invitation that has this id.
 pub data Seconding { invitation: Text, code_hash: [u8; 32] }
 
 pub const max_seats = 100

@@ -418,10 +418,10 @@ test "only a recipient asks, for themself and for a private message, and no ask 
   expect broken_rule(start, "ann", state => state.asks.remove("first")) == rule
 }
 
-fn invite_bo(edit state: State, mail_after: Text) {
+fn invite_bo(edit state: State, invitation_id: Text) {
   expect state.councilors.update("bo", bo => {
     bo.standing = :invited
-    bo.mail_after = mail_after
+    bo.invitation_id = invitation_id
   })
 
   state.invited_until.put("bo", week_ahead)
@@ -432,26 +432,26 @@ test "a new invitation closes the mail that came before it" {
   expect broken_rule(start, "clerk", state => put_councilor(edit state, "bo", :invited)) == rule
 
   // Bo's message has the id "first".
-  expect broken_rule(start, "clerk", state => invite_bo(edit state, mail_after: "early")) == rule
-  expect broken_rule(start, "clerk", state => invite_bo(edit state, mail_after: "late")) is none
+  expect broken_rule(start, "clerk", state => invite_bo(edit state, invitation_id: "early")) == rule
+  expect broken_rule(start, "clerk", state => invite_bo(edit state, invitation_id: "late")) is none
 
   var invited = copy start
-  invite_bo(edit invited, mail_after: "late")
+  invite_bo(edit invited, invitation_id: "late")
   expect broken_rule(invited, "bo", state => put_councilor(edit state, "bo", :joined)) == rule
 }
 
 test "only a new invitation gives a seat more time, and that's a week" {
   rule = "only a new invitation gives a seat more time, and that's a week"
   var start = council_in_debate()
-  invite_bo(edit start, mail_after: "late")
+  invite_bo(edit start, invitation_id: "late")
   start.invited_until.put("bo", Moment.epoch())
-  expect broken_rule(start, "clerk", state => invite_bo(edit state, mail_after: "later")) is none
+  expect broken_rule(start, "clerk", state => invite_bo(edit state, invitation_id: "later")) is none
   for id in ["bo", "cy", "nobody"] {
     expect broken_rule(start, "clerk", state => state.invited_until.put(id, week_ahead)) == rule
   }
 
   expect broken_rule(start, "clerk", state => {
-    invite_bo(edit state, mail_after: "later")
+    invite_bo(edit state, invitation_id: "later")
     state.invited_until.put("bo", week_ahead + 1ms)
   }) == rule
 
@@ -482,7 +482,7 @@ test "only a joined councilor seconds, for themself, and only the invitation tha
   var start = council_in_debate()
   expect broken_rule(start, "ann", state => second_bo(edit state, "ann", invitation: "")) == rule
 
-  invite_bo(edit start, mail_after: "late")
+  invite_bo(edit start, invitation_id: "late")
   put_councilor(edit start, "gus", :left)
   expect broken_rule(start, "ann", state => second_bo(edit state, "ann")) is none
   expect broken_rule(start, "ann", state => second_bo(edit state, "ann", "later")) == rule
@@ -508,7 +508,7 @@ fn admit_bo(edit state: State, seconded_by: Text?) {
 test "a seat is only joined again once that's seconded, and the roll says by whom" {
   rule = "a seat is only joined again once that's seconded, and the roll says by whom"
   var start = council_in_debate()
-  invite_bo(edit start, mail_after: "late")
+  invite_bo(edit start, invitation_id: "late")
   expect broken_rule(start, "bo", state => admit_bo(edit state, none)) == rule
 
   second_bo(edit start, "ann")
@@ -516,14 +516,14 @@ test "a seat is only joined again once that's seconded, and the roll says by who
   expect broken_rule(start, "bo", state => admit_bo(edit state, "cy")) == rule
   expect broken_rule(start, "bo", state => admit_bo(edit state, none)) == rule
 
-  invite_bo(edit start, mail_after: "later")
+  invite_bo(edit start, invitation_id: "later")
   expect broken_rule(start, "bo", state => admit_bo(edit state, "ann")) == rule
 
   // The clerk can't make the seat look new, or rewrite who seconded it.
   admit_bo(edit start, "ann")
   expect broken_rule(start, "clerk", state => admit_bo(edit state, "cy")) == rule
   expect broken_rule(start, "clerk", state => {
-    invite_bo(edit state, mail_after: "latest")
+    invite_bo(edit state, invitation_id: "latest")
     _ = state.councilors.update("bo", bo => { bo.has_ever_joined = false })
   }) == rule
 }
@@ -532,7 +532,7 @@ test "a message comes after all earlier messages and invitations" {
   rule = "a message comes after all earlier messages and invitations"
   var written = council_in_debate(), invited = council_in_debate()
   written.envelopes.put("late", envelope_for("bo", "ann"))
-  invite_bo(edit invited, mail_after: "late")
+  invite_bo(edit invited, invitation_id: "late")
   for start in [written, invited] {
     expect broken_rule(start, "cy", state => force(edit state, envelope_for("cy", "di"))) == rule
   }

@@ -83,7 +83,7 @@ pub spec fn State.is_in_time(self, id: Text, now: Moment) -> Bool {
 // A councilor's seconding of the invitation that this seat holds now.
 pub fn State.seconding_of(self, id: Str, by: Str) -> Seconding? {
   (councilor, seconding) = (try @councilors.get(id), try @second_codes.get((id, by)))
-  if councilor.needs_second() and seconding.invitation == councilor.mail_after {
+  if councilor.needs_second() and seconding.invitation == councilor.invitation_id {
     seconding
   } else {
     none
@@ -95,11 +95,11 @@ pub fn State.seconding_of(self, id: Str, by: Str) -> Seconding? {
 pub fn State.comes_last(self, id: Str) -> Bool {
   claim result == every other: Text {
     (@envelopes.row(other) is none or other < id)
-      and (if @councilors.row(other) is some(councilor) { councilor.mail_after < id })
+      and (if @councilors.row(other) is some(councilor) { councilor.invitation_id < id })
   }
 
   @envelopes.all().from(id).keys().is_empty()
-    and @councilors.all().values().all(councilor => councilor.mail_after < id)
+    and @councilors.all().values().all(councilor => councilor.invitation_id < id)
 }
 
 pub fn State.charge(edit self, id: Str, bytes: Int) {

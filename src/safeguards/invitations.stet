@@ -35,9 +35,9 @@ fn old_mail_is_closed(before: State, after: State) -> Bool {
   after.councilors.all_changes(before.councilors, (_, earlier, later) => {
     (some(was), some(now)) = (earlier, later) else return true
     if now.standing is :invited {
-      before.comes_last(now.mail_after)
+      before.comes_last(now.invitation_id)
     } else {
-      now.mail_after >= was.mail_after
+      now.invitation_id >= was.invitation_id
     }
   })
 }
@@ -49,7 +49,7 @@ pub fn invited_for_a_week(before: State, after: State, tx: Tx) -> Bool {
     end == tx.now + roll.invitation_lifetime
       and after.councilors.get(id) is some(seat)
       and seat.standing is :invited
-      and before.councilors.get(id)?.mail_after != seat.mail_after
+      and before.councilors.get(id)?.invitation_id != seat.invitation_id
   })
 }
 
@@ -68,7 +68,7 @@ fn seconded_by_councilor(before: State, after: State, tx: Tx) -> Bool {
       and before.councilors.get(by)?.standing == :joined
       and before.councilors.get(id) is some(seat)
       and seat.needs_second()
-      and seconding.invitation == seat.mail_after
+      and seconding.invitation == seat.invitation_id
   })
 }
 
