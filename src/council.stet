@@ -4,12 +4,12 @@ import json { Json }
 import server/auth
 import server/http { Anyone, Created, Reply, Request, Response, SignedIn, Staff }
 import server/members
-import server/password_reset
 import server/verbs { Verbs }
 import ./access
 import ./agenda { AdoptedLimit }
+import ./invitations
 import ./people { Person }
-import ./roll { Councilor, invitation_lifetime, Seconding, Standing }
+import ./roll { Councilor, Standing }
 import ./state { database, State }
 
 pub fn add_routes(edit router: http.Router<Text>) {
@@ -33,7 +33,7 @@ fn view(state: State, id: Str, councilor: Councilor, now: Moment) -> CouncilorVi
     id,
     name: councilor.name,
     standing: councilor.standing,
-    lapsed: state.has_lapsed(id, councilor, now),
+    lapsed: invitations.has_lapsed(state, id, councilor, now),
     seconded_by,
   }
 }
@@ -62,21 +62,13 @@ data NewCouncilor is Json { name: Text }
 fn add_councilor(clerk: Staff<Text>, request: Request, new: NewCouncilor) -> Response {
   (code, permission) = (auth.new_token(), members.as_staff(clerk))
   response = database.write(request, clerk, (state, tx) => {
-    member = password_reset.invite_by_hand(
-      edit tx,
-      new.name,
-      code,
-      permission,
-      database,
-      invitation_lifetime,
-    )
+    member = invitations.issue(edit state, edit tx, new.name, code, permission)
     if state.councilors.has(member.id) {
       fail error.conflict("That name is in use.", code: "taken")
     }
 
     councilor = Councilor { name: member.name, standing: :invited }
     state.councilors.insert(member.id, councilor)
-    state.invited_until.put(member.id, tx.now + invitation_lifetime)
     Created(view(state, member.id, councilor, tx.now)).respond()
   })
 
@@ -86,22 +78,19 @@ fn add_councilor(clerk: Staff<Text>, request: Request, new: NewCouncilor) -> Res
 // For a lapsed invitation, a forgotten password, or someone who is back on the council. They keep
 // their id, so that every chain still knows what they've heard.
 fn invite_again(clerk: Staff<Text>, request: Request, id: Str) -> Response {
-  claim before members.set_password(_, member_id, _, _, _) { reopen_seat(id: member_id) returned _ }
+  claim before members.set_password(_, member_id, _, _, _) {
+    invitations.reopen_seat(id: member_id) returned _
+  }
 
   (code, permission) = (auth.new_token(), members.as_staff(clerk))
   response = database.write(request, clerk, (state, tx) => {
-    councilor = reopen_seat(edit state, id, tx.new_id())
-    state.invited_until.put(id, tx.now + invitation_lifetime)
+    // The prover can't know that a new id sorts last, so that's tested here.
+    // allow(slow-guard): it's one pass over the roll, and only the clerk's invitations pay for it
+    councilor = invitations.reopen_seat(edit state, id, tx.new_id())
     members.enable(edit tx, id, permission, database)
     members.set_password(edit tx, id, members.no_password(), permission, database)
-    _ = password_reset.invite_by_hand(
-      edit tx,
-      councilor.name,
-      code,
-      permission,
-      database,
-      invitation_lifetime,
-    )
+    member = invitations.issue(edit state, edit tx, councilor.name, code, permission)
+    if member.id != id { panic("a seat has its account's name") }
 
     // An idempotency key is stored with a hash of its request, so a retry could test a guess at the
     // text of an old message.
@@ -112,30 +101,12 @@ fn invite_again(clerk: Staff<Text>, request: Request, id: Str) -> Response {
   response.with_token("code", code)
 }
 
-fn reopen_seat(edit state: State, id: Str, invitation_id: Text) -> Councilor {
-  require state.comes_last(invitation_id)
-
-  // Whoever uses the new code can't open any message that has been sent so far.
-  claim every message_id: Text { not access.is_open_to(state, id, message_id) }
-
-  was = error.found(state.councilors.get(id))
-  councilor = Councilor { ..was, standing: :invited, invitation_id: invitation_id }
-  state.councilors.put(id, councilor)
-  councilor
-}
-
 // A councilor backs a new invitation, and hands over the second code in person.
 fn second(caller: SignedIn<Text>, request: Request, id: Str) -> Response {
   code = auth.new_token()
   response = database.write(request, caller, (state, tx) => {
     seconder = access.writer_for(state, tx)
-    seat = error.found(state.councilors.get(id))
-    if not seat.needs_second() {
-      fail error.conflict("That seat has no invitation that needs seconding.", code: "not_needed")
-    }
-
-    seconding = Seconding { invitation: seat.invitation_id, code_hash: code.hash }
-    state.second_codes.put((id, seconder.id()), seconding)
+    invitations.second(edit state, id, seconder, code.hash)
     http.json(201, `{}`)
   })
 

@@ -18,6 +18,16 @@ test "a name has one seat, and the clerk has none" {
   })
 }
 
+test "a new invitation is for the seat's own account, whatever its name is like" {
+  name = each("Ann Lee", "Ann@Council.example", "Zoë")
+  with_server(() => {
+    clerk = log_in("clerk")
+    (member, seconder) = (seat(clerk, name), seat(clerk, "bo"))
+    _ = scenes.rejoin(clerk, member, name, seconder)
+    expect try_log_in(name).text_at("id") == member.id
+  })
+}
+
 test "a councilor can't do the clerk's work" {
   with_server(() => {
     ann = seat(log_in("clerk"), "ann").client

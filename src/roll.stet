@@ -32,11 +32,7 @@ pub Councilor is store.Row {
 data CouncilorV1 { name: Text, standing: Standing, mail_after: Text = "" }
 pub CouncilorV1 is store.Row
 
-// The clerk sees each invitation's code, so that alone mustn't open a seat that has had a holder.
-pub fn Councilor.needs_second(self) -> Bool { @standing is :invited and @has_ever_joined }
-
 // A councilor's backing for the invitation that has this id.
 pub data Seconding { invitation: Text, code_hash: [u8; 32] }
 
 pub const max_seats = 100
-pub const invitation_lifetime = 168h  // a week

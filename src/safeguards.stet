@@ -8,6 +8,7 @@ part safeguards/messages, safeguards/chains, safeguards/posts, safeguards/storag
 
 import server/saved_state { Tx }
 import ./chains { Reach }
+import ./invitations
 import ./mail { Envelope }
 import ./quotations
 import ./roll { max_seats }

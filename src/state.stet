@@ -51,7 +51,7 @@ pub type State {
   pub publications: store.Table<Text, Publication> = store.Table(),  // by the message's id
   pub asks: store.Table<Text, Set<Text>> = store.Table(),  // who has asked for each to be published
 
-  // When each seat's latest invitation lapses, by its id. If there's no row, it already has.
+  // The end of each seat's latest invitation, by the seat's id. `invitations.held_by` reads it.
   pub invited_until: store.Table<Text, Moment> = store.Table(),
 
   // Each councilor's latest seconding of each seat, by the seat's id and their own.
@@ -70,25 +70,6 @@ pub type State {
 pub State is store.Tables { removed = ["secondings"] }
 
 pub const database = saved_state.Database<State>.new()
-
-// Whether this seat is still invited, on an invitation that can no longer be used.
-pub fn State.has_lapsed(self, id: Str, seat: Councilor, now: Moment) -> Bool {
-  seat.standing is :invited and now >= (@invited_until.get(id) else return true)
-}
-
-pub spec fn State.is_in_time(self, id: Text, now: Moment) -> Bool {
-  @invited_until.row(id) is some(end) and now < end
-}
-
-// A councilor's seconding of the invitation that this seat holds now.
-pub fn State.seconding_of(self, id: Str, by: Str) -> Seconding? {
-  (councilor, seconding) = (try @councilors.get(id), try @second_codes.get((id, by)))
-  if councilor.needs_second() and seconding.invitation == councilor.invitation_id {
-    seconding
-  } else {
-    none
-  }
-}
 
 // Whether this id sorts after those of every message and invitation so far, as `tx.new_id()`
 // promises. The order of ids is the order in time, both for chains and for closing old mail.

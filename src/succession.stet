@@ -5,6 +5,7 @@ import server/account
 import server/members
 import server/rules
 import server/saved_state { Draft, Tx }
+import ./invitations
 import ./safeguards
 import ./state { clerk_role, database, State }
 
@@ -94,7 +95,7 @@ fn shut_out_others(edit state: State, edit tx: Tx, clerk_id: Str) {
   for member in tx.members.list().items {
     if member.role >= clerk_role and member.id != clerk_id and not member.disabled {
       members.disable(edit tx, member.id, members.allowed_by_app(), database)
-      state.invited_until.clear()
+      invitations.lapse_all(edit state)
     }
   }
 }

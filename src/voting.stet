@@ -1,12 +1,13 @@
 // Who can vote on an item, and the limit that this puts on its chains.
 import ./agenda { AdoptedLimit, Item }
+import ./invitations
 import ./state { State }
 
 // How many will decide the item, counted straight from the roll.
 spec fn voters_on(state: State, item: Item, now: Moment) -> Int {
   state.councilors.entries().count(((id, councilor)) => {
     (councilor.standing is :joined
-        or (councilor.standing is :invited and state.is_in_time(id, now)))
+        or (councilor.standing is :invited and invitations.is_in_time(state, id, now)))
       and not item.stepped_aside.has(id)
   })
 }
@@ -24,7 +25,7 @@ pub fn limit_on(state: State, item: Item, now: Moment) -> Int {
 
   voters = state.councilors.all().to_list().count(((id, seat)) => {
     seat.standing != :left
-      and not state.has_lapsed(id, seat, now)
+      and not invitations.has_lapsed(state, id, seat, now)
       and not item.stepped_aside.has(id)
   })
 

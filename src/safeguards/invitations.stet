@@ -46,7 +46,7 @@ fn old_mail_is_closed(before: State, after: State) -> Bool {
 pub fn invited_for_a_week(before: State, after: State, tx: Tx) -> Bool {
   after.invited_until.all_changes(before.invited_until, (id, _, later) => {
     end = later else return is_clerk(tx) or tx.user_id == ""
-    end == tx.now + roll.invitation_lifetime
+    end == tx.now + invitations.lifetime
       and after.councilors.get(id) is some(seat)
       and seat.standing is :invited
       and before.councilors.get(id)?.invitation_id != seat.invitation_id
@@ -56,7 +56,7 @@ pub fn invited_for_a_week(before: State, after: State, tx: Tx) -> Bool {
 fn joined_in_time(before: State, after: State, tx: Tx) -> Bool {
   after.councilors.all_changes(before.councilors, (id, earlier, later) => {
     was = earlier else return true
-    later?.standing != :joined or not before.has_lapsed(id, was, tx.now)
+    later?.standing != :joined or not invitations.has_lapsed(before, id, was, tx.now)
   })
 }
 
@@ -67,8 +67,7 @@ fn seconded_by_councilor(before: State, after: State, tx: Tx) -> Bool {
       and by == tx.user_id
       and before.councilors.get(by)?.standing == :joined
       and before.councilors.get(id) is some(seat)
-      and seat.needs_second()
-      and seconding.invitation == seat.invitation_id
+      and invitations.to_be_seconded(before, id, seat) == seconding.invitation
   })
 }
 
@@ -80,7 +79,7 @@ fn rejoining_is_seconded(before: State, after: State) -> Bool {
     if was.has_ever_joined and not now.has_ever_joined { return false }
     is_rejoining = was.has_ever_joined and was.standing != :joined and now.standing == :joined
     if is_rejoining {
-      now.seconded_by is some(by) and before.seconding_of(id, by) is not none
+      now.seconded_by is some(by) and invitations.seconding_of(before, id, by) is not none
     } else {
       now.seconded_by == was.seconded_by
     }
