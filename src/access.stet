@@ -14,6 +14,10 @@ pub fn permit_stepping_aside(tx: Tx, councilor: Str) {
   }
 }
 
+// A start acts as the clerk whom it adds, or else as nobody. A stranger's change would be made for
+// nobody too, so this only tells a start from a councilor.
+pub fn may_be_a_start(tx: Tx) -> Bool { tx.role >= clerk_role or tx.user_id == "" }
+
 // A councilor who is asking, and can open their own mailbox. The clerk is never one.
 pub check Viewer { reader: Reader }
 

@@ -39,7 +39,10 @@ claim never uses members.set_role
 claim never uses members.enable except [council.invite_again]
 
 // Only a start shuts a clerk out, and that makes the invitations lapse.
-claim never uses members.disable except [council.record_leaving, succession.shut_out_others]
+claim never uses members.disable except [
+  council.record_leaving,
+  succession.shut_out_others_and_lapse_invitations,
+]
 
 // A new invitation removes all of a councilor's keys in one change, so there can't be very many.
 const store_options = saved_state.Options { max_idempotency_keys_per_caller: 10_000 }

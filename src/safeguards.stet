@@ -7,6 +7,7 @@ part safeguards/clerk, safeguards/agenda, safeguards/roll, safeguards/invitation
 part safeguards/messages, safeguards/chains, safeguards/posts, safeguards/storage
 
 import server/saved_state { Tx }
+import ./access
 import ./chains { Reach }
 import ./invitations
 import ./mail { Envelope }

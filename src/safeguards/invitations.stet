@@ -42,10 +42,10 @@ fn old_mail_is_closed(before: State, after: State) -> Bool {
   })
 }
 
-// A start may end an invitation early. It acts as the clerk whom it adds, or else as nobody.
+// A start may end an invitation early.
 pub fn invited_for_a_week(before: State, after: State, tx: Tx) -> Bool {
   after.invited_until.all_changes(before.invited_until, (id, _, later) => {
-    end = later else return is_clerk(tx) or tx.user_id == ""
+    end = later else return access.may_be_a_start(tx)
     end == tx.now + invitations.lifetime
       and after.councilors.get(id) is some(seat)
       and seat.standing is :invited
