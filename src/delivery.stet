@@ -142,8 +142,8 @@ pub fn deliver(edit state: State, id: Text, message: Outgoing) {
     }
   }
 
-  claim if succeeds and record.is_true(old state) {
-    record.is_true(state)
+  claim if succeeds and record.chains_match_messages(old state) {
+    record.chains_match_messages(state)
       and record.draws_in_no_majority(old state, state, message.envelope.sent_at)
   }
 
@@ -178,5 +178,5 @@ pub fn deliver(edit state: State, id: Text, message: Outgoing) {
     state.charge(envelope.exchange.sender, message.contents.stored_size())
   }
 
-  proof record.delivery_keeps_it(old state, state, id, envelope)
+  proof record.delivery_keeps_both_rules(old state, state, id, envelope)
 }

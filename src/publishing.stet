@@ -136,7 +136,7 @@ fn publish(edit state: State, id: Text, post_id: Text, post: Post) {
 
   claim identical(state.posts.row(post_id), some(post))
   claim record.is_recounted(old state, state, post.items)
-  claim if record.is_true(old state) { record.is_true(state) }
+  claim if record.chains_match_messages(old state) { record.chains_match_messages(state) }
   claim record.draws_in_no_majority(old state, state, post.posted_at)
 
   state.posts.insert(post_id, post)
@@ -150,5 +150,5 @@ fn publish(edit state: State, id: Text, post_id: Text, post: Post) {
     }
   }
 
-  proof record.publishing_keeps_it(old state, state, id, post.items, post.posted_at)
+  proof record.publishing_keeps_both_rules(old state, state, id, post.items, post.posted_at)
 }

@@ -1,5 +1,6 @@
-// What history.stet's proofs mean for the stored data. `State.rules` proves both rules here for
-// every route, starting from an empty store. None of this runs.
+// What history.stet's proofs mean for the stored data. `State.rules` proves two rules here for
+// every route, starting from an empty store: `chains_match_messages` and `draws_in_no_majority`.
+// None of this runs.
 import server/store
 import ./agenda { Item }
 import ./chains { Exchange }
@@ -30,20 +31,20 @@ pub spec fn history_of(state: State, item_id: Text) -> [Exchange] {
 
 // An undecided item's chains are just what its private messages make them, and no message is about
 // an item that's yet to be added.
-spec fn is_true_of(state: State, item_id: Text) -> Bool {
+spec fn item_matches_messages(state: State, item_id: Text) -> Bool {
   messages = history_of(state, item_id)
   item = state.items.row(item_id) else return messages.is_empty()
   item.decided_at is not none or agrees(item.reach, messages)
 }
 
-// Nor is a message published before it's sent.
-pub spec fn is_true(state: State) -> Bool {
-  (every item_id: Text { is_true_of(state, item_id) }) and every id: Text {
+// That holds of every item, and no message is published before it's sent.
+pub spec fn chains_match_messages(state: State) -> Bool {
+  (every item_id: Text { item_matches_messages(state, item_id) }) and every id: Text {
     state.publications.row(id) is none or state.envelopes.row(id) is not none
   }
 }
 
-pub proof fn a_new_store_is_true() { claim is_true(State {}) }
+pub proof fn a_new_store_matches() { claim chains_match_messages(State {}) }
 
 spec fn has_told(history: [Exchange], source: Text, group: Set<Text>) -> Bool {
   every member in group { has_reached(history, source, member) }
@@ -53,7 +54,9 @@ spec fn has_heard(history: [Exchange], hearer: Text, group: Set<Text>) -> Bool {
   every member in group { has_reached(history, member, hearer) }
 }
 
-spec fn leaves_out(
+// If this group is at the item's limit, the change doesn't complete the passing of `id`'s views to
+// all of them, or of all their views to `id`.
+spec fn does_not_draw_in(
   before: State,
   after: State,
   item_id: Text,
@@ -76,7 +79,7 @@ spec fn leaves_out(
 // one councilor's views to all of them, or of all their views to one councilor.
 pub spec fn draws_in_no_majority(before: State, after: State, now: Moment) -> Bool {
   every item_id: Text, id: Text, group: Set<Text> {
-    leaves_out(before, after, item_id, id, group, now)
+    does_not_draw_in(before, after, item_id, id, group, now)
   }
 }
 
@@ -97,23 +100,23 @@ proof fn history_grows(before: State, after: State, id: Text, envelope: Envelope
   )
 }
 
-pub proof fn delivery_keeps_it(before: State, after: State, id: Text, envelope: Envelope) {
+pub proof fn delivery_keeps_both_rules(before: State, after: State, id: Text, envelope: Envelope) {
   require is_appended(before, after, id, envelope)
   require is_deliverable(before, envelope), is_counted(before, after, envelope)
 
-  claim if is_true(before) { is_true(after) }
-  claim if is_true(before) { draws_in_no_majority(before, after, envelope.sent_at) }
+  claim if chains_match_messages(before) { chains_match_messages(after) }
+  claim if chains_match_messages(before) { draws_in_no_majority(before, after, envelope.sent_at) }
 
-  if not is_true(before) { return }
+  if not chains_match_messages(before) { return }
   prove every item_id: Text {
-    if is_true_of(before, item_id) { is_true_of(after, item_id) }
+    if item_matches_messages(before, item_id) { item_matches_messages(after, item_id) }
   } by {
     history_grows(before, after, id, envelope, item_id)
   }
 
   prove every item_id: Text, other: Text, group: Set<Text> {
-    if is_true_of(before, item_id) {
-      leaves_out(before, after, item_id, other, group, envelope.sent_at)
+    if item_matches_messages(before, item_id) {
+      does_not_draw_in(before, after, item_id, other, group, envelope.sent_at)
     }
   } by {
     history_grows(before, after, id, envelope, item_id)
@@ -188,7 +191,7 @@ proof fn same_rows_stay_private(
   }
 }
 
-pub proof fn publishing_keeps_it(
+pub proof fn publishing_keeps_both_rules(
   before: State,
   after: State,
   id: Text,
@@ -199,11 +202,11 @@ pub proof fn publishing_keeps_it(
   require after.publications.differs_only_at(before.publications, id)
   require after.publications.row(id) is not none, is_recounted(before, after, items)
 
-  claim if is_true(before) { is_true(after) }
+  claim if chains_match_messages(before) { chains_match_messages(after) }
   claim draws_in_no_majority(before, after, now)
 
   prove every item_id: Text {
-    if is_true_of(before, item_id) { is_true_of(after, item_id) }
+    if item_matches_messages(before, item_id) { item_matches_messages(after, item_id) }
   } by {
     same_rows_stay_private(
       before.envelopes.entries(),
@@ -214,7 +217,7 @@ pub proof fn publishing_keeps_it(
   }
 
   prove every item_id: Text, other: Text, group: Set<Text> {
-    leaves_out(before, after, item_id, other, group, now)
+    does_not_draw_in(before, after, item_id, other, group, now)
   } by {
     fewer_reach_less(before.envelopes.entries(), before.publications, after.publications, item_id)
   }

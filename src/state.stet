@@ -128,8 +128,8 @@ pub State is saved_state.Stored {
     // These two are about all of the messages so far, so they're proved and never run. Being here,
     // they also pass the safeguards' own `proved require` lines on to every route.
     if not tx.skips_proof {
-      proved require if record.is_true(before) { record.is_true(after) }
-      proved require if record.is_true(before) {
+      proved require if record.chains_match_messages(before) { record.chains_match_messages(after) }
+      proved require if record.chains_match_messages(before) {
         record.draws_in_no_majority(before, after, tx.now)
       }
     }

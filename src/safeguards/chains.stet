@@ -6,11 +6,11 @@ pub fn check_chains(before: State, after: State, edit tx: Tx) {
     tx.keeps_rule("no message brings a chain to the limit", below_limit(before, after, tx))
   proved require kept_below_limit
 
-  kept_is_counted = tx.keeps_rule(
+  kept_counts_in_chains = tx.keeps_rule(
     "a message counts in the chains of its undecided items",
-    is_counted(before, after),
+    counts_in_chains(before, after),
   )
-  proved require kept_is_counted
+  proved require kept_counts_in_chains
 
   kept_forgets_by_recount = tx.keeps_rule(
     "a chain only forgets on reopening, or when a message on its undecided item is published",
@@ -33,7 +33,7 @@ fn below_limit(before: State, after: State, tx: Tx) -> Bool {
   }))
 }
 
-fn is_counted(before: State, after: State) -> Bool {
+fn counts_in_chains(before: State, after: State) -> Bool {
   all_new_envelopes(before, after, envelope => envelope.items.all(id => {
     item = before.items.get(id) else return false
     item.decided_at is not none
@@ -44,7 +44,7 @@ fn is_counted(before: State, after: State) -> Bool {
 fn forgets_by_recount(before: State, after: State) -> Bool {
   after.items.all_changes(before.items, (id, earlier, later) => {
     was = earlier else return true
-    later is some(item) and (item.reach.includes(was.reach) or is_recounted(before, after, id))
+    later is some(item) and (item.reach.includes(was.reach) or calls_for_recount(before, after, id))
   })
 }
 
@@ -56,13 +56,13 @@ fn changes_by_messages(before: State, after: State) -> Bool {
     is_discussed = not all_new_envelopes(before, after, envelope => not envelope.items.has(id))
     item.reach == was.reach
       or (was.decided_at is none and is_discussed)
-      or is_recounted(before, after, id)
+      or calls_for_recount(before, after, id)
   })
 }
 
 // Whether the change reopens this item, or publishes a message about it while it's undecided. Its
 // chains are then worked out afresh, and record.stet says what they have to be.
-fn is_recounted(before: State, after: State, item_id: Text) -> Bool {
+fn calls_for_recount(before: State, after: State, item_id: Text) -> Bool {
   if is_reopened(before, after, item_id) { return true }
   before.items.get(item_id) is some(item)
     and item.decided_at is none

@@ -33,11 +33,11 @@ pub fn check_invitations(before: State, after: State, edit tx: Tx) {
 
 fn old_mail_is_closed(before: State, after: State) -> Bool {
   after.councilors.all_changes(before.councilors, (_, earlier, later) => {
-    (some(was), some(now)) = (earlier, later) else return true
-    if now.standing is :invited {
-      before.comes_last(now.invitation_id)
+    (some(was), some(seat)) = (earlier, later) else return true
+    if seat.standing is :invited {
+      before.comes_last(seat.invitation_id)
     } else {
-      now.invitation_id >= was.invitation_id
+      seat.invitation_id >= was.invitation_id
     }
   })
 }
@@ -74,14 +74,14 @@ fn seconded_by_councilor(before: State, after: State, tx: Tx) -> Bool {
 // Nor can the clerk get round that by making a seat look new, or hide who seconded it.
 fn rejoining_is_seconded(before: State, after: State) -> Bool {
   after.councilors.all_changes(before.councilors, (id, earlier, later) => {
-    now = later else return true
-    was = earlier else return now.seconded_by is none
-    if was.has_ever_joined and not now.has_ever_joined { return false }
-    is_rejoining = was.has_ever_joined and was.standing != :joined and now.standing == :joined
+    seat = later else return true
+    was = earlier else return seat.seconded_by is none
+    if was.has_ever_joined and not seat.has_ever_joined { return false }
+    is_rejoining = was.has_ever_joined and was.standing != :joined and seat.standing == :joined
     if is_rejoining {
-      now.seconded_by is some(by) and invitations.seconding_of(before, id, by) is not none
+      seat.seconded_by is some(by) and invitations.seconding_of(before, id, by) is not none
     } else {
-      now.seconded_by == was.seconded_by
+      seat.seconded_by == was.seconded_by
     }
   })
 }

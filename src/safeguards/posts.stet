@@ -39,7 +39,7 @@ fn posted_by_author(before: State, after: State, tx: Tx) -> Bool {
   })
 }
 
-// Only its owner can look inside a copy, so the post's text is left to the claims on `publish`.
+// Only its owner can look inside a copy, so the post's text is left to the claims on `post_for`.
 fn published_by_sender(before: State, after: State, tx: Tx) -> Bool {
   after.publications.all_changes(before.publications, (id, earlier, later) => {
     earlier is none
