@@ -86,155 +86,113 @@ fn send_under_key(sender: web.Client, draft: Draft, key: Int) -> u16? {
   sender.send("/messages", request).status()
 }
 
-// A councilor uses a whole day's keys, and a new invitation forgets every one.
-fn use_every_key(url: Url, clerk: web.Client, name: Str, id: Str, draft: Draft) {
-  sender = log_in(url, name)
-  statuses = tasks.map_index(10_000, max_tasks: 16, key => send_under_key(sender, draft, key))
-  if statuses.any(status => status != 201) { panic("a key was refused") }
-  if send_under_key(sender, draft, 10_000) != 429 { panic("the keys have no limit") }
-  invitation = clerk.post_json<Invitation>("/councilors/{id}/invitation", `{}`)
-  seconding = log_in(url, "councilor 0").post_json<Seconding>("/councilors/{id}/second", `{}`)
-  join(clerk, invitation, seconding.second_code)
-  (successor, other) = (log_in(url, name), Draft { ..draft, text: "Another view" })
-  for key in 0..10_000 by 99 {
-    if send_under_key(successor, other, key) != 201 { panic("a key outlasted a new invitation") }
-  }
-}
+fn put(caller: web.Client, path: Url) { _ = caller.request(path, web.Request { method: "PUT" }) }
 
-fn put(councilor: web.Client, id: Str, what: Str) {
-  _ = councilor.request("/messages/{id}/{what}", web.Request { method: "PUT" })
-}
+// A running server, with 100 councilors who have joined and logged in.
+data Council { server: exec.Child, clerk: web.Client, ids: List<Text>, members: List<web.Client> }
 
-// Every recipient asks for the largest message, and its sender publishes it.
-fn publish_the_largest(councilors: [web.Client], id: Str, item: Str) {
-  for recipient in councilors[1..] { put(recipient, id, "asked") }
-  asked = councilors[0].get_json<Page<Asked>>("/messages?asked=true&item={item}").results
-  if asked.map(message => message.asked_by.size) != [99] { panic("an ask is lost") }
-
-  put(councilors[0], id, "published")
-
-  // Posts this large end a page early.
-  var page = councilors[0].get_json<Page<Published>>("/items/{item}/posts")
-  while page.next is some(next) {
-    page = councilors[0].get_json<Page<Published>>("/items/{item}/posts?from={next}")
-  }
-
-  origin = page.results.last()?.was_private else panic("it wasn't published")
-  if origin.to.size != 99 or origin.forwarded.size != 20 { panic("it wasn't published in full") }
-}
-
-// Publishing has to go over 10,000 later messages on each of ten items.
-fn publish_under_many(clerk: web.Client, councilors: [web.Client], ids: [Text]) {
-  items = List.filled_by(10, _ => clerk.post_json<Saved>("/items", `{"title":"Busy"}`).id)
-  first =
-    send(councilors[2], Draft { to: [ids[3]], items, text: "Yes" }) else panic("it was stopped")
-  draft = Draft { to: [ids[4]], items, text: "Yes" }
-  sent = tasks.map_index(10_000, max_tasks: 16, _ => send(councilors[3], draft))
-  if sent.has(none) { panic("a pair was stopped") }
-
-  put(councilors[2], first, "published")
-  chains = clerk.get_json<Chains>("/items/{items[9]}/chains").chains
-  if chains.map(chain => chain.size) != [2, 2] { panic("publishing made no room") }
-}
-
-// Reopening has to go over the 10,000 messages that were sent while the item was decided, some of
-// them to the whole council.
-fn reopen_under_many(clerk: web.Client, councilors: [web.Client], ids: [Text], item: Text) {
-  _ = clerk.request("/items/{item}/decided", web.Request { method: "DELETE" })
-  chains = clerk.get_json<Chains>("/items/{item}/chains").chains
-  if chains[0].size != 100 { panic("what was sent after the decision isn't counted") }
-  if chains.any(chain => chain.at_limit != (chain.size >= 51)) {
-    panic("a chain is wrongly marked")
-  }
-
-  if send(councilors[1], Draft { to: [ids[2]], items: [item], text: "Yes" }) is not none {
-    panic("a chain over the limit was continued")
-  }
-}
-
-// Everyone else seconds one councilor, who joins with the first of those codes.
-fn second_by_all(clerk: web.Client, councilors: [web.Client], ids: [Text]) {
-  invitation = clerk.post_json<Invitation>("/councilors/{ids[99]}/invitation", `{}`)
-  secondings = councilors[..99].map(seconder => {
-    seconder.post_json<Seconding>("/councilors/{ids[99]}/second", `{}`)
-  })
-
-  join(clerk, invitation, secondings[0].second_code)
-  if clerk.get_json<Roll>("/council").councilors[99].seconded_by?.id != ids[0] {
-    panic("the roll names the wrong seconder")
-  }
-}
-
-// The whole council is invited again, and then a new clerk takes over.
-fn lapse_every_seat(edit server: exec.Child, clerk: web.Client, ids: [Text], item: Str) {
-  for id in ids {
-    _ = clerk.post_json<Invitation>("/councilors/{id}/invitation", `{}`)
-  }
-
-  if clerk.get_json<Item>("/items/{item}").limit != 51 { panic("an invited seat doesn't count") }
-
-  _ = exec.stop(server, :kill, 0s)
-  server = start("another clerk")
-  stranger = web.Client { site: clerk.site }
-  if stranger.get_json<Roll>("/council").councilors.count(seat => seat.lapsed) != 100 {
-    panic("an invitation outlasted its clerk")
-  }
-
-  if stranger.get_json<Item>("/items/{item}").limit != 1 { panic("a lapsed seat counts") }
-}
-
-fn main() {
-  url = settings.url("URL") else panic("URL isn't set")
-  var server = start()
+fn seat_council(url: Url) -> Council {
+  server = start()
   clerk = log_in(url, "clerk")
   ids = List.filled_by(100, i => seat(clerk, "councilor {i}"))
-  var councilors = List.filled_by(100, i => log_in(url, "councilor {i}"))
-  title = json.object().put("title", "t".repeat(500)).finish()
-  items = List.filled_by(10, _ => clerk.post_json<Saved>("/items", title).id)
-  text = "a".repeat(8_000)
+  members = List.filled_by(100, i => log_in(url, "councilor {i}"))
+  Council { server, clerk, ids, members }
+}
 
-  // Each half of the council talks among itself, which fills every chain to one below the limit.
-  for i, sender in councilors {
-    to = ids[i / 50 * 50..i / 50 * 50 + 50].filter(id => id != ids[i])
+fn Council.kill_and_start(edit self, clerk_name: Text = "clerk") {
+  _ = exec.stop(@server, :kill, 0s)
+  @server = start(clerk_name)
+}
+
+fn Council.invite_again(self, at: Int) -> Invitation {
+  @clerk.post_json<Invitation>("/councilors/{@ids[at]}/invitation", `{}`)
+}
+
+// Returns the second code.
+fn Council.second(self, at: Int, by: Int) -> Text {
+  @members[by].post_json<Seconding>("/councilors/{@ids[at]}/second", `{}`).second_code
+}
+
+fn Council.rejoin(edit self, url: Url, at: Int, invitation: Invitation, second_code: Text) {
+  join(@clerk, invitation, second_code)
+  @members[at] = log_in(url, "councilor {at}")
+}
+
+// As many as a message can have, with the longest titles.
+fn Council.add_items(self) -> List<Text> {
+  title = json.object().put("title", "t".repeat(500)).finish()
+  List.filled_by(10, _ => @clerk.post_json<Saved>("/items", title).id)
+}
+
+// Each half of the council talks among itself, which fills every chain to one below the limit.
+fn Council.add_full_items(self) -> List<Text> {
+  items = @add_items()
+  for i, sender in @members {
+    to = @ids[i / 50 * 50..i / 50 * 50 + 50].filter(id => id != @ids[i])
     if send(sender, Draft { to, items: copy items, text: "Hello" }) is none {
       panic("half isn't a majority")
     }
   }
 
-  // The longest forward there can be.
-  var latest: Text? = none, quoted = List<Text>()
-  for _ in 0..20 {
-    latest = send(councilors[0], Draft {
-      to: [ids[1]],
-      items: copy items,
-      text: copy text,
-      forwards: latest,
-    }) else panic("a pair was stopped")
+  items
+}
 
-    quoted.push(latest else panic("it was just set"))
+fn Council.decide(self, items: [Text]) {
+  for item in items { put(@clerk, "/items/{item}/decided") }
+}
+
+fn Council.chains_on(self, item: Str) -> List<Chain> {
+  @clerk.get_json<Chains>("/items/{item}/chains").chains
+}
+
+// The largest message there can be goes from the first councilor to half of the council, through a
+// crash, to all of it, and into public.
+fn check_largest_message(edit council: Council) {
+  longest = send_longest_forward(council, council.add_full_items())
+  Draft { items, text, .. } = longest.draft
+  post = json.object().put("items", items).put("text", text).finish()
+  _ = council.members[0].post_json<Saved>("/posts", post)
+
+  council.kill_and_start()
+  verify_saved(council, items, text)
+  publish_quoted(council, longest.quoted, items[0])
+
+  council.decide(items)
+  id = use_up_quota(council, Draft { ..longest.draft, to: copy council.ids[1..] })
+  ask_and_publish(council.members, id, items[0])
+}
+
+// `quoted` is the ids of the 20 messages that it quotes, oldest first.
+data Forward { draft: Draft, quoted: List<Text> }
+
+fn send_longest_forward(council: Council, items: List<Text>) -> Forward {
+  Council { ids, members, .. } = council
+  var draft = Draft { to: [ids[1]], items, text: "a".repeat(8_000) }, quoted = List<Text>()
+  for _ in 0..20 {
+    id = send(members[0], draft) else panic("a pair was stopped")
+    draft.forwards = id
+    quoted.push(id)
   }
 
-  longest = Draft { to: copy ids[1..50], items, text, forwards: latest }
-  if send(councilors[0], longest) is none { panic("the longest forward was stopped") }
-  _ = councilors[0].post_json<Saved>(
-    "/posts",
-    json.object().put("items", items).put("text", text).finish(),
-  )
+  draft.to = copy ids[1..50]
+  if send(members[0], draft) is none { panic("the longest forward was stopped") }
+  Forward { draft, quoted }
+}
 
-  // All of that is really on the disk.
-  _ = exec.stop(server, :kill, 0s)
-  server = start()
-  if send(councilors[0], Draft { to: [ids[50]], items, text }) is not none {
+// These items should have full chains, the longest forward of this text, and a post of it.
+fn verify_saved(council: Council, items: List<Text>, text: Text) {
+  Council { clerk, ids, members, .. } = council
+  if send(members[0], Draft { to: [ids[50]], items, text }) is not none {
     panic("a chain reached the limit")
   }
 
-  chains = clerk.get_json<Chains>("/items/{items[0]}/chains").chains
+  chains = council.chains_on(items[0])
   if chains.size != 200 or chains.any(chain => chain.size != 50) { panic("the chains are wrong") }
   if clerk.get_json<Page<Saved>>("/items/{items[0]}/envelopes?limit=200").results.size != 121 {
     panic("an envelope is lost")
   }
 
-  newest = councilors[1].get_json<Page<Message>>("/messages?limit=200").results[0]
+  newest = members[1].get_json<Page<Message>>("/messages?limit=200").results[0]
   if newest.forwarded.size != 20 or newest.forwarded.any(quote => quote.text != text) {
     panic("the forward is lost")
   }
@@ -242,39 +200,147 @@ fn main() {
   if clerk.get_json<Page<Written>>("/items/{items[9]}/posts").results != [Written { text }] {
     panic("the post is lost")
   }
+}
 
-  // The pair have talked elsewhere, so publishing what that forward quotes leaves every chain full.
-  for id in quoted { put(councilors[0], id, "published") }
-  recounted = clerk.get_json<Chains>("/items/{items[0]}/chains").chains
-  if recounted != chains { panic("publishing changed the chains") }
-  publish_under_many(clerk, councilors, ids)
+// The pair have talked elsewhere, so publishing what the forward quotes leaves every chain full.
+fn publish_quoted(council: Council, quoted: [Text], item: Str) {
+  chains = council.chains_on(item)
+  for id in quoted { put(council.members[0], "/messages/{id}/published") }
+  if council.chains_on(item) != chains { panic("publishing changed the chains") }
+}
 
-  // Once it's all decided, that forward can go to everyone, until it uses up its sender's quota.
-  for item in items {
-    _ = clerk.request("/items/{item}/decided", web.Request { method: "PUT" })
-  }
-
-  to_everyone = Draft { ..longest, to: copy ids[1..] }
-  delivered = List.filled_by(11, _ => send(councilors[0], to_everyone)).filter_map(id => id)
+// Returns the id of one of the messages that the quota allowed.
+fn use_up_quota(council: Council, largest: Draft) -> Text {
+  delivered = List.filled_by(11, _ => send(council.members[0], largest)).filter_map(id => id)
   if delivered.size != 10 {
     panic("the quota allowed {delivered.size} of the largest messages")
   }
 
-  publish_the_largest(councilors, delivered[0], items[0])
+  delivered[0]
+}
 
-  use_every_key(url, clerk, "councilor 98", ids[98], Draft { to: [ids[99]], items, text: "Yes" })
+// Every recipient asks for the largest message, and its sender publishes it.
+fn ask_and_publish(members: [web.Client], id: Str, item: Str) {
+  for recipient in members[1..] { put(recipient, "/messages/{id}/asked") }
+  asked = members[0].get_json<Page<Asked>>("/messages?asked=true&item={item}").results
+  if asked.map(message => message.asked_by.size) != [99] { panic("an ask is lost") }
 
-  // That left 10,000 messages in one mailbox, on items whose chains are full. Once they're closed,
-  // listing it has to pass over them all.
-  _ = clerk.request("/items/{items[9]}/stepped-aside/{ids[99]}", web.Request { method: "PUT" })
-  if councilors[99].send("/messages", web.Request { timeout: 3s }).status() != 200 {
-    panic("closed messages hold up a mailbox")
+  put(members[0], "/messages/{id}/published")
+
+  // Posts this large end a page early.
+  var page = members[0].get_json<Page<Published>>("/items/{item}/posts")
+  while page.next is some(next) {
+    page = members[0].get_json<Page<Published>>("/items/{item}/posts?from={next}")
   }
 
-  reopen_under_many(clerk, councilors, ids, items[0])
-  councilors[98] = log_in(url, "councilor 98")  // Their session ended with their keys.
-  second_by_all(clerk, councilors, ids)
-  lapse_every_seat(edit server, clerk, ids, items[0])
+  origin = page.results.last()?.was_private else panic("it wasn't published")
+  if origin.to.size != 99 or origin.forwarded.size != 20 { panic("it wasn't published in full") }
+}
 
-  if exec.stop(server, :term, 10s) is not :exited(0) { panic("the server didn't stop cleanly") }
+// Publishing has to go over 10,000 later messages on each of ten items.
+fn check_publishing_under_many(council: Council) {
+  Council { ids, members, .. } = council
+  items = council.add_items()
+  first = send(members[2], Draft { to: [ids[3]], items, text: "Yes" }) else panic("it was stopped")
+  draft = Draft { to: [ids[4]], items, text: "Yes" }
+  sent = tasks.map_index(10_000, max_tasks: 16, _ => send(members[3], draft))
+  if sent.has(none) { panic("a pair was stopped") }
+
+  put(members[2], "/messages/{first}/published")
+  if council.chains_on(items[9]).map(chain => chain.size) != [2, 2] {
+    panic("publishing made no room")
+  }
+}
+
+// Once items with full chains are decided, ten messages on them go to the whole council, and 10,000
+// go to one mailbox. Listing that mailbox and reopening an item each have to go over them all.
+fn check_talk_after_a_decision(edit council: Council, url: Url) {
+  items = council.add_full_items()
+  council.decide(items)
+  thanks = Draft { to: copy council.ids[..99], items, text: "Thanks, all." }
+  for _ in 0..10 {
+    if send(council.members[99], thanks) is none { panic("a decided item has a limit") }
+  }
+
+  use_every_key(edit council, url, 98, Draft { to: [council.ids[99]], items, text: "Yes" })
+  close_and_list_mail(council, 99, items[9])
+  reopen_over_the_limit(council, items[0])
+}
+
+// A councilor sends this 10,000 times, under a day's keys, and a new invitation forgets every one.
+fn use_every_key(edit council: Council, url: Url, at: Int, draft: Draft) {
+  sender = council.members[at]
+  statuses = tasks.map_index(10_000, max_tasks: 16, key => send_under_key(sender, draft, key))
+  if statuses.any(status => status != 201) { panic("a key was refused") }
+  if send_under_key(sender, draft, 10_000) != 429 { panic("the keys have no limit") }
+
+  invitation = council.invite_again(at)
+  council.rejoin(url, at, invitation, council.second(at, by: 0))
+  other = Draft { ..draft, text: "Another view" }
+  for key in 0..10_000 by 99 {
+    if send_under_key(council.members[at], other, key) != 201 {
+      panic("a key outlasted a new invitation")
+    }
+  }
+}
+
+fn close_and_list_mail(council: Council, at: Int, item: Str) {
+  put(council.clerk, "/items/{item}/stepped-aside/{council.ids[at]}")
+  if council.members[at].send("/messages", web.Request { timeout: 3s }).status() != 200 {
+    panic("closed messages hold up a mailbox")
+  }
+}
+
+// For a decided item on which the whole council has since been written to.
+fn reopen_over_the_limit(council: Council, item: Text) {
+  _ = council.clerk.request("/items/{item}/decided", web.Request { method: "DELETE" })
+  chains = council.chains_on(item)
+  if chains[0].size != 100 { panic("what was sent after the decision isn't counted") }
+  if chains.any(chain => chain.at_limit != (chain.size >= 51)) {
+    panic("a chain is wrongly marked")
+  }
+
+  draft = Draft { to: [council.ids[2]], items: [item], text: "Yes" }
+  if send(council.members[1], draft) is not none { panic("a chain over the limit was continued") }
+}
+
+// Everyone else seconds one councilor, who joins with the first of those codes.
+fn check_seconding_by_all(edit council: Council, url: Url) {
+  invitation = council.invite_again(99)
+  second_codes = List.filled_by(99, seconder => council.second(99, by: seconder))
+  council.rejoin(url, 99, invitation, second_codes[0])
+  if council.clerk.get_json<Roll>("/council").councilors[99].seconded_by?.id != council.ids[0] {
+    panic("the roll names the wrong seconder")
+  }
+}
+
+// The whole council is invited again, and then a new clerk takes over. That leaves nobody seated,
+// so this stops the server.
+fn check_every_seat_lapses(take council: Council) {
+  item = council.add_items()[0]
+  stranger = web.Client { site: council.clerk.site }
+  for at in 0..100 { _ = council.invite_again(at) }
+  if stranger.get_json<Item>("/items/{item}").limit != 51 { panic("an invited seat doesn't count") }
+
+  council.kill_and_start("another clerk")
+  if stranger.get_json<Roll>("/council").councilors.count(seat => seat.lapsed) != 100 {
+    panic("an invitation outlasted its clerk")
+  }
+
+  if stranger.get_json<Item>("/items/{item}").limit != 1 { panic("a lapsed seat counts") }
+  if exec.stop(council.server, :term, 10s) is not :exited(0) {
+    panic("the server didn't stop cleanly")
+  }
+}
+
+// Each check adds any items that it needs, and all but the last leave everyone joined and logged
+// in. So those can run alone, or in any order.
+fn main() {
+  url = settings.url("URL") else panic("URL isn't set")
+  var council = seat_council(url)
+  check_largest_message(edit council)
+  check_publishing_under_many(council)
+  check_talk_after_a_decision(edit council, url)
+  check_seconding_by_all(edit council, url)
+  check_every_seat_lapses(council)
 }
