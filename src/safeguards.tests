@@ -18,43 +18,30 @@ fn broken_rule(before: State, user_id: Str, make_edit: fn(edit State)) -> Text? 
 
 const week_ahead = Moment.epoch() + 168h
 
-fn add_item(edit state: State) { state.items.insert("hall", Item { title: "Hall" }) }
-
-test "only the clerk sets the agenda" {
-  expect broken_rule(State {}, "clerk", add_item) is none
-  expect broken_rule(State {}, "ann", add_item) == "only the clerk sets the agenda"
-}
-
 fn put_councilor(edit state: State, name: Str, standing: roll.Standing) {
   state.councilors.put(name, Councilor { name, standing, has_ever_joined: standing == :joined })
   if standing is :invited { state.invited_until.put(name, week_ahead) }
 }
 
-test "only the clerk changes the roll, though a councilor can join" {
-  rule = "only the clerk changes the roll, and nobody is erased"
-  var start = State {}
-  put_councilor(edit start, "ann", :invited)
-  expect broken_rule(start, "ann", state => put_councilor(edit state, "ann", :joined)) is none
-  expect broken_rule(start, "bo", state => put_councilor(edit state, "ann", :joined)) == rule
-  expect broken_rule(start, "bo", state => put_councilor(edit state, "bo", :joined)) == rule
-  expect broken_rule(start, "clerk", state => state.councilors.remove("ann")) == rule
+fn edit_hall(edit state: State, make_edit: fn(edit Item)) {
+  expect state.items.update("hall", make_edit)
 }
 
-test "a council has at most 100 seats" {
-  var start = State {}
-  for i in 0..99 { put_councilor(edit start, "{i}", :joined) }
-  expect broken_rule(start, "clerk", state => put_councilor(edit state, "ann", :invited)) is none
-  put_councilor(edit start, "ann", :invited)
-  if each(false, true) { start.invited_until.put("ann", Moment.epoch()) }  // It has lapsed.
-  expect broken_rule(start, "clerk", state => put_councilor(edit state, "bo", :invited))
-    == "The council is full."
+fn envelope_for(sender: Str, recipient: Text) -> Envelope {
+  exchange = Exchange { sender, recipients: Set.of([recipient]) }
+  Envelope { exchange, items: Set.of<Text>(["hall"]), sent_at: Moment.epoch() }
 }
 
-test "only the clerk sets the limit" {
-  expect broken_rule(State {}, "clerk", state => { state.adopted_limit = 3 }) is none
-  expect broken_rule(State {}, "ann", state => { state.adopted_limit = 3 })
-    == "only the clerk sets the limit"
+// Of five who can vote on the hall, Ann has written to Bo. Flo has stepped aside.
+fn council_in_debate() -> State {
+  var state = State {}
+  for name in ["ann", "bo", "cy", "di", "ed", "flo"] { put_councilor(edit state, name, :joined) }
+  state.items.put("hall", Item { title: "Hall", stepped_aside: Set.of<Text>(["flo"]) })
+  delivery.deliver(edit state, "first", mail.Outgoing(envelope_for("ann", "bo"), "Sell"))
+  state
 }
+
+// The rules in safeguards/clerk.stet
 
 test "a clerk's original password never changes" {
   rule = "a clerk's original password never changes"
@@ -66,8 +53,19 @@ test "a clerk's original password never changes" {
   expect broken_rule(start, "clerk", state => state.original_passwords.remove("clerk")) == rule
 }
 
-fn edit_hall(edit state: State, make_edit: fn(edit Item)) {
-  expect state.items.update("hall", make_edit)
+// The rules in safeguards/agenda.stet
+
+test "only the clerk sets the limit" {
+  expect broken_rule(State {}, "clerk", state => { state.adopted_limit = 3 }) is none
+  expect broken_rule(State {}, "ann", state => { state.adopted_limit = 3 })
+    == "only the clerk sets the limit"
+}
+
+fn add_item(edit state: State) { state.items.insert("hall", Item { title: "Hall" }) }
+
+test "only the clerk sets the agenda" {
+  expect broken_rule(State {}, "clerk", add_item) is none
+  expect broken_rule(State {}, "ann", add_item) == "only the clerk sets the agenda"
 }
 
 test "an item and a stepping aside are never undone" {
@@ -127,20 +125,6 @@ test "a decision stands until the clerk reopens its item, which says when that l
   }
 }
 
-fn envelope_for(sender: Str, recipient: Text) -> Envelope {
-  exchange = Exchange { sender, recipients: Set.of([recipient]) }
-  Envelope { exchange, items: Set.of<Text>(["hall"]), sent_at: Moment.epoch() }
-}
-
-// Of five who can vote on the hall, Ann has written to Bo. Flo has stepped aside.
-fn council_in_debate() -> State {
-  var state = State {}
-  for name in ["ann", "bo", "cy", "di", "ed", "flo"] { put_councilor(edit state, name, :joined) }
-  state.items.put("hall", Item { title: "Hall", stepped_aside: Set.of<Text>(["flo"]) })
-  delivery.deliver(edit state, "first", mail.Outgoing(envelope_for("ann", "bo"), "Sell"))
-  state
-}
-
 fn step_aside(edit state: State, ids: [Text]) {
   edit_hall(edit state, item => item.stepped_aside.extend(ids))
 }
@@ -156,197 +140,6 @@ test "only that councilor or the clerk records a stepping aside" {
   }
 
   expect broken_rule(start, "ann", state => step_aside(edit state, ["ann", "bo"])) == rule
-}
-
-// Saves a message and counts it, without asking whether it may be delivered.
-fn force(edit state: State, envelope: Envelope) {
-  save_uncounted(edit state, envelope)
-  edit_hall(edit state, item => { item.reach = Frozen.of(item.reach.after(envelope.exchange)) })
-}
-
-fn save_uncounted(edit state: State, envelope: Envelope) {
-  state.envelopes.put("forced", envelope)
-  for party in envelope.exchange.parties() {
-    state.mailboxes.put((party, "forced"), Private(party, Contents { text: "Sell" }))
-  }
-}
-
-test "a route that skips the checks on a message can't save it" {
-  start = council_in_debate()
-  expect broken_rule(start, "cy", state => force(edit state, envelope_for("cy", "di"))) is none
-  expect broken_rule(start, "bo", state => force(edit state, envelope_for("bo", "cy")))
-    == "no message brings a chain to the limit"
-  expect broken_rule(start, "cy", state => force(edit state, envelope_for("cy", "flo")))
-    == "no party has stepped aside"
-  expect broken_rule(start, "flo", state => force(edit state, envelope_for("flo", "cy")))
-    == "no party has stepped aside"
-}
-
-test "the safeguard's limit counts those who are invited, and not those who have lapsed or left" {
-  var start = council_in_debate()
-  put_councilor(edit start, "gus", :invited)
-  expect broken_rule(start, "bo", state => force(edit state, envelope_for("bo", "cy"))) is none
-  if each(false, true) {
-    start.invited_until.put("gus", Moment.epoch())
-  } else {
-    put_councilor(edit start, "gus", :left)
-  }
-
-  expect broken_rule(start, "bo", state => force(edit state, envelope_for("bo", "cy")))
-    == "no message brings a chain to the limit"
-}
-
-test "a message can't be left out of a chain" {
-  start = council_in_debate()
-  expect broken_rule(start, "cy", state => save_uncounted(edit state, envelope_for("cy", "di")))
-    == "a message counts in the chains of its undecided items"
-  expect broken_rule(start, "clerk", state => edit_hall(edit state, item => {
-    item.reach = Frozen.of(Reach())
-  })) == "a chain only forgets on reopening, or when a message on its undecided item is published"
-}
-
-fn invent_chain(edit state: State, item_id: Str) {
-  expect state.items.update(item_id, item => {
-    item.reach = Frozen.of(item.reach.after(envelope_for("cy", "di").exchange))
-  })
-}
-
-test "a chain only changes on reopening, or by a message on its undecided item" {
-  rule = "a chain only changes on reopening, or by a message on its undecided item"
-  var start = council_in_debate()
-  start.items.put("pond", Item { title: "Pond" })
-  expect broken_rule(start, "cy", state => invent_chain(edit state, "hall")) == rule
-  expect broken_rule(start, "cy", state => {
-    force(edit state, envelope_for("cy", "di"))
-    invent_chain(edit state, "pond")
-  }) == rule
-
-  expect broken_rule(start, "clerk", state => {
-    state.items.put("park", Item { title: "Park" })
-    invent_chain(edit state, "park")
-  }) == rule
-
-  edit_hall(edit start, item => { item.decided_at = Moment.epoch() })
-  expect broken_rule(start, "cy", state => force(edit state, envelope_for("cy", "di"))) == rule
-}
-
-test "an envelope names its sender and an item, and never changes" {
-  (start, rule) =
-    (council_in_debate(), "an envelope names its sender and an item, and never changes")
-  untagged = Envelope { ..envelope_for("cy", "di"), items: Set() }
-  expect broken_rule(start, "ed", state => force(edit state, envelope_for("cy", "di"))) == rule
-  expect broken_rule(start, "cy", state => force(edit state, untagged)) == rule
-  expect broken_rule(start, "ann", state => state.envelopes.remove("first")) == rule
-}
-
-test "a copy goes only to a party, along with its envelope" {
-  (start, rule) = (council_in_debate(), "a copy goes only to a party, along with its envelope")
-  contents = Contents { text: "Keep" }
-  expect broken_rule(
-    start,
-    "ann",
-    state => state.mailboxes.put(("bo", "first"), Private("bo", contents)),
-  ) == rule
-  expect broken_rule(start, "ann", state => state.mailboxes.remove(("bo", "first"))) == rule
-  for (mailbox, owner) in [("ed", "ed"), ("di", "clerk")] {
-    expect broken_rule(start, "cy", state => {
-      force(edit state, envelope_for("cy", "di"))
-      state.mailboxes.put((mailbox, "forced"), Private(owner, contents))
-    }) == rule
-  }
-}
-
-test "every party gets a copy" {
-  for party in ["cy", "di"] {
-    expect broken_rule(council_in_debate(), "cy", state => {
-      force(edit state, envelope_for("cy", "di"))
-      state.mailboxes.remove((party, "forced"))
-    }) == "every party gets a copy"
-  }
-}
-
-test "only councilors who have joined send and receive" {
-  rule = "only councilors who have joined send and receive"
-  var start = council_in_debate()
-  put_councilor(edit start, "gus", :invited)
-  put_councilor(edit start, "hal", :left)
-  for other in ["gus", "hal", "clerk"] {
-    expect broken_rule(start, "cy", state => force(edit state, envelope_for("cy", other))) == rule
-    expect broken_rule(start, other, state => force(edit state, envelope_for(other, "cy"))) == rule
-  }
-}
-
-test "only its author makes a post, and it never changes" {
-  rule = "only its author makes a post, and it never changes"
-  post = mail.Post { author: "ann", items: Set(), posted_at: Moment.epoch(), text: "Sell" }
-  var start = State {}
-  start.posts.put("first", post)
-  expect broken_rule(start, "ann", state => state.posts.put("second", post)) is none
-  expect broken_rule(start, "bo", state => state.posts.put("second", post)) == rule
-  expect broken_rule(start, "ann", state => state.posts.remove("first")) == rule
-}
-
-// Saves a post as Ann's message, without asking whether it may be published.
-fn force_post(edit state: State, post_id: Text = "post", change: fn(edit Post)) {
-  at = Moment.epoch()
-  var post = Post {
-    author: "ann",
-    items: Set.of<Text>(["hall"]),
-    posted_at: at,
-    text: "Sell",
-    was_private: mail.Origin { id: "first", sent_at: at, forwarded: [] },
-  }
-
-  change(edit post)
-  state.posts.put(post_id, post)
-  state.publications.put("first", Publication { post_id, at })
-}
-
-test "only its sender publishes a message, for good, as a post on all of its items" {
-  rule = "only its sender publishes a message, for good, as a post on all of its items"
-  var start = council_in_debate()
-  expect broken_rule(start, "ann", state => force_post(edit state, _ => {})) is none
-  expect broken_rule(start, "bo", state => force_post(edit state, post => { post.author = "bo" }))
-    == rule
-  expect broken_rule(start, "ann", state => force_post(edit state, post => post.items.clear()))
-    == rule
-  expect broken_rule(start, "ann", state => {
-    force_post(edit state, post => { post.was_private = none })
-  }) == rule
-
-  expect broken_rule(start, "ann", state => {
-    force_post(edit state, _ => {})
-    state.posts.remove("post")
-  }) == rule
-
-  force_post(edit start, _ => {})
-  expect broken_rule(start, "ann", state => state.publications.remove("first")) == rule
-  expect broken_rule(start, "ann", state => force_post(edit state, "again", _ => {})) == rule
-}
-
-test "a post that was private is its message's only one" {
-  var start = council_in_debate()
-  force_post(edit start, _ => {})
-  post = start.posts.get("post") else panic("it was just put")
-  expect broken_rule(start, "ann", state => state.posts.put("again", post))
-    == "a post that was private is its message's only one"
-}
-
-fn publish_and_forget(edit state: State, item_id: Str) {
-  force_post(edit state, _ => {})
-  expect state.items.update(item_id, item => { item.reach = Frozen.of(Reach()) })
-}
-
-test "a chain only forgets on reopening, or when a message on its undecided item is published" {
-  rule = "a chain only forgets on reopening, or when a message on its undecided item is published"
-  var start = council_in_debate()
-  start.items.put("pond", Item { title: "Pond" })
-  invent_chain(edit start, "pond")
-  expect broken_rule(start, "ann", state => publish_and_forget(edit state, "hall")) is none
-  expect broken_rule(start, "ann", state => publish_and_forget(edit state, "pond")) == rule
-
-  edit_hall(edit start, item => { item.decided_at = Moment.epoch() })
-  expect broken_rule(start, "ann", state => publish_and_forget(edit state, "hall")) == rule
 }
 
 test "a reopening loses no message or post, and changes no other item's chains" {
@@ -373,50 +166,29 @@ test "a reopening loses no message or post, and changes no other item's chains" 
   }
 }
 
-// Bo forwards a message back to Ann, and publishes that.
-fn force_quoting(before: State, quote: Quote) -> Text? {
-  var start = copy before
-  start.envelopes.put("second", envelope_for("bo", "ann"))
-  at = Moment.epoch()
-  origin = mail.Origin { id: "second", sent_at: at, forwarded: [quote] }
-  items = Set.of<Text>(["hall"])
-  post = Post { author: "bo", items, posted_at: at, text: "Why?", was_private: origin }
-  broken_rule(start, "bo", state => {
-    state.posts.put("reply", post)
-    state.publications.put("second", Publication { post_id: "reply", at })
-  })
+// The rules in safeguards/roll.stet
+
+test "only the clerk changes the roll, though a councilor can join" {
+  rule = "only the clerk changes the roll, and nobody is erased"
+  var start = State {}
+  put_councilor(edit start, "ann", :invited)
+  expect broken_rule(start, "ann", state => put_councilor(edit state, "ann", :joined)) is none
+  expect broken_rule(start, "bo", state => put_councilor(edit state, "ann", :joined)) == rule
+  expect broken_rule(start, "bo", state => put_councilor(edit state, "bo", :joined)) == rule
+  expect broken_rule(start, "clerk", state => state.councilors.remove("ann")) == rule
 }
 
-test "a post only quotes what its authors have published" {
-  rule = "a post only quotes what its authors have published"
-  var start = council_in_debate()
-  quote = Quote { author: "ann", sent_at: Moment.epoch(), text: "Sell" }
-  expect force_quoting(start, quote) == rule
-
-  force_post(edit start, _ => {})
-  expect force_quoting(start, quote) is none
-  expect force_quoting(start, Quote { ..quote, text: "Keep" }) == rule
-  expect force_quoting(start, Quote { ..quote, author: "cy" }) == rule
+test "a council has at most 100 seats" {
+  var start = State {}
+  for i in 0..99 { put_councilor(edit start, "{i}", :joined) }
+  expect broken_rule(start, "clerk", state => put_councilor(edit state, "ann", :invited)) is none
+  put_councilor(edit start, "ann", :invited)
+  if each(false, true) { start.invited_until.put("ann", Moment.epoch()) }  // It has lapsed.
+  expect broken_rule(start, "clerk", state => put_councilor(edit state, "bo", :invited))
+    == "The council is full."
 }
 
-fn put_askers(edit state: State, askers: [Text]) { state.asks.put("first", Set.of(askers)) }
-
-test "only a recipient asks, for themself and for a private message, and no ask is lost" {
-  rule = "only a recipient asks, for themself and for a private message, and no ask is lost"
-  var start = council_in_debate(), published = council_in_debate()
-  expect broken_rule(start, "bo", state => put_askers(edit state, ["bo"])) is none
-  expect broken_rule(start, "bo", state => put_askers(edit state, ["bo", "cy"])) == rule
-  for id in ["ann", "cy", "clerk"] {
-    expect broken_rule(start, id, state => put_askers(edit state, [id])) == rule
-  }
-
-  force_post(edit published, _ => {})
-  expect broken_rule(published, "bo", state => put_askers(edit state, ["bo"])) == rule
-
-  put_askers(edit start, ["bo"])
-  expect broken_rule(start, "bo", state => put_askers(edit state, [])) == rule
-  expect broken_rule(start, "ann", state => state.asks.remove("first")) == rule
-}
+// The rules in safeguards/invitations.stet
 
 fn invite_bo(edit state: State, invitation_id: Text) {
   expect state.councilors.update("bo", bo => {
@@ -528,6 +300,30 @@ test "a seat is only joined again once that's seconded, and the roll says by who
   }) == rule
 }
 
+// The rules in safeguards/messages.stet
+
+// Saves a message and counts it, without asking whether it may be delivered.
+fn force(edit state: State, envelope: Envelope) {
+  save_uncounted(edit state, envelope)
+  edit_hall(edit state, item => { item.reach = Frozen.of(item.reach.after(envelope.exchange)) })
+}
+
+fn save_uncounted(edit state: State, envelope: Envelope) {
+  state.envelopes.put("forced", envelope)
+  for party in envelope.exchange.parties() {
+    state.mailboxes.put((party, "forced"), Private(party, Contents { text: "Sell" }))
+  }
+}
+
+test "an envelope names its sender and an item, and never changes" {
+  (start, rule) =
+    (council_in_debate(), "an envelope names its sender and an item, and never changes")
+  untagged = Envelope { ..envelope_for("cy", "di"), items: Set() }
+  expect broken_rule(start, "ed", state => force(edit state, envelope_for("cy", "di"))) == rule
+  expect broken_rule(start, "cy", state => force(edit state, untagged)) == rule
+  expect broken_rule(start, "ann", state => state.envelopes.remove("first")) == rule
+}
+
 test "a message comes after all earlier messages and invitations" {
   rule = "a message comes after all earlier messages and invitations"
   var written = council_in_debate(), invited = council_in_debate()
@@ -537,6 +333,226 @@ test "a message comes after all earlier messages and invitations" {
     expect broken_rule(start, "cy", state => force(edit state, envelope_for("cy", "di"))) == rule
   }
 }
+
+test "only councilors who have joined send and receive" {
+  rule = "only councilors who have joined send and receive"
+  var start = council_in_debate()
+  put_councilor(edit start, "gus", :invited)
+  put_councilor(edit start, "hal", :left)
+  for other in ["gus", "hal", "clerk"] {
+    expect broken_rule(start, "cy", state => force(edit state, envelope_for("cy", other))) == rule
+    expect broken_rule(start, other, state => force(edit state, envelope_for(other, "cy"))) == rule
+  }
+}
+
+test "a route that skips the checks on a message can't save it" {
+  start = council_in_debate()
+  expect broken_rule(start, "cy", state => force(edit state, envelope_for("cy", "di"))) is none
+  expect broken_rule(start, "bo", state => force(edit state, envelope_for("bo", "cy")))
+    == "no message brings a chain to the limit"
+  expect broken_rule(start, "cy", state => force(edit state, envelope_for("cy", "flo")))
+    == "no party has stepped aside"
+  expect broken_rule(start, "flo", state => force(edit state, envelope_for("flo", "cy")))
+    == "no party has stepped aside"
+}
+
+test "a copy goes only to a party, along with its envelope" {
+  (start, rule) = (council_in_debate(), "a copy goes only to a party, along with its envelope")
+  contents = Contents { text: "Keep" }
+  expect broken_rule(
+    start,
+    "ann",
+    state => state.mailboxes.put(("bo", "first"), Private("bo", contents)),
+  ) == rule
+  expect broken_rule(start, "ann", state => state.mailboxes.remove(("bo", "first"))) == rule
+  for (mailbox, owner) in [("ed", "ed"), ("di", "clerk")] {
+    expect broken_rule(start, "cy", state => {
+      force(edit state, envelope_for("cy", "di"))
+      state.mailboxes.put((mailbox, "forced"), Private(owner, contents))
+    }) == rule
+  }
+}
+
+test "every party gets a copy" {
+  for party in ["cy", "di"] {
+    expect broken_rule(council_in_debate(), "cy", state => {
+      force(edit state, envelope_for("cy", "di"))
+      state.mailboxes.remove((party, "forced"))
+    }) == "every party gets a copy"
+  }
+}
+
+// The rules in safeguards/chains.stet
+
+test "the safeguard's limit counts those who are invited, and not those who have lapsed or left" {
+  var start = council_in_debate()
+  put_councilor(edit start, "gus", :invited)
+  expect broken_rule(start, "bo", state => force(edit state, envelope_for("bo", "cy"))) is none
+  if each(false, true) {
+    start.invited_until.put("gus", Moment.epoch())
+  } else {
+    put_councilor(edit start, "gus", :left)
+  }
+
+  expect broken_rule(start, "bo", state => force(edit state, envelope_for("bo", "cy")))
+    == "no message brings a chain to the limit"
+}
+
+test "a message can't be left out of a chain" {
+  start = council_in_debate()
+  expect broken_rule(start, "cy", state => save_uncounted(edit state, envelope_for("cy", "di")))
+    == "a message counts in the chains of its undecided items"
+  expect broken_rule(start, "clerk", state => edit_hall(edit state, item => {
+    item.reach = Frozen.of(Reach())
+  })) == "a chain only forgets on reopening, or when a message on its undecided item is published"
+}
+
+fn publish_and_forget(edit state: State, item_id: Str) {
+  force_post(edit state, _ => {})
+  expect state.items.update(item_id, item => { item.reach = Frozen.of(Reach()) })
+}
+
+test "a chain only forgets on reopening, or when a message on its undecided item is published" {
+  rule = "a chain only forgets on reopening, or when a message on its undecided item is published"
+  var start = council_in_debate()
+  start.items.put("pond", Item { title: "Pond" })
+  invent_chain(edit start, "pond")
+  expect broken_rule(start, "ann", state => publish_and_forget(edit state, "hall")) is none
+  expect broken_rule(start, "ann", state => publish_and_forget(edit state, "pond")) == rule
+
+  edit_hall(edit start, item => { item.decided_at = Moment.epoch() })
+  expect broken_rule(start, "ann", state => publish_and_forget(edit state, "hall")) == rule
+}
+
+fn invent_chain(edit state: State, item_id: Str) {
+  expect state.items.update(item_id, item => {
+    item.reach = Frozen.of(item.reach.after(envelope_for("cy", "di").exchange))
+  })
+}
+
+test "a chain only changes on reopening, or by a message on its undecided item" {
+  rule = "a chain only changes on reopening, or by a message on its undecided item"
+  var start = council_in_debate()
+  start.items.put("pond", Item { title: "Pond" })
+  expect broken_rule(start, "cy", state => invent_chain(edit state, "hall")) == rule
+  expect broken_rule(start, "cy", state => {
+    force(edit state, envelope_for("cy", "di"))
+    invent_chain(edit state, "pond")
+  }) == rule
+
+  expect broken_rule(start, "clerk", state => {
+    state.items.put("park", Item { title: "Park" })
+    invent_chain(edit state, "park")
+  }) == rule
+
+  edit_hall(edit start, item => { item.decided_at = Moment.epoch() })
+  expect broken_rule(start, "cy", state => force(edit state, envelope_for("cy", "di"))) == rule
+}
+
+// The rules in safeguards/posts.stet
+
+test "only its author makes a post, and it never changes" {
+  rule = "only its author makes a post, and it never changes"
+  post = mail.Post { author: "ann", items: Set(), posted_at: Moment.epoch(), text: "Sell" }
+  var start = State {}
+  start.posts.put("first", post)
+  expect broken_rule(start, "ann", state => state.posts.put("second", post)) is none
+  expect broken_rule(start, "bo", state => state.posts.put("second", post)) == rule
+  expect broken_rule(start, "ann", state => state.posts.remove("first")) == rule
+}
+
+// Saves a post as Ann's message, without asking whether it may be published.
+fn force_post(edit state: State, post_id: Text = "post", change: fn(edit Post)) {
+  at = Moment.epoch()
+  var post = Post {
+    author: "ann",
+    items: Set.of<Text>(["hall"]),
+    posted_at: at,
+    text: "Sell",
+    was_private: mail.Origin { id: "first", sent_at: at, forwarded: [] },
+  }
+
+  change(edit post)
+  state.posts.put(post_id, post)
+  state.publications.put("first", Publication { post_id, at })
+}
+
+test "only its sender publishes a message, for good, as a post on all of its items" {
+  rule = "only its sender publishes a message, for good, as a post on all of its items"
+  var start = council_in_debate()
+  expect broken_rule(start, "ann", state => force_post(edit state, _ => {})) is none
+  expect broken_rule(start, "bo", state => force_post(edit state, post => { post.author = "bo" }))
+    == rule
+  expect broken_rule(start, "ann", state => force_post(edit state, post => post.items.clear()))
+    == rule
+  expect broken_rule(start, "ann", state => {
+    force_post(edit state, post => { post.was_private = none })
+  }) == rule
+
+  expect broken_rule(start, "ann", state => {
+    force_post(edit state, _ => {})
+    state.posts.remove("post")
+  }) == rule
+
+  force_post(edit start, _ => {})
+  expect broken_rule(start, "ann", state => state.publications.remove("first")) == rule
+  expect broken_rule(start, "ann", state => force_post(edit state, "again", _ => {})) == rule
+}
+
+test "a post that was private is its message's only one" {
+  var start = council_in_debate()
+  force_post(edit start, _ => {})
+  post = start.posts.get("post") else panic("it was just put")
+  expect broken_rule(start, "ann", state => state.posts.put("again", post))
+    == "a post that was private is its message's only one"
+}
+
+// Bo forwards a message back to Ann, and publishes that.
+fn force_quoting(before: State, quote: Quote) -> Text? {
+  var start = copy before
+  start.envelopes.put("second", envelope_for("bo", "ann"))
+  at = Moment.epoch()
+  origin = mail.Origin { id: "second", sent_at: at, forwarded: [quote] }
+  items = Set.of<Text>(["hall"])
+  post = Post { author: "bo", items, posted_at: at, text: "Why?", was_private: origin }
+  broken_rule(start, "bo", state => {
+    state.posts.put("reply", post)
+    state.publications.put("second", Publication { post_id: "reply", at })
+  })
+}
+
+test "a post only quotes what its authors have published" {
+  rule = "a post only quotes what its authors have published"
+  var start = council_in_debate()
+  quote = Quote { author: "ann", sent_at: Moment.epoch(), text: "Sell" }
+  expect force_quoting(start, quote) == rule
+
+  force_post(edit start, _ => {})
+  expect force_quoting(start, quote) is none
+  expect force_quoting(start, Quote { ..quote, text: "Keep" }) == rule
+  expect force_quoting(start, Quote { ..quote, author: "cy" }) == rule
+}
+
+fn put_askers(edit state: State, askers: [Text]) { state.asks.put("first", Set.of(askers)) }
+
+test "only a recipient asks, for themself and for a private message, and no ask is lost" {
+  rule = "only a recipient asks, for themself and for a private message, and no ask is lost"
+  var start = council_in_debate(), published = council_in_debate()
+  expect broken_rule(start, "bo", state => put_askers(edit state, ["bo"])) is none
+  expect broken_rule(start, "bo", state => put_askers(edit state, ["bo", "cy"])) == rule
+  for id in ["ann", "cy", "clerk"] {
+    expect broken_rule(start, id, state => put_askers(edit state, [id])) == rule
+  }
+
+  force_post(edit published, _ => {})
+  expect broken_rule(published, "bo", state => put_askers(edit state, ["bo"])) == rule
+
+  put_askers(edit start, ["bo"])
+  expect broken_rule(start, "bo", state => put_askers(edit state, [])) == rule
+  expect broken_rule(start, "ann", state => state.asks.remove("first")) == rule
+}
+
+// The rules in safeguards/storage.stet
 
 test "a sender's quota pays for every copy" {
   var start = council_in_debate()
