@@ -1,55 +1,85 @@
 # Keeping Council Business Public
 
-An HTTP messaging service for a parish council. Councilors tag each private message with the agenda
-items that it's about. The service follows whose views have reached whom, in time order and through
-forwards. It stops a message that would bring a chain to the council's limit, and offers to post it
-publicly instead. A sender can also publish a message that they've already sent, which takes it out
-of the chains, and a recipient can ask them to. The clerk sees the chains, and never a private text.
+This is an HTTP messaging service for a parish council. It keeps a deciding majority from discussing
+an agenda item in private, even through a chain of separate conversations.
 
-Each councilor has two chains on an item: everyone their views have reached, and everyone whose
-views have reached them. The limit is a majority of those who can vote on the item, or a lower
-number that the clerk records. A decided item has no limit, but the clerk can reopen it. All of its
-still-private messages then count, including any that were sent while it was decided. NOTES.md has
-the smaller rules.
+Councilors tag each private message with the items that it's about. The service follows whose views
+have reached whom, in time order and through forwards. It stops a message that would bring a chain
+to the council's limit, and offers to post it publicly instead. The clerk keeps the roll and the
+agenda, and sees the chains, but never a private text.
 
-An invited councilor counts as a voter until their invitation *lapses*, which it does if it's unused
-after a week. Its code then gets 403 `bad_code`, and the seat counts toward no majority until it's
-invited again, even if it has been joined before. The service can't tell a vacancy from a councilor
-who hasn't got round to joining, so it takes the lower limit. A lapsed seat is still `invited`, and
-still takes one of the 100.
+## An example
 
-## Running it
+Build the server, and start it on an empty folder:
 
     stet build
-    CLERK_NAME=clerk CLERK_PASSWORD='a long password' tmp/main
+    DATA=$(mktemp -d) CLERK_NAME=clerk CLERK_PASSWORD='a long password' tmp/main
 
-Those two settings create the clerk's account at the first start. `HOST` and `PORT` default to
-127.0.0.1:8080, and `DATA` to the folder data/. Put a TLS proxy in front of it that adds
+Then run this in another terminal, with `python3` and `curl` 7.82 or later. It seats a council of
+five, of whom three are a majority. Ann writes to Bo, and Bo is stopped from writing on to Cy. He
+posts in public instead, and the clerk looks at the chains.
+
+```sh
+call() { token=$1 route=$2; shift 2; curl -s "127.0.0.1:8080$route" -H "Authorization: Bearer $token" "$@"; }
+show() { call "$@" -w ' -> %{http_code}\n'; }
+field() { python3 -c "import json, sys; print(json.load(sys.stdin)['$1'])"; }
+log_in() { call - /login --json "{\"name\":\"$1\",\"password\":\"a long password\"}" | field token; }
+seat() {
+  invitation=$(call "$clerk" /councilors --json "{\"name\":\"$1\"}")
+  call - /join --json "{\"code\":\"$(echo "$invitation" | field code)\",\"password\":\"a long password\"}"
+  echo "$invitation" | field id
+}
+
+clerk=$(log_in clerk)
+ann=$(seat ann) bo=$(seat bo) cy=$(seat cy) di=$(seat di) ed=$(seat ed)
+hall=$(call "$clerk" /items --json '{"title":"Sale of the village hall"}' | field id)
+
+show "$(log_in ann)" /messages --json "{\"to\":[\"$bo\"],\"items\":[\"$hall\"],\"text\":\"Sell it.\"}"
+show "$(log_in bo)" /messages --json "{\"to\":[\"$cy\"],\"items\":[\"$hall\"],\"text\":\"Agreed?\"}"
+show "$(log_in bo)" /posts --json "{\"items\":[\"$hall\"],\"text\":\"Agreed?\"}"
+show "$clerk" "/items/$hall/chains"
+```
+
+It prints each reply and its status on a line. Here `…` stands for ids and other long parts.
+
+```text
+{"id":"…"} -> 201
+{"error":"chain_limit","message":"Nothing was sent, …","offer":{"method":"POST","path":"/posts",…}} -> 409
+{"id":"…","from":{"id":"…","name":"bo"},…,"text":"Agreed?","was_private":null} -> 201
+{"chains":[{"councilor":{"id":"…","name":"ann"},"direction":"outward","size":2,"at_limit":false,…}]} -> 200
+```
+
+## Chains and limits
+
+Each councilor has two chains on an item. The *outward* one is everyone their views have reached,
+and the *inward* one is everyone whose views have reached them. Both include that councilor.
+
+An item's limit is a majority of those who can vote on it, or a lower number that the clerk records.
+No message may bring a chain to it, so with a limit of 4, a chain holds at most 3. A sender can make
+room by publishing a message that they've already sent, which takes it out of the chains, and a
+recipient can ask them to. A decided item has no limit, but the clerk can reopen it. All of its
+still-private messages then count, including any that were sent while it was decided.
+
+A councilor who has stepped aside from an item has no vote on it. An invited councilor has a vote
+until their invitation *lapses*, which it does if it's unused after a week. Its code then gets 403
+`bad_code`, and the seat counts toward no majority until it's invited again, even if it has been
+joined before. The service can't tell a vacancy from a councilor who hasn't got round to joining, so
+it takes the lower limit. A lapsed seat is still `invited`, and still takes one of the 100.
+
+NOTES.md has the smaller rules.
+
+## Running it for a council
+
+`CLERK_NAME` and `CLERK_PASSWORD` create the clerk's account at the first start. `HOST` and `PORT`
+default to 127.0.0.1:8080, and `DATA` to the folder data/. Put a TLS proxy in front of it that adds
 `X-Forwarded-For`, list its names in `HOSTS`, and set `STET_BEHIND_PROXY=https`. Without that last
 one, all clients count as one, and anyone can lock a councilor out by guessing at their password.
-
-To replace the clerk, start with a new `CLERK_NAME` and `CLERK_PASSWORD`. After a start with
-`CLERK_NAME`, that account is the only clerk, and every other is shut out for good. A start that
-shuts out a clerk also makes every unused invitation lapse, so the new clerk has to invite those
-councilors again. A start without `CLERK_NAME` changes nothing. If it names a councilor or a former
-clerk, or the account can't be made, the server says why, exits with a failure, and changes nothing.
-
-A new password alone doesn't hand the job over. If a start names the current clerk, and gives a
-`CLERK_PASSWORD` other than the one that the account was made with, it fails in the same way, and
-says that a new clerk needs a new name. The original still starts the server after the clerk has
-changed theirs by `PUT /password`, and doesn't undo that change. So does a missing or empty one.
-
-Earlier builds didn't record the original. For a clerk whom one of those made, the first
-`CLERK_PASSWORD` that a start gives with their name is taken as the original, unchecked. So that one
-start can't notice a new password, which won't log anyone in.
 
 The data isn't encrypted, so whoever runs the machine can read every message. Don't let that be the
 clerk.
 
-**When you upgrade from a build in which invitations didn't lapse, every unused invitation lapses at
-once.** Its code stops working and limits may fall, until the clerk invites that councilor again.
-
-Take a backup before that upgrade, since an earlier build may not open the data again.
+`GET /healthz` doesn't show that writes are failing. It gives 200 even while nothing can be saved,
+so watch the log for 5xx replies too.
 
 All of the data is kept in memory. A councilor who uses their whole quota can add about 400 MB, and
 once three quarters of the memory (`STET_MEMORY`, or the machine's) is in use, every councilor's
@@ -61,27 +91,38 @@ wait. On ten items with 40,000 short messages, that took half a second, and with
 write waiting for 10, and changes nothing. Reopening does the same for its one item. That took 0.3
 seconds with 175,000 short messages, and 3.4 seconds with 30,000 messages to 99 recipients each.
 
-With `curl` and `python3`, this seats a council of five, and stops a relay at its third councilor:
+### At an election
 
-```sh
-call() { curl -s "127.0.0.1:8080$2" -H "Authorization: Bearer $1" ${3:+--json "$3"}; }
-field() { python3 -c "import json, sys; print(json.load(sys.stdin)['$1'])"; }
-log_in() { call - /login "{\"name\":\"$1\",\"password\":\"a long password\"}" | field token; }
-seat() {
-  invitation=$(call "$clerk" /councilors "{\"name\":\"$1\"}")
-  call - /join "{\"code\":\"$(echo "$invitation" | field code)\",\"password\":\"a long password\"}"
-  echo "$invitation" | field id
-}
+The clerk should leave returning councilors seated, and only mark as left those who have gone. A
+seat that has been joined before can only be joined again with a second code from a councilor who
+has joined. With nobody joined, nobody can second, so a council that's all invited again is shut out
+until the clerk seats someone new.
 
-clerk=$(log_in clerk)
-ann=$(seat ann) bo=$(seat bo) cy=$(seat cy) di=$(seat di) ed=$(seat ed)
-hall=$(call "$clerk" /items '{"title":"Sale of the village hall"}' | field id)
+### Replacing the clerk
 
-call "$(log_in ann)" /messages "{\"to\":[\"$bo\"],\"items\":[\"$hall\"],\"text\":\"Sell it.\"}"  # 201
-call "$(log_in bo)" /messages "{\"to\":[\"$cy\"],\"items\":[\"$hall\"],\"text\":\"Agreed?\"}"    # 409
-call "$(log_in bo)" /posts "{\"items\":[\"$hall\"],\"text\":\"Agreed?\"}"
-call "$clerk" "/items/$hall/chains"
-```
+To replace the clerk, start with a new `CLERK_NAME` and `CLERK_PASSWORD`. After a start with
+`CLERK_NAME`, that account is the only clerk, and every other is shut out for good. A start that
+shuts out a clerk also makes every unused invitation lapse, so the new clerk has to invite those
+councilors again. A start without `CLERK_NAME` changes nothing. If it names a councilor or a former
+clerk, or the account can't be made, the server says why, exits with a failure, and changes nothing.
+
+**A mistyped `CLERK_NAME` replaces the clerk for good.** After one start as `clrek`, the name `clerk`
+can never be used again.
+
+A new password alone doesn't hand the job over. If a start names the current clerk, and gives a
+`CLERK_PASSWORD` other than the one that the account was made with, it fails in the same way, and
+says that a new clerk needs a new name. The original still starts the server after the clerk has
+changed theirs by `PUT /password`, and doesn't undo that change. So does a missing or empty one.
+
+### Upgrading
+
+**When you upgrade from a build in which invitations didn't lapse, every unused invitation lapses at
+once.** Its code stops working and limits may fall, until the clerk invites that councilor again.
+Take a backup before that upgrade, since an earlier build may not open the data again.
+
+Earlier builds didn't record a clerk's original password. For a clerk whom one of those made, the
+first `CLERK_PASSWORD` that a start gives with their name is taken as the original, unchecked. So
+that one start can't notice a new password, which won't log anyone in.
 
 ## Routes
 
@@ -92,7 +133,7 @@ call "$clerk" "/items/$hall/chains"
 | | `GET /items/:id/posts` | Public posts, oldest first. A published message is placed by when it was published, and its `was_private` is `{id, to, sent_at, forwarded}`. Any other post's is null |
 | | `POST /join` | `{code, password}` accepts an invitation. A seat that has been joined before needs a `second_code` too |
 | | `POST /login` | `{name, password}` gives a bearer `token` |
-| | `GET /healthz` | 200 while it's serving |
+| | `GET /healthz` | 200 while it's serving, even if writes are failing |
 | Signed in | `POST /logout`, `PUT /password` | `{old_password, new_password}` for the second |
 | Councilor | `POST /messages` | `{to, items, text}`, and to forward a message, its id as `forwards` |
 | | `GET /messages`, `GET /messages/:id` | What they've sent and received, newest first. `published_at` is null while it's private. `asked_by` shows its sender everyone who asked, and a recipient only themself |
@@ -112,10 +153,10 @@ call "$clerk" "/items/$hall/chains"
 | | `GET /items/:id/envelopes` | Who wrote to whom and when, oldest first, with `published_at` |
 
 Councilors and items are named by id. A list of items, posts, messages or envelopes is
-`{results, next}`, and takes `?from=NEXT&limit=50`. A write may be retried under the same
-`idempotency-key` header. An error is `{error, message}`. A stopped message gets 409, with the
-`item`, and either `stepped_aside` with the `councilor`, who is its sender or a recipient, or
-`chain_limit` with an `offer`, which is the request that would post it publicly.
+`{results, next}`, and takes `?from=NEXT&limit=50`, where the limit is from 1 to 200. A write may be
+retried under the same `idempotency-key` header. An error is `{error, message}`. A stopped message
+gets 409, with the `item`, and either `stepped_aside` with the `councilor`, who is its sender or a
+recipient, or `chain_limit` with an `offer`, which is the request that would post it publicly.
 
 ## How sure it is
 
