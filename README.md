@@ -160,124 +160,92 @@ recipient, or `chain_limit` with an `offer`, which is the request that would pos
 
 ## How sure it is
 
-A private message is stored as an *envelope*, which names its sender, recipients, items and quoted
-authors, and as a *copy* of its text for each *party*, meaning its sender and each recipient.
+The brief makes three promises. Each is proved for every route, including any that's added later.
 
-**Proved for every route,** including any that's added later (`State.rules` in src/state.stet):
-- While an item is undecided, no message completes the spread of one councilor's views to a group as
-  large as its limit, or the gathering of such a group's views by one councilor. A chain can still
-  come to be at the limit without a message: when the limit falls, or when an item is reopened after
-  free talk.
-- An undecided item's chains are just who has reached whom in its still-private messages, forward in
-  time, with each councilor counted once, so they take in every relay. They only shrink when one of
-  those messages is published or the item is reopened. They don't change while it stays decided.
-- No message is saved if a chain that it's part of would be at an undecided item's limit, if a party
-  has stepped aside from one of its items, or if a party hasn't joined.
-- Each party gets a copy, and nobody else does. Copies, envelopes and posts are never changed or
-  removed.
-- Only its author makes a post. Only its sender publishes a message, and that's never undone. It
-  becomes one post, in the sender's name and on all of its items, and only quotes words that their
-  author had already published.
-- Only a recipient asks for a message to be published, only for themself and only while it's
-  private.
-- Only the clerk changes the roll (apart from a councilor's joining), the recorded limit, titles and
-  decisions. Only that councilor or the clerk records a stepping aside, and that's never undone.
-- A decision keeps its time until the clerk reopens the item. Only a reopening changes
-  `reopened_at`, and it always sets it to the time of that reopening.
-- A seat that has been joined before is only joined again once its latest invitation has been
-  seconded, by someone who was a joined councilor at the time. The roll then records who, and
-  nothing else changes that record, or makes a seat count as never joined.
-- A councilor only stores or replaces their own second code for a seat, and nobody removes one.
-- Nobody joins on an invitation that has lapsed. Only a new invitation gives a seat more time, and
-  no councilor can cut it short.
+1. **No private message is delivered if it would bring a chain on an undecided item to its limit.**
+   So no message completes the spread of one councilor's views to a group that large, or the
+   gathering of such a group's views by one councilor. A chain can still come to be at the limit
+   without a message, when the limit falls or when an item is reopened after free talk.
+2. **A chain only runs forward in time, and counts each councilor once.** An undecided item's chains
+   are just who has reached whom in its still-private messages. They only shrink when one of those
+   is published or the item is reopened, and they don't change while it stays decided.
+3. **Someone who has stepped aside from an item receives no private message about it.** Nor do they
+   send one. Only that councilor or the clerk records a stepping aside, and it's never undone.
+
+What these say of the whole history assumes that the data began empty, and that only these routes
+have changed it (src/record.stet). Nothing compares the stored chains with the stored messages at a
+start. Each new message is also checked against the three as it's saved (src/safeguards/).
+
+### What else is proved
+
+These rules are proved for every route too, and are checked on every change:
+- A message only passes between councilors who have joined. Its sender and each recipient get a
+  *copy* of its text, and nobody else does. Messages and posts are never changed or removed.
+- Only its author makes a post. Only its sender publishes a message, for good, as one post on all of
+  its items that quotes only published words. Only a recipient asks for that, while it's private.
+- Only the clerk changes the roll (apart from a joining), the recorded limit, titles and decisions.
+  A decision stands until a reopening, and `reopened_at` is always the time of the latest.
+- Nobody joins on a lapsed invitation, and only a new one gives a seat more time. A seat is only
+  joined again once a joined councilor has seconded that invitation, and the roll records who. No
+  councilor can cut an invitation short, or replace or remove another's second code.
 - The record of a clerk's original password is never changed or removed.
 
-The first two assume that the data began empty and that only these routes have changed it
-(src/record.stet). Nothing compares the stored chains with the stored messages at a start. The rest
-are also checked on every change (src/safeguards/).
-
-**Proved of the functions that routes call:**
-- An item's limit is exactly a majority of its voters, or the one that the clerk recorded if that's
-  lower. The voters are those who have joined or whose invitation hasn't lapsed, less any who have
-  stepped aside from it. So an unused invitation can raise it, but only until it lapses.
-- A chain is shown as `at_limit` exactly when its item is undecided, and the size that's shown is at
-  or over that limit.
-- A well-formed message is accepted exactly when its recipients have joined, its items exist, no
-  party has stepped aside from one, and every chain that it's part of stays below the limit on each
-  undecided one. Sending never makes a post.
-- A refused message saves nothing. The reason is true, and names only the message's own items and
-  parties. If the sender has stepped aside, no recipient is named for that.
-- An accepted message is stored with the sender, recipients and items that were asked for, and with
-  its text in every copy. Each recipient can then open it.
-- A councilor can only forward a message that they can open. The forward has all of the original's
-  items, and quotes it word for word, with that one's own quotes. Its envelope names the authors
-  that it quotes, and no others.
+These are proved of the functions that the routes call. `stet prove --list-claims` has them in full.
+- An item's limit is exactly a majority of its voters, or the recorded one if that's lower. A chain
+  is shown as `at_limit` exactly when its item is undecided and its size is at or over that.
+- A well-formed message is accepted exactly when its recipients have joined, its items exist and it
+  keeps the promises. It's stored as it was sent, and each recipient can open it. A refused one
+  saves nothing and gets a true reason, and sending never makes a post.
 - A councilor can open a message exactly when they have a copy, it came after their latest
-  invitation, and they either sent it or haven't stepped aside from any of its items. They then get
-  that copy's text. There's no other way to read a copy.
-- A sender can only publish a message that they can open, and always may if it isn't a forward. A
-  forward waits until the very message that it forwards is published, unless it's from a build that
-  didn't record which that was. The post has the text and the quotes, word for word.
-- Publishing makes the chains of the message's undecided items just what their remaining private
-  messages make them, and changes nothing else on the agenda.
-- Reopening is accepted exactly when the item exists. A decided item becomes undecided, with just
-  the chains that its still-private messages make, and only `reopened_at` changes besides. If it
-  wasn't decided, nothing changes.
-- An ask is accepted exactly when it's from a recipient who can open the message, and changes
-  nothing but the asks. The sender is shown all of those, and anyone else just their own.
-- Someone with an invitation's code gets the seat exactly when that hasn't lapsed, and either the
-  seat has never been joined or they also have some councilor's latest second code for that
-  invitation. The roll then names that councilor. Otherwise the roll and the second codes stay as
-  they were.
-- When a start shuts out a clerk, every unused invitation lapses in the same change.
-- The clerk can only reset a councilor's password by a new invitation, which closes all of that
-  councilor's earlier messages.
+  invitation, and they either sent it or haven't stepped aside from any of its items. There's no
+  other way to read a copy, and the clerk can only reset a password by a new invitation.
+- Only a message that's open to a councilor can be forwarded or published by them. A forward keeps
+  the original's items, quotes it word for word, and counts just the authors that it quotes.
+- A sender may publish any such message that isn't a forward. A forward waits for the very message
+  that it forwards, unless an old build didn't record which. The post has it word for word.
+- Publishing and reopening leave just the chains that the still-private messages make. Any item can
+  be reopened, which loses nothing. An ask changes no chain, and a message shows it only to its
+  sender and to whoever asked.
+- An invitation's code opens its seat exactly when it hasn't lapsed, and either the seat has never
+  been joined or it comes with some councilor's latest second code for that invitation. When a start
+  shuts out a clerk, every unused invitation lapses in the same change.
 - The clerk's chains and envelopes, and the reply to `GET /messages/:id`, don't depend on the text
-  in anyone else's copy of a message, or on how much storage its sender has used. That includes
-  their refusals, but not their timing.
+  in anyone else's copy or on how much its sender has stored. That covers refusals, but not timing.
 
 A write that these rules accept can still fail, for the quota, a lack of memory or disk, or taking
 too long. After a 5xx or no reply, a write may have been saved, so retry it under the same
 `idempotency-key`. The proofs trust the library's sign-in and store, and most say nothing of a call
 that panics, which saves nothing.
 
-**Checked at run time:** the 100 seats, the storage quota, and that each new message or invitation
-has a later id than all of those before it. The proofs take that order for the order in time.
+The 100 seats and the storage quota aren't proved, but are checked at run time. So is that each new
+message or invitation has a later id than all before it, which the proofs take for the order in time.
 
-**Only tested:**
-- That each route calls those functions with its caller and its request, and saves or shows just
-  what they give. Which requests count as well-formed.
-- The rest of what replies show: the list of messages and its filters, the clerk's view, the offer,
-  that anyone can read all of a published message and who it went to, and that anyone can see when
-  an item was reopened.
-- That a forward can be published once all that it quotes has been, and which message an old forward
-  is taken to quote. That publishing or asking again saves nothing.
-- That no other reply gives away an ask.
-- That no other reply gives away a private text, even to whoever holds a seat next and retries its
-  old requests. That no reply to anyone but its sender shows that a message was stopped, and that a
-  refusal's reply doesn't say who is in the chain.
-- That the quota is charged for what a councilor's messages, posts and publishing store.
-- That no text reaches the log, and no stopped one reaches the disk.
-- That a second code is shown only to its seconder, and that a wrong one leaves the invitation's
-  code usable.
-- Invitation codes, logging in, and that an old session ends on leaving or a new invitation.
-- That an invitation lasts for a week, that each route goes by the server's clock, and the roll's
-  `lapsed`.
-- That a start leaves only the clerk that it names, that a former clerk can't get back in, and that
-  no other start makes an invitation lapse.
-- Which passwords start the server.
-- That old data is upgraded as NOTES.md says, that its unused invitations lapse, that its messages
-  can be published, and that its decided items can be reopened.
-- Races, crashes and retries.
+### What is only tested
 
-The tests include a plain model of a council of seven, and a run of the built server at its largest
-sizes.
+The tests include a plain model of a council of seven, races, crashes and retries, and a run of the
+built server at its largest sizes. Only they show the following:
+- Each route calls those functions with its caller, its request and the server's clock, and saves or
+  shows just what they give. The right requests count as well-formed.
+- The rest of each reply is right. That includes lists and their filters, the clerk's view, the
+  offer, the roll's `lapsed`, and that anyone can see a reopening and all of a published message.
+- No other reply gives away a private text, an ask, a second code, a stopped message or who is in a
+  chain, even to a seat's next holder. No text reaches the log, and no stopped one reaches the disk.
+- A forward can be published once all that it quotes has been. Publishing or asking again saves
+  nothing, and the quota is charged for what a councilor stores.
+- Logins work, and a session ends on leaving or a new invitation. An invitation's code works once
+  and for a week, and a wrong second code leaves it usable.
+- A start accepts the right passwords and leaves only the clerk that it names. A former clerk can't
+  get back in, and only a start that shuts one out makes invitations lapse.
+- Old data is upgraded as this page and NOTES.md say. Its messages can be published, its forwards
+  are matched to their originals, and its decided items can be reopened.
 
-**Not covered:** the service takes tags on trust, and knows nothing of talk elsewhere, or of text
-that's copied by hand under another tag. A councilor can work out who is in a chain from which of
-their messages are stopped. Restoring a backup forgets the chains that have formed since, though
-their members don't. A message whose sender has left or been invited again can't be published, so it
-counts whenever its item is undecided, and so does any forward that quotes it.
+### What isn't covered
+
+The service takes tags on trust, and knows nothing of talk elsewhere, or of text that's copied by
+hand under another tag. A councilor can work out who is in a chain from which of their messages are
+stopped, even without delivering any. Restoring a backup forgets the chains that have formed since,
+though their members don't. A message whose sender has left or been invited again can't be
+published, so it counts whenever its item is undecided, and so does any forward that quotes it.
 
 A majority may talk in private while an item is decided, and the clerk may then reopen it. The
 clerk's chains then show that talk, but the public only sees that there was a reopening.
