@@ -1,5 +1,6 @@
-// Compares the whole server with a plain model of NOTES.md's rules, which works everything out
-// afresh from the history each time. It has seven seats, so a chain of three is allowed at first.
+// Compares the whole server with a plain model of the rules in README.md and NOTES.md, which works
+// everything out afresh from the history each time. It has seven seats, so a chain of three is
+// allowed at first.
 import json { Json }
 import server/scenarios { anonymous, day, kill, start, TestClient, wait }
 import ./scenes {

@@ -114,7 +114,7 @@ test "nobody but its sender can tell that a message was stopped" {
 }
 
 // Bo hears from Cy, who has heard from either Ann or Flo. Bo could find out which by writing to
-// each of them (NOTES.md), so he's only given the messages that are stopped in both worlds.
+// each of them (README.md), so he's only given the messages that are stopped in both worlds.
 test "a refusal doesn't say who is in the chain" {
   set_time_limit(120s)
   two_worlds.run(

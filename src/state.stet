@@ -1,4 +1,4 @@
-// The stored data. safeguards.stet has the rules that every change to it has to pass.
+// The stored data. safeguards/ has the rules that every change to it has to pass.
 import server/private_rows { Private }
 import server/saved_state { Tx }
 import server/store
