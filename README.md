@@ -64,7 +64,8 @@ A councilor who has stepped aside from an item has no vote on it. An invited cou
 until their invitation *lapses*, which it does if it's unused after a week. Its code then gets 403
 `bad_code`, and the seat counts toward no majority until it's invited again, even if it has been
 joined before. The service can't tell a vacancy from a councilor who hasn't got round to joining, so
-it takes the lower limit. A lapsed seat is still `invited`, and still takes one of the 100.
+it takes the lower limit. A lapsed seat is still `invited`, and still takes one of the 100 that a
+council may have.
 
 NOTES.md has the smaller rules.
 
@@ -106,8 +107,8 @@ shuts out a clerk also makes every unused invitation lapse, so the new clerk has
 councilors again. A start without `CLERK_NAME` changes nothing. If it names a councilor or a former
 clerk, or the account can't be made, the server says why, exits with a failure, and changes nothing.
 
-**A mistyped `CLERK_NAME` replaces the clerk for good.** After one start as `clrek`, the name `clerk`
-can never be used again.
+**A mistyped `CLERK_NAME` replaces the clerk for good.** After one start as `clrek`, the name
+`clerk` can never be used again.
 
 A new password alone doesn't hand the job over. If a start names the current clerk, and gives a
 `CLERK_PASSWORD` other than the one that the account was made with, it fails in the same way, and
@@ -180,7 +181,7 @@ start. Each new message is also checked against the three as it's saved (src/saf
 
 These rules are proved for every route too, and are checked on every change:
 - A message only passes between councilors who have joined. Its sender and each recipient get a
-  *copy* of its text, and nobody else does. Messages and posts are never changed or removed.
+  *copy*, and nobody else does. Messages and posts are never changed or removed.
 - Only its author makes a post. Only its sender publishes a message, for good, as one post on all of
   its items that quotes only published words. Only a recipient asks for that, while it's private.
 - Only the clerk changes the roll (apart from a joining), the recorded limit, titles and decisions.
@@ -193,19 +194,20 @@ These rules are proved for every route too, and are checked on every change:
 These are proved of the functions that the routes call. `stet prove --list-claims` has them in full.
 - An item's limit is exactly a majority of its voters, or the recorded one if that's lower. A chain
   is shown as `at_limit` exactly when its item is undecided and its size is at or over that.
-- A well-formed message is accepted exactly when its recipients have joined, its items exist and it
-  keeps the promises. It's stored as it was sent, and each recipient can open it. A refused one
-  saves nothing and gets a true reason, and sending never makes a post.
+- A well-formed message is accepted exactly when its recipients have joined, its items exist,
+  neither they nor its sender have stepped aside from one, and each chain that it's part of stays
+  below any limit. Every copy has the text that was sent, and each recipient can open it. A refused
+  one saves nothing and gets a true reason, and sending never makes a post.
 - A councilor can open a message exactly when they have a copy, it came after their latest
   invitation, and they either sent it or haven't stepped aside from any of its items. There's no
   other way to read a copy, and the clerk can only reset a password by a new invitation.
-- Only a message that's open to a councilor can be forwarded or published by them. A forward keeps
-  the original's items, quotes it word for word, and counts just the authors that it quotes.
+- A councilor can only forward or publish a message that they can open. A forward keeps the
+  original's items, quotes it word for word, and is recorded with just the authors that it quotes.
 - A sender may publish any such message that isn't a forward. A forward waits for the very message
   that it forwards, unless an old build didn't record which. The post has it word for word.
-- Publishing and reopening leave just the chains that the still-private messages make. Any item can
-  be reopened, which loses nothing. An ask changes no chain, and a message shows it only to its
-  sender and to whoever asked.
+- Publishing and reopening leave an undecided item with just the chains that its still-private
+  messages make. Any decided item can be reopened, which loses no message or post. An ask changes no
+  chain, and a message shows it only to its sender and to whoever asked.
 - An invitation's code opens its seat exactly when it hasn't lapsed, and either the seat has never
   been joined or it comes with some councilor's latest second code for that invitation. When a start
   shuts out a clerk, every unused invitation lapses in the same change.
@@ -217,8 +219,9 @@ too long. After a 5xx or no reply, a write may have been saved, so retry it unde
 `idempotency-key`. The proofs trust the library's sign-in and store, and most say nothing of a call
 that panics, which saves nothing.
 
-The 100 seats and the storage quota aren't proved, but are checked at run time. So is that each new
-message or invitation has a later id than all before it, which the proofs take for the order in time.
+The 100 seats and the storage quota aren't proved, but are checked at run time. So is the order of
+ids: each new message or invitation has a later one than all before it. The proofs take that for the
+order in time.
 
 ### What is only tested
 
@@ -228,8 +231,9 @@ built server at its largest sizes. Only they show the following:
   shows just what they give. The right requests count as well-formed.
 - The rest of each reply is right. That includes lists and their filters, the clerk's view, the
   offer, the roll's `lapsed`, and that anyone can see a reopening and all of a published message.
-- No other reply gives away a private text, an ask, a second code, a stopped message or who is in a
-  chain, even to a seat's next holder. No text reaches the log, and no stopped one reaches the disk.
+- No other reply gives away a private text, even to a seat's next holder, or an ask, a second code
+  or that someone else was stopped. A refusal doesn't say who is in the chain. No text reaches the
+  log, and no stopped one reaches the disk.
 - A forward can be published once all that it quotes has been. Publishing or asking again saves
   nothing, and the quota is charged for what a councilor stores.
 - Logins work, and a session ends on leaving or a new invitation. An invitation's code works once
